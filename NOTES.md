@@ -1,0 +1,48 @@
+# Notes
+
+## Open questions
+The brief leaves these open. Each says what the app does until the owner decides otherwise.
+
+- **Who is a colleague?** Someone else in the same department. The storekeeper can't confirm an order from outside it, so a department of one needs a second person before a held order can move. The storekeeper may put anyone there, including themselves.
+- **When is an order judged?** When it's placed, when its quantity is changed, and again for as long as it waits. One that was over the limit when its quantity was set stays held even if the median then rises. One that was under it becomes held if later fills put it over.
+- **How does an order that was filled short count?** At the amount that was ordered, so that a shortage doesn't drag the usual amount down and get the next normal order held.
+
+## Rules that always hold
+
+### Who may see and do what
+| Who | May |
+|-|-|
+| A visitor | Join, sign in and reset a password. |
+| Someone in no department | See their own account, and nothing else. |
+| Crew in a department | See the supplies and their own department's orders. Place, change, confirm and cancel that department's orders. |
+| A storekeeper | See every department's orders, and fill them or turn them down. List supplies, count the stock, name departments, put people in them, and invite or disable crew. |
+| An admin | All that a storekeeper may, and give out roles. |
+
+### Orders
+- An order is held when it's over four times the median of its department's last five filled orders for that supply, if there are five. Exactly four times isn't over. Amounts are compared in pieces.
+- A held order is never filled until a colleague has confirmed it.
+- Nobody confirms an order that they placed, or a quantity that they set.
+- Editing the quantity clears a confirmation.
+- Nobody orders, changes or confirms in someone else's name, or for a department that they aren't in.
+- An order that's filled, canceled or turned down never changes again, and no order is ever deleted.
+- Only filled orders count toward what a department usually takes, and each counts once.
+- A suggested unit keeps the number that was typed, and never leads to an order that would be held.
+
+### The store
+- Only a storekeeper changes supplies, stock, departments or who is in them.
+- Nobody is sent more than they ordered, and what's sent is exactly what leaves the stock.
+- An order is picked in whole cartons first, then whole boxes, then loose pieces. A pack is opened only when the pick can't be made without it.
+
+## Other rules that a user would notice
+- An order is for one supply. No unit is chosen beforehand, so everyone has to pick one.
+- Suggestions begin with a department's first filled order. With two or four, the usual amount is the lower of the middle two.
+- A unit is suggested when the amount is over four times the usual or under a quarter of it, and the same number in another unit is within those bounds. If two are, it's the nearer. Small orders are never held.
+- "Last five" goes by when orders were filled, and not by when they were placed.
+- Anyone in a department may change or cancel its open orders, since whoever placed one may have left the ship.
+- Changing 10 boxes to 1 carton is an edit, even if the pieces are the same. Saving the same number and unit isn't.
+- A confirmation stands if the person who gave it later moves or leaves. An order stays with its department when the person who placed it moves.
+- If there's too little in stock, the storekeeper can wait for a delivery, or send all that there is, which closes the order.
+- Turning an order down takes a reason, which the department sees.
+- A supply's pack sizes can't be changed while it has open orders, since "2 boxes" would then mean something else. Earlier orders keep the sizes that they were placed with.
+- A retired supply can't be ordered, but its open orders can still be changed and filled.
+- No two supplies have the same name, and no two departments, whatever their capitals.
