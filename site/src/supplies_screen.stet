@@ -1,0 +1,36 @@
+// The list of supplies. A storekeeper adds to it.
+import icons { Icon }
+import extra/data_table { DataTable }
+import ../../src/account
+import ../../src/supplies
+import ./layout { Shell }
+import ./supply_forms { NewSupplyDialog }
+
+view SuppliesScreen() at "/" in Shell {
+  live me = await Server.account.me()
+  live listings = await Server.supplies.list()
+  live columns = [
+    data_table.column("name", "Supply", cell_class: "wrap"),
+    data_table.column("location", "Location"),
+    data_table.column("packing.pieces_per_box", "Pieces per box"),
+    data_table.column("packing.boxes_per_carton", "Boxes per carton"),
+  ]
+  live table = data_table.table(@listings, listing => listing.id, @columns)
+  var is_adding = false
+
+  <title>"Supplies"</title>
+  <header>
+    <hgroup><h1>"Supplies"</h1><p>"What the store carries, and how it's packed."</p></hgroup>
+    if @me.keeps_store {
+      <button class="primary" on.click={@is_adding = true}>
+        <Icon name={icons.plus}/>"Add a supply"
+      </button>
+    }
+  </header>
+  <DataTable
+    table={@table}
+    label="Supplies"
+    empty="The storekeeper hasn't listed any supplies yet."
+  />
+  if @is_adding { <NewSupplyDialog on.close={@is_adding = false}/> }
+}

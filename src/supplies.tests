@@ -1,0 +1,41 @@
+import test_tabs { css }
+import server/scenarios
+import ./account { joined, signed_in }
+import ./main { play }
+
+with scenarios
+
+pub const gloves = Details { name: "Gloves", pieces_per_box: 100, boxes_per_carton: 10 }
+
+test "the storekeeper lists a supply, after a mistake in its pack size" with test_tabs {
+  play(() => {
+    tab = signed_in("admin").open_tab("/")
+    expect tab.is_visible("The storekeeper hasn't listed any supplies yet.")
+    tab.click("Add a supply")
+    tab.type("Name", "Gauze")
+    tab.type("Location", "Rack B")
+    tab.type("Pieces per box", "0")
+    tab.type("Boxes per carton", "24")
+    tab.click("Add")
+    expect tab.is_visible("Enter a whole number from 1 to 10,000.")
+    tab.type("Pieces per box", "50")
+    expect tab.is_visible("So a carton holds 1,200 pieces.")
+    tab.click("Add")
+    expect tab.texts(css("tbody td")) == ["Gauze", "Rack B", "50", "24"]
+  })
+}
+
+test "two supplies can't have the same name" {
+  play(() => {
+    admin = signed_in("admin")
+    _ = admin.send(Server.supplies.add(gloves))
+    expect admin.send(Server.supplies.add(Details { ..gloves, name: " GLOVES" })) fails e
+      and e.message == "There's already a supply with that name."
+  })
+}
+
+test "crew can't list a supply" {
+  play(() => {
+    expect joined("ann").send(Server.supplies.add(gloves)) fails e and e.kind is :forbidden
+  })
+}
