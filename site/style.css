@@ -14,3 +14,9 @@ fieldset[name=code] { display: contents }
 .whoami { flex-wrap: nowrap; justify-content: space-between }
 .whoami > a { display: flex; align-items: center; gap: .6rem; min-width: 0; color: inherit; text-decoration: none }
 .side-by-side { display: grid; grid-auto-flow: column; grid-auto-columns: 1fr; gap: 1rem; align-items: start }
+.capitalized { text-transform: capitalize }
+.narrow-section > * { max-width: 36rem }
+
+/* A title with a quieter line under it. */
+.titled { display: grid; gap: .1rem; min-width: 0; overflow-wrap: anywhere }
+.titled small { color: var(--muted-foreground); font-weight: 400 }

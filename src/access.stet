@@ -1,6 +1,24 @@
 // Who may see and do what. Queries and mutations get their rows from these functions, and don't
 // test the user themselves. An export that's only for storekeepers takes `Staff`.
+import calls
 import server/backend { User }
+import ./roles
 import ./state { State, Supply }
 
-pub fn supplies(db: State, _user: User) -> List<(Text, Supply)> { db.supplies.all().to_list() }
+// Someone who is in a department or keeps the store. Only `viewer` can make one, so an export can't
+// skip the check, or ask as someone else.
+pub check Viewer {
+  pub readonly id: Text,
+  pub readonly department_id: Text?,
+  pub readonly keeps_store: Bool,
+}
+
+pub fn viewer(db: State, user: User) -> Viewer {
+  (department_id, keeps_store) = (db.postings.get(user.id), roles.keeps_store(user.role))
+  if department_id is none and not keeps_store { fail calls.forbidden(in_no_department) }
+  Viewer { id: user.id, department_id, keeps_store }
+}
+
+const in_no_department = "You aren't in a department yet. Ask the storekeeper to put you in yours."
+
+pub fn supplies(db: State, _: Viewer) -> List<(Text, Supply)> { db.supplies.all().to_list() }

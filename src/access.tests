@@ -4,6 +4,7 @@ import server/two_worlds
 import ./account { joined, signed_in }
 import ./main { play }
 import ./people { invited }
+import ./departments
 
 // This fails if a user can see or change what's another's, or use what's only for staff. It finds
 // each export by itself, so only what's meant to be shared is listed here.
@@ -25,8 +26,8 @@ test "only staff can tell what a member's email address is" with scenarios {
     _ = worlds.secretly_either(
       owner: admin,
       outsiders: [bo, anonymous()],
-      () => admin.post_call(Server.people.invite("Ann", "ann@example.com", :crew)),
-      () => admin.post_call(Server.people.invite("Ann", "amy@example.com", :crew)),
+      () => admin.post_call(Server.people.invite("Ann", "ann@example.com", :crew, none)),
+      () => admin.post_call(Server.people.invite("Ann", "amy@example.com", :crew, none)),
     )
   })
 }
@@ -40,14 +41,18 @@ const only_for_admins = """
 // This is called for each of two users, on one server. If the test can't make an export work, it
 // prints a line to add here, and a release waits for that.
 fn set_up_users(name: Str) -> Customer {
-  (user, signed_out, admin) = (joined(name), joined("old-{name}"), signed_in("admin"))
+  (signed_out, admin) = (joined("old-{name}"), signed_in("admin"))
+  department_id = admin.send(Server.departments.add("Ward {name}"))
+  (user, _) = invited(name, :crew, department_id)
   expect signed_out.post("/_calls/sign_out", "").status() == 204
   ((clerk, _), (leaver, leaver_id)) =
     (invited("clerk-{name}", :storekeeper), invited("left-{name}", :storekeeper))
   Customer {
     people: [user],
     staff: [copy admin, copy clerk],  // They may see every user's data.
-    staff_only: ["/_calls/people/* /_calls/supplies/* except /_calls/supplies/list"],
+    staff_only: [
+      "/_calls/people/* /_calls/departments/* /_calls/supplies/* except /_calls/supplies/list",
+    ],
     refused: [(signed_out, "/_calls/account/me"), (clerk, only_for_admins)],
     leavers: [(leaver, admin.new_call(Server.people.set_disabled(leaver_id, true)))],
   }

@@ -3,6 +3,7 @@ import calls
 import server/backend { Password, Session, User }
 import ../share/joining { anyone_may_join }
 import ./account_mail
+import ./departments
 import ./roles { Role }
 import ./state { database, State }
 
@@ -10,11 +11,12 @@ pub type UserName = state.Name
 
 pub fn name_of(db: State, user_id: Str) -> Text { db.names.get(user_id) else "" }
 
-pub data Profile { name: Text, keeps_store: Bool, is_admin: Bool }
+pub data Profile { name: Text, department: Text?, keeps_store: Bool, is_admin: Bool }
 
 export query me(user: User, db: State) -> Profile {
   Profile {
     name: name_of(db, user.id),
+    department: db.postings.get(user.id).map(id => departments.name_of(db, id)),
     keeps_store: roles.keeps_store(user.role),
     is_admin: user.role >= Role.admin.rank(),
   }

@@ -1,16 +1,18 @@
-// What staff and admins do to other people's accounts. Each can change those of a lower rank, and
-// admins can also demote or disable each other. Nobody can change their own, so an admin is always
-// left.
+// What storekeepers and admins do to other people's accounts. Each can change those of a lower
+// rank, and admins can also demote or disable each other. Nobody can change their own, so an admin
+// is always left.
 //
 // Nothing here sets a password or an address, since whoever can do that can sign in as anyone, and
 // read what's private to them. People choose their own passwords, by a link that's mailed to them.
+import fields
+import text_search
 import server/backend { After, Staff, Tx }
 import server/members
 import server/password_reset
 import ./account
 import ./account { UserName }
 import ./account_mail
-import ./roles
+import ./departments
 import ./roles { Role }
 import ./state { database, State }
 
@@ -26,38 +28,62 @@ pub fn add_first_admin() {
   )
 }
 
+pub type Standing = active | invited | disabled
+
 pub data Person {
   key id: Text,
   name: Text,
   email: Text,
   role: Role,
-  is_invited: Bool,
-  is_disabled: Bool,
+  standing: Standing,
+  department_id: Text?,
+  department: Text?,
+  is_waiting: Bool,  // They can do nothing until they're put in a department.
   may_change: Bool,
 }
 
+pub Person is fields.Fields
+
+// Those who are waiting come first.
 export query list(staff: Staff) -> List<Person> {
-  database.members().list().items.map(member => Person {
+  everyone =
+    database.members().list().items.map(member => describe(database.state(), staff, member))
+  everyone.sorted_by(person => (not person.is_waiting, text_search.fold(person.name)))
+}
+
+fn describe(db: State, staff: Staff, member: members.Member) -> Person {
+  department_id = db.postings.get(member.id)
+  Person {
     id: member.id,
-    name: account.name_of(database.state(), member.id),
+    name: account.name_of(db, member.id),
     email: member.name,
     role: roles.with_rank(member.role),
-    is_invited: member.invited,
-    is_disabled: member.disabled,
+    standing: if member.disabled { :disabled } else if member.invited { :invited } else { :active },
+    department_id,
+    department: department_id.map(id => departments.name_of(db, id)),
+    is_waiting: department_id is none
+      and not roles.keeps_store(member.role)
+      and not member.disabled,
     may_change: member.role < staff.role
       or (member.role == staff.role and staff.role >= Role.admin.rank() and member.id != staff.id),
-  })
+  }
 }
 
 // Adds a member, and mails them a link. Until they've used it, inviting them again sends a new one.
 // Checking the mail settings needs a port, which a transaction can't use. So this returns `After`,
 // and Invitation's `save` is the transaction.
-export mutation invite(_: Staff, name: UserName, email: Text, role: Role) -> After<Invitation, ()> {
+export mutation invite(
+  _: Staff,
+  name: UserName,
+  email: Text,
+  role: Role,
+  department_id: Text?,
+) -> After<Invitation, ()> {
   account_mail.check_can_send()
-  After(Invitation { name, email, role })
+  After(Invitation { name, email, role, department_id })
 }
 
-data Invitation { name: UserName, email: Text, role: Role }
+data Invitation { name: UserName, email: Text, role: Role, department_id: Text? }
 
 Invitation is backend.Change {
   fn save(self, staff: Staff, edit db: State, edit tx: Tx) {
@@ -65,6 +91,7 @@ Invitation is backend.Change {
     member = password_reset.invite(edit tx, @email, members.as_staff(staff), database)
     members.set_role(edit tx, member.id, @role.rank(), members.as_staff(staff), database)
     db.names.put(member.id, @name)
+    departments.set_posting(edit db, member.id, @department_id)
   }
 }
 
@@ -72,6 +99,7 @@ Invitation is backend.Change {
 export mutation withdraw(staff: Staff, edit db: State, edit tx: Tx, id: Text) {
   members.withdraw_invitation(edit tx, id, members.as_staff(staff), database)
   db.names.remove(id)
+  db.postings.remove(id)
 }
 
 export mutation set_role(staff: Staff, edit _db: State, edit tx: Tx, id: Text, role: Role) {

@@ -13,6 +13,16 @@ pub type Name = Text
 
 pub type Location = Text where it.char_count() <= 60, "Keep the location to 60 characters."
 
+pub data Department { name: Name }
+
+pub data DepartmentIndexes { name: store.Index<Text> }
+
+pub DepartmentIndexes is store.Indexes<Text, Department> {
+  fn add_keys(edit self, _id: Text, department: Department) {
+    @name.add_unique(unicode.name_key(department.name))
+  }
+}
+
 pub data Supply { name: Name, location: Location, packing: Packing, is_retired: Bool = false }
 
 pub data SupplyIndexes { name: store.Index<Text> }
@@ -26,6 +36,8 @@ pub SupplyIndexes is store.Indexes<Text, Supply> {
 pub type State {
   // By user id. Others are shown these, and not email addresses.
   pub names: store.Table<Text, Name> = store.Table(),
+  pub departments: store.Table<Text, Department, store.InMemory, DepartmentIndexes> = store.Table(),
+  pub postings: store.Table<Text, Text> = store.Table(),  // the id of each user's department
   pub supplies: store.Table<Text, Supply, store.InMemory, SupplyIndexes> = store.Table(),
 }
 
@@ -51,13 +63,15 @@ pub State is saved_state.Stored {
   // nothing is saved.
   fn rules(before: State, after: State, edit tx: saved_state.Tx) {
     // A new table won't compile until it's listed here.
-    State { names, supplies } = after
+    State { names, departments, postings, supplies } = after
     keeps_store = roles.keeps_store(tx.role)
 
     only_own_name = names.all_changes(before.names, (member_id, _, _) => member_id == tx.user_id)
     tx.guard_rule("only a storekeeper sets someone else's name", only_own_name or keeps_store)
 
     is_store_untouched = supplies.all_changes(before.supplies, (_, _, _) => false)
+      and departments.all_changes(before.departments, (_, _, _) => false)
+      and postings.all_changes(before.postings, (_, _, _) => false)
     kept_store =
       tx.keeps_rule("only a storekeeper changes the store", is_store_untouched or keeps_store)
     proved require kept_store

@@ -27,4 +27,7 @@ test "only a storekeeper changes the store" {
   expect broken_rule("sam", db => db.supplies.put("gloves", Supply { ..gloves, name: "Mitts" }))
     == ""
   expect broken_rule("ann", db => db.supplies.remove("gloves")).contains("changes the store")
+  expect broken_rule("ann", db => db.postings.put("ann", "lab")).contains("changes the store")
+  expect broken_rule("ann", db => db.departments.put("lab", Department { name: "Lab" }))
+    .contains("changes the store")
 }

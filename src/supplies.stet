@@ -30,7 +30,7 @@ fn Listing.new(id: Str, supply: Supply) -> Listing {
 }
 
 export query list(user: User, db: State) -> List<Listing> {
-  listings = access.supplies(db, user).map(((id, supply)) => Listing(id, supply))
+  listings = access.supplies(db, access.viewer(db, user)).map(((id, supply)) => Listing(id, supply))
   listings.sorted_by(listing => text_search.fold(listing.name))
 }
 

@@ -1,0 +1,61 @@
+// The ship's departments, and who works in each.
+import calls { Edit }
+import text_search
+import unicode
+import server/backend { Staff, Tx }
+import ./state { Name, State }
+
+pub type DepartmentName = Name
+
+pub data Listing { key id: Text, name: DepartmentName }
+
+pub fn name_of(db: State, id: Str) -> Text {
+  db.departments.get(id)?.name else panic("a department is never removed")
+}
+
+export query list(_: Staff, db: State) -> List<Listing> {
+  listings = db.departments.all().map(row => Listing { id: row.key(), name: row.value().name })
+  listings.sorted_by(listing => text_search.fold(listing.name))
+}
+
+export mutation add(_: Staff, edit db: State, edit tx: Tx, name: DepartmentName) -> Text {
+  id = tx.new_id()
+  check_name_is_free(db, id, name)
+  db.departments.insert(id, state.Department { name })
+  id
+}
+
+export mutation rename(
+  _: Staff,
+  edit db: State,
+  id: Text,
+  change: Edit<DepartmentName>,
+) -> DepartmentName {
+  saved = db.departments.get(id) else fail calls.not_found("There's no such department.")
+  name = change.over(saved.name)
+  check_name_is_free(db, id, name)
+  db.departments.put(id, state.Department { name })
+  name
+}
+
+fn check_name_is_free(db: State, id: Str, name: Str) {
+  (holder, _) = db.departments.find(it => it.name, unicode.name_key(name)) else return
+  if holder != id {
+    fail calls.invalid("There's already a department with that name.")
+  }
+}
+
+// Puts someone in a department, or with none takes them out of theirs.
+export mutation post(_: Staff, edit db: State, user_id: Text, department_id: Text?) {
+  if not db.names.has(user_id) {
+    fail calls.not_found("That person's account has been removed.")
+  }
+
+  set_posting(edit db, user_id, department_id)
+}
+
+pub fn set_posting(edit db: State, user_id: Str, department_id: Text?) {
+  id = department_id else return db.postings.remove(user_id)
+  if not db.departments.has(id) { fail calls.not_found("There's no such department.") }
+  db.postings.put(user_id, id)
+}
