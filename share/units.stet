@@ -27,3 +27,30 @@ pub fn Packing.pieces_in(self, unit: Unit) -> Int {
 pub fn Packing.text(self) -> Text {
   "{Unit.piece.counted(@pieces_per_box)} to a box, {Unit.box.counted(@boxes_per_carton)} to a carton"
 }
+
+pub type Count = Int where 1 <= it <= 100_000, "Enter a whole number from 1 to 100,000."
+
+// An amount as someone wrote it, such as 10 cartons.
+pub data Quantity { count: Count, unit: Unit }
+
+pub fn Quantity.text(self) -> Text { @unit.counted(@count) }
+
+// The most is the largest count of the largest cartons.
+pub type Pieces = Int where 1 <= it <= 10_000_000_000_000
+
+pub fn Packing.pieces(self, quantity: Quantity) -> Pieces {
+  claim result == match quantity.unit {
+    :piece => quantity.count
+    :box => quantity.count * @pieces_per_box
+    :carton => quantity.count * (@pieces_per_box * @boxes_per_carton)
+  }
+
+  quantity.count * @pieces_in(quantity.unit)
+}
+
+// Writes an amount in the largest unit that it's a whole number of. It's none if that number is too
+// large to order.
+pub fn Packing.simplest(self, pieces: Pieces) -> Quantity? {
+  unit = Unit.all.last_where(it => pieces % @pieces_in(it) == 0) else :piece
+  Quantity { count: try Count.of(pieces / @pieces_in(unit)), unit }
+}

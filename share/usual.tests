@@ -1,0 +1,61 @@
+import ./units { Count }
+
+const gloves = Packing { pieces_per_box: 100, boxes_per_carton: 10 }
+
+fn after_filling(amounts: [Int]) -> Recent {
+  var recent = Recent {}
+  for i, pieces in amounts {
+    recent = recent.adding(Fill { order_id: "{i}", at: Moment.epoch(), pieces })
+  }
+
+  recent
+}
+
+fn suggested(amounts: [Int], count: Count, unit: Unit, packing: Packing = gloves) -> Text {
+  after_filling(amounts).suggestion(packing, Quantity { count, unit })?.text() else "nothing"
+}
+
+test "the limit is four times the median, and not the mean, the middle fill or the latest" {
+  recent = after_filling([30, 9_000, 5, 10, 20])
+  expect recent.usual() == 20
+  expect not recent.is_over_limit(80) and recent.is_over_limit(81)
+}
+
+test "nothing is over the limit until five orders have been filled" {
+  expect not after_filling(List.filled(each(0..5), 1)).is_over_limit(1_000_000)
+}
+
+test "a sixth fill pushes out the oldest" {
+  expect after_filling([1, 1, 1, 50, 50]).usual() == 1
+  expect after_filling([1, 1, 1, 50, 50, 50]).usual() == 50
+}
+
+test "with an even number of fills, the usual amount is the lower middle one" {
+  expect after_filling([40, 10, 30, 20]).usual() == 20
+}
+
+test "the suggested unit is the one that brings the number near the usual amount" {
+  expect suggested([12], 10, :carton) == "10 pieces"
+  expect suggested([800], 10, :carton) == "10 boxes"
+  expect suggested([200], 2, :piece) == "2 boxes"
+  expect suggested([3_000], 2, :box) == "2 cartons"
+}
+
+test "nothing is suggested without a history, for a usual amount, or if no unit would fit" {
+  expect suggested([], 10, :carton) == "nothing"
+  expect suggested([200], each(50, 800), :piece) == "nothing"
+  expect suggested([200], 10, :carton) == "nothing"
+}
+
+test "of two units that fit, the nearer is suggested, and in a tie the smaller" {
+  pairs = Packing { pieces_per_box: 2, boxes_per_carton: 50 }
+  expect suggested([19], 10, :carton, pairs) == "10 boxes"
+  expect suggested([11], 10, :carton, pairs) == "10 pieces"
+  singles = Packing { pieces_per_box: 1, boxes_per_carton: 50 }
+  expect suggested([10], 10, :carton, singles) == "10 pieces"
+}
+
+test "an amount is written in the largest unit that fits it exactly" {
+  texts = [2_000, 2_100, 2_101, 100].map(pieces => gloves.simplest(pieces)?.text() else "")
+  expect texts == ["2 cartons", "21 boxes", "2,101 pieces", "1 box"]
+}
