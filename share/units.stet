@@ -54,3 +54,28 @@ pub fn Packing.simplest(self, pieces: Pieces) -> Quantity? {
   unit = Unit.all.last_where(it => pieces % @pieces_in(it) == 0) else :piece
   Quantity { count: try Count.of(pieces / @pieces_in(unit)), unit }
 }
+
+pub type PackCount = Int where 0 <= it <= 100_000_000, "Enter a whole number from 0 to 100,000,000."
+
+// Real goods, as on a shelf or a trolley: unopened cartons, unopened boxes that aren't in one of
+// those, and loose pieces.
+pub data Packs { cartons: PackCount = 0, boxes: PackCount = 0, pieces: PackCount = 0 }
+
+pub fn Packing.total(self, packs: Packs) -> Int {
+  claim result
+    == packs.cartons * (@pieces_per_box * @boxes_per_carton) + packs.boxes * @pieces_per_box + packs.pieces
+
+  packs.cartons * @pieces_in(:carton) + packs.boxes * @pieces_in(:box) + packs.pieces
+}
+
+// The units of which there are any, largest first.
+pub fn Packs.parts(self) -> List<(Unit, Int)> {
+  counts: List<(Unit, Int)> = [(:carton, @cartons), (:box, @boxes), (:piece, @pieces)]
+  counts.filter(((_, count)) => count > 0)
+}
+
+// As in "1 carton + 20 pieces".
+pub fn Packs.text(self) -> Text {
+  parts = @parts().map(((unit, count)) => unit.counted(count))
+  if parts.is_empty() { "None" } else { parts.join(" + ") }
+}

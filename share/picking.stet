@@ -1,0 +1,57 @@
+// How an amount is taken from the shelf, in unopened packs where possible.
+import ./units { Packing, Packs }
+
+// `packs` is what's handed over. To get those, the storekeeper may first have to open one more
+// carton, one more box, or both.
+pub data Pick { packs: Packs, opens_carton: Bool, opens_box: Bool }
+
+// Returns the pick, and what it leaves on the shelf.
+pub fn pick(packing: Packing, shelf: Packs, wanted: Int) -> (Pick, Packs) {
+  proved require 0 <= wanted <= packing.total(shelf)
+  spec per_box = packing.pieces_per_box
+  spec per_carton = packing.pieces_per_box * packing.boxes_per_carton
+
+  // They get just what's wanted, and nothing is made or lost.
+  claim packing.total(result.0.packs) == wanted
+  claim packing.total(result.1) == packing.total(shelf) - wanted
+
+  // They don't get a carton's worth in smaller packs while an unopened carton is there, or a box's
+  // worth of loose pieces while there's an unopened box.
+  claim result.0.packs.cartons == shelf.cartons
+    or result.0.packs.boxes * per_box + result.0.packs.pieces < per_carton
+  claim result.0.packs.pieces < per_box or (result.1.cartons == 0 and result.1.boxes == 0)
+
+  // A pack is opened only if what's already out of such packs isn't enough.
+  claim result.0.opens_box == (result.0.packs.pieces > shelf.pieces)
+  claim result.0.opens_carton == (result.0.packs.boxes + one_if(result.0.opens_box) > shelf.boxes)
+  claim result.1.cartons == shelf.cartons - result.0.packs.cartons - one_if(result.0.opens_carton)
+
+  cartons = min(shelf.cartons, wanted / packing.pieces_in(:carton))
+  after_cartons = wanted - cartons * packing.pieces_in(:carton)
+  sealed_boxes = shelf.boxes + (shelf.cartons - cartons) * packing.boxes_per_carton
+  boxes = min(sealed_boxes, after_cartons / packing.pieces_per_box)
+  pieces = after_cartons - boxes * packing.pieces_per_box
+
+  opens_box = pieces > shelf.pieces
+  boxes_used = boxes + one_if(opens_box)
+  opens_carton = boxes_used > shelf.boxes
+  left = Packs {
+    cartons: shelf.cartons - cartons - one_if(opens_carton),
+    boxes: shelf.boxes + (if opens_carton { packing.boxes_per_carton } else { 0 }) - boxes_used,
+    pieces: shelf.pieces + (if opens_box { packing.pieces_per_box } else { 0 }) - pieces,
+  }
+
+  (Pick { packs: Packs { cartons, boxes, pieces }, opens_carton, opens_box }, left)
+}
+
+fn one_if(condition: Bool) -> Int {
+  if condition { 1 } else { 0 }
+}
+
+// What the storekeeper has to open, as a sentence, or "" if nothing.
+pub table Pick.opening(self) -> Str {
+  Pick { opens_carton: true, opens_box: true, .. } => "Open a carton, and one of its boxes."
+  Pick { opens_carton: true, .. } => "Open a carton."
+  Pick { opens_box: true, .. }    => "Open a box."
+  else                            => ""
+}
