@@ -63,7 +63,9 @@ pub data Packs { cartons: PackCount = 0, boxes: PackCount = 0, pieces: PackCount
 
 pub fn Packing.total(self, packs: Packs) -> Int {
   claim result
-    == packs.cartons * (@pieces_per_box * @boxes_per_carton) + packs.boxes * @pieces_per_box + packs.pieces
+    == packs.cartons * (@pieces_per_box * @boxes_per_carton)
+      + packs.boxes * @pieces_per_box
+      + packs.pieces
 
   packs.cartons * @pieces_in(:carton) + packs.boxes * @pieces_in(:box) + packs.pieces
 }

@@ -22,3 +22,7 @@ pub fn viewer(db: State, user: User) -> Viewer {
 const in_no_department = "You aren't in a department yet. Ask the storekeeper to put you in yours."
 
 pub fn supplies(db: State, _: Viewer) -> List<(Text, Supply)> { db.supplies.all().to_list() }
+
+pub fn supply(db: State, id: Str) -> Supply {
+  db.supplies.get(id) else fail calls.not_found("There's no such supply.")
+}

@@ -7,6 +7,7 @@ import ./departments
 import ./people
 import ./reset
 import ./state { database }
+import ./stock
 import ./supplies
 
 // To keep one user from filling the server, add `calls_per_tenant` (`stet doc OVERLOAD`).
@@ -20,9 +21,10 @@ pub fn config() -> http.Config {
 pub fn add(edit router: backend.Router) {
   account.add_routes(edit router)
   departments.add_routes(edit router)
-  supplies.add_routes(edit router)
   people.add_routes(edit router)
   reset.add_routes(edit router)
+  stock.add_routes(edit router)
+  supplies.add_routes(edit router)
   backend.add_sign_out(edit router, database)
   router.background(() => account_mail.send_codes(database))
   router.background(() => account_mail.send_links(database))

@@ -4,7 +4,7 @@ import unicode
 import server/members
 import server/saved_state
 import server/store
-import ../share/units { Packing }
+import ../share/units { Packing, Packs }
 import ./roles { Role }
 
 // A form shows the message that follows each `where`.
@@ -23,7 +23,13 @@ pub DepartmentIndexes is store.Indexes<Text, Department> {
   }
 }
 
-pub data Supply { name: Name, location: Location, packing: Packing, is_retired: Bool = false }
+pub data Supply {
+  name: Name,
+  location: Location,
+  packing: Packing,
+  stock: Packs = Packs {},
+  is_retired: Bool = false,
+}
 
 pub data SupplyIndexes { name: store.Index<Text> }
 

@@ -2,6 +2,7 @@ import test_tabs { css }
 import server/scenarios
 import ./account { joined, signed_in }
 import ./main { play }
+import ./stock
 
 with scenarios
 
@@ -21,7 +22,25 @@ test "the storekeeper lists a supply, after a mistake in its pack size" with tes
     tab.type("Pieces per box", "50")
     expect tab.is_visible("So a carton holds 1,200 pieces.")
     tab.click("Add")
-    expect tab.texts(css("tbody td")) == ["Gauze", "Rack B", "50", "24"]
+    expect tab.is_visible("50 pieces to a box, 24 boxes to a carton · Rack B")
+    tab.click("Supplies")
+    expect tab.texts(css("tbody td")) == ["Gauze", "Rack B", "50", "24", "None"]
+  })
+}
+
+test "the storekeeper corrects a supply, and retires it" with test_tabs {
+  play(() => {
+    admin = signed_in("admin")
+    id = admin.send(Server.supplies.add(gloves))
+    admin.send(Server.stock.receive(id, 2, none, 30))
+    tab = admin.open_tab("/supplies/{id}")
+    tab.click("Edit")
+    tab.type("Pieces per box", "200")
+    tab.click("Save")
+    tab.click("Retire")
+    tab.click("Supplies")
+    expect tab.texts(css("tbody td"))
+      == ["Gloves Retired", "", "200", "10", "2 cartons + 30 pieces"]
   })
 }
 

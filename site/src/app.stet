@@ -4,10 +4,11 @@ import calls { CallError }
 import site
 import ./layout { Layout }
 import ./account_screen
-import ./supplies_screen
 import ./people_screen
 import ./reset_screens
 import ./sign_in { SignInForm }
+import ./supplies_screen
+import ./supply_screen
 
 // The page's settings, which are all at their defaults.
 const config = site.Config {}

@@ -2,7 +2,7 @@
 import icons { Icon }
 import extra/data_table { DataTable }
 import ../../src/account
-import ../../src/supplies
+import ../../src/supplies { Listing }
 import ./layout { Shell }
 import ./supply_forms { NewSupplyDialog }
 
@@ -14,6 +14,7 @@ view SuppliesScreen() at "/" in Shell {
     data_table.column("location", "Location"),
     data_table.column("packing.pieces_per_box", "Pieces per box"),
     data_table.column("packing.boxes_per_carton", "Boxes per carton"),
+    data_table.column("in_stock", "In stock"),
   ]
   live table = data_table.table(@listings, listing => listing.id, @columns)
   var is_adding = false
@@ -31,6 +32,27 @@ view SuppliesScreen() at "/" in Shell {
     table={@table}
     label="Supplies"
     empty="The storekeeper hasn't listed any supplies yet."
-  />
+  >
+    view cell(listing, field) {
+      match field {
+        "name" => <SupplyName listing={listing} is_link={@me.keeps_store}/>
+        "in_stock" => if listing.in_stock == 0 {
+          <span class.danger={not listing.is_retired}>"None"</span>
+        } else {
+          {listing.stock.text()}
+        }
+        else => "{@table.cell_text(listing, field)}"
+      }
+    }
+  </DataTable>
   if @is_adding { <NewSupplyDialog on.close={@is_adding = false}/> }
+}
+
+view SupplyName(listing: Listing, is_link: Bool) {
+  if is_link {
+    <a class="row-link" href="/supplies/{listing.id}">{listing.name}</a>
+  } else {
+    <strong>{listing.name}</strong>
+  }
+  if listing.is_retired { " " <span class="badge">"Retired"</span> }
 }

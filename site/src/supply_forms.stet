@@ -1,7 +1,7 @@
 // The storekeeper's forms for a supply's name and pack sizes.
 import editing { Draft }
+import router
 import widgets/dialog
-import widgets/toasts
 import ../../share/units { Packing, Unit }
 import ../../src/supplies { Details }
 import ./layout { Field }
@@ -15,15 +15,36 @@ pub view NewSupplyDialog(on.close) {
       edits={edit @draft}
       key={1}
       on.submit={
-        _ = await Server.supplies.add(form)
-        toasts.show("The supply has been added.", kind: :success)
-        await on.close()
+        id = await Server.supplies.add(form)
+        router.push("/supplies/{id}")
       }
     >
       <SupplyFields draft={edit @draft}/>
       <footer>
         <button type="button" on.click={on.close()}>"Cancel"</button>
         <button class="primary">"Add"</button>
+      </footer>
+    </form>
+  </dialog.Dialog>
+}
+
+pub view SupplyEditor(id: Text, details: Details, on.close) {
+  var draft = Draft.of(details)
+
+  <dialog.Dialog aria-label="Edit the supply" on.close={on.close()}>
+    <h2>"Edit the supply"</h2>
+    <form
+      edits={edit @draft}
+      key={id}
+      on.submit={
+        await Server.supplies.update(id, form)
+        await on.close()
+      }
+    >
+      <SupplyFields draft={edit @draft}/>
+      <footer>
+        <button type="button" on.click={on.close()}>"Cancel"</button>
+        <button class="primary">"Save"</button>
       </footer>
     </form>
   </dialog.Dialog>
