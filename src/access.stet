@@ -2,6 +2,8 @@
 // test the user themselves. An export that's only for storekeepers takes `Staff`.
 import calls
 import server/backend { User }
+import server/private_rows { Private }
+import ./order { Filed, Order }
 import ./roles
 import ./state { State, Supply }
 
@@ -21,8 +23,31 @@ pub fn viewer(db: State, user: User) -> Viewer {
 
 const in_no_department = "You aren't in a department yet. Ask the storekeeper to put you in yours."
 
+pub fn own_department(who: Viewer) -> Text {
+  who.department_id else fail calls.forbidden(in_no_department)
+}
+
+// ## Supplies
+
 pub fn supplies(db: State, _: Viewer) -> List<(Text, Supply)> { db.supplies.all().to_list() }
 
 pub fn supply(db: State, id: Str) -> Supply {
   db.supplies.get(id) else fail calls.not_found("There's no such supply.")
+}
+
+// ## Orders
+
+// This is the only way for an export to look inside a saved order.
+pub fn open(who: Viewer, id: Str, row: Private<Order>) -> Filed? {
+  claim (result is not none) == (who.keeps_store or who.department_id == row.owner)
+
+  reads_for = if who.keeps_store { row.owner } else { try who.department_id }
+  saved = try row.read(private_rows.read_as(reads_for))
+  Filed { id, department_id: row.owner, order: saved }
+}
+
+// Another department's order gets the same answer as one that doesn't exist.
+pub fn order(db: State, who: Viewer, id: Str) -> Filed {
+  if db.orders.get(id) is some(row) and open(who, id, row) is some(filed) { return filed }
+  fail calls.not_found("There's no such order.")
 }

@@ -1,10 +1,14 @@
+import calls { Seen }
 import server/access_test { Customer }
 import server/scenarios { anonymous }
 import server/two_worlds
+import ../share/units { Quantity }
 import ./account { joined, signed_in }
 import ./main { play }
 import ./people { invited }
+import ./supplies { Details, gloves }
 import ./departments
+import ./ordering
 
 // This fails if a user can see or change what's another's, or use what's only for staff. It finds
 // each export by itself, so only what's meant to be shared is listed here.
@@ -14,6 +18,7 @@ test "each route keeps users apart" with scenarios {
     :shared("/_calls/account/join"),
     :shared("/_calls/reset/*"),
     :shared("/_calls/supplies/list"),
+    :shared_input("/_calls/ordering/place", "supply_id"),
   ])
 }
 
@@ -44,6 +49,10 @@ fn set_up_users(name: Str) -> Customer {
   (signed_out, admin) = (joined("old-{name}"), signed_in("admin"))
   department_id = admin.send(Server.departments.add("Ward {name}"))
   (user, _) = invited(name, :crew, department_id)
+  supply_id = admin.send(Server.supplies.add(Details { ..gloves, name: "Gloves {name.size}" }))
+  packing = admin.send(Server.supplies.one(supply_id)).listing.packing
+  one_box = Quantity { count: 1, unit: :box }
+  _ = user.send(Server.ordering.place(supply_id, Seen.of(packing), one_box, "For {name}"))
   expect signed_out.post("/_calls/sign_out", "").status() == 204
   ((clerk, _), (leaver, leaver_id)) =
     (invited("clerk-{name}", :storekeeper), invited("left-{name}", :storekeeper))

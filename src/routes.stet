@@ -4,6 +4,8 @@ import server/http
 import ./account
 import ./account_mail
 import ./departments
+import ./ordering
+import ./orders
 import ./people
 import ./reset
 import ./state { database }
@@ -21,6 +23,8 @@ pub fn config() -> http.Config {
 pub fn add(edit router: backend.Router) {
   account.add_routes(edit router)
   departments.add_routes(edit router)
+  ordering.add_routes(edit router)
+  orders.add_routes(edit router)
   people.add_routes(edit router)
   reset.add_routes(edit router)
   stock.add_routes(edit router)

@@ -2,10 +2,13 @@
 // the reply is sent.
 import unicode
 import server/members
+import server/private_rows { Private }
 import server/saved_state
 import server/store
 import ../share/units { Packing, Packs }
+import ./order { Order }
 import ./roles { Role }
+import ./rules
 
 // A form shows the message that follows each `where`.
 pub type Name = Text
@@ -39,12 +42,21 @@ pub SupplyIndexes is store.Indexes<Text, Supply> {
   }
 }
 
+pub data OrderIndexes { department: store.Index<Text> }
+
+pub OrderIndexes is store.Indexes<Text, Private<Order>> {
+  fn add_keys(edit self, _id: Text, row: Private<Order>) { @department.add(row.owner) }
+}
+
 pub type State {
   // By user id. Others are shown these, and not email addresses.
   pub names: store.Table<Text, Name> = store.Table(),
   pub departments: store.Table<Text, Department, store.InMemory, DepartmentIndexes> = store.Table(),
   pub postings: store.Table<Text, Text> = store.Table(),  // the id of each user's department
   pub supplies: store.Table<Text, Supply, store.InMemory, SupplyIndexes> = store.Table(),
+
+  // Each order is owned by its department. Its remarks may mention a patient.
+  pub orders: store.Table<Text, Private<Order>, store.InMemory, OrderIndexes> = store.Table(),
 }
 
 pub State is store.Tables
@@ -69,17 +81,30 @@ pub State is saved_state.Stored {
   // nothing is saved.
   fn rules(before: State, after: State, edit tx: saved_state.Tx) {
     // A new table won't compile until it's listed here.
-    State { names, departments, postings, supplies } = after
-    keeps_store = roles.keeps_store(tx.role)
+    State { names, departments: _, postings: _, supplies: _, orders: _ } = after
 
     only_own_name = names.all_changes(before.names, (member_id, _, _) => member_id == tx.user_id)
-    tx.guard_rule("only a storekeeper sets someone else's name", only_own_name or keeps_store)
+    tx.guard_rule(
+      "only a storekeeper sets someone else's name",
+      only_own_name or roles.keeps_store(tx.role),
+    )
 
-    is_store_untouched = supplies.all_changes(before.supplies, (_, _, _) => false)
-      and departments.all_changes(before.departments, (_, _, _) => false)
-      and postings.all_changes(before.postings, (_, _, _) => false)
-    kept_store =
-      tx.keeps_rule("only a storekeeper changes the store", is_store_untouched or keeps_store)
-    proved require kept_store
+    store_is_theirs = tx.keeps_rule(
+      "only a storekeeper changes the store",
+      rules.store_is_the_storekeepers(before, after, tx),
+    )
+    proved require store_is_theirs
+
+    orders_last = tx.keeps_rule(
+      "an order is never deleted or made into another",
+      rules.orders_last(before, after),
+    )
+    proved require orders_last
+
+    orders_are_signed = tx.keeps_rule(
+      "people order in their own name, for their own department",
+      rules.orders_are_signed(before, after, tx),
+    )
+    proved require orders_are_signed
   }
 }

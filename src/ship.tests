@@ -1,0 +1,47 @@
+// A ship for scenes to start from, and the calls that its people make.
+import calls { ExportCall, Seen }
+import server/scenarios { TestClient }
+import ../share/units { Count, Quantity, Unit }
+import ./departments
+import ./ordering
+import ./orders { Card }
+import ./people { invited }
+import ./stock
+import ./supplies
+
+// Sam keeps the store, Ann and Bo work on the ward, and Lee works in the lab. Gloves come 100 to a
+// box and 10 boxes to a carton, and there are 50 cartons.
+pub type Ship {
+  pub sam: TestClient,
+  pub ann: TestClient,
+  pub bo: TestClient,
+  pub lee: TestClient,
+  pub ward: Text,
+  pub lab: Text,
+  pub gloves: Text,
+}
+
+pub fn Ship.new() -> Ship {
+  (sam, _) = invited("Sam", :storekeeper)
+  (ward, lab) = (sam.send(Server.departments.add("Ward")), sam.send(Server.departments.add("Lab")))
+  gloves = sam.send(Server.supplies.add(supplies.gloves))
+  sam.send(Server.stock.receive(gloves, 50, none, none))
+  ((ann, _), (bo, _)) = (invited("Ann", :crew, ward), invited("Bo", :crew, ward))
+  Ship { sam, ann, bo, lee: invited("Lee", :crew, lab).0, ward, lab, gloves }
+}
+
+// Orders gloves, or else the supply that's given, and returns the order's id.
+pub fn Ship.order(
+  self,
+  who: TestClient,
+  count: Count,
+  unit: Unit,
+  supply_id: Text? = none,
+  remark: Str = "",
+) -> Text {
+  id = supply_id else @gloves
+  packing = @sam.send(Server.supplies.one(id)).listing.packing
+  who.send(Server.ordering.place(id, Seen.of(packing), Quantity { count, unit }, remark))
+}
+
+pub fn Ship.card(self, id: Str) -> Card { @sam.send(Server.orders.one(id)) }
