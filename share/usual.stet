@@ -1,5 +1,6 @@
 // What a department usually takes of one supply, and how a new order compares. The page asks as
 // someone types, and the server asks again to decide.
+import json { Json }
 import ./units { Packing, Pieces, Quantity, Unit }
 
 pub const fills_compared = 5
@@ -10,6 +11,9 @@ pub data Fill { key order_id: Text, at: Moment, pieces: Pieces }
 
 // The last few filled orders, oldest first.
 pub data Recent { fills: List<Fill> = [] } where fills.size <= fills_compared
+
+// The page is sent the whole row.
+pub Recent is Json
 
 pub fn Recent.adding(self, fill: Fill) -> Recent {
   // The new fill goes last, and only the oldest of five makes way for it.

@@ -3,7 +3,8 @@
 import calls
 import server/backend { User }
 import server/private_rows { Private }
-import ./order { Filed, Order }
+import ../share/usual { Recent }
+import ./order { Filed, Order, Stage }
 import ./roles
 import ./state { State, Supply }
 
@@ -37,17 +38,54 @@ pub fn supply(db: State, id: Str) -> Supply {
 
 // ## Orders
 
+fn recent_fills(db: State, department_id: Str, supply_id: Str) -> Recent {
+  db.recent_fills.get((department_id, supply_id)) else Recent {}
+}
+
+// What the viewer's own department has lately taken of a supply.
+pub fn own_recent_fills(db: State, who: Viewer, supply_id: Str) -> Recent {
+  recent_fills(db, own_department(who), supply_id)
+}
+
 // This is the only way for an export to look inside a saved order.
-pub fn open(who: Viewer, id: Str, row: Private<Order>) -> Filed? {
+pub fn open(db: State, who: Viewer, id: Str, row: Private<Order>) -> Filed? {
   claim (result is not none) == (who.keeps_store or who.department_id == row.owner)
 
   reads_for = if who.keeps_store { row.owner } else { try who.department_id }
   saved = try row.read(private_rows.read_as(reads_for))
-  Filed { id, department_id: row.owner, order: saved }
+  Filed {
+    id,
+    department_id: row.owner,
+    order: saved,
+    recent: recent_fills(db, row.owner, saved.supply_id),
+  }
 }
 
 // Another department's order gets the same answer as one that doesn't exist.
 pub fn order(db: State, who: Viewer, id: Str) -> Filed {
-  if db.orders.get(id) is some(row) and open(who, id, row) is some(filed) { return filed }
+  if db.orders.get(id) is some(row) and open(db, who, id, row) is some(filed) { return filed }
   fail calls.not_found("There's no such order.")
+}
+
+pub type Action = fill | turn_down
+
+// Returns why the viewer can't do this to the order, or none if they can. The screens ask this too,
+// so they offer only what the server would allow.
+pub fn refusal(who: Viewer, filed: Filed, action: Action) -> Str? {
+  if not who.keeps_store { return "Only the storekeeper can do that." }
+  stage_refusal(filed.stage(), action)
+}
+
+// The first row that matches wins.
+table stage_refusal(stage: Stage, action: Action) -> Str? {
+  :filled      | _     => "That order has already been filled."
+  :turned_down | _     => "The storekeeper has turned that order down."
+  :held        | :fill => "That order is held until a colleague confirms it."
+  _            | _     => none
+}
+
+pub fn order_for(db: State, who: Viewer, id: Str, action: Action) -> Filed {
+  filed = order(db, who, id)
+  if refusal(who, filed, action) is some(reason) { fail calls.forbidden(reason) }
+  filed
 }

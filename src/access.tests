@@ -1,6 +1,6 @@
 import calls { Seen }
 import server/access_test { Customer }
-import server/scenarios { anonymous }
+import server/scenarios { TestClient, anonymous }
 import server/two_worlds
 import ../share/units { Quantity }
 import ./account { joined, signed_in }
@@ -9,6 +9,9 @@ import ./people { invited }
 import ./supplies { Details, gloves }
 import ./departments
 import ./ordering
+import ./stock
+import ./filling
+import ./orders
 
 // This fails if a user can see or change what's another's, or use what's only for staff. It finds
 // each export by itself, so only what's meant to be shared is listed here.
@@ -49,20 +52,31 @@ fn set_up_users(name: Str) -> Customer {
   (signed_out, admin) = (joined("old-{name}"), signed_in("admin"))
   department_id = admin.send(Server.departments.add("Ward {name}"))
   (user, _) = invited(name, :crew, department_id)
-  supply_id = admin.send(Server.supplies.add(Details { ..gloves, name: "Gloves {name.size}" }))
-  packing = admin.send(Server.supplies.one(supply_id)).listing.packing
-  one_box = Quantity { count: 1, unit: :box }
-  _ = user.send(Server.ordering.place(supply_id, Seen.of(packing), one_box, "For {name}"))
   expect signed_out.post("/_calls/sign_out", "").status() == 204
   ((clerk, _), (leaver, leaver_id)) =
     (invited("clerk-{name}", :storekeeper), invited("left-{name}", :storekeeper))
+  use_store(admin, user, name)
   Customer {
     people: [user],
     staff: [copy admin, copy clerk],  // They may see every user's data.
     staff_only: [
-      "/_calls/people/* /_calls/departments/* /_calls/stock/* /_calls/supplies/* except /_calls/supplies/list",
+      "/_calls/people/* /_calls/departments/* /_calls/stock/* /_calls/filling/* /_calls/supplies/* except /_calls/supplies/list",
     ],
     refused: [(signed_out, "/_calls/account/me"), (clerk, only_for_admins)],
     leavers: [(leaver, admin.new_call(Server.people.set_disabled(leaver_id, true)))],
   }
+}
+
+// Takes orders through each step, since the test can't make up a Seen that's accepted.
+fn use_store(admin: TestClient, user: TestClient, name: Str) {
+  supply_id = admin.send(Server.supplies.add(Details { ..gloves, name: "Gloves {name.size}" }))
+  admin.send(Server.stock.receive(supply_id, 9, none, none))
+  packing = admin.send(Server.supplies.one(supply_id)).listing.packing
+  one_box = Quantity { count: 1, unit: :box }
+  placing = Server.ordering.place(supply_id, Seen.of(packing), one_box, "For {name}")
+  ids = List.filled_by(3, _ => user.send(placing))
+  terms = ids.map(id => user.send(Server.orders.one(id)).terms)
+  ticket = admin.send(Server.filling.ticket(ids[0])) else panic("there's stock")
+  admin.send(Server.filling.fill(Seen.of(ticket)))
+  admin.send(Server.filling.turn_down(Seen.of(terms[1]), "Not for {name}"))
 }

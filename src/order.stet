@@ -1,11 +1,15 @@
-// One order, and the steps that it can take. Who may take them is in access.stet.
-import ../share/units { Packing, Pieces, Quantity }
+// One order, and where it stands. Who may do what to it is in access.stet.
+import ../share/units { Packing, Packs, Pieces, Quantity }
+import ../share/usual { Recent }
 
 pub type Remark = Text where it.char_count() <= 300, "Keep it to 300 characters."
 
-pub type Step = placed(Quantity)
+pub type Step = placed(Quantity) | filled(Packs) | turned_down
 
 pub data Event { step: Step, user_id: Text, at: Moment, remark: Remark = "" }
+
+// A filled order has the packs that were sent.
+pub type Outcome = filled(Packs) | turned_down
 
 pub data Order {
   supply_id: Text,
@@ -13,10 +17,24 @@ pub data Order {
   quantity: Quantity,
   placed_by: Text,
   placed_at: Moment,
-  trail: List<Event>,  // oldest first
+  was_over_limit: Bool,      // when the quantity was set
+  outcome: Outcome? = none,  // none while it's open
+  trail: List<Event>,        // oldest first
 }
 
 pub fn Order.pieces(self) -> Pieces { @packing.pieces(@quantity) }
 
-// An order with what it's filed under.
-pub data Filed { id: Text, department_id: Text, order: Order }
+// An order with what it's filed under, and its department's latest fills of the same supply.
+pub data Filed { id: Text, department_id: Text, order: Order, recent: Recent }
+
+pub type Stage = held | ready | filled | turned_down
+
+// This isn't saved, since filling one order can put another over the limit.
+pub fn Filed.stage(self) -> Stage {
+  match @order.outcome {
+    some(:filled(_)) => :filled
+    some(:turned_down) => :turned_down
+    none if @order.was_over_limit or @recent.is_over_limit(@order.pieces()) => :held
+    none => :ready
+  }
+}

@@ -18,7 +18,8 @@ export mutation place(
   quantity: Quantity,
   remark: Remark,
 ) -> Text {
-  department_id = access.own_department(access.viewer(db, user))
+  viewer = access.viewer(db, user)
+  department_id = access.own_department(viewer)
   supply = access.supply(db, supply_id)
   if supply.is_retired {
     fail calls.invalid("The store no longer carries {supply.name}.")
@@ -29,12 +30,14 @@ export mutation place(
     "Its pack sizes have just changed. Check the amount, and order again.",
   )
 
+  recent = access.own_recent_fills(db, viewer, supply_id)
   placed = Order {
     supply_id,
     packing: supply.packing,
     quantity,
     placed_by: user.id,
     placed_at: tx.now,
+    was_over_limit: recent.is_over_limit(supply.packing.pieces(quantity)),
     trail: [Event { step: :placed(quantity), user_id: user.id, at: tx.now, remark }],
   }
 

@@ -4,6 +4,7 @@ import server/http
 import ./account
 import ./account_mail
 import ./departments
+import ./filling
 import ./ordering
 import ./orders
 import ./people
@@ -23,6 +24,7 @@ pub fn config() -> http.Config {
 pub fn add(edit router: backend.Router) {
   account.add_routes(edit router)
   departments.add_routes(edit router)
+  filling.add_routes(edit router)
   ordering.add_routes(edit router)
   orders.add_routes(edit router)
   people.add_routes(edit router)

@@ -3,6 +3,7 @@
 // can't change both.
 import server/private_rows { Private }
 import server/saved_state { Tx }
+import ../share/usual { Fill, Recent }
 import ./order { Order }
 import ./roles
 import ./state { State }
@@ -26,6 +27,15 @@ fn is_in_department(db: State, tx: Tx, change: Change) -> Bool {
   db.postings.get(tx.user_id) == change.department_id
 }
 
+fn recent_in(db: State, change: Change) -> Recent {
+  db.recent_fills.get((change.department_id, change.now.supply_id)) else Recent {}
+}
+
+fn Change.sets_quantity(self) -> Bool { @was?.quantity != @now.quantity }
+
+// A closed order never changes, so one that's filled after a change was filled by it.
+fn Change.fills(self) -> Bool { @now.outcome is some(:filled(_)) }
+
 pub fn store_is_the_storekeepers(before: State, after: State, tx: Tx) -> Bool {
   roles.keeps_store(tx.role)
     or (after.supplies.all_changes(before.supplies, (_, _, _) => false)
@@ -38,7 +48,8 @@ pub fn orders_last(before: State, after: State) -> Bool {
     earlier = old_row else return true
     later = new_row else return false
     (was, now) = (inside(earlier), inside(later))
-    later.owner == earlier.owner
+    was.outcome is none
+      and later.owner == earlier.owner
       and (now.supply_id, now.packing, now.placed_by) == (was.supply_id, was.packing, was.placed_by)
   })
 }
@@ -47,5 +58,55 @@ pub fn orders_are_signed(before: State, after: State, tx: Tx) -> Bool {
   every_order(before, after, change => {
     change.was is not none
       or (change.now.placed_by == tx.user_id and is_in_department(before, tx, change))
+  })
+}
+
+pub fn quantities_are_judged(before: State, after: State) -> Bool {
+  every_order(before, after, change => if change.sets_quantity() {
+    change.now.was_over_limit == recent_in(before, change).is_over_limit(change.now.pieces())
+  } else {
+    change.now.was_over_limit == change.was?.was_over_limit
+  })
+}
+
+pub fn held_orders_wait(before: State, after: State) -> Bool {
+  every_order(before, after, change => {
+    if not change.fills() { return true }
+    was = change.was else return false
+    is_unusual = was.was_over_limit or recent_in(before, change).is_over_limit(was.pieces())
+    not change.sets_quantity() and not is_unusual
+  })
+}
+
+pub fn closers_are_entitled(before: State, after: State, tx: Tx) -> Bool {
+  every_order(before, after, change => change.now.outcome is none or roles.keeps_store(tx.role))
+}
+
+// This goes both ways: each fill is added to the recent ones, and nothing else changes them.
+pub fn fills_are_recorded(before: State, after: State, tx: Tx) -> Bool {
+  each_is_added = every_order(before, after, change => {
+    latest = Fill { order_id: change.id, at: tx.now, pieces: change.now.pieces() }
+    not change.fills() or recent_in(after, change) == recent_in(before, change).adding(latest)
+  })
+
+  each_is_added and after.recent_fills.all_changes(before.recent_fills, (key, _, recent) => {
+    latest = recent?.fills.last() else return false
+    (some(old_row), some(row)) =
+      (before.orders.get(latest.order_id), after.orders.get(latest.order_id)) else return false
+    (was, now) = (inside(old_row), inside(row))
+    was.outcome is none and now.outcome is some(:filled(_)) and key == (row.owner, now.supply_id)
+  })
+}
+
+pub fn stock_follows_fills(before: State, after: State) -> Bool {
+  every_order(before, after, change => {
+    some(:filled(sent)) = change.now.outcome else return true
+    (packing, supply_id) = (change.now.packing, change.now.supply_id)
+    (some(stock), some(left)) = (
+      before.supplies.get(supply_id)?.stock,
+      after.supplies.get(supply_id)?.stock,
+    ) else return false
+    packing.total(sent) == packing.total(stock) - packing.total(left)
+      and packing.total(sent) == min(change.now.pieces(), packing.total(stock))
   })
 }

@@ -1,8 +1,9 @@
 // A ship for scenes to start from, and the calls that its people make.
 import calls { ExportCall, Seen }
 import server/scenarios { TestClient }
-import ../share/units { Count, Quantity, Unit }
+import ../share/units { Count, Packs, Quantity, Unit }
 import ./departments
+import ./filling
 import ./ordering
 import ./orders { Card }
 import ./people { invited }
@@ -45,3 +46,16 @@ pub fn Ship.order(
 }
 
 pub fn Ship.card(self, id: Str) -> Card { @sam.send(Server.orders.one(id)) }
+
+pub fn Ship.stock(self) -> Packs { @sam.send(Server.supplies.one(@gloves)).listing.stock }
+
+// The call that Sam's page would make now, to fill this order.
+pub fn Ship.filling(self, id: Str) -> ExportCall<()> {
+  ticket = @sam.send(Server.filling.ticket(id)) else panic("there's no stock")
+  Server.filling.fill(Seen.of(ticket))
+}
+
+// Orders each of these amounts of gloves, and has Sam fill it.
+pub fn Ship.fill_pieces(self, who: TestClient, amounts: [Int]) {
+  for pieces in amounts { @sam.send(@filling(@order(who, pieces, :piece))) }
+}

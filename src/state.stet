@@ -6,6 +6,7 @@ import server/private_rows { Private }
 import server/saved_state
 import server/store
 import ../share/units { Packing, Packs }
+import ../share/usual { Recent }
 import ./order { Order }
 import ./roles { Role }
 import ./rules
@@ -42,10 +43,14 @@ pub SupplyIndexes is store.Indexes<Text, Supply> {
   }
 }
 
-pub data OrderIndexes { department: store.Index<Text> }
+pub data OrderIndexes { department: store.Index<Text>, open_by_supply: store.Index<Text> }
 
 pub OrderIndexes is store.Indexes<Text, Private<Order>> {
-  fn add_keys(edit self, _id: Text, row: Private<Order>) { @department.add(row.owner) }
+  fn add_keys(edit self, _id: Text, row: Private<Order>) {
+    @department.add(row.owner)
+    saved = row.read_for_index(@open_by_supply)
+    if saved.outcome is none { @open_by_supply.add(saved.supply_id) }
+  }
 }
 
 pub type State {
@@ -57,6 +62,7 @@ pub type State {
 
   // Each order is owned by its department. Its remarks may mention a patient.
   pub orders: store.Table<Text, Private<Order>, store.InMemory, OrderIndexes> = store.Table(),
+  pub recent_fills: store.Table<(Text, Text), Recent> = store.Table(),  // by department and supply
 }
 
 pub State is store.Tables
@@ -81,7 +87,7 @@ pub State is saved_state.Stored {
   // nothing is saved.
   fn rules(before: State, after: State, edit tx: saved_state.Tx) {
     // A new table won't compile until it's listed here.
-    State { names, departments: _, postings: _, supplies: _, orders: _ } = after
+    State { names, departments: _, postings: _, supplies: _, orders: _, recent_fills: _ } = after
 
     only_own_name = names.all_changes(before.names, (member_id, _, _) => member_id == tx.user_id)
     tx.guard_rule(
@@ -96,7 +102,7 @@ pub State is saved_state.Stored {
     proved require store_is_theirs
 
     orders_last = tx.keeps_rule(
-      "an order is never deleted or made into another",
+      "an order is never deleted, made into another, or changed once it's closed",
       rules.orders_last(before, after),
     )
     proved require orders_last
@@ -106,5 +112,32 @@ pub State is saved_state.Stored {
       rules.orders_are_signed(before, after, tx),
     )
     proved require orders_are_signed
+
+    orders_are_judged = tx.keeps_rule(
+      "each quantity is compared with the last five fills",
+      rules.quantities_are_judged(before, after),
+    )
+    proved require orders_are_judged
+
+    holds_hold = tx.keeps_rule("a held order isn't filled", rules.held_orders_wait(before, after))
+    proved require holds_hold
+
+    closed_rightly = tx.keeps_rule(
+      "only a storekeeper fills an order or turns it down",
+      rules.closers_are_entitled(before, after, tx),
+    )
+    proved require closed_rightly
+
+    fills_count = tx.keeps_rule(
+      "the recent fills are the orders that were filled, in turn",
+      rules.fills_are_recorded(before, after, tx),
+    )
+    proved require fills_count
+
+    stock_adds_up = tx.keeps_rule(
+      "what's sent leaves the stock, and is no more than was ordered",
+      rules.stock_follows_fills(before, after),
+    )
+    proved require stock_adds_up
   }
 }

@@ -2,6 +2,7 @@
 // would notice if a rule were weakened or removed.
 
 import ../share/units { Quantity }
+import ../share/usual { Fill }
 
 const gloves = Supply {
   name: "Gloves",
@@ -15,6 +16,7 @@ const two_boxes = Order {
   quantity: Quantity { count: 2, unit: :box },
   placed_by: "ann",
   placed_at: Moment.epoch(),
+  was_over_limit: false,
   trail: [],
 }
 
@@ -22,7 +24,7 @@ const two_boxes = Order {
 // order 1.
 fn sample() -> State {
   var db = State {}
-  db.supplies.insert("gloves", gloves)
+  db.supplies.insert("gloves", Supply { ..gloves, stock: Packs { boxes: 9 } })
   for id in ["ann", "bo"] { db.postings.insert(id, "ward") }
   db.postings.insert("lee", "lab")
   put(edit db, "1", two_boxes)
@@ -69,4 +71,68 @@ test "people order in their own name, for their own department" {
   expect broken_rule("bo", db => put(edit db, "2", two_boxes)).contains("own name")
   expect broken_rule("lee", db => put(edit db, "2", Order { ..two_boxes, placed_by: "lee" }))
     .contains("own name")
+}
+
+// The ward's last five orders were each for ten pieces, so two boxes are over its limit.
+fn with_history() -> State {
+  var db = sample()
+  fills = List.filled(5, Fill { order_id: "0", at: Moment.epoch(), pieces: 10 })
+  db.recent_fills.put(("ward", "gloves"), Recent { fills })
+  db
+}
+
+// Fills order 1 without any of the mutation's checks.
+fn force_fill(edit db: State, saved: Order = two_boxes, sent: Int = 2, left: Int = 7) {
+  put(edit db, "1", Order { ..saved, outcome: :filled(Packs { boxes: sent }) })
+  db.supplies.put("gloves", Supply { ..gloves, stock: Packs { boxes: left } })
+  recent = db.recent_fills.get(("ward", "gloves")) else Recent {}
+  latest = Fill { order_id: "1", at: Moment.epoch(), pieces: saved.pieces() }
+  db.recent_fills.put(("ward", "gloves"), recent.adding(latest))
+}
+
+test "a closed order stays closed" {
+  var before = sample()
+  force_fill(edit before)
+  expect broken_rule("sam", db => put(edit db, "1", two_boxes), before).contains("once it's closed")
+}
+
+test "each quantity is compared with the last five fills" {
+  flagged = Order { ..two_boxes, was_over_limit: true }
+  expect broken_rule("ann", db => put(edit db, "2", flagged), with_history()) == ""
+  expect broken_rule("ann", db => put(edit db, "2", two_boxes), with_history()).contains("compared")
+  expect broken_rule("ann", db => put(edit db, "1", flagged)).contains("compared")
+}
+
+test "a held order isn't filled" {
+  expect broken_rule("sam", db => force_fill(edit db)) == ""
+  expect broken_rule("sam", db => force_fill(edit db), with_history()).contains("held order")
+
+  var before = sample()
+  flagged = Order { ..two_boxes, was_over_limit: true }
+  put(edit before, "1", flagged)
+  expect broken_rule("sam", db => force_fill(edit db, flagged), before).contains("held order")
+}
+
+test "only a storekeeper fills an order or turns it down" {
+  refused = Order { ..two_boxes, outcome: :turned_down }
+  expect broken_rule("sam", db => put(edit db, "1", refused)) == ""
+  expect broken_rule("ann", db => put(edit db, "1", refused)).contains("turns it down")
+}
+
+test "the recent fills are the orders that were filled, in turn" {
+  forged = Recent { fills: [Fill { order_id: "1", at: Moment.epoch(), pieces: 200 }] }
+  expect broken_rule("sam", db => db.recent_fills.put(("ward", "gloves"), forged))
+    .contains("recent fills")
+  expect broken_rule("sam", db => db.recent_fills.remove(("ward", "gloves")), with_history())
+    .contains("recent fills")
+  expect broken_rule("sam", db => {
+    force_fill(edit db)
+    db.recent_fills.remove(("ward", "gloves"))
+  }).contains("recent fills")
+}
+
+test "what's sent leaves the stock, and is no more than was ordered" {
+  expect broken_rule("sam", db => force_fill(edit db, left: 9)).contains("leaves the stock")
+  expect broken_rule("sam", db => force_fill(edit db, sent: 3, left: 6))
+    .contains("leaves the stock")
 }

@@ -67,6 +67,12 @@ export mutation update(_: Staff, edit db: State, id: Text, change: Edit<Details>
   saved = access.supply(db, id)
   details = change.over(Details(saved))
   check_name_is_free(db, id, details.name)
+  if details.packing() != saved.packing and db.orders.count_by(it => it.open_by_supply, id) > 0 {
+    fail calls.invalid(
+      "New pack sizes would change what its open orders mean. Fill those or turn them down first."
+    )
+  }
+
   Details { name, location, .. } = details
   db.supplies.put(id, Supply { ..saved, name, location, packing: details.packing() })
   details
