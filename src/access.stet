@@ -67,21 +67,51 @@ pub fn order(db: State, who: Viewer, id: Str) -> Filed {
   fail calls.not_found("There's no such order.")
 }
 
-pub type Action = fill | turn_down
+pub type Action = change | confirm | cancel | fill | turn_down
 
 // Returns why the viewer can't do this to the order, or none if they can. The screens ask this too,
 // so they offer only what the server would allow.
 pub fn refusal(who: Viewer, filed: Filed, action: Action) -> Str? {
-  if not who.keeps_store { return "Only the storekeeper can do that." }
-  stage_refusal(filed.stage(), action)
+  // The rules would all hold if nobody could do anything, so these say just who can.
+  claim if action is :confirm {
+    (result is none)
+      == (filed.stage() is :held
+        and who.department_id == filed.department_id
+        and who.id != filed.order.placed_by
+        and who.id != filed.order.set_by)
+  }
+
+  claim if action is :fill {
+    (result is none) == (filed.stage() is :ready and who.keeps_store)
+  }
+
+  stage_refusal(filed.stage(), action) else person_refusal(who, filed, action)
 }
 
 // The first row that matches wins.
 table stage_refusal(stage: Stage, action: Action) -> Str? {
-  :filled      | _     => "That order has already been filled."
-  :turned_down | _     => "The storekeeper has turned that order down."
-  :held        | :fill => "That order is held until a colleague confirms it."
-  _            | _     => none
+  :filled      | _        => "That order has already been filled."
+  :canceled    | _        => "That order has been canceled."
+  :turned_down | _        => "The storekeeper has turned that order down."
+  :held        | :fill    => "That order is held until a colleague confirms it."
+  :ready       | :confirm => "That order isn't waiting for a confirmation any more."
+  _            | _        => none
+}
+
+fn person_refusal(who: Viewer, filed: Filed, action: Action) -> Str? {
+  if action is :fill | :turn_down {
+    return if who.keeps_store { none } else { "Only the storekeeper can do that." }
+  }
+
+  if who.department_id != filed.department_id {
+    return "Only someone in that department can do that."
+  }
+
+  if action is :confirm and filed.order.is_own(who.id) {
+    return "You can't confirm your own order, or a quantity that you chose. Ask a colleague."
+  }
+
+  none
 }
 
 pub fn order_for(db: State, who: Viewer, id: Str, action: Action) -> Filed {

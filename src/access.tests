@@ -1,4 +1,4 @@
-import calls { Seen }
+import calls { Edit, Seen }
 import server/access_test { Customer }
 import server/scenarios { TestClient, anonymous }
 import server/two_worlds
@@ -11,7 +11,7 @@ import ./departments
 import ./ordering
 import ./stock
 import ./filling
-import ./orders
+import ./orders { Terms }
 
 // This fails if a user can see or change what's another's, or use what's only for staff. It finds
 // each export by itself, so only what's meant to be shared is listed here.
@@ -52,12 +52,13 @@ fn set_up_users(name: Str) -> Customer {
   (signed_out, admin) = (joined("old-{name}"), signed_in("admin"))
   department_id = admin.send(Server.departments.add("Ward {name}"))
   (user, _) = invited(name, :crew, department_id)
+  (colleague, _) = invited("mate-{name}", :crew, department_id)
   expect signed_out.post("/_calls/sign_out", "").status() == 204
   ((clerk, _), (leaver, leaver_id)) =
     (invited("clerk-{name}", :storekeeper), invited("left-{name}", :storekeeper))
-  use_store(admin, user, name)
+  use_store(admin, user, colleague, name)
   Customer {
-    people: [user],
+    people: [user, colleague],
     staff: [copy admin, copy clerk],  // They may see every user's data.
     staff_only: [
       "/_calls/people/* /_calls/departments/* /_calls/stock/* /_calls/filling/* /_calls/supplies/* except /_calls/supplies/list",
@@ -68,15 +69,23 @@ fn set_up_users(name: Str) -> Customer {
 }
 
 // Takes orders through each step, since the test can't make up a Seen that's accepted.
-fn use_store(admin: TestClient, user: TestClient, name: Str) {
+fn use_store(admin: TestClient, user: TestClient, colleague: TestClient, name: Str) {
   supply_id = admin.send(Server.supplies.add(Details { ..gloves, name: "Gloves {name.size}" }))
   admin.send(Server.stock.receive(supply_id, 9, none, none))
   packing = admin.send(Server.supplies.one(supply_id)).listing.packing
   one_box = Quantity { count: 1, unit: :box }
   placing = Server.ordering.place(supply_id, Seen.of(packing), one_box, "For {name}")
-  ids = List.filled_by(3, _ => user.send(placing))
-  terms = ids.map(id => user.send(Server.orders.one(id)).terms)
-  ticket = admin.send(Server.filling.ticket(ids[0])) else panic("there's stock")
-  admin.send(Server.filling.fill(Seen.of(ticket)))
-  admin.send(Server.filling.turn_down(Seen.of(terms[1]), "Not for {name}"))
+  terms = List.filled_by(9, _ => user.send(Server.orders.one(user.send(placing))).terms)
+  for filled in terms[..5] {
+    ticket = admin.send(Server.filling.ticket(filled.id)) else panic("there's stock")
+    admin.send(Server.filling.fill(Seen.of(ticket)))
+  }
+
+  one_carton = Quantity { count: 1, unit: :carton }
+  _ = user.send(
+    Server.ordering.change(terms[5].id, Edit.of(one_box, one_carton), "More for {name}")
+  )
+  colleague.send(Server.ordering.confirm(Seen.of(Terms { id: terms[5].id, quantity: one_carton })))
+  user.send(Server.ordering.cancel(Seen.of(terms[6])))
+  admin.send(Server.filling.turn_down(Seen.of(terms[7]), "Not for {name}"))
 }

@@ -1,7 +1,6 @@
 // What the storekeeper does with an order.
 import calls { Seen }
 import server/backend { Tx, User }
-import server/private_rows { Private }
 import ../share/picking { Pick }
 import ../share/units { Packs }
 import ../share/usual { Fill }
@@ -27,21 +26,20 @@ fn plan(wanted: Order, supply: Supply) -> (Pick, Packs) {
 // otherwise differ from the shelf, or the order be sent short without anyone choosing that.
 export mutation fill(user: User, edit db: State, edit tx: Tx, seen: Seen<Ticket>) {
   filed = access.order_for(db, access.viewer(db, user), seen.value.terms.id, :fill)
-  var filled = copy filed.order
-  supply = access.supply(db, filled.supply_id)
+  wanted = filed.order
+  supply = access.supply(db, wanted.supply_id)
   if supply.stock == Packs {} { fail calls.invalid("There's none of that in stock.") }
-  (pick, stock) = plan(filled, supply)
+  (pick, stock) = plan(wanted, supply)
   seen.check_unchanged(
     Ticket { terms: Terms(filed), pick },
     "The order or the stock has just changed. Check what to pick, and try again.",
   )
 
-  latest = Fill { order_id: filed.id, at: tx.now, pieces: filled.pieces() }
-  db.recent_fills.put((filed.department_id, filled.supply_id), filed.recent.adding(latest))
-  db.supplies.put(filled.supply_id, Supply { ..supply, stock })
-  filled.outcome = :filled(pick.packs)
-  filled.trail.push(Event { step: :filled(pick.packs), user_id: user.id, at: tx.now })
-  db.orders.put(filed.id, Private(filed.department_id, filled))
+  latest = Fill { order_id: filed.id, at: tx.now, pieces: wanted.pieces() }
+  db.recent_fills.put((filed.department_id, wanted.supply_id), filed.recent.adding(latest))
+  db.supplies.put(wanted.supply_id, Supply { ..supply, stock })
+  filled = Order { ..wanted, outcome: :filled(pick.packs) }
+  db.save_order(filed, filled, Event { step: :filled(pick.packs), user_id: user.id, at: tx.now })
 }
 
 export mutation turn_down(
@@ -57,10 +55,13 @@ export mutation turn_down(
     fail calls.invalid("Tell the department why.", field: "reason")
   }
 
-  var refused = copy filed.order
-  refused.outcome = :turned_down
-  refused.trail.push(Event { step: :turned_down, user_id: user.id, at: tx.now, remark: reason })
-  db.orders.put(filed.id, Private(filed.department_id, refused))
+  refused = Order { ..filed.order, outcome: :turned_down }
+  db.save_order(filed, refused, Event {
+    step: :turned_down,
+    user_id: user.id,
+    at: tx.now,
+    remark: reason,
+  })
 }
 
 // Returns none if there's no stock to pick from.

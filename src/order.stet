@@ -4,12 +4,18 @@ import ../share/usual { Recent }
 
 pub type Remark = Text where it.char_count() <= 300, "Keep it to 300 characters."
 
-pub type Step = placed(Quantity) | filled(Packs) | turned_down
+pub type Step =
+  | placed(Quantity)
+  | changed(Quantity)
+  | confirmed
+  | filled(Packs)
+  | canceled
+  | turned_down
 
 pub data Event { step: Step, user_id: Text, at: Moment, remark: Remark = "" }
 
 // A filled order has the packs that were sent.
-pub type Outcome = filled(Packs) | turned_down
+pub type Outcome = filled(Packs) | canceled | turned_down
 
 pub data Order {
   supply_id: Text,
@@ -17,23 +23,29 @@ pub data Order {
   quantity: Quantity,
   placed_by: Text,
   placed_at: Moment,
-  was_over_limit: Bool,      // when the quantity was set
+  set_by: Text,          // who chose the present quantity
+  was_over_limit: Bool,  // when they did
+  confirmed_by: Text? = none,
   outcome: Outcome? = none,  // none while it's open
   trail: List<Event>,        // oldest first
 }
 
 pub fn Order.pieces(self) -> Pieces { @packing.pieces(@quantity) }
 
+pub fn Order.is_own(self, user_id: Str) -> Bool { user_id == @placed_by or user_id == @set_by }
+
 // An order with what it's filed under, and its department's latest fills of the same supply.
 pub data Filed { id: Text, department_id: Text, order: Order, recent: Recent }
 
-pub type Stage = held | ready | filled | turned_down
+pub type Stage = held | ready | filled | canceled | turned_down
 
 // This isn't saved, since filling one order can put another over the limit.
 pub fn Filed.stage(self) -> Stage {
   match @order.outcome {
     some(:filled(_)) => :filled
+    some(:canceled) => :canceled
     some(:turned_down) => :turned_down
+    none if @order.confirmed_by is not none => :ready
     none if @order.was_over_limit or @recent.is_over_limit(@order.pieces()) => :held
     none => :ready
   }

@@ -1,10 +1,11 @@
 // What a department does with its orders.
-import calls { Seen }
+import calls { Edit, Seen }
 import server/backend { Tx, User }
 import server/private_rows { Private }
 import ../share/units { Packing, Quantity }
 import ./access
 import ./order { Event, Order, Remark }
+import ./orders { Terms }
 import ./state { State }
 
 // `seen` has the pack sizes that were shown, since "2 boxes" means something else if they've
@@ -37,6 +38,7 @@ export mutation place(
     quantity,
     placed_by: user.id,
     placed_at: tx.now,
+    set_by: user.id,
     was_over_limit: recent.is_over_limit(supply.packing.pieces(quantity)),
     trail: [Event { step: :placed(quantity), user_id: user.id, at: tx.now, remark }],
   }
@@ -44,4 +46,51 @@ export mutation place(
   id = tx.new_id()
   db.orders.insert(id, Private(department_id, placed))
   id
+}
+
+// The new quantity is judged afresh, and whoever confirmed the old one hasn't confirmed this.
+export mutation change(
+  user: User,
+  edit db: State,
+  edit tx: Tx,
+  id: Text,
+  edited: Edit<Quantity>,
+  remark: Remark,
+) -> Quantity {
+  filed = access.order_for(db, access.viewer(db, user), id, :change)
+  quantity = edited.over(filed.order.quantity)
+  if quantity == filed.order.quantity {
+    fail calls.invalid("That's the quantity that it already has.")
+  }
+
+  changed = Order {
+    ..filed.order,
+    quantity,
+    set_by: user.id,
+    was_over_limit: filed.recent.is_over_limit(filed.order.packing.pieces(quantity)),
+    confirmed_by: none,
+  }
+
+  db.save_order(filed, changed, Event {
+    step: :changed(quantity),
+    user_id: user.id,
+    at: tx.now,
+    remark,
+  })
+
+  quantity
+}
+
+export mutation confirm(user: User, edit db: State, edit tx: Tx, seen: Seen<Terms>) {
+  filed = access.order_for(db, access.viewer(db, user), seen.value.id, :confirm)
+  seen.check_unchanged(Terms(filed))
+  confirmed = Order { ..filed.order, confirmed_by: user.id }
+  db.save_order(filed, confirmed, Event { step: :confirmed, user_id: user.id, at: tx.now })
+}
+
+export mutation cancel(user: User, edit db: State, edit tx: Tx, seen: Seen<Terms>) {
+  filed = access.order_for(db, access.viewer(db, user), seen.value.id, :cancel)
+  seen.check_unchanged(Terms(filed))
+  canceled = Order { ..filed.order, outcome: :canceled }
+  db.save_order(filed, canceled, Event { step: :canceled, user_id: user.id, at: tx.now })
 }

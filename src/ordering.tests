@@ -1,10 +1,13 @@
 import calls { Edit }
-import server/scenarios { anonymous }
+import tasks
+import server/scenarios { anonymous, kill, start }
 import ./account { joined }
 import ./main { play }
+import ./people { invited }
 import ./ship { Ship }
 import ./orders
 import ./supplies
+import ./departments
 
 with scenarios
 
@@ -47,5 +50,143 @@ test "an order isn't placed from a screen that shows old pack sizes" {
     expect ship.ann.send(
       Server.ordering.place(ship.gloves, Seen.of(usual_packing), two_boxes, "")
     ) fails e and e.message.contains("pack sizes have just changed")
+  })
+}
+
+// ## Held orders
+
+test "only a colleague can confirm a held order, which can then be filled" {
+  play(() => {
+    ship = Ship()
+    id = ship.held_order()
+    confirming = ship.confirming(id)
+    expect ship.ann.send(confirming) fails e and e.message.contains("can't confirm your own order")
+    expect ship.sam.send(confirming) fails e and e.message.contains("someone in that department")
+    expect ship.lee.send(confirming) fails e and e.kind is :not_found
+    ship.bo.send(confirming)
+    expect ship.bo.send(confirming) fails e and e.message.contains("isn't waiting")
+    ship.sam.send(ship.filling(id))
+    expect ship.card(id).stage is :filled
+  })
+}
+
+test "editing the quantity clears a confirmation, even if it's smaller or the same in pieces" {
+  play(() => {
+    ship = Ship()
+    id = ship.held_order()
+    ship.bo.send(ship.confirming(id))
+    expect ship.ann.send(ship.changing(id, 10, :carton)) fails e
+      and e.message.contains("already has")
+    expect ship.card(id).stage is :ready
+    _ = ship.ann.send(ship.changing(id, each(99, 100, 101), :box))
+    expect ship.card(id).stage is :held
+    _ = ship.ann.send(ship.changing(id, 10, :carton))
+    expect ship.card(id).stage is :held
+    _ = ship.ann.send(ship.changing(id, 10, :piece))
+    expect ship.card(id).stage is :ready
+  })
+}
+
+test "a colleague who changes the quantity can't confirm it, and nor can whoever placed it" {
+  play(() => {
+    ship = Ship()
+    id = ship.order(ship.ann, 10, :piece)
+    ship.fill_pieces(ship.ann, [10, 10, 10, 10, 10])
+    _ = ship.bo.send(ship.changing(id, 10, :carton))
+    expect ship.bo.send(ship.confirming(id)) fails e and e.message.contains("Ask a colleague")
+    expect ship.ann.send(ship.confirming(id)) fails e and e.message.contains("Ask a colleague")
+    invited("Cy", :crew, ship.ward).0.send(ship.confirming(id))
+  })
+}
+
+test "someone who has moved to another department can no longer touch the old one's orders" {
+  play(() => {
+    ship = Ship()
+    (id, (cy, cy_id)) = (ship.held_order(), invited("Cy", :crew, ship.ward))
+    ship.sam.send(Server.departments.post(cy_id, ship.lab))
+    expect cy.send(ship.confirming(id)) fails e and e.kind is :not_found
+    expect cy.send(ship.changing(id, 1, :piece)) fails e and e.kind is :not_found
+    expect cy.send(ship.canceling(id)) fails e and e.kind is :not_found
+  })
+}
+
+test "nothing is decided from a screen that shows an earlier quantity" {
+  play(() => {
+    ship = Ship()
+    id = ship.held_order()
+    (confirming, canceling, changing) =
+      (ship.confirming(id), ship.canceling(id), ship.changing(id, 1, :box))
+    _ = ship.ann.send(ship.changing(id, 40, :carton))
+    expect ship.bo.send(confirming) fails e and e.code == "changed_elsewhere"
+    expect ship.bo.send(canceling) fails e and e.code == "changed_elsewhere"
+    expect ship.bo.send(changing) fails e and e.code == "changed_elsewhere"
+  })
+}
+
+test "a canceled order is closed for good, and doesn't count as a fill" {
+  play(() => {
+    ship = Ship()
+    id = ship.order(ship.ann, 2, :box)
+    filling = ship.filling(id)
+    expect ship.sam.send(ship.canceling(id)) fails e and e.kind is :forbidden
+    ship.bo.send(ship.canceling(id))
+    expect ship.sam.send(filling) fails e and e.message == "That order has been canceled."
+    expect ship.ann.send(ship.changing(id, 1, :box)) fails e and e.message.contains("canceled")
+    expect ship.card(id).recent.fills.is_empty()
+  })
+}
+
+// ## Races and crashes
+
+test "when an edit races a confirmation, the new quantity is never confirmed" {
+  play(() => simulate(only: [], () => {
+    ship = Ship()
+    id = ship.held_order()
+    (confirming, changing) = (ship.confirming(id), ship.changing(id, 40, :carton))
+    _ = tasks.map_index(2, i => if i == 0 {
+      ship.bo.post_call(confirming)
+    } else {
+      ship.ann.post_call(changing)
+    })
+
+    expect ship.card(id).pieces == 40_000 and ship.card(id).stage is :held
+  }))
+}
+
+test "when a fill races an edit and a cancellation, the stock agrees with the one that wins" {
+  play(() => simulate(only: [], () => {
+    ship = Ship()
+    id = ship.order(ship.ann, 2, :carton)
+    (filling, changing, canceling) =
+      (ship.filling(id), ship.changing(id, 3, :carton), ship.canceling(id))
+    replies = tasks.map_index(3, i => match i {
+      0 => ship.sam.post_call(filling)
+      1 => ship.ann.post_call(changing)
+      else => ship.bo.post_call(canceling)
+    })
+
+    expect replies.count(reply => reply.status() == 200) == 1
+    expect ship.stock().cartons == if ship.card(id).stage is :filled { 48 } else { 50 }
+  }))
+}
+
+test "an order is filled once, even if the server crashes or its disk fails" {
+  play(() => {
+    ship = Ship()
+    id = ship.order(ship.ann, 2, :carton)
+    (same_call, filling) = (ship.sam.with_header("idempotency-key", "k1"), ship.filling(id))
+    _ = simulate(() => same_call.post_call(filling))
+    same_call.send(filling)
+    expect ship.stock().cartons == 48 and ship.card(id).recent.fills.size == 1
+  })
+}
+
+test "a hold, and the fills behind it, last through a restart" {
+  play(() => {
+    ship = Ship()
+    id = ship.held_order()
+    kill()
+    start([])
+    expect ship.card(id).stage is :held and ship.card(id).recent.usual() == 10
   })
 }

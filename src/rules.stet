@@ -56,8 +56,10 @@ pub fn orders_last(before: State, after: State) -> Bool {
 
 pub fn orders_are_signed(before: State, after: State, tx: Tx) -> Bool {
   every_order(before, after, change => {
-    change.was is not none
-      or (change.now.placed_by == tx.user_id and is_in_department(before, tx, change))
+    if not change.sets_quantity() { return change.now.set_by == change.was?.set_by }
+    is_in_department(before, tx, change)
+      and change.now.set_by == tx.user_id
+      and (change.was is not none or change.now.placed_by == tx.user_id)
   })
 }
 
@@ -74,12 +76,35 @@ pub fn held_orders_wait(before: State, after: State) -> Bool {
     if not change.fills() { return true }
     was = change.was else return false
     is_unusual = was.was_over_limit or recent_in(before, change).is_over_limit(was.pieces())
-    not change.sets_quantity() and not is_unusual
+    not change.sets_quantity() and (was.confirmed_by is not none or not is_unusual)
   })
 }
 
+pub fn colleagues_confirm(before: State, after: State, tx: Tx) -> Bool {
+  every_order(before, after, change => {
+    confirmer = change.now.confirmed_by else return true
+    change.was?.confirmed_by == confirmer
+      or (confirmer == tx.user_id
+        and is_in_department(before, tx, change)
+        and confirmer != change.now.placed_by
+        and confirmer != change.now.set_by)
+  })
+}
+
+pub fn edits_clear_confirmations(before: State, after: State) -> Bool {
+  every_order(
+    before,
+    after,
+    change => not change.sets_quantity() or change.now.confirmed_by is none,
+  )
+}
+
 pub fn closers_are_entitled(before: State, after: State, tx: Tx) -> Bool {
-  every_order(before, after, change => change.now.outcome is none or roles.keeps_store(tx.role))
+  every_order(before, after, change => match change.now.outcome {
+    none => true
+    some(:canceled) => is_in_department(before, tx, change)
+    some(:filled(_) | :turned_down) => roles.keeps_store(tx.role)
+  })
 }
 
 // This goes both ways: each fill is added to the recent ones, and nothing else changes them.

@@ -1,5 +1,5 @@
 // A ship for scenes to start from, and the calls that its people make.
-import calls { ExportCall, Seen }
+import calls { Edit, ExportCall, Seen }
 import server/scenarios { TestClient }
 import ../share/units { Count, Packs, Quantity, Unit }
 import ./departments
@@ -58,4 +58,23 @@ pub fn Ship.filling(self, id: Str) -> ExportCall<()> {
 // Orders each of these amounts of gloves, and has Sam fill it.
 pub fn Ship.fill_pieces(self, who: TestClient, amounts: [Int]) {
   for pieces in amounts { @sam.send(@filling(@order(who, pieces, :piece))) }
+}
+
+// Gives the ward a usual amount of 10 gloves, and has Ann order 10 cartons.
+pub fn Ship.held_order(self) -> Text {
+  @fill_pieces(@bo, [8, 30, 10, 12, 9])
+  @order(@ann, 10, :carton)
+}
+
+// These are the calls that a page would make if it showed the order as it is now.
+pub fn Ship.confirming(self, id: Str) -> ExportCall<()> {
+  Server.ordering.confirm(Seen.of(@card(id).terms))
+}
+
+pub fn Ship.canceling(self, id: Str) -> ExportCall<()> {
+  Server.ordering.cancel(Seen.of(@card(id).terms))
+}
+
+pub fn Ship.changing(self, id: Str, count: Count, unit: Unit) -> ExportCall<Quantity> {
+  Server.ordering.change(id, Edit.of(@card(id).terms.quantity, Quantity { count, unit }), "")
 }

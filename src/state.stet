@@ -7,7 +7,7 @@ import server/saved_state
 import server/store
 import ../share/units { Packing, Packs }
 import ../share/usual { Recent }
-import ./order { Order }
+import ./order { Event, Filed, Order }
 import ./roles { Role }
 import ./rules
 
@@ -67,6 +67,12 @@ pub type State {
 
 pub State is store.Tables
 
+// Saves what has become of an order, with the event that explains it.
+pub fn State.save_order(edit self, filed: Filed, take next: Order, take event: Event) {
+  next.trail.push(event)
+  @orders.put(filed.id, Private(filed.department_id, next))
+}
+
 pub const database = saved_state.Database<State>.new()
 
 // Users sign in with an email address that they've shown is theirs. Their session is in a cookie.
@@ -119,11 +125,26 @@ pub State is saved_state.Stored {
     )
     proved require orders_are_judged
 
-    holds_hold = tx.keeps_rule("a held order isn't filled", rules.held_orders_wait(before, after))
+    holds_hold = tx.keeps_rule(
+      "a held order isn't filled until it's confirmed",
+      rules.held_orders_wait(before, after),
+    )
     proved require holds_hold
 
+    colleagues_confirm = tx.keeps_rule(
+      "only a colleague confirms an order, and never their own",
+      rules.colleagues_confirm(before, after, tx),
+    )
+    proved require colleagues_confirm
+
+    edits_clear = tx.keeps_rule(
+      "editing the quantity clears a confirmation",
+      rules.edits_clear_confirmations(before, after),
+    )
+    proved require edits_clear
+
     closed_rightly = tx.keeps_rule(
-      "only a storekeeper fills an order or turns it down",
+      "its department cancels an order, and a storekeeper fills it or turns it down",
       rules.closers_are_entitled(before, after, tx),
     )
     proved require closed_rightly

@@ -16,6 +16,7 @@ const two_boxes = Order {
   quantity: Quantity { count: 2, unit: :box },
   placed_by: "ann",
   placed_at: Moment.epoch(),
+  set_by: "ann",
   was_over_limit: false,
   trail: [],
 }
@@ -67,10 +68,20 @@ test "an order is never deleted or made into another" {
 }
 
 test "people order in their own name, for their own department" {
+  one_box = Order { ..two_boxes, quantity: Quantity { count: 1, unit: :box } }
+  expect broken_rule("bo", db => put(edit db, "1", Order { ..one_box, set_by: "bo" })) == ""
+  expect broken_rule("bo", db => put(edit db, "1", one_box)).contains("own name")
+  expect broken_rule("bo", db => put(edit db, "1", Order { ..two_boxes, set_by: "bo" }))
+    .contains("own name")
+  expect broken_rule("bo", db => put(edit db, "2", Order { ..two_boxes, set_by: "bo" }))
+    .contains("own name")
   expect broken_rule("ann", db => put(edit db, "2", two_boxes)) == ""
   expect broken_rule("bo", db => put(edit db, "2", two_boxes)).contains("own name")
-  expect broken_rule("lee", db => put(edit db, "2", Order { ..two_boxes, placed_by: "lee" }))
-    .contains("own name")
+  expect broken_rule("lee", db => put(edit db, "2", Order {
+    ..two_boxes,
+    placed_by: "lee",
+    set_by: "lee",
+  })).contains("own name")
 }
 
 // The ward's last five orders were each for ten pieces, so two boxes are over its limit.
@@ -103,7 +114,7 @@ test "each quantity is compared with the last five fills" {
   expect broken_rule("ann", db => put(edit db, "1", flagged)).contains("compared")
 }
 
-test "a held order isn't filled" {
+test "a held order isn't filled until it's confirmed" {
   expect broken_rule("sam", db => force_fill(edit db)) == ""
   expect broken_rule("sam", db => force_fill(edit db), with_history()).contains("held order")
 
@@ -111,9 +122,46 @@ test "a held order isn't filled" {
   flagged = Order { ..two_boxes, was_over_limit: true }
   put(edit before, "1", flagged)
   expect broken_rule("sam", db => force_fill(edit db, flagged), before).contains("held order")
+
+  confirmed = Order { ..flagged, confirmed_by: "bo" }
+  put(edit before, "1", confirmed)
+  expect broken_rule("sam", db => force_fill(edit db, confirmed), before) == ""
 }
 
-test "only a storekeeper fills an order or turns it down" {
+// Returns the rule that's broken if `user_id` saves a confirmation in the name of `confirmer`.
+fn confirming(user_id: Str, confirmer: Str, set_by: Str = "ann") -> Text {
+  var before = sample()
+  put(edit before, "1", Order { ..two_boxes, set_by })
+  broken_rule(
+    user_id,
+    db => put(edit db, "1", Order { ..two_boxes, set_by, confirmed_by: confirmer }),
+    before,
+  )
+}
+
+test "only a colleague confirms an order, and never their own" {
+  expect confirming("bo", "bo") == ""
+  outsider = each("ann", "lee", "sam")
+  expect confirming(outsider, outsider).contains("only a colleague")
+  expect confirming("ann", "bo").contains("only a colleague")
+  party = each("ann", "bo")
+  expect confirming(party, party, set_by: "bo").contains("only a colleague")
+}
+
+test "editing the quantity clears a confirmation" {
+  var before = sample()
+  put(edit before, "1", Order { ..two_boxes, confirmed_by: "bo" })
+  edited = Order { ..two_boxes, quantity: Quantity { count: 2, unit: :carton } }
+  expect broken_rule("ann", db => put(edit db, "1", edited), before) == ""
+  expect broken_rule("ann", db => put(edit db, "1", Order { ..edited, confirmed_by: "bo" }), before)
+    .contains("clears a confirmation")
+}
+
+test "its department cancels an order, and a storekeeper fills it or turns it down" {
+  canceled = Order { ..two_boxes, outcome: :canceled }
+  expect broken_rule("bo", db => put(edit db, "1", canceled)) == ""
+  expect broken_rule(each("lee", "sam"), db => put(edit db, "1", canceled)).contains("cancels")
+
   refused = Order { ..two_boxes, outcome: :turned_down }
   expect broken_rule("sam", db => put(edit db, "1", refused)) == ""
   expect broken_rule("ann", db => put(edit db, "1", refused)).contains("turns it down")
