@@ -20,3 +20,17 @@ fieldset[name=code] { display: contents }
 /* A title with a quieter line under it. */
 .titled { display: grid; gap: .1rem; min-width: 0; overflow-wrap: anywhere }
 .titled small { color: var(--muted-foreground); font-weight: 400 }
+
+.top { align-items: start }
+.finder { max-width: 32rem }
+.finder input { width: 100% }
+.tiles { display: grid; grid-template-columns: repeat(auto-fill, minmax(14rem, 1fr)); gap: .75rem; padding: 0; list-style: none }
+.tiles li { display: grid; margin: 0 }
+.tiles a { align-content: start; padding: 1rem; color: inherit; text-decoration: none }
+.tiles a:hover { border-color: var(--primary) }
+
+/* What the app makes of a quantity. Amber is kept for those that look like a mix-up. */
+:root { --held: light-dark(#d97706, #f5a524) }
+.notice { display: grid; justify-items: start; gap: .5rem; padding: .8rem 1rem; border-radius: var(--radius); background: var(--muted) }
+.notice.odd { background: color-mix(in oklab, var(--held) 14%, var(--card)) }
+.notice h3 { font-size: 1.15rem }

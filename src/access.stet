@@ -47,6 +47,11 @@ pub fn own_recent_fills(db: State, who: Viewer, supply_id: Str) -> Recent {
   recent_fills(db, own_department(who), supply_id)
 }
 
+// The same for each supply that it has had, by the supply's id.
+pub fn own_fills(db: State, who: Viewer) -> List<(Text, Recent)> {
+  db.recent_fills.all().under(own_department(who)).map(row => (row.key().1, row.value()))
+}
+
 // This is the only way for an export to look inside a saved order.
 pub fn open(db: State, who: Viewer, id: Str, row: Private<Order>) -> Filed? {
   claim (result is not none) == (who.keeps_store or who.department_id == row.owner)
@@ -65,6 +70,12 @@ pub fn open(db: State, who: Viewer, id: Str, row: Private<Order>) -> Filed? {
 pub fn order(db: State, who: Viewer, id: Str) -> Filed {
   if db.orders.get(id) is some(row) and open(db, who, id, row) is some(filed) { return filed }
   fail calls.not_found("There's no such order.")
+}
+
+// Oldest first.
+pub fn own_open_orders(db: State, who: Viewer) -> List<Filed> {
+  rows = db.orders.all_with_key(it => it.open_by_department, own_department(who)).to_list()
+  rows.filter_map(((id, row)) => open(db, who, id, row))
 }
 
 pub type Action = change | confirm | cancel | fill | turn_down

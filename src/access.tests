@@ -21,7 +21,7 @@ test "each route keeps users apart" with scenarios {
     :shared("/_calls/account/join"),
     :shared("/_calls/reset/*"),
     :shared("/_calls/supplies/list"),
-    :shared_input("/_calls/ordering/place", "supply_id"),
+    :shared_input("/_calls/ordering/place /_calls/habits/slip", "supply_id"),
   ])
 }
 

@@ -5,6 +5,7 @@ import ./account
 import ./account_mail
 import ./departments
 import ./filling
+import ./habits
 import ./ordering
 import ./orders
 import ./people
@@ -25,6 +26,7 @@ pub fn add(edit router: backend.Router) {
   account.add_routes(edit router)
   departments.add_routes(edit router)
   filling.add_routes(edit router)
+  habits.add_routes(edit router)
   ordering.add_routes(edit router)
   orders.add_routes(edit router)
   people.add_routes(edit router)

@@ -4,6 +4,8 @@ import calls { CallError }
 import site
 import ./layout { Layout }
 import ./account_screen
+import ./choose_supply_screen
+import ./order_form_screen
 import ./people_screen
 import ./reset_screens
 import ./sign_in { SignInForm }

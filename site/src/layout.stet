@@ -32,6 +32,9 @@ pub view Shell(children: view()) in Layout {
     <header>
       <a class="brand" href="/"><Icon name={icons.ship}/>"Did You Mean Boxes"</a>
       <nav>
+        if @me.department is not none {
+          <NavLink href="/new" section="new"><Icon name={icons.circle_plus}/>"New order"</NavLink>
+        }
         <NavLink href="/" section=""><Icon name={icons.boxes}/>"Supplies"</NavLink>
         if @me.keeps_store {
           <NavLink href="/people" section="people"><Icon name={icons.users}/>"People"</NavLink>

@@ -1,0 +1,55 @@
+// A department's last fills as bars, beside a new order and the limit that it's held above.
+import locale
+import ../../share/units { Unit }
+import ../../share/usual { Recent, fills_compared, times_allowed }
+
+// All the bars are on one even scale, so that a mix-up looks as large as it is.
+pub view FillsChart(recent: Recent, ordered: Int?) {
+  live largest = max(recent.fills.map(fill => Int(fill.pieces)).max() else 1, ordered else 1)
+
+  // The limit stops short of the edge, where it would be hard to see.
+  live scale = max(@largest, (recent.limit() else 0) * 5 / 4)
+  live limit_at = recent.limit().map(limit => percent(limit, @scale))
+
+  <figure class="fills">
+    <ol aria-label="Pieces in each order">
+      for fill in recent.fills {
+        <Bar label={day_of(fill.at)} pieces={fill.pieces} scale={@scale} limit_at={@limit_at}/>
+      }
+      if ordered is some(pieces) {
+        <Bar
+          label="This order"
+          pieces={pieces}
+          scale={@scale}
+          limit_at={@limit_at}
+          class={
+            if recent.limit() is some(limit) and pieces > limit { "this over" } else { "this" }
+          }
+        />
+      }
+    </ol>
+    <figcaption>
+      if recent.limit() is some(limit) {
+        <span class="limit-key"></span>
+        "Held above {Unit.piece.counted(limit)}, which is {times_allowed} times the median of the last {fills_compared}."
+      } else {
+        "Holds begin after {fills_compared} filled orders. This has had {recent.fills.size}."
+      }
+    </figcaption>
+  </figure>
+}
+
+view Bar(label: Str, pieces: Int, scale: Int, limit_at: F64?, ...li) {
+  <li ...>
+    <span class="when">{label}</span>
+    <span class="track">
+      <span class="bar" style.width="{percent(pieces, scale)}%"></span>
+      if limit_at is some(at) { <span class="limit" style.left="{at}%"></span> }
+    </span>
+    <span class="number">{pieces.with_commas()}</span>
+  </li>
+}
+
+fn percent(part: Int, whole: Int) -> F64 { (1_000.0 * F64(part) / F64(whole)).round() / 10.0 }
+
+fn day_of(at: Moment) -> Text { locale.local_date(at).map(day => locale.date(day)) else "" }

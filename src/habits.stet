@@ -1,0 +1,27 @@
+// What a department usually takes, for the screens on which it orders.
+import server/backend { User }
+import ../share/units { Pieces }
+import ../share/usual { Recent }
+import ./access
+import ./orders { Card }
+import ./state { State }
+import ./supplies { Listing }
+
+pub data Habit { supply_id: Text, usual: Pieces, last_filled: Moment }
+
+export query list(user: User, db: State) -> List<Habit> {
+  access.own_fills(db, access.viewer(db, user)).filter_map(((supply_id, recent)) => {
+    some(Habit { supply_id, usual: try recent.usual(), last_filled: (try recent.fills.last()).at })
+  })
+}
+
+// `open` has the department's orders of the same supply that haven't come yet.
+pub data Slip { supply: Listing, recent: Recent, open: List<Card> }
+
+export query slip(user: User, db: State, supply_id: Text) -> Slip {
+  viewer = access.viewer(db, user)
+  recent = access.own_recent_fills(db, viewer, supply_id)
+  supply = Listing(supply_id, access.supply(db, supply_id))
+  open = access.own_open_orders(db, viewer).filter(filed => filed.order.supply_id == supply_id)
+  Slip { supply, recent, open: open.map(filed => Card(db, filed)) }
+}

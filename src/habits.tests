@@ -1,0 +1,105 @@
+// The order form, through the page.
+import test_tabs { BrowserTab, css }
+import server/scenarios
+import ./main { play }
+import ./ship { Ship }
+
+with scenarios
+
+fn enter(tab: BrowserTab, count: Str, unit: Str) {
+  tab.type("How many", count)
+  tab.click(unit)
+}
+
+fn verdict(tab: BrowserTab) -> List<Text> { tab.texts(css(".verdict :is(h3, p, button)")) }
+
+test "someone who types ten cartons is asked if they meant ten pieces" with test_tabs {
+  play(() => {
+    ship = Ship()
+    ship.fill_pieces(ship.bo, [500, 8, 30, 10, 12, 9])
+    tab = ship.ann.open_tab("/new")
+    expect tab.texts(css(".tiles small")) == ["Usually 10 pieces"]
+    tab.type("Find a supply", "glo")
+    tab.press("enter")
+    enter(tab, "10", "cartons")
+    expect verdict(tab) == [
+      "Did you mean 10 pieces?",
+      "That's 10,000 pieces, 1,000 times the usual 10 pieces. A colleague will have to confirm it.",
+      "Yes, make it 10 pieces",
+    ]
+    expect tab.is_visible("Order it anyway")
+
+    tab.click("Yes, make it 10 pieces")
+    expect verdict(tab) == ["That's 10 pieces, in line with the usual 10 pieces."]
+    tab.click("Place the order")
+    open = ship.ann.send(Server.habits.slip(ship.gloves)).open
+    expect open.map(card => (card.pieces, card.stage)) == [(10, :ready)]
+  })
+}
+
+test "the chart draws the last five fills, this order and the limit on one scale" with test_tabs {
+  play(() => {
+    ship = Ship()
+    ship.fill_pieces(ship.bo, [500, 8, 30, 10, 12, 9])
+    tab = ship.ann.open_tab("/new/{ship.gloves}")
+    enter(tab, "1", "boxes")
+    expect tab.texts(css(".fills .number")) == ["8", "30", "10", "12", "9", "100"]
+    expect tab.texts(css("figcaption"))
+      == ["Held above 40 pieces, which is 4 times the median of the last 5."]
+    expect tab.attribute(css("li:nth-child(2) .bar"), "style") == "width: 30%;"
+    expect tab.attribute(css(".this.over .bar"), "style") == "width: 100%;"
+    expect tab.attribute(css(".this .limit"), "style") == "left: 40%;"
+    enter(tab, "40", "pieces")
+    expect tab.count(css(".over")) == 0 and tab.is_visible("Place the order")
+  })
+}
+
+test "with a short history it still suggests, upward too, and says that nothing is held"
+    with test_tabs {
+  play(() => {
+    ship = Ship()
+    ship.fill_pieces(ship.bo, [200])
+    tab = ship.ann.open_tab("/new/{ship.gloves}")
+    enter(tab, "2", "pieces")
+    expect verdict(tab)[..2]
+      == ["Did you mean 2 boxes?", "That's 2 pieces, far less than the usual 2 boxes (200 pieces)."]
+    enter(tab, "11", "boxes")
+    expect verdict(tab) == [
+      "That's 1,100 pieces, over 5 times the usual 2 boxes (200 pieces). It won't be held, so check it yourself.",
+      "Make it the usual 2 boxes",
+    ]
+  })
+}
+
+test "a first order needs a unit and a number, and a second is warned of the first" with test_tabs {
+  play(() => {
+    ship = Ship()
+    tab = ship.ann.open_tab("/new/{ship.gloves}")
+    tab.type("How many", "3")
+    tab.click("Place the order")
+    enter(tab, "0", "boxes")
+    tab.click("Place the order")
+    expect tab.is_visible("Enter a whole number from 1 to 100,000.")
+    expect ship.ann.send(Server.habits.slip(ship.gloves)).open.is_empty()
+
+    tab.type("How many", "3")
+    expect verdict(tab)
+      == ["That's 300 pieces. Your department hasn't had this before, so check the unit yourself."]
+    tab.click("Place the order")
+    expect ship.bo.open_tab("/new/{ship.gloves}").texts(css(".alert"))
+      == ["Ann has already ordered 3 boxes of this, and it hasn't come yet."]
+    expect ship.lee.open_tab("/new/{ship.gloves}").count(css(".alert")) == 0
+  })
+}
+
+test "an order is placed once, whatever the network does" with test_tabs {
+  play(() => {
+    ship = Ship()
+    tab = ship.ann.open_tab("/new/{ship.gloves}")
+    enter(tab, "2", "boxes")
+    tab.set_network(each(:lost_request(1), :lost_reply(1), :repeat(5s)))
+    tab.click("Place the order")
+    scenarios.wait(45s)
+    expect ship.ann.send(Server.habits.slip(ship.gloves)).open.size == 1
+  })
+}
