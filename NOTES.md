@@ -41,6 +41,7 @@ The brief leaves these open. Each says what the app does until the owner decides
 - Anyone in a department may change or cancel its open orders, since whoever placed one may have left the ship.
 - Changing 10 boxes to 1 carton is an edit, even if the pieces are the same. Saving the same number and unit isn't.
 - A confirmation stands if the person who gave it later moves or leaves. An order stays with its department when the person who placed it moves.
+- Disabling someone takes them out of their department.
 - If there's too little in stock, the storekeeper can wait for a delivery, or send all that there is, which closes the order.
 - Turning an order down takes a reason, which the department sees.
 - A supply's pack sizes can't be changed while it has open orders, since "2 boxes" would then mean something else. Earlier orders keep the sizes that they were placed with.

@@ -34,3 +34,9 @@ fieldset[name=code] { display: contents }
 .notice { display: grid; justify-items: start; gap: .5rem; padding: .8rem 1rem; border-radius: var(--radius); background: var(--muted) }
 .notice.odd { background: color-mix(in oklab, var(--held) 14%, var(--card)) }
 .notice h3 { font-size: 1.15rem }
+
+.spread { justify-content: space-between }
+.row:empty { display: none }
+.amount strong { font-size: 1.35rem; font-weight: 650 }
+.amount small { color: var(--muted-foreground); font-size: .875rem; white-space: nowrap }
+.remark { font-style: italic; overflow-wrap: anywhere }

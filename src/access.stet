@@ -125,6 +125,14 @@ fn person_refusal(who: Viewer, filed: Filed, action: Action) -> Str? {
   none
 }
 
+// The ids of the people who could confirm the order now.
+pub fn confirmers(db: State, filed: Filed) -> List<Text> {
+  if filed.stage() is not :held { return [] }
+  db.postings.all().to_list().filter_map(((id, department_id)) => {
+    if department_id == filed.department_id and not filed.order.is_own(id) { id } else { none }
+  })
+}
+
 pub fn order_for(db: State, who: Viewer, id: Str, action: Action) -> Filed {
   filed = order(db, who, id)
   if refusal(who, filed, action) is some(reason) { fail calls.forbidden(reason) }

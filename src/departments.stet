@@ -46,9 +46,11 @@ fn check_name_is_free(db: State, id: Str, name: Str) {
 }
 
 // Puts someone in a department, or with none takes them out of theirs.
-export mutation post(_: Staff, edit db: State, user_id: Text, department_id: Text?) {
-  if not db.names.has(user_id) {
-    fail calls.not_found("That person's account has been removed.")
+export mutation post(_: Staff, edit db: State, edit tx: Tx, user_id: Text, department_id: Text?) {
+  member =
+    tx.members.get(user_id) else fail calls.not_found("That person's account has been removed.")
+  if member.disabled {
+    fail calls.invalid("Their account is disabled. Enable it first.")
   }
 
   set_posting(edit db, user_id, department_id)

@@ -23,5 +23,5 @@ export query slip(user: User, db: State, supply_id: Text) -> Slip {
   recent = access.own_recent_fills(db, viewer, supply_id)
   supply = Listing(supply_id, access.supply(db, supply_id))
   open = access.own_open_orders(db, viewer).filter(filed => filed.order.supply_id == supply_id)
-  Slip { supply, recent, open: open.map(filed => Card(db, filed)) }
+  Slip { supply, recent, open: open.map(filed => Card(db, viewer, filed)) }
 }

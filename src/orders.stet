@@ -1,11 +1,11 @@
 // Orders as the page shows them.
 import server/backend { User }
-import ../share/units { Packing, Pieces, Quantity }
+import ../share/units { Packing, Packs, Pieces, Quantity }
 import ../share/usual { Recent }
-import ./access
+import ./access { Action, Viewer }
 import ./account
 import ./departments
-import ./order { Filed, Stage }
+import ./order { Event, Filed, Stage, Step }
 import ./state { State }
 
 // What a decision about an order rests on. A screen may be out of date, so the page passes this
@@ -13,6 +13,17 @@ import ./state { State }
 pub data Terms { id: Text, quantity: Quantity }
 
 pub fn Terms.new(filed: Filed) -> Terms { Terms { id: filed.id, quantity: filed.order.quantity } }
+
+pub data Entry { step: Step, name: Text, at: Moment, remark: Text }
+
+fn Entry.new(db: State, event: Event) -> Entry {
+  Entry {
+    step: event.step,
+    name: account.name_of(db, event.user_id),
+    at: event.at,
+    remark: event.remark,
+  }
+}
 
 pub data Card {
   terms: Terms,
@@ -25,9 +36,13 @@ pub data Card {
   recent: Recent,
   placed_by: Text,
   placed_at: Moment,
+  confirmed_by: Text?,
+  confirmers: List<Text>,  // the names of those who could confirm it now
+  trail: List<Entry>,
+  allowed: List<Action>,
 }
 
-pub fn Card.new(db: State, filed: Filed) -> Card {
+pub fn Card.new(db: State, viewer: Viewer, filed: Filed) -> Card {
   saved = filed.order
   Card {
     terms: Terms(filed),
@@ -40,9 +55,14 @@ pub fn Card.new(db: State, filed: Filed) -> Card {
     recent: filed.recent,
     placed_by: account.name_of(db, saved.placed_by),
     placed_at: saved.placed_at,
+    confirmed_by: saved.confirmed_by.map(id => account.name_of(db, id)),
+    confirmers: access.confirmers(db, filed).map(id => account.name_of(db, id)).sorted(),
+    trail: saved.trail.map(event => Entry(db, event)),
+    allowed: Action.all.filter(action => access.refusal(viewer, filed, action) is none),
   }
 }
 
 export query one(user: User, db: State, id: Text) -> Card {
-  Card(db, access.order(db, access.viewer(db, user), id))
+  viewer = access.viewer(db, user)
+  Card(db, viewer, access.order(db, viewer, id))
 }

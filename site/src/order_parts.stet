@@ -1,0 +1,57 @@
+// The parts of an order that several screens show.
+import ../../share/units { Unit }
+import ../../share/usual
+import ../../src/order { Stage }
+import ../../src/orders { Card }
+import ./amounts
+
+pub table stage_label(stage: Stage) -> Str {
+  :held        => "Held"
+  :ready       => "To be picked"
+  :filled      => "Filled"
+  :canceled    => "Canceled"
+  :turned_down => "Turned down"
+}
+
+table stage_tone(stage: Stage) -> Literal {
+  :held        => "warning"
+  :ready       => "primary"
+  :filled      => "success"
+  :canceled    => ""
+  :turned_down => "danger"
+}
+
+pub view StageBadge(stage: Stage) {
+  <span class="badge {stage_tone(stage)}">{stage_label(stage)}</span>
+}
+
+// The quantity as it was ordered, and in pieces if that's another number.
+pub view Amount(card: Card) {
+  <p class="amount">
+    <strong>{card.terms.quantity.text()}</strong>
+    if card.terms.quantity.unit is not :piece {
+      " " <small>{Unit.piece.counted(card.pieces)}</small>
+    }
+  </p>
+}
+
+pub view LatestRemark(card: Card) {
+  if card.trail.last_where(entry => not entry.remark.is_blank()) is some(entry) {
+    <p class="remark">"{entry.name}: “{entry.remark}”"</p>
+  }
+}
+
+pub fn why_held(card: Card) -> Text {
+  if card.recent.is_over_limit(card.pieces) and card.recent.usual() is some(amount) {
+    return "That's {amounts.multiple(card.pieces, amount)} the usual {amounts.in_packs(card.packing, amount)}."
+  }
+
+  "That was over {usual.times_allowed} times the usual amount when it was ordered."
+}
+
+pub fn who_can_confirm(card: Card) -> Text {
+  last = card.confirmers.last()
+    else return "Nobody else in {card.department} can confirm it. The storekeeper can add a colleague."
+  others = card.confirmers[..card.confirmers.size - 1]
+  "Waiting for {if others.is_empty() { "" } else { "{others.join(", ")} or " }}{last} to confirm it."
+}

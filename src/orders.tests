@@ -1,0 +1,109 @@
+// One order's screen, as each person sees it.
+import calls { Edit }
+import test_tabs { BrowserTab, css }
+import server/scenarios { wait }
+import ./main { play }
+import ./people { invited }
+import ./ship { Ship }
+import ./stock
+
+with scenarios
+
+fn buttons(tab: BrowserTab) -> List<Text> { tab.texts(css("main .card button")) }
+fn trail(tab: BrowserTab) -> List<Text> { tab.texts(css(".trail span")) }
+
+test "a held order offers each person just what the server allows them" with test_tabs {
+  play(() => {
+    ship = Ship()
+    _ = invited("Cy", :crew, ship.ward)
+    address = "/orders/{ship.held_order()}"
+    anns = ship.ann.open_tab(address)
+    expect anns.texts(css(".notice :is(h3, p)")) == [
+      "Was this meant to be 10 pieces?",
+      "That's 1,000 times the usual 10 pieces. Waiting for Bo or Cy to confirm it.",
+    ]
+    expect buttons(anns) == ["Make it 10 pieces", "Change", "Cancel"]
+    expect buttons(ship.bo.open_tab(address))
+      == ["Make it 10 pieces", "Confirm 10 cartons", "Change", "Cancel"]
+    expect buttons(ship.sam.open_tab(address)) == []
+    expect ship.lee.open_tab(address).is_visible("There's no such order.")
+  })
+}
+
+test "someone whose only colleague has left is told that nobody can confirm" with test_tabs {
+  play(() => {
+    ship = Ship()
+    (_, kim_id) = invited("Kim", :crew, ship.lab)
+    ship.fill_pieces(ship.lee, [1, 1, 1, 1, 1])
+    id = ship.order(ship.lee, 5, :piece)
+    expect ship.card(id).confirmers == ["Kim"]
+    ship.sam.send(Server.people.set_disabled(kim_id, true))
+    expect ship.sam.send(Server.departments.post(kim_id, ship.lab)) fails e
+      and e.message.contains("disabled")
+    expect ship.lee.open_tab("/orders/{id}")
+      .has_text(css(".notice"), "Nobody else in Lab can confirm it.")
+  })
+}
+
+test "an order is confirmed, changed, corrected and filled, and its trail tells all that"
+    with test_tabs {
+  play(() => {
+    ship = Ship()
+    id = ship.held_order()
+    (anns, bos) = (ship.ann.open_tab("/orders/{id}"), ship.bo.open_tab("/orders/{id}"))
+    bos.click("Confirm 10 cartons")
+    expect bos.is_visible("Does Ward really need 10 cartons (10,000 pieces) of Gloves?")
+    bos.click("Yes, we need that many")
+    wait(5s)
+    expect anns.texts(css(".card .badge")) == ["To be picked"]
+
+    anns.click("Change Gloves")
+    expect anns.is_visible("Bo confirmed 10 cartons. A change clears that.")
+    anns.type("How many", "12")
+    anns.type("Note", "Two more")
+    anns.click("Save")
+    expect anns.texts(css(".card .badge")) == ["Held"]
+
+    anns.click("Make it 12 pieces")
+    _ = ship.sam.send(Server.stock.recount(ship.gloves, Edit.of(ship.stock(), Packs { pieces: 9 })))
+    ship.sam.send(ship.filling(id))
+    wait(5s)
+    expect trail(bos) == [
+      "Ann ordered 10 cartons (10,000 pieces)",
+      "Bo confirmed it",
+      "Ann changed it to 12 cartons (12,000 pieces)",
+      "“Two more”",
+      "Ann changed it to 12 pieces",
+      "Sam sent 9 pieces, which was 3 pieces short",
+    ]
+    expect buttons(bos) == []
+  })
+}
+
+test "a quantity that changes while a colleague is being asked isn't confirmed" with test_tabs {
+  play(() => {
+    ship = Ship()
+    id = ship.held_order()
+    tab = ship.bo.open_tab("/orders/{id}")
+    tab.click("Confirm 10 cartons")
+    _ = ship.ann.send(ship.changing(id, 40, :carton))
+    wait(each(0s, 5s))
+    tab.click("Yes, we need that many")
+    expect tab.has_text(css("body"), "changed since")
+    expect ship.card(id).stage is :held
+  })
+}
+
+test "an order is canceled only after a second press" with test_tabs {
+  play(() => {
+    ship = Ship()
+    id = ship.order(ship.ann, 2, :box)
+    tab = ship.bo.open_tab("/orders/{id}")
+    tab.click("Cancel Gloves")
+    tab.click("Keep it")
+    expect ship.card(id).stage is :ready
+    tab.click("Cancel Gloves")
+    tab.click("Cancel the order")
+    expect trail(tab) == ["Ann ordered 2 boxes (200 pieces)", "Bo canceled it"]
+  })
+}
