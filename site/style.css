@@ -40,3 +40,17 @@ fieldset[name=code] { display: contents }
 .amount strong { font-size: 1.35rem; font-weight: 650 }
 .amount small { color: var(--muted-foreground); font-size: .875rem; white-space: nowrap }
 .remark { font-style: italic; overflow-wrap: anywhere }
+
+.held-cards { display: grid; grid-template-columns: repeat(auto-fill, minmax(min(100%, 24rem), 1fr)); gap: 1rem; padding: 0; list-style: none }
+.held-cards > li { margin: 0; align-content: start; border-top: 3px solid var(--held) }
+.orders > li { display: grid; grid-template-columns: 1fr 14rem 11rem; gap: .4rem 1rem }
+.orders > li > .row { justify-content: end }
+.orders .amount strong { font-size: 1.05rem }
+.order-title a { color: inherit; font-weight: 600; text-decoration: none }
+.order-title a:hover { text-decoration: underline }
+nav .badge { margin-inline-start: auto }
+
+@media (max-width: 60rem) {
+  .orders > li { grid-template-columns: 1fr auto }
+  .orders > li > :first-child { grid-column: 1 / -1 }
+}

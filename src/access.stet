@@ -8,18 +8,22 @@ import ./order { Filed, Order, Stage }
 import ./roles
 import ./state { State, Supply }
 
-// Someone who is in a department or keeps the store. Only `viewer` can make one, so an export can't
-// skip the check, or ask as someone else.
+// Someone who is in a department or keeps the store. Only this module can make one, so an export
+// can't skip the check, or ask as someone else.
 pub check Viewer {
   pub readonly id: Text,
   pub readonly department_id: Text?,
   pub readonly keeps_store: Bool,
 }
 
-pub fn viewer(db: State, user: User) -> Viewer {
+pub fn find_viewer(db: State, user: User) -> Viewer? {
   (department_id, keeps_store) = (db.postings.get(user.id), roles.keeps_store(user.role))
-  if department_id is none and not keeps_store { fail calls.forbidden(in_no_department) }
+  if department_id is none and not keeps_store { return none }
   Viewer { id: user.id, department_id, keeps_store }
+}
+
+pub fn viewer(db: State, user: User) -> Viewer {
+  find_viewer(db, user) else fail calls.forbidden(in_no_department)
 }
 
 const in_no_department = "You aren't in a department yet. Ask the storekeeper to put you in yours."
@@ -72,10 +76,28 @@ pub fn order(db: State, who: Viewer, id: Str) -> Filed {
   fail calls.not_found("There's no such order.")
 }
 
-// Oldest first.
-pub fn own_open_orders(db: State, who: Viewer) -> List<Filed> {
-  rows = db.orders.all_with_key(it => it.open_by_department, own_department(who)).to_list()
+fn open_each(db: State, who: Viewer, rows: [(Text, Private<Order>)]) -> List<Filed> {
   rows.filter_map(((id, row)) => open(db, who, id, row))
+}
+
+// Every open order that the viewer may see. Each department's are oldest first.
+pub fn open_orders(db: State, who: Viewer) -> List<Filed> {
+  if not who.keeps_store { return own_open_orders(db, who) }
+  open_each(db, who, db.orders.all_by(it => it.open_by_department).to_list())
+}
+
+pub fn own_open_orders(db: State, who: Viewer) -> List<Filed> {
+  open_each(
+    db,
+    who,
+    db.orders.all_with_key(it => it.open_by_department, own_department(who)).to_list(),
+  )
+}
+
+// The latest to be closed come first.
+pub fn own_closed_orders(db: State, who: Viewer, most: Int) -> List<Filed> {
+  walk = db.orders.all_by(it => it.closed_by_department).under(own_department(who))
+  open_each(db, who, walk.reversed().limit(most).to_list())
 }
 
 pub type Action = change | confirm | cancel | fill | turn_down

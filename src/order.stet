@@ -32,6 +32,13 @@ pub data Order {
 
 pub fn Order.pieces(self) -> Pieces { @packing.pieces(@quantity) }
 
+// How many pieces short it was sent.
+pub fn Order.missing(self) -> Int {
+  if @outcome is some(:filled(sent)) { @pieces() - @packing.total(sent) } else { 0 }
+}
+
+pub fn Order.last_changed(self) -> Moment { @trail.last()?.at else @placed_at }
+
 pub fn Order.is_own(self, user_id: Str) -> Bool { user_id == @placed_by or user_id == @set_by }
 
 // An order with what it's filed under, and its department's latest fills of the same supply.

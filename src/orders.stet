@@ -1,6 +1,6 @@
 // Orders as the page shows them.
 import server/backend { User }
-import ../share/units { Packing, Packs, Pieces, Quantity }
+import ../share/units { Packing, Pieces, Quantity }
 import ../share/usual { Recent }
 import ./access { Action, Viewer }
 import ./account
@@ -33,6 +33,7 @@ pub data Card {
   department: Text,
   packing: Packing,
   pieces: Pieces,
+  missing: Int,
   recent: Recent,
   placed_by: Text,
   placed_at: Moment,
@@ -52,6 +53,7 @@ pub fn Card.new(db: State, viewer: Viewer, filed: Filed) -> Card {
     department: departments.name_of(db, filed.department_id),
     packing: saved.packing,
     pieces: saved.pieces(),
+    missing: saved.missing(),
     recent: filed.recent,
     placed_by: account.name_of(db, saved.placed_by),
     placed_at: saved.placed_at,

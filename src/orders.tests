@@ -2,6 +2,7 @@
 import calls { Edit }
 import test_tabs { BrowserTab, css }
 import server/scenarios { wait }
+import ../share/units { Packs }
 import ./main { play }
 import ./people { invited }
 import ./ship { Ship }
@@ -66,6 +67,7 @@ test "an order is confirmed, changed, corrected and filled, and its trail tells 
 
     anns.click("Make it 12 pieces")
     _ = ship.sam.send(Server.stock.recount(ship.gloves, Edit.of(ship.stock(), Packs { pieces: 9 })))
+
     ship.sam.send(ship.filling(id))
     wait(5s)
     expect trail(bos) == [

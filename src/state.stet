@@ -44,18 +44,20 @@ pub SupplyIndexes is store.Indexes<Text, Supply> {
 }
 
 pub data OrderIndexes {
-  department: store.Index<Text>,
   open_by_department: store.Index<Text>,
   open_by_supply: store.Index<Text>,
+  closed_by_department: store.Index<(Text, Moment)>,
 }
 
 pub OrderIndexes is store.Indexes<Text, Private<Order>> {
   fn add_keys(edit self, _id: Text, row: Private<Order>) {
-    @department.add(row.owner)
     saved = row.read_for_index(@open_by_supply)
-    if saved.outcome is not none { return }
-    @open_by_department.add(row.owner)
-    @open_by_supply.add(saved.supply_id)
+    if saved.outcome is none {
+      @open_by_department.add(row.owner)
+      @open_by_supply.add(saved.supply_id)
+    } else {
+      @closed_by_department.add((row.owner, saved.last_changed()))
+    }
   }
 }
 

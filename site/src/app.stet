@@ -4,6 +4,7 @@ import calls { CallError }
 import site
 import ./layout { Layout }
 import ./account_screen
+import ./board_screen
 import ./choose_supply_screen
 import ./order_form_screen
 import ./order_screen

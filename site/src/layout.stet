@@ -5,6 +5,7 @@ import router
 import widgets/dialog
 import widgets/toasts
 import ../../src/account
+import ../../src/board
 import ./sign_in { SignInAgain }
 
 // Goes around every screen.
@@ -25,6 +26,7 @@ pub view Plain(children: view()) in Layout { <main class="flow narrow">children(
 // Goes around the screens of someone who is signed in.
 pub view Shell(children: view()) in Layout {
   live me = await Server.account.me()
+  live workload = await Server.board.workload()
 
   task live { await Server.follow_changes() }
 
@@ -33,9 +35,16 @@ pub view Shell(children: view()) in Layout {
       <a class="brand" href="/"><Icon name={icons.ship}/>"Did You Mean Boxes"</a>
       <nav>
         if @me.department is not none {
+          <NavLink href="/" section="">
+            <Icon name={icons.clipboard_list}/>
+            "Orders"
+            if @workload.to_confirm > 0 {
+              <span class="badge warning" title="For you to confirm">{@workload.to_confirm}</span>
+            }
+          </NavLink>
           <NavLink href="/new" section="new"><Icon name={icons.circle_plus}/>"New order"</NavLink>
         }
-        <NavLink href="/" section=""><Icon name={icons.boxes}/>"Supplies"</NavLink>
+        <NavLink href="/supplies" section="supplies"><Icon name={icons.boxes}/>"Supplies"</NavLink>
         if @me.keeps_store {
           <NavLink href="/people" section="people"><Icon name={icons.users}/>"People"</NavLink>
         }

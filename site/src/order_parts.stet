@@ -1,4 +1,5 @@
 // The parts of an order that several screens show.
+import widgets/relative_time { RelativeTime }
 import ../../share/units { Unit }
 import ../../share/usual
 import ../../src/order { Stage }
@@ -35,10 +36,18 @@ pub view Amount(card: Card) {
   </p>
 }
 
-pub view LatestRemark(card: Card) {
-  if card.trail.last_where(entry => not entry.remark.is_blank()) is some(entry) {
-    <p class="remark">"{entry.name}: “{entry.remark}”"</p>
-  }
+pub view OrderTitle(card: Card) {
+  <div class="titled order-title">
+    <a href="/orders/{card.terms.id}">{card.supply}</a>
+    <small>
+      "Ordered by {card.placed_by} "
+      <RelativeTime at={card.placed_at} is_past={true}/>
+      if card.confirmed_by is some(name) { " · confirmed by {name}" }
+    </small>
+    if card.trail.last_where(entry => not entry.remark.is_blank()) is some(entry) {
+      <span class="remark">"{entry.name}: “{entry.remark}”"</span>
+    }
+  </div>
 }
 
 pub fn why_held(card: Card) -> Text {

@@ -49,11 +49,8 @@ fn deed(card: Card, step: Step) -> Text {
     :placed(quantity) => "ordered {amounts.spelled_out(card.packing, quantity)}"
     :changed(quantity) => "changed it to {amounts.spelled_out(card.packing, quantity)}"
     :confirmed => "confirmed it"
-    :filled(packs) => {
-      missing = card.pieces - card.packing.total(packs)
-      shortfall = if missing > 0 { ", which was {Unit.piece.counted(missing)} short" } else { "" }
-      "sent {packs.text()}{shortfall}"
-    }
+    :filled(packs) if card.missing == 0 => "sent {packs.text()}"
+    :filled(packs) => "sent {packs.text()}, which was {Unit.piece.counted(card.missing)} short"
     :canceled => "canceled it"
     :turned_down => "turned it down"
   }

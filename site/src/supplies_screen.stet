@@ -6,7 +6,7 @@ import ../../src/supplies { Listing }
 import ./layout { Shell }
 import ./supply_forms { NewSupplyDialog }
 
-view SuppliesScreen() at "/" in Shell {
+view SuppliesScreen() at "/supplies" in Shell {
   live me = await Server.account.me()
   live listings = await Server.supplies.list()
   live columns = [
@@ -15,6 +15,7 @@ view SuppliesScreen() at "/" in Shell {
     data_table.column("packing.pieces_per_box", "Pieces per box"),
     data_table.column("packing.boxes_per_carton", "Boxes per carton"),
     data_table.column("in_stock", "In stock"),
+    data_table.actions_column("Order", width: 96),
   ]
   live table = data_table.table(@listings, listing => listing.id, @columns)
   var is_adding = false
@@ -40,6 +41,11 @@ view SuppliesScreen() at "/" in Shell {
           <span class.danger={not listing.is_retired}>"None"</span>
         } else {
           {listing.stock.text()}
+        }
+        "actions" => if @me.department is not none and not listing.is_retired {
+          <a class="button small" href="/new/{listing.id}" aria-label="Order {listing.name}">
+            "Order"
+          </a>
         }
         else => "{@table.cell_text(listing, field)}"
       }
