@@ -26,6 +26,12 @@ pub fn viewer(db: State, user: User) -> Viewer {
   find_viewer(db, user) else fail calls.forbidden(in_no_department)
 }
 
+pub fn storekeeper(db: State, user: User) -> Viewer {
+  if not roles.keeps_store(user.role) { fail calls.forbidden(only_storekeeper) }
+  viewer(db, user)
+}
+
+const only_storekeeper = "Only the storekeeper can do that."
 const in_no_department = "You aren't in a department yet. Ask the storekeeper to put you in yours."
 
 pub fn own_department(who: Viewer) -> Text {
@@ -133,7 +139,7 @@ table stage_refusal(stage: Stage, action: Action) -> Str? {
 
 fn person_refusal(who: Viewer, filed: Filed, action: Action) -> Str? {
   if action is :fill | :turn_down {
-    return if who.keeps_store { none } else { "Only the storekeeper can do that." }
+    return if who.keeps_store { none } else { only_storekeeper }
   }
 
   if who.department_id != filed.department_id {

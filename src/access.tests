@@ -9,6 +9,7 @@ import ./people { invited }
 import ./supplies { Details, gloves }
 import ./departments
 import ./ordering
+import ./ship { filling_as_listed }
 import ./stock
 import ./filling
 import ./orders { Terms }
@@ -61,7 +62,7 @@ fn set_up_users(name: Str) -> Customer {
     people: [user, colleague],
     staff: [copy admin, copy clerk],  // They may see every user's data.
     staff_only: [
-      "/_calls/people/* /_calls/departments/* /_calls/stock/* /_calls/filling/* /_calls/supplies/* except /_calls/supplies/list",
+      "/_calls/people/* /_calls/departments/* /_calls/stock/* /_calls/filling/* /_calls/pick_list/* /_calls/supplies/* except /_calls/supplies/list",
     ],
     refused: [(signed_out, "/_calls/account/me"), (clerk, only_for_admins)],
     leavers: [(leaver, admin.new_call(Server.people.set_disabled(leaver_id, true)))],
@@ -76,10 +77,7 @@ fn use_store(admin: TestClient, user: TestClient, colleague: TestClient, name: S
   one_box = Quantity { count: 1, unit: :box }
   placing = Server.ordering.place(supply_id, Seen.of(packing), one_box, "For {name}")
   terms = List.filled_by(9, _ => user.send(Server.orders.one(user.send(placing))).terms)
-  for filled in terms[..5] {
-    ticket = admin.send(Server.filling.ticket(filled.id)) else panic("there's stock")
-    admin.send(Server.filling.fill(Seen.of(ticket)))
-  }
+  for filled in terms[..5] { admin.send(filling_as_listed(admin, filled.id)) }
 
   one_carton = Quantity { count: 1, unit: :carton }
   _ = user.send(

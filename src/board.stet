@@ -23,10 +23,13 @@ export query mine(user: User, db: State) -> Board {
 }
 
 // How many orders are waiting for this person.
-pub data Workload { to_confirm: Int = 0 }
+pub data Workload { to_confirm: Int = 0, to_pick: Int = 0 }
 
 export query workload(user: User, db: State) -> Workload {
   viewer = access.find_viewer(db, user) else return Workload {}
   open = access.open_orders(db, viewer)
-  Workload { to_confirm: open.count(filed => access.refusal(viewer, filed, :confirm) is none) }
+  Workload {
+    to_confirm: open.count(filed => access.refusal(viewer, filed, :confirm) is none),
+    to_pick: open.count(filed => access.refusal(viewer, filed, :fill) is none),
+  }
 }

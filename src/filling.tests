@@ -15,12 +15,8 @@ test "an order over four times the median of five is held, and can't be filled" 
     expect ship.card(ship.order(ship.ann, 1, :box)).stage is :ready
     held = ship.order(ship.ann, 101, :piece)
     expect ship.card(held).stage is :held
-    forced = Ticket {
-      terms: ship.card(held).terms,
-      pick: Pick { packs: Packs { boxes: 1, pieces: 1 }, opens_carton: false, opens_box: false },
-    }
-
-    expect ship.sam.send(Server.filling.fill(Seen.of(forced))) fails e
+    pick = Pick { packs: Packs { boxes: 1, pieces: 1 }, opens_carton: false, opens_box: false }
+    expect ship.sam.send(Server.filling.fill(Seen.of(ship.card(held).terms), Seen.of(pick))) fails e
       and e.message.contains("is held")
   })
 }
@@ -78,7 +74,11 @@ test "an order is sent short only if the storekeeper saw that, and counts as wha
     ship.sam.send(ship.filling(wards))
     expect ship.stock() == Packs {}
     expect ship.card(wards).recent.usual() == 30_000
-    expect ship.sam.send(Server.filling.ticket(ship.order(ship.ann, 1, :piece))) is none
+
+    nothing = Seen.of(Pick { packs: Packs {}, opens_carton: false, opens_box: false })
+    terms = ship.card(ship.order(ship.ann, 1, :piece)).terms
+    expect ship.sam.send(Server.filling.fill(Seen.of(terms), nothing)) fails e
+      and e.message == "There's none of that in stock."
   })
 }
 

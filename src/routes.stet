@@ -10,6 +10,7 @@ import ./habits
 import ./ordering
 import ./orders
 import ./people
+import ./pick_list
 import ./reset
 import ./state { database }
 import ./stock
@@ -32,6 +33,7 @@ pub fn add(edit router: backend.Router) {
   ordering.add_routes(edit router)
   orders.add_routes(edit router)
   people.add_routes(edit router)
+  pick_list.add_routes(edit router)
   reset.add_routes(edit router)
   stock.add_routes(edit router)
   supplies.add_routes(edit router)

@@ -9,6 +9,7 @@ import ./orders { Card }
 import ./people { invited }
 import ./stock
 import ./supplies
+import ./pick_list
 
 // Sam keeps the store, Ann and Bo work on the ward, and Lee works in the lab. Gloves come 100 to a
 // box and 10 boxes to a carton, and there are 50 cartons.
@@ -50,9 +51,12 @@ pub fn Ship.card(self, id: Str) -> Card { @sam.send(Server.orders.one(id)) }
 pub fn Ship.stock(self) -> Packs { @sam.send(Server.supplies.one(@gloves)).listing.stock }
 
 // The call that Sam's page would make now, to fill this order.
-pub fn Ship.filling(self, id: Str) -> ExportCall<()> {
-  ticket = @sam.send(Server.filling.ticket(id)) else panic("there's no stock")
-  Server.filling.fill(Seen.of(ticket))
+pub fn Ship.filling(self, id: Str) -> ExportCall<()> { filling_as_listed(@sam, id) }
+
+pub fn filling_as_listed(storekeeper: TestClient, id: Str) -> ExportCall<()> {
+  lines = storekeeper.send(Server.pick_list.current()).ready
+  line = lines.first_where(it => it.card.terms.id == id) else panic("it isn't ready")
+  Server.filling.fill(Seen.of(line.card.terms), Seen.of(line.pick else panic("there's no stock")))
 }
 
 // Orders each of these amounts of gloves, and has Sam fill it.

@@ -9,6 +9,7 @@ import ./choose_supply_screen
 import ./order_form_screen
 import ./order_screen
 import ./people_screen
+import ./pick_list_screen
 import ./reset_screens
 import ./sign_in { SignInForm }
 import ./supplies_screen

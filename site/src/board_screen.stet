@@ -13,7 +13,7 @@ view BoardScreen() at "/" in Shell {
   live lists = await Server.board.mine()
 
   task start_in_store {
-    if @me.keeps_store and @me.department is none { router.replace("/supplies") }
+    if @me.keeps_store and @me.department is none { router.replace("/picking") }
   }
 
   if @me.department is some(name) {

@@ -44,6 +44,15 @@ pub view Shell(children: view()) in Layout {
           </NavLink>
           <NavLink href="/new" section="new"><Icon name={icons.circle_plus}/>"New order"</NavLink>
         }
+        if @me.keeps_store {
+          <NavLink href="/picking" section="picking">
+            <Icon name={icons.package_check}/>
+            "Pick list"
+            if @workload.to_pick > 0 {
+              <span class="badge primary" title="To pick">{@workload.to_pick}</span>
+            }
+          </NavLink>
+        }
         <NavLink href="/supplies" section="supplies"><Icon name={icons.boxes}/>"Supplies"</NavLink>
         if @me.keeps_store {
           <NavLink href="/people" section="people"><Icon name={icons.users}/>"People"</NavLink>

@@ -1,0 +1,138 @@
+// The storekeeper's first screen: what to fetch for each department.
+import calls { Seen }
+import icons { Icon }
+import widgets/dialog
+import widgets/toasts
+import ../../share/picking { Pick }
+import ../../share/units { Unit }
+import ../../share/usual
+import ../../src/filling
+import ../../src/pick_list { Line }
+import ./amounts
+import ./layout { Shell }
+import ./order_parts { Amount, OrderTitle, who_can_confirm }
+import ./quantity_fields { UnitIcon }
+import ./turn_down { TurnDownButton }
+
+view PickListScreen() at "/picking" in Shell {
+  live list = await Server.pick_list.current()
+  live department_names = Set.of(@list.ready.map(line => line.card.department))
+
+  <title>"Pick list"</title>
+  <header>
+    <hgroup>
+      <h1>"Pick list"</h1><p>"Each order is worked out from what's on the shelf now."</p>
+    </hgroup>
+    <button class="screen-only" on.click={Window.print()}>
+      <Icon name={icons.printer}/>"Print"
+    </button>
+  </header>
+  if @list.ready.is_empty() { <p class="empty">"There's nothing to pick."</p> }
+  for name in @department_names {
+    <section>
+      <h2>{name}</h2>
+      <ul class="list picks">
+        for line in @list.ready if line.card.department == name key line.card.terms.id {
+          <PickRow line={line}/>
+        }
+      </ul>
+    </section>
+  }
+  if not @list.held.is_empty() {
+    <section id="held" class="screen-only">
+      <h2>"Held, and not to be picked yet"</h2>
+      <ul class="list picks">
+        for card in @list.held key card.terms.id {
+          <li>
+            <OrderTitle card={card}/>
+            <div class="titled">
+              <Amount card={card}/><small>"{card.department}: {who_can_confirm(card)}"</small>
+            </div>
+            <div class="row"><TurnDownButton card={card}/></div>
+          </li>
+        }
+      </ul>
+    </section>
+  }
+}
+
+view PickRow(line: Line) {
+  live card = line.card
+
+  <li>
+    <div class="titled">
+      <OrderTitle card={@card}/>
+      if not line.location.is_blank() {
+        <small class="location"><Icon name={icons.map_pin}/>{line.location}</small>
+      }
+    </div>
+    <div class="titled plan">
+      if line.pick is some(pick) { <PacksToFetch pick={pick}/> }
+      <small>"Ordered as {amounts.spelled_out(@card.packing, @card.terms.quantity)}"</small>
+      if caution(line) is some(text) { <span class="warning caution">{text}</span> }
+    </div>
+    <div class="row screen-only">
+      <TurnDownButton card={@card}/>
+      if line.pick is some(pick) {
+        <FillButton line={line} pick={pick}/>
+      } else {
+        <a class="button small" href="/supplies/{@card.supply_id}">"Add stock"</a>
+      }
+    </div>
+  </li>
+}
+
+fn caution(line: Line) -> Text? {
+  if line.pick is none { return "There's none in stock." }
+  if line.missing > 0 {
+    return "That's all there is, and {Unit.piece.counted(line.missing)} short."
+  }
+
+  if line.is_scarce { return "There isn't enough for every order of this." }
+
+  // With too few fills for a hold, nobody else has had a second look.
+  card = line.card
+  amount = try card.recent.usual()
+  if card.confirmed_by is not none or usual.compare(card.pieces, amount) is not :far_above {
+    return none
+  }
+
+  "That's {amounts.multiple(card.pieces, amount)} their usual, with too few fills to hold it."
+}
+
+view PacksToFetch(pick: Pick) {
+  <div class="packs">
+    for (unit, count) in pick.packs.parts() key unit {
+      <strong><UnitIcon unit={unit}/>{unit.counted(count)}</strong>
+    }
+  </div>
+  if not pick.opening().is_empty() { <span class="opening">{pick.opening()}</span> }
+}
+
+view FillButton(line: Line, pick: Pick) {
+  live card = line.card
+  live decision = calls.deciding_on(@card.terms)
+  live label = if line.missing > 0 { "Send short" } else { "Mark filled" }
+
+  fn fill() {
+    // Filling one row changes how the next is picked, so only the server compares the pick.
+    seen_pick = Seen.of(pick)
+    sending = "{pick.packs.text()} of {@card.supply} to {@card.department}"
+    if line.missing > 0 {
+      detail = "That closes the order, {Unit.piece.counted(line.missing)} short."
+      if not await dialog.confirm("Send {sending}?", detail, accept: "Send it short") { return }
+    }
+
+    await Server.filling.fill(@decision.seen, seen_pick)
+    toasts.show("Sent {sending}.", kind: :success)
+  }
+
+  <button
+    class="small"
+    class.primary={line.missing == 0}
+    aria-label="{@label}: {@card.supply} for {@card.department}"
+    on.click={await fill()}
+  >
+    {@label}
+  </button>
+}

@@ -1,0 +1,86 @@
+import calls { Edit }
+import test_tabs { BrowserTab, css }
+import server/scenarios { wait }
+import ../share/units { Packs }
+import ./main { play }
+import ./ship { Ship }
+import ./stock
+
+with scenarios, test_tabs
+
+fn plans(tab: BrowserTab) -> List<Text> { tab.texts(css(".packs strong, .opening, .caution")) }
+
+test "the storekeeper is told what to fetch and what to open, and held orders are set apart" {
+  play(() => {
+    ship = Ship()
+    _ = ship.held_order()  // The fills before it leave 49 cartons, 9 boxes and 31 pieces.
+    _ = (ship.order(ship.ann, 35, :piece), ship.order(ship.lee, 23, :box))
+    tab = ship.sam.open_tab("/")
+    expect tab.address() == "/picking" and tab.texts(css("nav .badge")) == ["2"]
+    expect tab.texts(css("h2")) == ["Lab", "Ward", "Held, and not to be picked yet"]
+    expect plans(tab) == ["2 cartons", "3 boxes", "35 pieces", "Open a box."]
+    expect tab.texts(css("#held button")) == ["Turn down"]
+
+    tab.click("Mark filled: Gloves for Ward")
+    tab.click("Mark filled: Gloves for Lab")
+    expect tab.is_visible("There's nothing to pick.")
+    expect ship.stock() == Packs { cartons: 47, boxes: 5, pieces: 96 }
+  })
+}
+
+test "a shortage is shown before it bites, and an order can be sent short" {
+  play(() => {
+    ship = Ship()
+    _ = ship.sam.send(Server.stock.recount(ship.gloves, Edit.of(ship.stock(), Packs { boxes: 5 })))
+    _ = (ship.order(ship.lee, 3, :box), ship.order(ship.ann, 4, :box))
+    tab = ship.sam.open_tab("/picking")
+    scarce = "There isn't enough for every order of this."
+    expect plans(tab) == ["3 boxes", scarce, "4 boxes", scarce]
+    tab.click("Mark filled: Gloves for Lab")
+    expect plans(tab) == ["2 boxes", "That's all there is, and 200 pieces short."]
+    tab.click("Send short: Gloves for Ward")
+    expect tab.is_visible("That closes the order, 200 pieces short.")
+    tab.click("Send it short")
+    expect ship.stock() == Packs {}
+
+    _ = ship.order(ship.ann, 1, :box)
+    wait(5s)
+    expect plans(tab) == ["There's none in stock."] and tab.is_visible("Add stock")
+  })
+}
+
+test "a large order with too short a history to hold it is pointed out, and can be turned down" {
+  play(() => {
+    ship = Ship()
+    ship.fill_pieces(ship.ann, [10, 10])
+    id = ship.order(ship.ann, 10, :carton)
+    tab = ship.sam.open_tab("/picking")
+    expect plans(tab)
+      == ["10 cartons", "That's 1,000 times their usual, with too few fills to hold it."]
+    tab.click("Turn down Gloves for Ward")
+    tab.type("Tell Ward why", "Did you mean pieces?")
+    tab.click("Turn it down")
+    expect ship.card(id).stage is :turned_down
+      and ship.card(id).trail[1].remark == "Did you mean pieces?"
+  })
+}
+
+test "an order that's changed while the storekeeper is away isn't marked filled unread" {
+  play(() => {
+    ship = Ship()
+    id = ship.order(ship.ann, 2, :box)
+    tab = ship.sam.open_tab("/picking")
+    _ = ship.ann.send(ship.changing(id, 3, :box))
+    wait(each(0s, 5s))
+    tab.click("Mark filled: Gloves for Ward")
+    expect ship.card(id).stage is :ready and plans(tab) == ["3 boxes", "Open a carton."]
+    tab.click("Mark filled: Gloves for Ward")
+    expect ship.stock() == Packs { cartons: 49, boxes: 7 }
+  })
+}
+
+test "crew can't open the pick list" {
+  play(() => {
+    expect Ship().ann.open_tab("/picking").is_visible("Only the storekeeper can do that.")
+  })
+}
