@@ -54,3 +54,4 @@ nav .badge { margin-inline-start: auto }
   .orders > li { grid-template-columns: 1fr auto }
   .orders > li > :first-child { grid-column: 1 / -1 }
 }
+.badges { display: inline-flex; gap: .35rem }

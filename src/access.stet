@@ -100,6 +100,16 @@ pub fn own_open_orders(db: State, who: Viewer) -> List<Filed> {
   )
 }
 
+// Every closed order that the viewer may see.
+pub fn closed_orders(db: State, who: Viewer) -> List<Filed> {
+  walk = db.orders.all_by(it => it.closed_by_department)
+  open_each(
+    db,
+    who,
+    if who.keeps_store { walk.to_list() } else { walk.under(own_department(who)).to_list() },
+  )
+}
+
 // The latest to be closed come first.
 pub fn own_closed_orders(db: State, who: Viewer, most: Int) -> List<Filed> {
   walk = db.orders.all_by(it => it.closed_by_department).under(own_department(who))

@@ -7,6 +7,7 @@ import ./board
 import ./departments
 import ./filling
 import ./habits
+import ./history
 import ./ordering
 import ./orders
 import ./people
@@ -30,6 +31,7 @@ pub fn add(edit router: backend.Router) {
   departments.add_routes(edit router)
   filling.add_routes(edit router)
   habits.add_routes(edit router)
+  history.add_routes(edit router)
   ordering.add_routes(edit router)
   orders.add_routes(edit router)
   people.add_routes(edit router)

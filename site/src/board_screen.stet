@@ -6,7 +6,7 @@ import ../../src/board { Board }
 import ../../src/orders { Card }
 import ./layout { Shell }
 import ./order_actions { ChangeButtons, HoldNotice }
-import ./order_parts { Amount, OrderTitle, StageBadge }
+import ./order_parts { Amount, OrderTitle, OutcomeBadges }
 
 view BoardScreen() at "/" in Shell {
   live me = await Server.account.me()
@@ -56,7 +56,7 @@ view Sections(lists: Board) {
   </section>
   if not lists.closed.is_empty() {
     <section id="closed">
-      <h2>"Lately"</h2>
+      <header><h2>"Lately"</h2><a href="/history">"See the whole history"</a></header>
       <ul class="list orders">
         for card in lists.closed key card.terms.id { <ClosedRow card={card}/> }
       </ul>
@@ -76,11 +76,6 @@ view ClosedRow(card: Card) {
   <li>
     <OrderTitle card={card}/>
     <Amount card={card}/>
-    <div class="row">
-      <StageBadge stage={card.stage}/>
-      if card.missing > 0 {
-        <span class="badge warning">"{card.missing.with_commas()} short"</span>
-      }
-    </div>
+    <div class="row"><OutcomeBadges stage={card.stage} missing={card.missing}/></div>
   </li>
 }

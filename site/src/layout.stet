@@ -53,7 +53,12 @@ pub view Shell(children: view()) in Layout {
             }
           </NavLink>
         }
-        <NavLink href="/supplies" section="supplies"><Icon name={icons.boxes}/>"Supplies"</NavLink>
+        if @me.keeps_store or @me.department is not none {
+          <NavLink href="/supplies" section="supplies">
+            <Icon name={icons.boxes}/>"Supplies"
+          </NavLink>
+          <NavLink href="/history" section="history"><Icon name={icons.history}/>"History"</NavLink>
+        }
         if @me.keeps_store {
           <NavLink href="/people" section="people"><Icon name={icons.users}/>"People"</NavLink>
         }

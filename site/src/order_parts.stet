@@ -26,6 +26,15 @@ pub view StageBadge(stage: Stage) {
   <span class="badge {stage_tone(stage)}">{stage_label(stage)}</span>
 }
 
+pub view OutcomeBadges(stage: Stage, missing: Int) {
+  <span class="badges">
+    <StageBadge stage={stage}/>
+    if missing > 0 {
+      <span class="badge warning">"{missing.with_commas()} short"</span>
+    }
+  </span>
+}
+
 // The quantity as it was ordered, and in pieces if that's another number.
 pub view Amount(card: Card) {
   <p class="amount">
