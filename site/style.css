@@ -1,7 +1,25 @@
 @import "stet/look";
 
-/* The build works out the page's colors from this one. `stet doc PAGE-PARTS.look` has the other settings, and the classes. */
+/* The build works out the page's colors from this one. */
 @palette { color: #0b5c8a }
+
+/* Amber is kept for amounts that look like a mix-up. */
+:root { --held: light-dark(#f0a500, #f5b432); --hull: #0c2d48; --font-size: 15px }
+
+/* ## The frame */
+
+.shell > header { background: var(--hull); color: var(--foreground); --muted-foreground: #bccddb }
+.shell > header nav { background: var(--hull) }
+.shell > header nav a[aria-current] { background: #ffffff1f }
+.shell > header nav .badge { margin-inline-start: auto; background: var(--held); color: var(--hull); font-weight: 700 }
+.brand { font-size: .9375rem }
+.whoami { flex-wrap: nowrap; justify-content: space-between }
+.whoami > a { display: flex; align-items: center; gap: .6rem; min-width: 0; color: inherit; text-decoration: none }
+.flow > section { border-top: 1px solid var(--border) }
+.flow > .alert { max-width: none }
+.flow > .columns { margin-top: 1.5rem }
+
+/* ## Signing in */
 
 .sign-in { width: 100%; max-width: 24rem; margin-inline: auto }
 .signed-out { visibility: hidden }
@@ -11,47 +29,32 @@
 .sign-in-again::backdrop { background: var(--background) }
 fieldset[name=code] { display: contents }
 
-.whoami { flex-wrap: nowrap; justify-content: space-between }
-.whoami > a { display: flex; align-items: center; gap: .6rem; min-width: 0; color: inherit; text-decoration: none }
+/* ## Small parts */
+
 .side-by-side { display: grid; grid-auto-flow: column; grid-auto-columns: 1fr; gap: 1rem; align-items: start }
-.capitalized { text-transform: capitalize }
 .narrow-section > * { max-width: 36rem }
+.capitalized { text-transform: capitalize }
+.top { align-items: start }
+.spread { justify-content: space-between }
+.row:not(:has(*)) { display: none }
+.badges { display: inline-flex; gap: .35rem }
 
 /* A title with a quieter line under it. */
 .titled { display: grid; gap: .1rem; min-width: 0; overflow-wrap: anywhere }
 .titled small { color: var(--muted-foreground); font-weight: 400 }
 
-.top { align-items: start }
-.finder { max-width: 32rem }
-.finder input { width: 100% }
-.tiles { display: grid; grid-template-columns: repeat(auto-fill, minmax(14rem, 1fr)); gap: .75rem; padding: 0; list-style: none }
-.tiles li { display: grid; margin: 0 }
-.tiles a { align-content: start; padding: 1rem; color: inherit; text-decoration: none }
-.tiles a:hover { border-color: var(--primary) }
+/* ## Orders */
 
-/* What the app makes of a quantity. Amber is kept for those that look like a mix-up. */
-:root { --held: light-dark(#d97706, #f5a524) }
-.notice { display: grid; justify-items: start; gap: .5rem; padding: .8rem 1rem; border-radius: var(--radius); background: var(--muted) }
-.notice.odd { background: color-mix(in oklab, var(--held) 14%, var(--card)) }
-.notice h3 { font-size: 1.15rem }
-
-.spread { justify-content: space-between }
-.row:empty { display: none }
-.amount strong { font-size: 1.35rem; font-weight: 650 }
-.amount small { color: var(--muted-foreground); font-size: .875rem; white-space: nowrap }
-.remark { font-style: italic; overflow-wrap: anywhere }
-
-.held-cards { display: grid; grid-template-columns: repeat(auto-fill, minmax(min(100%, 24rem), 1fr)); gap: 1rem; padding: 0; list-style: none }
-.held-cards > li { margin: 0; align-content: start; border-top: 3px solid var(--held) }
-.orders > li { display: grid; grid-template-columns: 1fr 14rem 11rem; gap: .4rem 1rem }
-.orders > li > .row { justify-content: end }
-.orders .amount strong { font-size: 1.05rem }
 .order-title a { color: inherit; font-weight: 600; text-decoration: none }
 .order-title a:hover { text-decoration: underline }
-nav .badge { margin-inline-start: auto }
+.amount strong { font-size: 1.35rem; font-weight: 650 }
+.amount small { color: var(--muted-foreground); font-size: .875rem; white-space: nowrap }
+.list .amount strong { font-size: 1.05rem }
+.remark { font-style: italic; overflow-wrap: anywhere }
 
-@media (max-width: 60rem) {
-  .orders > li { grid-template-columns: 1fr auto }
-  .orders > li > :first-child { grid-column: 1 / -1 }
-}
-.badges { display: inline-flex; gap: .35rem }
+/* What the app makes of a quantity. */
+.notice { display: grid; justify-items: start; gap: .5rem; padding: .9rem 1rem; border-radius: var(--radius); background: var(--muted) }
+.notice > * { margin: 0 }
+.notice h3 { font-size: 1.15rem }
+.notice.odd { background: color-mix(in srgb, var(--held) 17%, var(--card)) }
+.notice button:not(.primary) { background: var(--card); box-shadow: inset 0 0 0 1px var(--input) }

@@ -49,6 +49,9 @@ test "the chart draws the last five fills, this order and the limit on one scale
     expect tab.attribute(css("li:nth-child(2) .bar"), "style") == "width: 30%;"
     expect tab.attribute(css(".this.over .bar"), "style") == "width: 100%;"
     expect tab.attribute(css(".this .limit"), "style") == "left: 40%;"
+    enter(tab, "10", "cartons")
+    expect tab.attribute(css("li:nth-child(2) .bar"), "style") == "width: 20%;"
+    expect tab.attribute(css(".this .runs-off"), "style") == "width: 100%;"
     enter(tab, "40", "pieces")
     expect tab.count(css(".over")) == 0 and tab.is_visible("Place the order")
   })

@@ -24,7 +24,7 @@ test "the storekeeper lists a supply, after a mistake in its pack size" with tes
     tab.click("Add")
     expect tab.is_visible("50 pieces to a box, 24 boxes to a carton · Rack B")
     tab.click("Supplies")
-    expect tab.texts(css("tbody td")) == ["Gauze", "Rack B", "50", "24", "None", ""]
+    expect tab.texts(css("tbody td")) == ["Gauze", "Rack B", "50", "24", "None"]
   })
 }
 
@@ -40,7 +40,7 @@ test "the storekeeper corrects a supply, and retires it" with test_tabs {
     tab.click("Retire")
     tab.click("Supplies")
     expect tab.texts(css("tbody td"))
-      == ["Gloves Retired", "", "200", "10", "2 cartons + 30 pieces", ""]
+      == ["Gloves Retired", "", "200", "10", "2 cartons + 30 pieces"]
   })
 }
 

@@ -7,12 +7,13 @@ li { display: grid; grid-column: 1 / -1; grid-template-columns: subgrid; align-i
 
 .track { position: relative; padding-block: .45rem }
 .bar {
-  display: block; height: .9rem; min-width: 2px; border-radius: 3px; transition: width .25s;
-  background: color-mix(in oklab, var(--primary) 40%, var(--card));
+  display: block; height: .9rem; min-width: 1px; border-radius: 3px; transition: width .25s;
+  background: color-mix(in oklab, var(--primary) 55%, var(--card));
 }
 .this .bar { background: var(--primary) }
 .over .bar { background: var(--held) }
+.runs-off { clip-path: polygon(0 0, calc(100% - .7rem) 0, 100% 50%, calc(100% - .7rem) 100%, 0 100%) }
 
-.limit, .limit-key { border-left: 2px dashed var(--foreground) }
+.limit, .limit-key { border-left: 1.5px solid var(--foreground) }
 .limit { position: absolute; inset-block: 0; transition: left .25s }
 .limit-key { margin-inline-end: .5rem }

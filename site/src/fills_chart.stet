@@ -3,12 +3,16 @@ import locale
 import ../../share/units { Unit }
 import ../../share/usual { Recent, fills_compared, times_allowed }
 
-// All the bars are on one even scale, so that a mix-up looks as large as it is.
-pub view FillsChart(recent: Recent, ordered: Int?) {
-  live largest = max(recent.fills.map(fill => Int(fill.pieces)).max() else 1, ordered else 1)
+// The number of pieces at the chart's right edge. An order that's far larger runs off it, since
+// the earlier bars would otherwise be too thin to see.
+fn scale_for(recent: Recent, ordered: Int?) -> Int {
+  largest_fill = recent.fills.map(fill => Int(fill.pieces)).max() else return ordered else 1
+  needed = max(largest_fill, (recent.limit() else 0) * 5 / 4)
+  (ordered else 0).clamp(needed, 3 * needed)
+}
 
-  // The limit stops short of the edge, where it would be hard to see.
-  live scale = max(@largest, (recent.limit() else 0) * 5 / 4)
+pub view FillsChart(recent: Recent, ordered: Int?) {
+  live scale = scale_for(recent, ordered)
   live limit_at = recent.limit().map(limit => percent(limit, @scale))
 
   <figure class="fills">
@@ -43,7 +47,11 @@ view Bar(label: Str, pieces: Int, scale: Int, limit_at: F64?, ...li) {
   <li ...>
     <span class="when">{label}</span>
     <span class="track">
-      <span class="bar" style.width="{percent(pieces, scale)}%"></span>
+      <span
+        class="bar"
+        class.runs-off={pieces > scale}
+        style.width="{percent(min(pieces, scale), scale)}%"
+      ></span>
       if limit_at is some(at) { <span class="limit" style.left="{at}%"></span> }
     </span>
     <span class="number">{pieces.with_commas()}</span>

@@ -31,7 +31,7 @@ pub view Shell(children: view()) in Layout {
   task live { await Server.follow_changes() }
 
   <div class="shell side">
-    <header>
+    <header class="dark">
       <a class="brand" href="/"><Icon name={icons.ship}/>"Did You Mean Boxes"</a>
       <nav>
         if @me.department is not none {

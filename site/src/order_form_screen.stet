@@ -17,7 +17,7 @@ view OrderSupply(supply_id: Text) at "/new/{supply_id}" in Shell {
   <title>"Order {@supply.name}"</title>
   <header>
     <hgroup><h1>{@supply.name}</h1><p>{@supply.packing.text()}</p></hgroup>
-    <a class="button ghost" href="/new">"Choose another supply"</a>
+    <a class="button ghost wide-only" href="/new">"Choose another supply"</a>
   </header>
   for card in @slip.open key card.terms.id {
     <p class="alert">
@@ -68,7 +68,7 @@ view OrderForm(slip: Slip) {
       </footer>
     </form>
     <div class="card stack">
-      <h2>"Your department's last orders, in pieces"</h2>
+      <h2>"Your department's last filled orders, in pieces"</h2>
       <FillsChart recent={slip.recent} ordered={@pieces.map(amount => Int(amount))}/>
       <p class="muted">"In the store now: {@supply.stock.text()}"</p>
     </div>

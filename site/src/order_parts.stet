@@ -49,7 +49,7 @@ pub view OrderTitle(card: Card) {
   <div class="titled order-title">
     <a href="/orders/{card.terms.id}">{card.supply}</a>
     <small>
-      "Ordered by {card.placed_by} "
+      "{card.placed_by} · "
       <RelativeTime at={card.placed_at} is_past={true}/>
       if card.confirmed_by is some(name) { " · confirmed by {name}" }
     </small>

@@ -29,7 +29,7 @@ view OrderScreen(id: Text) at "/orders/{id}" in Shell {
     // Later fills say nothing about an order that's closed.
     if @card.stage is :held | :ready {
       <div class="card stack">
-        <h2>"{@card.department}'s last orders, in pieces"</h2>
+        <h2>"{@card.department}'s last filled orders, in pieces"</h2>
         <FillsChart recent={@card.recent} ordered={Int(@card.pieces)}/>
       </div>
     }

@@ -23,7 +23,7 @@ view PickListScreen() at "/picking" in Shell {
     <hgroup>
       <h1>"Pick list"</h1><p>"Each order is worked out from what's on the shelf now."</p>
     </hgroup>
-    <button class="screen-only" on.click={Window.print()}>
+    <button class="screen-only wide-only" on.click={Window.print()}>
       <Icon name={icons.printer}/>"Print"
     </button>
   </header>

@@ -11,8 +11,11 @@
   border-color: var(--primary); box-shadow: inset 0 0 0 1px var(--primary);
   background: color-mix(in oklab, var(--primary) 9%, var(--card));
 }
-.units input { position: absolute; top: .5rem; left: .5rem; margin: 0 }
+.units label:has(:focus-visible) { outline: 2px solid var(--ring); outline-offset: 2px }
+
+/* The whole tile is the radio button. */
+.units input { position: absolute; inset: 0; width: 100%; height: 100%; margin: 0; opacity: 0; cursor: pointer }
 .units small { grid-column: auto }
-.units svg { width: 1.75rem; height: 1.75rem; color: var(--primary-text) }
+.units :global(svg) { width: 1.75rem; height: 1.75rem; color: var(--primary-text) }
 
 .verdict:empty { display: none }

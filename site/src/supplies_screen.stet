@@ -1,6 +1,6 @@
 // The list of supplies. A storekeeper adds to it.
 import icons { Icon }
-import extra/data_table { DataTable }
+import extra/data_table { Column, DataTable }
 import ../../src/account
 import ../../src/supplies { Listing }
 import ./layout { Shell }
@@ -15,7 +15,7 @@ view SuppliesScreen() at "/supplies" in Shell {
     data_table.column("packing.pieces_per_box", "Pieces per box"),
     data_table.column("packing.boxes_per_carton", "Boxes per carton"),
     data_table.column("in_stock", "In stock"),
-    data_table.actions_column("Order", width: 96),
+    Column { ..data_table.actions_column("Order", width: 96), hidden: @me.department is none },
   ]
   live table = data_table.table(@listings, listing => listing.id, @columns)
   var is_adding = false
