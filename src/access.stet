@@ -48,13 +48,15 @@ pub fn supply(db: State, id: Str) -> Supply {
 
 // ## Orders
 
-fn recent_fills(db: State, department_id: Str, supply_id: Str) -> Recent {
+// A department's latest fills of a supply. They look empty to someone who may not see its orders.
+pub fn recent_fills(db: State, who: Viewer, department_id: Str, supply_id: Str) -> Recent {
+  if not who.keeps_store and who.department_id != department_id { return Recent {} }
   db.recent_fills.get((department_id, supply_id)) else Recent {}
 }
 
 // What the viewer's own department has lately taken of a supply.
 pub fn own_recent_fills(db: State, who: Viewer, supply_id: Str) -> Recent {
-  recent_fills(db, own_department(who), supply_id)
+  recent_fills(db, who, own_department(who), supply_id)
 }
 
 // The same for each supply that it has had, by the supply's id.
@@ -72,7 +74,7 @@ pub fn open(db: State, who: Viewer, id: Str, row: Private<Order>) -> Filed? {
     id,
     department_id: row.owner,
     order: saved,
-    recent: recent_fills(db, row.owner, saved.supply_id),
+    recent: recent_fills(db, who, row.owner, saved.supply_id),
   }
 }
 

@@ -13,6 +13,7 @@ test "a newcomer sees nothing until the storekeeper puts them in a department" w
     expect ann.send(Server.supplies.list()) fails e and e.message.contains("Ask the storekeeper")
 
     office = invited("sam", :storekeeper).0.open_tab("/people")
+    expect office.texts(css("nav .badge")) == ["1"]
     office.type("New department", "Ward")
     office.click("Add department")
     expect office.texts(css(".departments small")) == ["0 people"]
@@ -20,7 +21,7 @@ test "a newcomer sees nothing until the storekeeper puts them in a department" w
     office.click(css("[role=menuitemradio]", text: "Ward"))
     expect office.texts(css(".departments small"))
       == ["1 person, so nobody can confirm their held orders"]
-    expect ann.send(Server.supplies.list()).is_empty()
+    expect ann.send(Server.supplies.list()).is_empty() and office.count(css("nav .badge")) == 0
 
     office.click("Rename Ward")
     office.type("Department's name", "A Ward")

@@ -1,4 +1,5 @@
-// What a department usually takes, for the screens on which it orders.
+// What each department usually takes.
+import fields
 import server/backend { User }
 import ../share/units { Pieces }
 import ../share/usual { Recent }
@@ -24,4 +25,23 @@ export query slip(user: User, db: State, supply_id: Text) -> Slip {
   supply = Listing(supply_id, access.supply(db, supply_id))
   open = access.own_open_orders(db, viewer).filter(filed => filed.order.supply_id == supply_id)
   Slip { supply, recent, open: open.map(filed => Card(db, viewer, filed)) }
+}
+
+pub data Usage { department: Text, usual: Pieces, limit: Int?, last_filled: Moment }
+
+pub Usage is fields.Fields
+
+// The storekeeper's view of one supply, with a row for each department that has had it.
+export query of_supply(user: User, db: State, supply_id: Text) -> List<Usage> {
+  viewer = access.storekeeper(db, user)
+  db.departments.all().to_list().filter_map(((id, department)) => {
+    recent = access.recent_fills(db, viewer, id, supply_id)
+    last_filled = (try recent.fills.last()).at
+    some(Usage {
+      department: department.name,
+      usual: try recent.usual(),
+      limit: recent.limit(),
+      last_filled,
+    })
+  })
 }

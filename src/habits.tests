@@ -1,4 +1,4 @@
-// The order form, through the page.
+// The order form and the usual amounts, through the page.
 import test_tabs { BrowserTab, css }
 import server/scenarios
 import ./main { play }
@@ -104,5 +104,19 @@ test "an order is placed once, whatever the network does" with test_tabs {
     tab.click("Place the order")
     scenarios.wait(45s)
     expect ship.ann.send(Server.habits.slip(ship.gloves)).open.size == 1
+  })
+}
+
+test "the storekeeper sees what each department usually takes of a supply" with test_tabs {
+  play(() => {
+    ship = Ship()
+    ship.fill_pieces(ship.ann, [300, 100, 200, 900, 150])
+    ship.fill_pieces(ship.lee, [7, 5])
+    tab = ship.sam.open_tab("/supplies/{ship.gloves}")
+    expect tab.texts(css("tbody td:not(:last-child)")) == [
+      "Lab", "5 pieces", "Too few fills yet",
+      "Ward", "2 boxes (200 pieces)", "800 pieces",
+    ]
+    expect ship.ann.send(Server.habits.of_supply(ship.gloves)) fails e and e.kind is :forbidden
   })
 }

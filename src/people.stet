@@ -51,6 +51,15 @@ export query list(staff: Staff) -> List<Person> {
   everyone.sorted_by(person => (not person.is_waiting, text_search.fold(person.name)))
 }
 
+// How many people have joined, and need a department.
+export query waiting_count(_: Staff) -> Int {
+  database.members().list().items.count(member => is_waiting(database.state(), member))
+}
+
+fn is_waiting(db: State, member: members.Member) -> Bool {
+  not (db.postings.has(member.id) or roles.keeps_store(member.role) or member.disabled)
+}
+
 fn describe(db: State, staff: Staff, member: members.Member) -> Person {
   department_id = db.postings.get(member.id)
   Person {
@@ -61,9 +70,7 @@ fn describe(db: State, staff: Staff, member: members.Member) -> Person {
     standing: if member.disabled { :disabled } else if member.invited { :invited } else { :active },
     department_id,
     department: department_id.map(id => departments.name_of(db, id)),
-    is_waiting: department_id is none
-      and not roles.keeps_store(member.role)
-      and not member.disabled,
+    is_waiting: is_waiting(db, member),
     may_change: member.role < staff.role
       or (member.role == staff.role and staff.role >= Role.admin.rank() and member.id != staff.id),
   }

@@ -11,7 +11,9 @@ import ./state { State }
 // all the orders that are ready, so the storekeeper should choose who gets it.
 pub data Line { card: Card, location: Text, pick: Pick?, missing: Int, is_scarce: Bool }
 
-pub data PickList { ready: List<Line>, held: List<Card> }
+pub data Setup { has_supplies: Bool, has_departments: Bool, has_crew: Bool }
+
+pub data PickList { ready: List<Line>, held: List<Card>, setup: Setup }
 
 // Each department's lines come together, in the order of their places in the store.
 export query current(user: User, db: State) -> PickList {
@@ -34,6 +36,11 @@ export query current(user: User, db: State) -> PickList {
   PickList {
     ready: lines.sorted_by(line => (line.card.department[..], line.location[..])),
     held: open.filter(filed => filed.stage() is :held).map(filed => Card(db, viewer, filed)),
+    setup: Setup {
+      has_supplies: db.supplies.size() > 0,
+      has_departments: db.departments.size() > 0,
+      has_crew: db.postings.size() > 0,
+    },
   }
 }
 

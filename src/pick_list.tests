@@ -2,9 +2,11 @@ import calls { Edit }
 import test_tabs { BrowserTab, css }
 import server/scenarios { wait }
 import ../share/units { Packs }
+import ./account { signed_in }
 import ./main { play }
 import ./ship { Ship }
 import ./stock
+import ./departments
 
 with scenarios, test_tabs
 
@@ -82,5 +84,17 @@ test "an order that's changed while the storekeeper is away isn't marked filled 
 test "crew can't open the pick list" {
   play(() => {
     expect Ship().ann.open_tab("/picking").is_visible("Only the storekeeper can do that.")
+  })
+}
+
+test "a new ship's storekeeper is shown what's left to set up" {
+  play(() => {
+    admin = signed_in("admin")
+    _ = admin.send(Server.departments.add("Galley"))
+    expect admin.open_tab("/").texts(css(".first-steps a")) == [
+      "List your supplies, with their pack sizes and stock",
+      "Invite the crew, and put each in their department",
+    ]
+    expect Ship().sam.open_tab("/").count(css(".first-steps")) == 0
   })
 }

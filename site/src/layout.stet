@@ -6,6 +6,7 @@ import widgets/dialog
 import widgets/toasts
 import ../../src/account
 import ../../src/board
+import ../../src/people
 import ./sign_in { SignInAgain }
 
 // Goes around every screen.
@@ -39,7 +40,7 @@ pub view Shell(children: view()) in Layout {
             <Icon name={icons.clipboard_list}/>
             "Orders"
             if @workload.to_confirm > 0 {
-              <span class="badge warning" title="For you to confirm">{@workload.to_confirm}</span>
+              <span class="badge" title="For you to confirm">{@workload.to_confirm}</span>
             }
           </NavLink>
           <NavLink href="/new" section="new"><Icon name={icons.circle_plus}/>"New order"</NavLink>
@@ -49,7 +50,7 @@ pub view Shell(children: view()) in Layout {
             <Icon name={icons.package_check}/>
             "Pick list"
             if @workload.to_pick > 0 {
-              <span class="badge primary" title="To pick">{@workload.to_pick}</span>
+              <span class="badge" title="To pick">{@workload.to_pick}</span>
             }
           </NavLink>
         }
@@ -60,7 +61,9 @@ pub view Shell(children: view()) in Layout {
           <NavLink href="/history" section="history"><Icon name={icons.history}/>"History"</NavLink>
         }
         if @me.keeps_store {
-          <NavLink href="/people" section="people"><Icon name={icons.users}/>"People"</NavLink>
+          <NavLink href="/people" section="people">
+            <Icon name={icons.users}/>"People" <WaitingBadge/>
+          </NavLink>
         }
       </nav>
       <div class="row whoami">
@@ -82,6 +85,14 @@ pub view Shell(children: view()) in Layout {
   </div>
   <dialog.ConfirmDialog/>
   <toasts.ToastList/>
+}
+
+view WaitingBadge() {
+  live waiting = Server.people.waiting_count()
+
+  if @waiting is some(count) and count > 0 {
+    <span class="badge" title="Waiting for a department">{count}</span>
+  }
 }
 
 // `section` is the first segment of the addresses at which this link is the current one.

@@ -9,6 +9,7 @@ import ../../share/usual
 import ../../src/filling
 import ../../src/pick_list { Line }
 import ./amounts
+import ./first_steps { FirstSteps }
 import ./layout { Shell }
 import ./order_parts { Amount, OrderTitle, who_can_confirm }
 import ./quantity_fields { UnitIcon }
@@ -27,6 +28,7 @@ view PickListScreen() at "/picking" in Shell {
       <Icon name={icons.printer}/>"Print"
     </button>
   </header>
+  <FirstSteps setup={@list.setup}/>
   if @list.ready.is_empty() { <p class="empty">"There's nothing to pick."</p> }
   for name in @department_names {
     <section>

@@ -1,14 +1,17 @@
 // One supply, as the storekeeper sees it: its stock, and the forms that change it.
 import editing { Draft }
 import widgets/toasts
+import ../../src/habits
 import ../../src/stock
 import ../../src/supplies { Listing }
 import ./layout { Field, Shell }
 import ./supply_forms { SupplyEditor }
+import ./usage_table { UsageTable }
 
 view SupplyScreen(id: Text) at "/supplies/{id}" in Shell {
   live sheet = await Server.supplies.one(id)
   live supply = @sheet.listing
+  live usage = await Server.habits.of_supply(id)
   var is_editing = false
 
   <title>{@supply.name}</title>
@@ -38,6 +41,7 @@ view SupplyScreen(id: Text) at "/supplies/{id}" in Shell {
     <DeliveryForm id={id}/>
     <RecountForm supply={@supply}/>
   </div>
+  <section><h2>"Who takes it"</h2><UsageTable rows={@usage} packing={@supply.packing}/></section>
   if @is_editing {
     <SupplyEditor id={id} details={@sheet.details} on.close={@is_editing = false}/>
   }
