@@ -9,7 +9,7 @@ import ./people { invited }
 import ./supplies { Details, gloves }
 import ./departments
 import ./ordering
-import ./ship { filling_as_listed }
+import ./ship { Ship, filling_as_listed }
 import ./stock
 import ./filling
 import ./orders { Terms }
@@ -41,6 +41,25 @@ test "only staff can tell what a member's email address is" with scenarios {
   })
 }
 
+// The stock is everyone's to see, so this stops short of a fill.
+test "one department can't tell what another has ordered" with scenarios {
+  set_time_limit(5m)
+  two_worlds.run(play, worlds => {
+    ship = Ship()
+    stranger = joined("mal")
+    _ = ship.order(ship.lee, 1, :box)
+    _ = worlds.secretly(owner: ship.ann, outsiders: [ship.lee, stranger, anonymous()], () => {
+      id = ship.order(ship.ann, 3, :carton, remark: "For bed four")
+      ship.ann.post_call(ship.changing(id, 3, :box))
+    })
+  })
+}
+
+const only_for_storekeepers = """
+  /_calls/people/* /_calls/departments/* /_calls/stock/* /_calls/filling/* /_calls/pick_list/*
+  /_calls/habits/of_supply /_calls/supplies/* except /_calls/supplies/list
+  """
+
 // List what a lower role may use after `except`, so that a route that's added later is refused too.
 const only_for_admins = """
   /_calls/people/* except /_calls/people/list /_calls/people/invite /_calls/people/withdraw
@@ -61,9 +80,7 @@ fn set_up_users(name: Str) -> Customer {
   Customer {
     people: [user, colleague],
     staff: [copy admin, copy clerk],  // They may see every user's data.
-    staff_only: [
-      "/_calls/people/* /_calls/departments/* /_calls/stock/* /_calls/filling/* /_calls/pick_list/* /_calls/habits/of_supply /_calls/supplies/* except /_calls/supplies/list",
-    ],
+    staff_only: [only_for_storekeepers],
     refused: [(signed_out, "/_calls/account/me"), (clerk, only_for_admins)],
     leavers: [(leaver, admin.new_call(Server.people.set_disabled(leaver_id, true)))],
   }
@@ -84,6 +101,14 @@ fn use_store(admin: TestClient, user: TestClient, colleague: TestClient, name: S
     Server.ordering.change(terms[5].id, Edit.of(one_box, one_carton), "More for {name}")
   )
   colleague.send(Server.ordering.confirm(Seen.of(Terms { id: terms[5].id, quantity: one_carton })))
+  _ = user.send(
+    Server.ordering.change(terms[8].id, Edit.of(one_box, Quantity { count: 2, unit: :box }), "")
+  )
   user.send(Server.ordering.cancel(Seen.of(terms[6])))
   admin.send(Server.filling.turn_down(Seen.of(terms[7]), "Not for {name}"))
+
+  // This one stays held, so that there's something to confirm.
+  _ = colleague.send(
+    Server.ordering.place(supply_id, Seen.of(packing), one_carton, "Held for {name}")
+  )
 }

@@ -3,6 +3,7 @@ import test_tabs { BrowserTab, css }
 import server/scenarios
 import ./main { play }
 import ./ship { Ship }
+import ./stock
 
 with scenarios
 
@@ -118,5 +119,26 @@ test "the storekeeper sees what each department usually takes of a supply" with 
       "Ward", "2 boxes (200 pieces)", "800 pieces",
     ]
     expect ship.ann.send(Server.habits.of_supply(ship.gloves)) fails e and e.kind is :forbidden
+  })
+}
+
+test "the largest packs, stock and order are worked out exactly on every screen" with test_tabs {
+  play(() => {
+    ship = Ship()
+    huge = supplies.Details { name: "Beads", pieces_per_box: 10_000, boxes_per_carton: 10_000 }
+    beads = ship.sam.send(Server.supplies.add(huge))
+    ship.sam.send(Server.stock.receive(beads, 100_000_000, 100_000_000, 99_999_999))
+    ship.sam.send(ship.filling(ship.order(ship.ann, 100_000, :carton, beads)))
+    tab = ship.ann.open_tab("/new/{beads}")
+    enter(tab, "100000", "pieces")
+    expect verdict(tab)[0] == "Did you mean 100,000 cartons?"
+    tab.click("Yes, make it 100,000 cartons")
+    tab.click("Place the order")
+    expect tab.is_visible("10,000,000,000,000 pieces")
+
+    store = ship.sam.open_tab("/supplies/{beads}")
+    expect store.texts(css(".stats dd"))[3] == "9,991,000,099,999,999"
+    store.visit("/supplies")
+    expect store.has_text(css("tbody"), "99,900,000 cartons")
   })
 }

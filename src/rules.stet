@@ -135,3 +135,11 @@ pub fn stock_follows_fills(before: State, after: State) -> Bool {
       and packing.total(sent) == min(change.now.pieces(), packing.total(stock))
   })
 }
+
+pub fn open_orders_fix_packs(before: State, after: State) -> Bool {
+  after.supplies.all_changes(before.supplies, (id, was, now) => {
+    was is none
+      or was?.packing == now?.packing
+      or before.orders.count_by(it => it.open_by_supply, id) == 0
+  })
+}

@@ -168,5 +168,11 @@ pub State is saved_state.Stored {
       rules.stock_follows_fills(before, after),
     )
     proved require stock_adds_up
+
+    packs_are_fixed = tx.keeps_rule(
+      "pack sizes don't change under an open order",
+      rules.open_orders_fix_packs(before, after),
+    )
+    proved require packs_are_fixed
   }
 }

@@ -184,3 +184,12 @@ test "what's sent leaves the stock, and is no more than was ordered" {
   expect broken_rule("sam", db => force_fill(edit db, sent: 3, left: 6))
     .contains("leaves the stock")
 }
+
+test "pack sizes don't change under an open order" {
+  repacked = Supply { ..gloves, packing: Packing { pieces_per_box: 50, boxes_per_carton: 10 } }
+  expect broken_rule("sam", db => db.supplies.put("gloves", repacked)).contains("pack sizes")
+
+  var before = sample()
+  force_fill(edit before)
+  expect broken_rule("sam", db => db.supplies.put("gloves", repacked), before) == ""
+}

@@ -117,7 +117,7 @@ view FillButton(line: Line, pick: Pick) {
   live label = if line.missing > 0 { "Send short" } else { "Mark filled" }
 
   fn fill() {
-    // Filling one row changes how the next is picked, so only the server compares the pick.
+    // allow(unchecked-edit): filling one row changes the next one's pick, which the server compares.
     seen_pick = Seen.of(pick)
     sending = "{pick.packs.text()} of {@card.supply} to {@card.department}"
     if line.missing > 0 {
