@@ -1,0 +1,71 @@
+#!/usr/bin/env python3
+"""Runs the built server through thousands of orders from several callers at once, and checks that
+the stock and the history add up. ORDERS sets how many."""
+import http.client, json, os, subprocess, tempfile, time
+from concurrent.futures import ThreadPoolExecutor
+
+PORT = int(os.environ["PORT"])
+ORDERS = int(os.environ.get("ORDERS", 2000))
+CALLERS = 8
+PACKING = {"pieces_per_box": 100, "boxes_per_carton": 10}
+CARTONS = 10_000
+cookie = ""
+
+
+def call(export, **arguments):
+    global cookie
+    connection = http.client.HTTPConnection("127.0.0.1", PORT, timeout=60)
+    headers = {"content-type": "application/json", "cookie": cookie}
+    connection.request("POST", f"/_calls/{export}", json.dumps(arguments), headers)
+    reply = connection.getresponse()
+    body = reply.read()
+    connection.close()
+    assert reply.status == 200, (export, reply.status, body)
+    cookie = (reply.getheader("set-cookie") or cookie).split(";")[0]
+    return json.loads(body)
+
+
+def sign_in():
+    for _ in range(300):
+        try:
+            return call("account/sign_in", email="admin@example.com", password="a-password")
+        except ConnectionError:
+            time.sleep(0.1)
+    raise SystemExit("the server didn't start")
+
+
+def order_and_fill(number):
+    """Orders one supply again and again, and returns what's left of it in pieces."""
+    supply = call("supplies/add", details={"name": f"Supply {number}", "location": "", **PACKING})
+    call("stock/receive", id=supply, cartons=CARTONS, boxes=None, pieces=None)
+    for _ in range(ORDERS // CALLERS):
+        quantity = {"count": 137, "unit": "piece"}
+        call("ordering/place", supply_id=supply, seen=PACKING, quantity=quantity, remark="")
+        [line] = [it for it in call("pick_list/current")["ready"] if it["card"]["supply_id"] == supply]
+        call("filling/fill", seen=line["card"]["terms"], seen_pick=line["pick"])
+    return call("supplies/one", id=supply)["listing"]["in_stock"]
+
+
+def check():
+    sign_in()
+    [admin] = call("people/list")
+    call("departments/post", user_id=admin["id"], department_id=call("departments/add", name="Ward"))
+    each = ORDERS // CALLERS
+    with ThreadPoolExecutor(CALLERS) as callers:
+        assert list(callers.map(order_and_fill, range(CALLERS))) == [CARTONS * 1000 - each * 137] * CALLERS
+
+    for search, total in [("", each * CALLERS), ("supply 3", each)]:
+        start = time.monotonic()
+        query = {"search": search, "filter": "", "sort": "", "page": 1, "page_size": 25}
+        assert call("history/page", query=query)["total"] == total
+        print(f"the history found {total} orders in {time.monotonic() - start:.3f} s")
+
+
+with tempfile.TemporaryDirectory() as data:
+    settings = {"DATA": data, "ADMIN_EMAIL": "admin@example.com", "ADMIN_PASSWORD": "a-password"}
+    server = subprocess.Popen([os.environ["PROGRAM"]], env={**os.environ, **settings}, stderr=subprocess.DEVNULL)
+    try:
+        check()
+    finally:
+        server.terminate()
+        server.wait()
