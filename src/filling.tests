@@ -24,8 +24,7 @@ test "an order over four times the median of five is held, and can't be filled" 
 test "only a department's own filled orders of that supply count" {
   play(() => {
     ship = Ship()
-    gauze =
-      ship.sam.send(Server.supplies.add(supplies.Details { ..supplies.gloves, name: "Gauze" }))
+    gauze = ship.add_supply("Gauze")
     ship.fill_pieces(ship.ann, [10, 10, 10, 10])
     _ = ship.order(ship.ann, 10, :piece)
     refused = ship.card(ship.order(ship.ann, 10, :piece))

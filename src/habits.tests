@@ -142,3 +142,27 @@ test "the largest packs, stock and order are worked out exactly on every screen"
     expect store.has_text(css("tbody"), "99,900,000 cartons")
   })
 }
+
+test "what the department had last is offered first, and retired supplies not at all"
+    with test_tabs {
+  play(() => {
+    ship = Ship()
+    (aprons, masks, swabs) =
+      (ship.add_supply("Aprons"), ship.add_supply("Masks"), ship.add_supply("Swabs"))
+    ship.fill_pieces(ship.ann, [10])
+    scenarios.wait(1h)
+    ship.sam.send(ship.filling(ship.order(ship.ann, 20, :box, swabs)))
+    ship.sam.send(ship.filling(ship.order(ship.lee, 1, :box, aprons)))
+    ship.sam.send(Server.supplies.set_retired(masks, true))
+    _ = ship.order(ship.bo, 1, :box, swabs)
+
+    tab = ship.ann.open_tab("/new")
+    expect tab.texts(css(".tiles strong")) == ["Swabs", "Gloves", "Aprons"]
+    expect tab.texts(css(".tiles small"))
+      == ["Usually 2 cartons (2,000 pieces)", "Usually 10 pieces", "None filled yet"]
+    tab.visit("/supplies")
+    expect tab.count(css("tbody .button")) == 3
+    tab.click("Order Gloves")
+    expect tab.is_visible("How many") and tab.count(css(".alert")) == 0
+  })
+}

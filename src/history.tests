@@ -41,3 +41,13 @@ test "the second page starts where the first one ends" {
     expect column(ship.ann.open_tab("/history?page=2"), 3) == ["101", "100"]
   })
 }
+
+test "an order that a colleague confirmed is marked" {
+  play(() => {
+    ship = Ship()
+    id = ship.held_order()
+    ship.bo.send(ship.confirming(id))
+    ship.sam.send(ship.filling(id))
+    expect column(ship.ann.open_tab("/history"), 2)[..2] == ["10 cartons confirmed", "9 pieces"]
+  })
+}

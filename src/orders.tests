@@ -109,3 +109,14 @@ test "an order is canceled only after a second press" with test_tabs {
     expect trail(tab) == ["Ann ordered 2 boxes (200 pieces)", "Bo canceled it"]
   })
 }
+
+test "an order that stays held after the median has risen says why" with test_tabs {
+  play(() => {
+    ship = Ship()
+    ship.fill_pieces(ship.ann, [20, 20, 20, 20, 20])
+    id = ship.order(ship.ann, 1, :box)
+    ship.fill_pieces(ship.ann, [80, 80, 80])
+    expect ship.bo.open_tab("/orders/{id}").texts(css(".notice p"))
+      == ["That was over 4 times the usual amount when it was ordered."]
+  })
+}

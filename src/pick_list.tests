@@ -98,3 +98,16 @@ test "a new ship's storekeeper is shown what's left to set up" {
     expect Ship().sam.open_tab("/").count(css(".first-steps")) == 0
   })
 }
+
+test "lines go in the order of their places, with no caution for just enough or a confirmed order" {
+  play(() => {
+    ship = Ship()
+    (aprons, masks) = (ship.add_supply("Aprons", "Rack B"), ship.add_supply("Masks", "Rack A"))
+    _ = (ship.order(ship.ann, 5, :carton, aprons), ship.order(ship.ann, 1, :carton, masks))
+    ship.bo.send(ship.confirming(ship.held_order()))
+    tab = ship.sam.open_tab("/picking")
+    expect tab.texts(css(".order-title a")) == ["Gloves", "Masks", "Aprons"]
+    expect plans(tab) == ["10 cartons", "1 carton", "5 cartons"]
+    expect tab.has_text(css("main"), "confirmed by Bo")
+  })
+}

@@ -32,6 +32,13 @@ pub fn Ship.new() -> Ship {
   Ship { sam, ann, bo, lee: invited("Lee", :crew, lab).0, ward, lab, gloves }
 }
 
+// Lists another supply that's packed as the gloves are, with five cartons, and returns its id.
+pub fn Ship.add_supply(self, name: Str, location: Str = "") -> Text {
+  id = @sam.send(Server.supplies.add(supplies.Details { ..supplies.gloves, name, location }))
+  @sam.send(Server.stock.receive(id, 5, none, none))
+  id
+}
+
 // Orders gloves, or else the supply that's given, and returns the order's id.
 pub fn Ship.order(
   self,
