@@ -4,6 +4,7 @@ import icons { Icon }
 import router
 import widgets/dialog
 import widgets/toasts
+import widgets/tooltips
 import ../../src/account
 import ../../src/board
 import ../../src/people
@@ -40,7 +41,7 @@ pub view Shell(children: view()) in Layout {
             <Icon name={icons.clipboard_list}/>
             "Orders"
             if @workload.to_confirm > 0 {
-              <span class="badge" title="For you to confirm">{@workload.to_confirm}</span>
+              <span class="badge" data-tip="For you to confirm">{@workload.to_confirm}</span>
             }
           </NavLink>
           <NavLink href="/new" section="new"><Icon name={icons.circle_plus}/>"New order"</NavLink>
@@ -50,7 +51,7 @@ pub view Shell(children: view()) in Layout {
             <Icon name={icons.package_check}/>
             "Pick list"
             if @workload.to_pick > 0 {
-              <span class="badge" title="To pick">{@workload.to_pick}</span>
+              <span class="badge" data-tip="To pick">{@workload.to_pick}</span>
             }
           </NavLink>
         }
@@ -74,7 +75,7 @@ pub view Shell(children: view()) in Layout {
         <button
           class="ghost icon"
           aria-label="Sign out"
-          title="Sign out"
+          data-tip="Sign out"
           on.click={Server.sign_out("/")}
         >
           <Icon name={icons.log_out}/>
@@ -85,13 +86,14 @@ pub view Shell(children: view()) in Layout {
   </div>
   <dialog.ConfirmDialog/>
   <toasts.ToastList/>
+  <tooltips.Tooltips/>
 }
 
 view WaitingBadge() {
   live waiting = Server.people.waiting_count()
 
   if @waiting is some(count) and count > 0 {
-    <span class="badge" title="Waiting for a department">{count}</span>
+    <span class="badge" data-tip="Waiting for a department">{count}</span>
   }
 }
 
