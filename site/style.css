@@ -3,7 +3,7 @@
 /* The build works out the page's colors from this one. */
 @palette { color: #0b5c8a }
 
-/* Amber is kept for amounts that look like a mix-up. */
+/* Amber marks what needs someone to look at it. */
 :root { --held: light-dark(#f0a500, #f5b432); --hull: #0c2d48; --font-size: 15px }
 
 /* ## The frame */
