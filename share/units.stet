@@ -51,6 +51,8 @@ pub fn Packing.pieces(self, quantity: Quantity) -> Pieces {
 // Writes an amount in the largest unit that it's a whole number of. It's none if that number is too
 // large to order.
 pub fn Packing.simplest(self, pieces: Pieces) -> Quantity? {
+  claim if result is some(quantity) { @pieces(quantity) == pieces }
+
   unit = Unit.all.last_where(it => pieces % @pieces_in(it) == 0) else :piece
   Quantity { count: try Count.of(pieces / @pieces_in(unit)), unit }
 }

@@ -40,6 +40,9 @@ pub fn Recent.usual(self) -> Pieces? {
 
 // The most that can be ordered without a colleague's confirmation, if there's a limit yet.
 pub fn Recent.limit(self) -> Int? {
+  claim (result is none) == (@fills.size < 5)
+  claim if result is some(most) and @usual() is some(median) { most == 4 * median }
+
   if @fills.size < fills_compared { return none }
   times_allowed * (try @usual())
 }
@@ -59,12 +62,34 @@ pub fn Recent.is_over_limit(self, pieces: Pieces) -> Bool {
 pub type Comparison = far_below | near | far_above
 
 pub fn compare(pieces: Pieces, usual: Pieces) -> Comparison {
+  claim (result is :far_above) == (pieces > 4 * usual)
+  claim (result is :far_below) == (4 * pieces < usual)
+
   if pieces > times_allowed * usual { return :far_above }
   if pieces * times_allowed < usual { :far_below } else { :near }
 }
 
 // If a quantity is far from the usual, returns the same number in a unit that would be near it.
 pub fn Recent.suggestion(self, packing: Packing, typed: Quantity) -> Quantity? {
+  claim never panics
+
+  // There's one just when what was typed is out of bounds, and some unit would be within them.
+  claim (result is not none)
+    == (@usual() is some(median)
+      and not is_in_bounds(packing.pieces(typed), median)
+      and any unit: Unit { is_in_bounds(pieces_if(packing, typed, unit), median) })
+
+  // It's within them, and no other unit is nearer. Of two that are as near, it's the smaller.
+  claim if result is some(meant) and @usual() is some(median) {
+    is_in_bounds(packing.pieces(meant), median) and every unit: Unit {
+      if is_in_bounds(pieces_if(packing, typed, unit), median) {
+        lead = lead_of(packing.pieces(meant), pieces_if(packing, typed, unit), median)
+        lead > 0 or (lead == 0 and Int(meant.unit) <= Int(unit))
+      }
+    }
+  }
+
+  // Taking it never changes the number, or gets the order held.
   claim if result is some(meant) {
     meant.count == typed.count
       and meant.unit != typed.unit
@@ -80,13 +105,42 @@ pub fn Recent.suggestion(self, packing: Packing, typed: Quantity) -> Quantity? {
     }
   }
 
+  // Nobody is talked out of what they always take, or into less than a quarter of the least that
+  // they've lately had.
+  claim if @fills.all(fill => fill.pieces == packing.pieces(typed)) { result is none }
+  claim if result is some(meant) { @fills.any(fill => fill.pieces <= 4 * packing.pieces(meant)) }
+
   usual = try @usual()
   if compare(packing.pieces(typed), usual) is :near { return none }
-  Unit.all
-    .map(unit => Quantity { count: typed.count, unit })
-    .filter(other => compare(packing.pieces(other), usual) is :near)
-    .min_by(other => distance(packing.pieces(other), usual))
+  var best: Quantity? = none
+  for unit in Unit.all {
+    other = Quantity { count: typed.count, unit }
+    pieces = packing.pieces(other)
+    if compare(pieces, usual) is not :near { continue }
+    if best is some(rival) and not is_nearer(pieces, packing.pieces(rival), usual) { continue }
+    best = other
+  }
+
+  best
 }
 
-// How many times the one amount is the other, in thousandths, whichever is the larger.
-fn distance(a: Pieces, b: Pieces) -> Int { max(a, b) * 1_000 / min(a, b) }
+// Whether `a` is fewer times more or less than the usual than `b` is. The ratios are multiplied
+// out, since dividing would round a close call into a tie.
+fn is_nearer(a: Pieces, b: Pieces, usual: Pieces) -> Bool {
+  i128(max(a, usual)) * min(b, usual) < i128(max(b, usual)) * min(a, usual)
+}
+
+// ## The claims' words, which the code doesn't share
+
+spec fn pieces_if(packing: Packing, typed: Quantity, unit: Unit) -> Int {
+  packing.pieces(Quantity { count: typed.count, unit })
+}
+
+// From a quarter of the usual amount to four times it.
+spec fn is_in_bounds(pieces: Int, median: Int) -> Bool { median <= 4 * pieces <= 16 * median }
+
+// Above 0 if `ours` is nearer to the median than `theirs`, and 0 in a tie. Half is as far as
+// double.
+spec fn lead_of(ours: Int, theirs: Int, median: Int) -> Int {
+  max(theirs, median) * min(ours, median) - max(ours, median) * min(theirs, median)
+}

@@ -47,6 +47,12 @@ test "nothing is suggested without a history, for a usual amount, or if no unit 
   expect suggested([200], 10, :carton) == "nothing"
 }
 
+test "a quarter of the usual and four times it are both within bounds, and no further" {
+  expect suggested([4_000], 1, :piece) == "1 carton" and suggested([4_001], 1, :piece) == "nothing"
+  expect suggested([25], 1, :carton) == "1 box" and suggested([24], 1, :carton) == "nothing"
+  expect suggested([250], 1, :carton) == "nothing" and suggested([249], 1, :carton) == "1 box"
+}
+
 test "of two units that fit, the nearer is suggested, and in a tie the smaller" {
   pairs = Packing { pieces_per_box: 2, boxes_per_carton: 50 }
   expect suggested([19], 10, :carton, pairs) == "10 boxes"
@@ -58,4 +64,11 @@ test "of two units that fit, the nearer is suggested, and in a tie the smaller" 
 test "an amount is written in the largest unit that fits it exactly" {
   texts = [2_000, 2_100, 2_101, 100].map(pieces => gloves.simplest(pieces)?.text() else "")
   expect texts == ["2 cartons", "21 boxes", "2,101 pieces", "1 box"]
+}
+
+test "the nearer unit is suggested, however close the two are" {
+  // 141,422 is 1.41422 times the pieces, and the boxes are 1.41421 times that.
+  pairs = Packing { pieces_per_box: 2, boxes_per_carton: 50 }
+  expect suggested([141_422], 100_000, :carton, pairs) == "100,000 boxes"
+  expect suggested([141_421], 100_000, :carton, pairs) == "100,000 pieces"
 }
