@@ -11,6 +11,8 @@ pub fn pick(packing: Packing, shelf: Packs, wanted: Int) -> (Pick, Packs) {
   spec per_box = packing.pieces_per_box
   spec per_carton = packing.pieces_per_box * packing.boxes_per_carton
 
+  claim never panics
+
   // They get just what's wanted, and nothing is made or lost.
   claim packing.total(result.0.packs) == wanted
   claim packing.total(result.1) == packing.total(shelf) - wanted
@@ -21,10 +23,34 @@ pub fn pick(packing: Packing, shelf: Packs, wanted: Int) -> (Pick, Packs) {
     or result.0.packs.boxes * per_box + result.0.packs.pieces < per_carton
   claim result.0.packs.pieces < per_box or (result.1.cartons == 0 and result.1.boxes == 0)
 
-  // A pack is opened only if what's already out of such packs isn't enough.
+  // Those packs are chosen first. A box is then opened only if too few pieces are loose, and a
+  // carton only if too few boxes are out of theirs. So a carton may be opened for a sealed box,
+  // though loose pieces would have made up the amount.
   claim result.0.opens_box == (result.0.packs.pieces > shelf.pieces)
   claim result.0.opens_carton == (result.0.packs.boxes + one_if(result.0.opens_box) > shelf.boxes)
+
+  // Someone who does as the pick says leaves just this on the shelf.
   claim result.1.cartons == shelf.cartons - result.0.packs.cartons - one_if(result.0.opens_carton)
+  claim result.1.boxes
+    == shelf.boxes
+      + one_if(result.0.opens_carton) * packing.boxes_per_carton
+      - result.0.packs.boxes
+      - one_if(result.0.opens_box)
+  claim result.1.pieces
+    == shelf.pieces + one_if(result.0.opens_box) * per_box - result.0.packs.pieces
+
+  // No seal is broken for an order of whole cartons that are there, or on a pack that's then sent
+  // whole.
+  claim if wanted % per_carton == 0 and wanted <= shelf.cartons * per_carton {
+    result.0 == Pick {
+      packs: Packs { cartons: result.0.packs.cartons },
+      opens_carton: false,
+      opens_box: false,
+    }
+  }
+
+  claim if result.0.opens_box { result.0.packs.pieces < per_box }
+  claim if result.0.opens_carton { result.0.packs.boxes < packing.boxes_per_carton }
 
   cartons = min(shelf.cartons, wanted / packing.pieces_in(:carton))
   after_cartons = wanted - cartons * packing.pieces_in(:carton)

@@ -21,9 +21,13 @@ test "loose pieces are used up before a box is opened" {
   expect described(Packs { boxes: 1, pieces: 10 }, 11) == "11 pieces | Open a box. | 99 pieces"
 }
 
-test "a carton is opened for its boxes" {
+test "a carton is opened for a sealed box, even if loose pieces would make up the amount" {
   expect described(Packs { cartons: 1, pieces: 150 }, 100)
     == "1 box | Open a carton. | 9 boxes + 150 pieces"
+  expect described(Packs { cartons: 1, pieces: 150 }, 99) == "99 pieces |  | 1 carton + 51 pieces"
+}
+
+test "a carton and one of its boxes are opened for loose pieces" {
   expect described(Packs { cartons: 1 }, 999)
     == "9 boxes + 99 pieces | Open a carton, and one of its boxes. | 1 piece"
 }
