@@ -30,7 +30,7 @@ The brief leaves these open. Each says what the app does until the owner decides
 
 ### The store
 - Only a storekeeper changes supplies, stock, departments or who is in them.
-- Nobody is sent more than they ordered, and what's sent is exactly what leaves the stock.
+- Nobody is sent more than they ordered, and what's sent is exactly what leaves the stock. Nothing else that's done to an order changes any stock.
 - An order is picked in as many whole cartons as fit and are there, then as many whole boxes, counting those still in cartons, and the rest in loose pieces.
 - Only then is it decided what to open: one box if too few pieces are loose, and one carton if too few boxes are out of theirs. So with 1 carton and 150 loose pieces, 100 to a box, an order of 100 pieces opens the carton and gets a sealed box.
 

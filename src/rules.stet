@@ -3,10 +3,11 @@
 // can't change both.
 import server/private_rows { Private }
 import server/saved_state { Tx }
+import ../share/units { Packing, Packs }
 import ../share/usual { Fill, Recent }
 import ./order { Order }
 import ./roles
-import ./state { State }
+import ./state { State, Supply }
 
 // An order that a change has added or edited. `was` is none for a new one.
 data Change { id: Text, department_id: Text, was: Order?, now: Order }
@@ -133,6 +134,51 @@ pub fn stock_follows_fills(before: State, after: State) -> Bool {
     ) else return false
     packing.total(sent) == packing.total(stock) - packing.total(left)
       and packing.total(sent) == min(change.now.pieces(), packing.total(stock))
+  })
+}
+
+// The totals above would let a carton be sent as a thousand loose pieces, or be left as them.
+pub fn fills_keep_packs_whole(before: State, after: State) -> Bool {
+  every_order(before, after, change => {
+    some(:filled(sent)) = change.now.outcome else return true
+    supply_id = change.now.supply_id
+    (some(was), some(now)) = (before.supplies.get(supply_id), after.supplies.get(supply_id)) else return false
+    is_largest_first(was.packing, was.stock, sent) and is_what_remains(was.packing, was.stock, sent, now.stock)
+  })
+}
+
+// A pack's worth goes in smaller ones only once every such pack has been sent.
+fn is_largest_first(packing: Packing, stock: Packs, sent: Packs) -> Bool {
+  Packing { pieces_per_box, boxes_per_carton } = packing
+  sealed_boxes = stock.boxes + (stock.cartons - sent.cartons) * boxes_per_carton
+  (sent.cartons == stock.cartons or sent.boxes * pieces_per_box + sent.pieces < pieces_per_box * boxes_per_carton)
+    and (sent.boxes == sealed_boxes or sent.pieces < pieces_per_box)
+}
+
+// One box is opened if too few pieces are loose, and one carton if too few boxes are out of theirs.
+fn is_what_remains(packing: Packing, stock: Packs, sent: Packs, left: Packs) -> Bool {
+  boxes_opened = if sent.pieces > stock.pieces { 1 } else { 0 }
+  cartons_opened = if sent.boxes + boxes_opened > stock.boxes { 1 } else { 0 }
+  left.cartons == stock.cartons - sent.cartons - cartons_opened
+    and left.boxes == stock.boxes + cartons_opened * packing.boxes_per_carton - sent.boxes - boxes_opened
+    and left.pieces == stock.pieces + boxes_opened * packing.pieces_per_box - sent.pieces
+}
+
+// Whatever is done to an order, a supply changes only in its stock, and only by being sent.
+pub fn only_fills_move_stock(before: State, after: State) -> Bool {
+  every_order(before, after, change => {
+    after.supplies.all_changes(before.supplies, (id, old_supply, new_supply) => {
+      (some(was), some(now)) = (old_supply, new_supply) else return false
+      change.fills() and id == change.now.supply_id and now == Supply { ..was, stock: now.stock }
+    })
+  })
+}
+
+// The rules above judge a fill by the stock before and after the whole change. Two fills in one
+// change could both pass for the same fall.
+pub fn fills_come_singly(before: State, after: State) -> Bool {
+  every_order(before, after, change => {
+    not change.fills() or after.orders.all_changes(before.orders, (id, _, _) => id == change.id)
   })
 }
 

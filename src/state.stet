@@ -169,6 +169,22 @@ pub State is saved_state.Stored {
     )
     proved require stock_adds_up
 
+    packs_stay_whole = tx.keeps_rule(
+      "a fill sends the largest packs first, and opens no more than those need",
+      rules.fills_keep_packs_whole(before, after),
+    )
+    proved require packs_stay_whole
+
+    other_stock_stays = tx.keeps_rule(
+      "an order changes only its own supply's stock, and only by being filled",
+      rules.only_fills_move_stock(before, after),
+    )
+    proved require other_stock_stays
+
+    one_at_a_time =
+      tx.keeps_rule("orders are filled one at a time", rules.fills_come_singly(before, after))
+    proved require one_at_a_time
+
     packs_are_fixed = tx.keeps_rule(
       "pack sizes don't change under an open order",
       rules.open_orders_fix_packs(before, after),

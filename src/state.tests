@@ -1,7 +1,7 @@
 // These tests break each rule in `State.rules` on purpose. The mutations never do, so nothing else
 // would notice if a rule were weakened or removed.
 
-import ../share/units { Quantity }
+import ../share/units { Count, PackCount, Quantity }
 import ../share/usual { Fill }
 
 const gloves = Supply {
@@ -26,6 +26,7 @@ const two_boxes = Order {
 fn sample() -> State {
   var db = State {}
   db.supplies.insert("gloves", Supply { ..gloves, stock: Packs { boxes: 9 } })
+  db.supplies.insert("gauze", Supply { ..gloves, name: "Gauze", stock: Packs { boxes: 9 } })
   for id in ["ann", "bo"] { db.postings.insert(id, "ward") }
   db.postings.insert("lee", "lab")
   put(edit db, "1", two_boxes)
@@ -92,13 +93,24 @@ fn with_history() -> State {
   db
 }
 
+fn set_stock(edit db: State, supply_id: Str, stock: Packs) {
+  _ = db.supplies.update(supply_id, supply => { supply.stock = stock })
+}
+
 // Fills order 1 without any of the mutation's checks.
-fn force_fill(edit db: State, saved: Order = two_boxes, sent: Int = 2, left: Int = 7) {
-  put(edit db, "1", Order { ..saved, outcome: :filled(Packs { boxes: sent }) })
-  db.supplies.put("gloves", Supply { ..gloves, stock: Packs { boxes: left } })
-  recent = db.recent_fills.get(("ward", "gloves")) else Recent {}
-  latest = Fill { order_id: "1", at: Moment.epoch(), pieces: saved.pieces() }
-  db.recent_fills.put(("ward", "gloves"), recent.adding(latest))
+fn force_fill(
+  edit db: State,
+  saved: Order = two_boxes,
+  sent: Packs = Packs { boxes: 2 },
+  left: Packs = Packs { boxes: 7 },
+  id: Str = "1",
+  department_id: Str = "ward",
+) {
+  db.orders.put(id, Private(department_id, Order { ..saved, outcome: :filled(sent) }))
+  set_stock(edit db, "gloves", left)
+  recent = db.recent_fills.get((department_id, "gloves")) else Recent {}
+  latest = Fill { order_id: id, at: Moment.epoch(), pieces: saved.pieces() }
+  db.recent_fills.put((department_id, "gloves"), recent.adding(latest))
 }
 
 test "a closed order stays closed" {
@@ -180,9 +192,77 @@ test "the recent fills are the orders that were filled, in turn" {
 }
 
 test "what's sent leaves the stock, and is no more than was ordered" {
-  expect broken_rule("sam", db => force_fill(edit db, left: 9)).contains("leaves the stock")
-  expect broken_rule("sam", db => force_fill(edit db, sent: 3, left: 6))
+  expect broken_rule("sam", db => force_fill(edit db, left: Packs { boxes: 9 }))
     .contains("leaves the stock")
+  expect broken_rule("sam", db => force_fill(edit db, sent: Packs { boxes: 3 }, left: Packs {
+    boxes: 6,
+  })).contains("leaves the stock")
+}
+
+// Returns the rule that's broken if an order for this many pieces is filled in this way.
+fn sending(count: Count, stock: Packs, sent: Packs, left: Packs) -> Text {
+  var before = sample()
+  wanted = Order { ..two_boxes, quantity: Quantity { count, unit: :piece } }
+  put(edit before, "1", wanted)
+  set_stock(edit before, "gloves", stock)
+  broken_rule("sam", db => force_fill(edit db, wanted, sent, left), before)
+}
+
+fn packs(cartons: PackCount, boxes: PackCount, pieces: PackCount) -> Packs {
+  Packs { cartons, boxes, pieces }
+}
+
+test "a fill sends the largest packs first" {
+  stock = packs(1, 10, 1_000)
+  expect sending(1_000, stock, packs(1, 0, 0), packs(0, 10, 1_000)) == ""
+  expect sending(1_000, stock, packs(0, 0, 1_000), packs(1, 10, 0)).contains("largest packs")
+  expect sending(1_000, stock, packs(0, 10, 0), packs(1, 0, 1_000)).contains("largest packs")
+  expect sending(100, stock, packs(0, 0, 100), packs(1, 10, 900)).contains("largest packs")
+  expect sending(2_100, stock, packs(1, 10, 100), packs(0, 0, 900)) == ""
+
+  // A box that's still in its carton comes before loose pieces too.
+  expect sending(100, packs(1, 0, 150), packs(0, 1, 0), packs(0, 9, 150)) == ""
+  expect sending(100, packs(1, 0, 150), packs(0, 0, 100), packs(1, 0, 50)).contains("largest packs")
+}
+
+test "a fill opens no more than its packs need" {
+  expect sending(10, packs(1, 0, 0), packs(0, 0, 10), packs(0, 9, 90)) == ""
+  expect sending(10, packs(1, 0, 0), packs(0, 0, 10), packs(0, 0, 990)).contains("opens no more")
+  expect sending(10, packs(1, 1, 10), packs(0, 0, 10), packs(1, 1, 0)) == ""
+  expect sending(10, packs(1, 1, 10), packs(0, 0, 10), packs(1, 0, 100)).contains("opens no more")
+  expect sending(10, packs(1, 1, 10), packs(0, 0, 10), packs(0, 11, 0)).contains("opens no more")
+
+  // Nor can the count show a sealed box where loose pieces are left.
+  expect sending(10, packs(0, 0, 110), packs(0, 0, 10), packs(0, 1, 0)).contains("opens no more")
+}
+
+test "a fill changes no other supply, and nothing but the stock of its own" {
+  expect broken_rule("sam", db => {
+    force_fill(edit db)
+    set_stock(edit db, "gauze", Packs { boxes: 7 })
+  }).contains("its own supply")
+
+  expect broken_rule("sam", db => {
+    force_fill(edit db)
+    _ = db.supplies.update("gloves", supply => { supply.is_retired = true })
+  }).contains("its own supply")
+}
+
+test "an order that's turned down leaves the stock alone, though a count may change it" {
+  expect broken_rule("sam", db => set_stock(edit db, "gloves", Packs { boxes: 7 })) == ""
+  expect broken_rule("sam", db => {
+    put(edit db, "1", Order { ..two_boxes, outcome: :turned_down })
+    set_stock(edit db, "gloves", Packs { boxes: 7 })
+  }).contains("only by being filled")
+}
+
+test "two orders can't be filled with the same boxes" {
+  var before = sample()
+  before.orders.put("2", Private("lab", two_boxes))
+  expect broken_rule("sam", db => {
+    force_fill(edit db)
+    force_fill(edit db, id: "2", department_id: "lab")
+  }, before).contains("one at a time")
 }
 
 test "pack sizes don't change under an open order" {
