@@ -22,7 +22,8 @@ The brief leaves these open. Each says what the app does until the owner decides
 - An order is held when it's over four times the median of its department's last five filled orders for that supply, if there are five. Exactly four times isn't over. Amounts are compared in pieces.
 - A held order is never filled until a colleague has confirmed it.
 - Nobody confirms an order that they placed, or a quantity that they set.
-- Editing the quantity clears a confirmation.
+- Only a held order can be confirmed. Editing the quantity clears a confirmation, and nothing else clears or replaces one.
+- Each change to an order adds a line to its trail, with who did what and when. No line is ever changed or removed.
 - Nobody orders, changes or confirms in someone else's name, or for a department that they aren't in.
 - An order that's filled, canceled or turned down never changes again, and no order is ever deleted.
 - Only filled orders count toward what a department usually takes, and each counts once.

@@ -5,7 +5,7 @@ import server/private_rows { Private }
 import server/saved_state { Tx }
 import ../share/units { Packing, Packs }
 import ../share/usual { Fill, Recent }
-import ./order { Order }
+import ./order { Event, Order }
 import ./roles
 import ./state { State, Supply }
 
@@ -32,7 +32,15 @@ fn recent_in(db: State, change: Change) -> Recent {
   db.recent_fills.get((change.department_id, change.now.supply_id)) else Recent {}
 }
 
+fn is_unusual(db: State, change: Change, was: Order) -> Bool {
+  was.was_over_limit or recent_in(db, change).is_over_limit(was.pieces())
+}
+
 fn Change.sets_quantity(self) -> Bool { @was?.quantity != @now.quantity }
+
+fn Change.confirms(self) -> Bool {
+  @now.confirmed_by is not none and @now.confirmed_by != @was?.confirmed_by
+}
 
 // A closed order never changes, so one that's filled after a change was filled by it.
 fn Change.fills(self) -> Bool { @now.outcome is some(:filled(_)) }
@@ -52,6 +60,7 @@ pub fn orders_last(before: State, after: State) -> Bool {
     was.outcome is none
       and later.owner == earlier.owner
       and (now.supply_id, now.packing, now.placed_by) == (was.supply_id, was.packing, was.placed_by)
+      and now.placed_at == was.placed_at
   })
 }
 
@@ -76,8 +85,7 @@ pub fn held_orders_wait(before: State, after: State) -> Bool {
   every_order(before, after, change => {
     if not change.fills() { return true }
     was = change.was else return false
-    is_unusual = was.was_over_limit or recent_in(before, change).is_over_limit(was.pieces())
-    not change.sets_quantity() and (was.confirmed_by is not none or not is_unusual)
+    not change.sets_quantity() and (was.confirmed_by is not none or not is_unusual(before, change, was))
   })
 }
 
@@ -98,6 +106,21 @@ pub fn edits_clear_confirmations(before: State, after: State) -> Bool {
     after,
     change => not change.sets_quantity() or change.now.confirmed_by is none,
   )
+}
+
+// Nobody can take a confirmation back, or put their name in place of the one who gave it.
+pub fn confirmations_stand(before: State, after: State) -> Bool {
+  every_order(before, after, change => {
+    confirmer = change.was?.confirmed_by else return true
+    change.sets_quantity() or change.now.confirmed_by == confirmer
+  })
+}
+
+// One that was given in advance would get an order past a hold that nobody had seen.
+pub fn confirmations_answer_holds(before: State, after: State) -> Bool {
+  every_order(before, after, change => {
+    not change.confirms() or (change.was is some(was) and is_unusual(before, change, was))
+  })
 }
 
 pub fn closers_are_entitled(before: State, after: State, tx: Tx) -> Bool {
@@ -187,5 +210,42 @@ pub fn open_orders_fix_packs(before: State, after: State) -> Bool {
     was is none
       or was?.packing == now?.packing
       or before.orders.count_by(it => it.open_by_supply, id) == 0
+  })
+}
+
+pub fn trails_only_grow(before: State, after: State) -> Bool {
+  every_order(before, after, change => {
+    was = change.was else return true
+    change.now.trail.size >= was.trail.size and change.now.trail[..was.trail.size] == was.trail
+  })
+}
+
+// Each change adds one event, which says who made it and when, and all that it did.
+pub fn trails_are_true(before: State, after: State, tx: Tx) -> Bool {
+  every_order(before, after, change => {
+    event = change.now.trail.last() else return false
+    change.now.trail.size == (change.was?.trail.size else 0) + 1
+      and (event.user_id, event.at) == (tx.user_id, tx.now)
+      and change.is_told_by(event)
+  })
+}
+
+fn Change.is_told_by(self, event: Event) -> Bool {
+  only_sets = @sets_quantity() and not @confirms() and @now.outcome is none
+  only_closes = not @sets_quantity() and not @confirms()
+  match event.step {
+    :placed(quantity) => only_sets and @was is none and (quantity, event.at) == (@now.quantity, @now.placed_at)
+    :changed(quantity) => only_sets and @was is not none and quantity == @now.quantity
+    :confirmed => @confirms() and not @sets_quantity() and @now.outcome is none
+    :filled(sent) => only_closes and @now.outcome == some(:filled(sent))
+    :canceled => only_closes and @now.outcome is some(:canceled)
+    :turned_down => only_closes and @now.outcome is some(:turned_down)
+  }
+}
+
+pub fn refusals_have_reasons(before: State, after: State) -> Bool {
+  every_order(before, after, change => {
+    change.now.outcome is not some(:turned_down)
+      or (change.now.trail.last() is some(event) and not event.remark.is_blank())
   })
 }

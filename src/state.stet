@@ -151,6 +151,18 @@ pub State is saved_state.Stored {
     )
     proved require edits_clear
 
+    confirmations_stand = tx.keeps_rule(
+      "a confirmation stands until the quantity is edited",
+      rules.confirmations_stand(before, after),
+    )
+    proved require confirmations_stand
+
+    only_holds_are_confirmed = tx.keeps_rule(
+      "an order can't be confirmed unless it's held",
+      rules.confirmations_answer_holds(before, after),
+    )
+    proved require only_holds_are_confirmed
+
     closed_rightly = tx.keeps_rule(
       "its department cancels an order, and a storekeeper fills it or turns it down",
       rules.closers_are_entitled(before, after, tx),
@@ -190,5 +202,21 @@ pub State is saved_state.Stored {
       rules.open_orders_fix_packs(before, after),
     )
     proved require packs_are_fixed
+
+    trails_grow =
+      tx.keeps_rule("an order's trail is never rewritten", rules.trails_only_grow(before, after))
+    proved require trails_grow
+
+    trails_are_true = tx.keeps_rule(
+      "each change to an order is in its trail, with who made it and when",
+      rules.trails_are_true(before, after, tx),
+    )
+    proved require trails_are_true
+
+    reasons_are_given = tx.keeps_rule(
+      "turning an order down takes a reason",
+      rules.refusals_have_reasons(before, after),
+    )
+    proved require reasons_are_given
   }
 }

@@ -3,6 +3,7 @@
 
 import ../share/units { Count, PackCount, Quantity }
 import ../share/usual { Fill }
+import ./order { Remark, Step }
 
 const gloves = Supply {
   name: "Gloves",
@@ -18,7 +19,15 @@ const two_boxes = Order {
   placed_at: Moment.epoch(),
   set_by: "ann",
   was_over_limit: false,
-  trail: [],
+  trail: [
+    Event { step: :placed(Quantity { count: 2, unit: :box }), user_id: "ann", at: Moment.epoch() },
+  ],
+}
+
+// Adds an event to the order's trail, as a fair change has to.
+fn logged(take saved: Order, user_id: Str, step: Step, remark: Remark = "") -> Order {
+  saved.trail.push(Event { step, user_id, at: Moment.epoch(), remark })
+  saved
 }
 
 // Sam keeps the store, Ann and Bo work on the ward, and Lee works in the lab. Ann has placed
@@ -66,10 +75,15 @@ test "an order is never deleted or made into another" {
     .contains("never deleted")
   expect broken_rule("ann", db => put(edit db, "1", Order { ..two_boxes, supply_id: "gauze" }))
     .contains("never deleted")
+  expect broken_rule("ann", db => put(edit db, "1", Order {
+    ..two_boxes,
+    placed_at: Moment.epoch() + 1h,
+  })).contains("never deleted")
 }
 
 test "people order in their own name, for their own department" {
-  one_box = Order { ..two_boxes, quantity: Quantity { count: 1, unit: :box } }
+  quantity = Quantity { count: 1, unit: :box }
+  one_box = logged(Order { ..two_boxes, quantity }, "bo", :changed(quantity))
   expect broken_rule("bo", db => put(edit db, "1", Order { ..one_box, set_by: "bo" })) == ""
   expect broken_rule("bo", db => put(edit db, "1", one_box)).contains("own name")
   expect broken_rule("bo", db => put(edit db, "1", Order { ..two_boxes, set_by: "bo" }))
@@ -106,7 +120,8 @@ fn force_fill(
   id: Str = "1",
   department_id: Str = "ward",
 ) {
-  db.orders.put(id, Private(department_id, Order { ..saved, outcome: :filled(sent) }))
+  filled = logged(Order { ..saved, outcome: :filled(sent) }, "sam", :filled(sent))
+  db.orders.put(id, Private(department_id, filled))
   set_stock(edit db, "gloves", left)
   recent = db.recent_fills.get((department_id, "gloves")) else Recent {}
   latest = Fill { order_id: id, at: Moment.epoch(), pieces: saved.pieces() }
@@ -142,13 +157,10 @@ test "a held order isn't filled until it's confirmed" {
 
 // Returns the rule that's broken if `user_id` saves a confirmation in the name of `confirmer`.
 fn confirming(user_id: Str, confirmer: Str, set_by: Str = "ann") -> Text {
-  var before = sample()
+  var before = with_history()
   put(edit before, "1", Order { ..two_boxes, set_by })
-  broken_rule(
-    user_id,
-    db => put(edit db, "1", Order { ..two_boxes, set_by, confirmed_by: confirmer }),
-    before,
-  )
+  confirmed = logged(Order { ..two_boxes, set_by, confirmed_by: confirmer }, user_id, :confirmed)
+  broken_rule(user_id, db => put(edit db, "1", confirmed), before)
 }
 
 test "only a colleague confirms an order, and never their own" {
@@ -163,18 +175,37 @@ test "only a colleague confirms an order, and never their own" {
 test "editing the quantity clears a confirmation" {
   var before = sample()
   put(edit before, "1", Order { ..two_boxes, confirmed_by: "bo" })
-  edited = Order { ..two_boxes, quantity: Quantity { count: 2, unit: :carton } }
+  quantity = Quantity { count: 2, unit: :carton }
+  edited = logged(Order { ..two_boxes, quantity }, "ann", :changed(quantity))
   expect broken_rule("ann", db => put(edit db, "1", edited), before) == ""
   expect broken_rule("ann", db => put(edit db, "1", Order { ..edited, confirmed_by: "bo" }), before)
     .contains("clears a confirmation")
 }
 
+test "a confirmation stands until the quantity is edited" {
+  var before = with_history()
+  before.postings.put("cy", "ward")
+  confirmed = Order { ..two_boxes, confirmed_by: "bo" }
+  put(edit before, "1", confirmed)
+  expect broken_rule(each("ann", "bo", "sam"), db => put(edit db, "1", two_boxes), before)
+    .contains("stands")
+  expect broken_rule("sam", db => force_fill(edit db), before).contains("stands")
+  taken_over = logged(Order { ..confirmed, confirmed_by: "cy" }, "cy", :confirmed)
+  expect broken_rule("cy", db => put(edit db, "1", taken_over), before).contains("stands")
+}
+
+test "an order can't be confirmed unless it's held" {
+  confirmed = logged(Order { ..two_boxes, confirmed_by: "bo" }, "bo", :confirmed)
+  expect broken_rule("bo", db => put(edit db, "1", confirmed), with_history()) == ""
+  expect broken_rule("bo", db => put(edit db, "1", confirmed)).contains("unless it's held")
+}
+
 test "its department cancels an order, and a storekeeper fills it or turns it down" {
-  canceled = Order { ..two_boxes, outcome: :canceled }
+  canceled = logged(Order { ..two_boxes, outcome: :canceled }, "bo", :canceled)
   expect broken_rule("bo", db => put(edit db, "1", canceled)) == ""
   expect broken_rule(each("lee", "sam"), db => put(edit db, "1", canceled)).contains("cancels")
 
-  refused = Order { ..two_boxes, outcome: :turned_down }
+  refused = logged(Order { ..two_boxes, outcome: :turned_down }, "sam", :turned_down, "No")
   expect broken_rule("sam", db => put(edit db, "1", refused)) == ""
   expect broken_rule("ann", db => put(edit db, "1", refused)).contains("turns it down")
 }
@@ -272,4 +303,68 @@ test "pack sizes don't change under an open order" {
   var before = sample()
   force_fill(edit before)
   expect broken_rule("sam", db => db.supplies.put("gloves", repacked), before) == ""
+}
+
+// Returns the rule that's broken if this person saves order 1 like this.
+fn saving(user_id: Str, saved: Order, before: State = sample()) -> Text {
+  broken_rule(user_id, db => put(edit db, "1", saved), before)
+}
+
+test "an order's trail is never rewritten" {
+  canceled = Order { ..two_boxes, outcome: :canceled }
+  expect saving("bo", Order { ..two_boxes, trail: [] }).contains("rewritten")
+  expect saving("bo", logged(Order { ..canceled, trail: [] }, "bo", :canceled))
+    .contains("rewritten")
+
+  var forged = logged(canceled, "bo", :canceled)
+  forged.trail[0].user_id = "bo"
+  expect saving("bo", forged).contains("rewritten")
+}
+
+test "each change to an order is in its trail, with who made it and when" {
+  canceled = Order { ..two_boxes, outcome: :canceled }
+  expect saving("bo", canceled).contains("in its trail")
+  expect saving("bo", logged(canceled, "ann", :canceled)).contains("in its trail")
+  expect saving("bo", logged(logged(canceled, "ann", :confirmed), "bo", :canceled))
+    .contains("in its trail")
+
+  var misdated = logged(canceled, "bo", :canceled)
+  misdated.trail[1].at += 1h
+  expect saving("bo", misdated).contains("in its trail")
+  later = Order { ..two_boxes, placed_at: Moment.epoch() + 1h }
+  expect broken_rule("ann", db => put(edit db, "2", later)).contains("in its trail")
+}
+
+test "a trail tells all that was done, and nothing else" {
+  quantity = Quantity { count: 1, unit: :box }
+  edited = Order { ..two_boxes, quantity }
+  steps: List<Step> = [
+    :placed(quantity),
+    :changed(two_boxes.quantity),
+    :confirmed,
+    :filled(Packs { boxes: 2 }),
+    :canceled,
+    :turned_down,
+  ]
+
+  for step in steps {
+    expect saving("ann", logged(two_boxes, "ann", step)).contains("in its trail")
+    expect saving("ann", logged(edited, "ann", step)).contains("in its trail")
+  }
+
+  both = Order { ..edited, outcome: :canceled }
+  expect saving("ann", logged(both, "ann", each(:changed(quantity), :canceled)))
+    .contains("in its trail")
+
+  // The boxes went, and the trail says that loose pieces did.
+  filled = Order { ..two_boxes, outcome: :filled(Packs { boxes: 2 }) }
+  expect broken_rule("sam", db => {
+    force_fill(edit db)
+    put(edit db, "1", logged(filled, "sam", :filled(Packs { pieces: 200 })))
+  }).contains("in its trail")
+}
+
+test "turning an order down takes a reason" {
+  refused = Order { ..two_boxes, outcome: :turned_down }
+  expect saving("sam", logged(refused, "sam", :turned_down, each("", " "))).contains("a reason")
 }
