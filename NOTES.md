@@ -6,6 +6,7 @@ The brief leaves these open. Each says what the app does until the owner decides
 - **Who is a colleague?** Someone else in the same department. The storekeeper can't confirm an order from outside it, so a department of one needs a second person before a held order can move. The storekeeper may put anyone there, including themselves.
 - **When is an order judged?** When it's placed, when its quantity is changed, and again for as long as it waits. One that was over the limit when its quantity was set stays held even if the median then rises. One that was under it becomes held if later fills put it over.
 - **How does an order that was filled short count?** At the amount that was ordered, so that a shortage doesn't drag the usual amount down and get the next normal order held.
+- **What happens to the stock when pack sizes change?** The counts of cartons, boxes and loose pieces stay, so the pieces in all follow the new sizes. If a box goes from 100 to 200 pieces, 5 cartons of 10 boxes go from 5,000 pieces to 10,000. That's right when a wrong size is corrected. If the maker has changed the packs and old ones are still on the shelf, the storekeeper has to correct the count, say by entering those as loose pieces, and the app doesn't prompt for that.
 
 ## Rules that always hold
 
@@ -32,6 +33,8 @@ The brief leaves these open. Each says what the app does until the owner decides
 ### The store
 - Only a storekeeper changes supplies, stock, departments or who is in them.
 - Nobody is sent more than they ordered, and what's sent is exactly what leaves the stock. Nothing else that's done to an order changes any stock.
+- New pack sizes leave the counts of cartons, boxes and loose pieces as they were.
+- No supply or department is ever removed.
 - An order is picked in as many whole cartons as fit and are there, then as many whole boxes, counting those still in cartons, and the rest in loose pieces.
 - Only then is it decided what to open: one box if too few pieces are loose, and one carton if too few boxes are out of theirs. So with 1 carton and 150 loose pieces, 100 to a box, an order of 100 pieces opens the carton and gets a sealed box.
 
@@ -46,6 +49,6 @@ The brief leaves these open. Each says what the app does until the owner decides
 - Disabling someone takes them out of their department.
 - If there's too little in stock, the storekeeper can wait for a delivery, or send all that there is, which closes the order.
 - Turning an order down takes a reason, which the department sees.
-- A supply's pack sizes can't be changed while it has open orders, since "2 boxes" would then mean something else. Earlier orders keep the sizes that they were placed with.
+- A supply's pack sizes can't be changed while it has open orders, since "2 boxes" would then mean something else. Earlier orders keep the sizes that they were placed with, so the usual amount stays the same in pieces.
 - A retired supply can't be ordered, but its open orders can still be changed and filled.
 - No two supplies have the same name, and no two departments, whatever their capitals.

@@ -213,6 +213,33 @@ pub fn open_orders_fix_packs(before: State, after: State) -> Bool {
   })
 }
 
+// The stock is a count of real packs, which new sizes don't make or take away.
+pub fn new_sizes_keep_counts(before: State, after: State) -> Bool {
+  after.supplies.all_changes(before.supplies, (_, old_supply, new_supply) => {
+    (some(was), some(now)) = (old_supply, new_supply) else return true
+    was.packing == now.packing or was.stock == now.stock
+  })
+}
+
+// With any other sizes, the order would be judged and filled as the wrong number of pieces.
+pub fn orders_match_supplies(before: State, after: State) -> Bool {
+  every_order(before, after, change => {
+    if change.was is not none { return true }
+    supply = after.supplies.get(change.now.supply_id) else return false
+    not supply.is_retired and change.now.packing == supply.packing
+  })
+}
+
+// Orders and people refer to these, and a screen can't be drawn if one is missing.
+pub fn references_hold(before: State, after: State) -> Bool {
+  after.supplies.all_changes(before.supplies, (_, _, now) => now is not none)
+    and after.departments.all_changes(before.departments, (_, _, now) => now is not none)
+    and after.postings.all_changes(before.postings, (_, _, now) => {
+      id = now else return true
+      after.departments.has(id)
+    })
+}
+
 pub fn trails_only_grow(before: State, after: State) -> Bool {
   every_order(before, after, change => {
     was = change.was else return true

@@ -104,10 +104,11 @@ pub State is saved_state.Stored {
     State { names, departments: _, postings: _, supplies: _, orders: _, recent_fills: _ } = after
 
     only_own_name = names.all_changes(before.names, (member_id, _, _) => member_id == tx.user_id)
-    tx.guard_rule(
+    names_are_own = tx.keeps_rule(
       "only a storekeeper sets someone else's name",
       only_own_name or roles.keeps_store(tx.role),
     )
+    proved require names_are_own
 
     store_is_theirs = tx.keeps_rule(
       "only a storekeeper changes the store",
@@ -202,6 +203,24 @@ pub State is saved_state.Stored {
       rules.open_orders_fix_packs(before, after),
     )
     proved require packs_are_fixed
+
+    counts_are_kept = tx.keeps_rule(
+      "new pack sizes leave the counts of cartons, boxes and pieces alone",
+      rules.new_sizes_keep_counts(before, after),
+    )
+    proved require counts_are_kept
+
+    orders_match = tx.keeps_rule(
+      "an order is for a supply that's carried, in its present pack sizes",
+      rules.orders_match_supplies(before, after),
+    )
+    proved require orders_match
+
+    references_hold = tx.keeps_rule(
+      "no supply or department is removed, and people are put in real ones",
+      rules.references_hold(before, after),
+    )
+    proved require references_hold
 
     trails_grow =
       tx.keeps_rule("an order's trail is never rewritten", rules.trails_only_grow(before, after))

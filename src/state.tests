@@ -36,6 +36,7 @@ fn sample() -> State {
   var db = State {}
   db.supplies.insert("gloves", Supply { ..gloves, stock: Packs { boxes: 9 } })
   db.supplies.insert("gauze", Supply { ..gloves, name: "Gauze", stock: Packs { boxes: 9 } })
+  for id in ["ward", "lab"] { db.departments.insert(id, Department { name: id }) }
   for id in ["ann", "bo"] { db.postings.insert(id, "ward") }
   db.postings.insert("lee", "lab")
   put(edit db, "1", two_boxes)
@@ -302,7 +303,33 @@ test "pack sizes don't change under an open order" {
 
   var before = sample()
   force_fill(edit before)
-  expect broken_rule("sam", db => db.supplies.put("gloves", repacked), before) == ""
+  counted = Supply { ..repacked, stock: Packs { boxes: 7 } }
+  expect broken_rule("sam", db => db.supplies.put("gloves", counted), before) == ""
+}
+
+test "new pack sizes leave the counts alone" {
+  packing = Packing { pieces_per_box: 50, boxes_per_carton: 10 }
+  converted = Supply { ..gloves, name: "Gauze", packing, stock: Packs { boxes: 18 } }
+  expect broken_rule("sam", db => db.supplies.put("gauze", converted)).contains("leave the counts")
+}
+
+test "an order is for a supply that's carried, in its present pack sizes" {
+  singles = Order { ..two_boxes, packing: Packing { pieces_per_box: 1, boxes_per_carton: 10 } }
+  expect broken_rule("ann", db => put(edit db, "2", singles)).contains("present pack sizes")
+  expect broken_rule("ann", db => put(edit db, "2", Order { ..two_boxes, supply_id: "cake" }))
+    .contains("carried")
+
+  var before = sample()
+  _ = before.supplies.update("gloves", supply => { supply.is_retired = true })
+  expect broken_rule("ann", db => put(edit db, "2", two_boxes), before).contains("carried")
+  expect broken_rule("sam", db => force_fill(edit db), before) == ""
+}
+
+test "no supply or department is removed, and people are put in real ones" {
+  expect broken_rule("sam", db => db.supplies.remove("gauze")).contains("is removed")
+  expect broken_rule("sam", db => db.departments.remove("lab")).contains("is removed")
+  expect broken_rule("sam", db => db.postings.put("ann", "galley")).contains("real ones")
+  expect broken_rule("sam", db => db.postings.put("ann", "lab")) == ""
 }
 
 // Returns the rule that's broken if this person saves order 1 like this.

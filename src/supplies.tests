@@ -2,6 +2,7 @@ import test_tabs { css }
 import server/scenarios
 import ./account { joined, signed_in }
 import ./main { play }
+import ./ship { Ship }
 import ./stock
 
 with scenarios
@@ -41,6 +42,24 @@ test "the storekeeper corrects a supply, and retires it" with test_tabs {
     tab.click("Supplies")
     expect tab.texts(css("tbody td"))
       == ["Gloves Retired", "", "200", "10", "2 cartons + 30 pieces"]
+  })
+}
+
+test "new pack sizes keep the counts on the shelf, and what was sent before" {
+  play(() => {
+    ship = Ship()
+    gauze = ship.add_supply("Gauze")
+    ship.sam.send(Server.stock.receive(gauze, none, 2, 30))
+    id = ship.order(ship.ann, 2, :box, gauze)
+    ship.sam.send(ship.filling(id))
+    before = ship.sam.send(Server.supplies.one(gauze))
+    expect before.listing.in_stock == 5_030
+
+    larger = Details { ..before.details, pieces_per_box: 200 }
+    _ = ship.sam.send(Server.supplies.update(gauze, Edit.of(before.details, larger)))
+    after = ship.sam.send(Server.supplies.one(gauze)).listing
+    expect after.stock == Packs { cartons: 5, pieces: 30 } and after.in_stock == 10_030
+    expect ship.card(id).pieces == 200 and ship.card(id).recent.usual() == 200
   })
 }
 
