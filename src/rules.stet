@@ -85,7 +85,8 @@ pub fn held_orders_wait(before: State, after: State) -> Bool {
   every_order(before, after, change => {
     if not change.fills() { return true }
     was = change.was else return false
-    not change.sets_quantity() and (was.confirmed_by is not none or not is_unusual(before, change, was))
+    not change.sets_quantity()
+      and (was.confirmed_by is not none or not is_unusual(before, change, was))
   })
 }
 
@@ -165,8 +166,10 @@ pub fn fills_keep_packs_whole(before: State, after: State) -> Bool {
   every_order(before, after, change => {
     some(:filled(sent)) = change.now.outcome else return true
     supply_id = change.now.supply_id
-    (some(was), some(now)) = (before.supplies.get(supply_id), after.supplies.get(supply_id)) else return false
-    is_largest_first(was.packing, was.stock, sent) and is_what_remains(was.packing, was.stock, sent, now.stock)
+    (some(was), some(now)) =
+      (before.supplies.get(supply_id), after.supplies.get(supply_id)) else return false
+    is_largest_first(was.packing, was.stock, sent)
+      and is_what_remains(was.packing, was.stock, sent, now.stock)
   })
 }
 
@@ -174,7 +177,8 @@ pub fn fills_keep_packs_whole(before: State, after: State) -> Bool {
 fn is_largest_first(packing: Packing, stock: Packs, sent: Packs) -> Bool {
   Packing { pieces_per_box, boxes_per_carton } = packing
   sealed_boxes = stock.boxes + (stock.cartons - sent.cartons) * boxes_per_carton
-  (sent.cartons == stock.cartons or sent.boxes * pieces_per_box + sent.pieces < pieces_per_box * boxes_per_carton)
+  (sent.cartons == stock.cartons
+      or sent.boxes * pieces_per_box + sent.pieces < pieces_per_box * boxes_per_carton)
     and (sent.boxes == sealed_boxes or sent.pieces < pieces_per_box)
 }
 
@@ -183,7 +187,8 @@ fn is_what_remains(packing: Packing, stock: Packs, sent: Packs, left: Packs) -> 
   boxes_opened = if sent.pieces > stock.pieces { 1 } else { 0 }
   cartons_opened = if sent.boxes + boxes_opened > stock.boxes { 1 } else { 0 }
   left.cartons == stock.cartons - sent.cartons - cartons_opened
-    and left.boxes == stock.boxes + cartons_opened * packing.boxes_per_carton - sent.boxes - boxes_opened
+    and left.boxes
+      == stock.boxes + cartons_opened * packing.boxes_per_carton - sent.boxes - boxes_opened
     and left.pieces == stock.pieces + boxes_opened * packing.pieces_per_box - sent.pieces
 }
 
@@ -261,7 +266,8 @@ fn Change.is_told_by(self, event: Event) -> Bool {
   only_sets = @sets_quantity() and not @confirms() and @now.outcome is none
   only_closes = not @sets_quantity() and not @confirms()
   match event.step {
-    :placed(quantity) => only_sets and @was is none and (quantity, event.at) == (@now.quantity, @now.placed_at)
+    :placed(quantity) =>
+      only_sets and @was is none and (quantity, event.at) == (@now.quantity, @now.placed_at)
     :changed(quantity) => only_sets and @was is not none and quantity == @now.quantity
     :confirmed => @confirms() and not @sets_quantity() and @now.outcome is none
     :filled(sent) => only_closes and @now.outcome == some(:filled(sent))
