@@ -17,6 +17,13 @@ pub check Viewer {
 }
 
 pub fn find_viewer(db: State, user: User) -> Viewer? {
+  claim (result is none) == (db.postings.row(user.id) is none and user.role < 1)
+  claim if result is some(who) {
+    who.id == user.id
+      and who.department_id == db.postings.row(user.id)
+      and who.keeps_store == (user.role >= 1)
+  }
+
   (department_id, keeps_store) = (db.postings.get(user.id), roles.keeps_store(user.role))
   if department_id is none and not keeps_store { return none }
   Viewer { id: user.id, department_id, keeps_store }
@@ -50,6 +57,12 @@ pub fn supply(db: State, id: Str) -> Supply {
 
 // A department's latest fills of a supply. They look empty to someone who may not see its orders.
 pub fn recent_fills(db: State, who: Viewer, department_id: Str, supply_id: Str) -> Recent {
+  claim if who.keeps_store or who.department_id == department_id {
+    result == (db.recent_fills.row((department_id, supply_id)) else Recent {})
+  } else {
+    result.fills.is_empty()
+  }
+
   if not who.keeps_store and who.department_id != department_id { return Recent {} }
   db.recent_fills.get((department_id, supply_id)) else Recent {}
 }
@@ -134,6 +147,14 @@ pub fn refusal(who: Viewer, filed: Filed, action: Action) -> Str? {
 
   claim if action is :fill {
     (result is none) == (filed.stage() is :ready and who.keeps_store)
+  }
+
+  claim if action is :change | :cancel {
+    (result is none) == (filed.order.outcome is none and who.department_id == filed.department_id)
+  }
+
+  claim if action is :turn_down {
+    (result is none) == (filed.order.outcome is none and who.keeps_store)
   }
 
   stage_refusal(filed.stage(), action) else person_refusal(who, filed, action)

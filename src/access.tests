@@ -55,6 +55,34 @@ test "one department can't tell what another has ordered" with scenarios {
   })
 }
 
+// The stock is counted back to what it was, so that only the fills differ. The lab has a history
+// and an order of its own, which the ward's fills would put over the limit if they counted.
+test "one department can't tell what another has been sent" with scenarios {
+  set_time_limit(5m)
+  two_worlds.run(play, worlds => {
+    ship = Ship()
+    ship.fill_pieces(ship.lee, [50, 50, 50, 50])
+    _ = ship.order(ship.lee, 1, :box)
+    counted = ship.stock()
+    _ = worlds.secretly(owner: ship.ann, outsiders: [ship.lee, anonymous()], () => {
+      ship.fill_pieces(ship.ann, [7, 7, 7, 7, 7])
+      ship.sam.post_call(Server.stock.recount(ship.gloves, Edit.of(ship.stock(), counted)))
+    })
+  })
+}
+
+test "someone in no department can't tell what the store has" with scenarios {
+  set_time_limit(5m)
+  two_worlds.run(play, worlds => {
+    (ship, stranger) = (Ship(), joined("mal"))
+    _ = stranger.post_call(Server.people.withdraw(invited("Cy").1))
+    _ = worlds.secretly(owner: ship.sam, outsiders: [stranger, anonymous()], () => {
+      _ = ship.add_supply("Morphine")
+      ship.sam.post_call(Server.departments.add("Galley"))
+    })
+  })
+}
+
 const only_for_storekeepers = """
   /_calls/people/* /_calls/departments/* /_calls/stock/* /_calls/filling/* /_calls/pick_list/*
   /_calls/habits/of_supply /_calls/supplies/* except /_calls/supplies/list

@@ -48,6 +48,12 @@ pub type Stage = held | ready | filled | canceled | turned_down
 
 // This isn't saved, since filling one order can put another over the limit.
 pub fn Filed.stage(self) -> Stage {
+  spec is_unusual = @order.was_over_limit or @recent.is_over_limit(@order.pieces())
+
+  // An open order goes straight to the storekeeper, unless it's unusual and unconfirmed.
+  claim (result is :held | :ready) == (@order.outcome is none)
+  claim (result is :held) == (@order.outcome is none and is_unusual and @order.confirmed_by is none)
+
   match @order.outcome {
     some(:filled(_)) => :filled
     some(:canceled) => :canceled
