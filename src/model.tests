@@ -1,115 +1,222 @@
-// Plays generated days on the ward against the real server, and compares it after each step with a
-// plain model that's written from the brief. The model shares no code with the app.
-import server/scenarios { TestClient }
-import ../share/units { Unit }
-import ./main { play }
-import ./people { invited }
-import ./ship { Ship }
+// A plain model of a ship, written from SPEC.md and NOTES.md. It shares no code with the app, and
+// days.tests compares the two.
 
-with scenarios
+pub type Person = ann | bo | cy | lee | sam  // Sam keeps the store.
+pub type Place = ward | lab
+pub type Item = gloves | gauze
+pub type Pack = piece | box | carton
+pub type Few = Int where 1 <= it <= 12
+pub type Back = Int where 0 <= it <= 3  // which order, counted back from the newest
 
-type Volunteer = ann | bo | cy
-type Few = Int where 1 <= it <= 12
-type Place = Int where 0 <= it <= 3  // counted back from the newest order
+pub type Move =
+  | order(Person, Item, Few, Pack)
+  | change(Person, Back, Few, Pack)
+  | confirm(Person, Back)
+  | cancel(Person, Back)
+  | fill(Person, Back)
+  | turn_down(Person, Back)
+  | post(Person, Place?)
+  | deliver(Item, Few, Pack)
+  | recount(Item, Few, Pack)  // finds just that on the shelf
+  | resize_box(Item, Few)
+  | set_retired(Item, Bool)
+  | restart
 
-type Move =
-  | order(Volunteer, Few, Bool)
-  | change(Volunteer, Place, Few, Bool)
-  | confirm(Volunteer, Place)
-  | cancel(Volunteer, Place)
-  | fill(Place)
+pub type Answer = ok | forbidden | not_found | invalid
 
-data Slip {
-  id: Text,
+pub data Goods { cartons: Int = 0, boxes: Int = 0, pieces: Int = 0 }
+
+pub fn Goods.adding(take self, count: Int, pack: Pack) -> Goods {
+  match pack {
+    :piece => @pieces += count
+    :box => @boxes += count
+    :carton => @cartons += count
+  }
+
+  self
+}
+
+pub data Shelf { per_box: Int, per_carton: Int, goods: Goods, is_retired: Bool = false }
+
+fn Shelf.pieces_in(self, pack: Pack) -> Int {
+  match pack {
+    :piece => 1
+    :box => @per_box
+    :carton => @per_box * @per_carton
+  }
+}
+
+pub data Trolley {
+  goods: Goods = Goods {},
+  cartons_opened: Int = 0,
+  boxes_opened: Int = 0,
+  missing: Int,
+}
+
+// Fetches one pack at a time, as a person would: the largest that fits and can be had.
+fn Shelf.fetch(edit self, wanted: Int) -> Trolley {
+  var trolley = Trolley { missing: wanted }
+  while trolley.missing > 0 and @goods != Goods {} {
+    pack: Pack = if trolley.missing >= @pieces_in(:carton) and @goods.cartons > 0 {
+      :carton
+    } else if trolley.missing >= @per_box and @goods.cartons + @goods.boxes > 0 {
+      :box
+    } else {
+      :piece
+    }
+
+    needs_loose = pack is :piece and @goods.pieces == 0
+    if (pack is :box or needs_loose) and @goods.boxes == 0 {
+      @goods = @goods.adding(-1, :carton).adding(@per_carton, :box)
+      trolley.cartons_opened += 1
+    }
+
+    if needs_loose {
+      @goods = @goods.adding(-1, :box).adding(@per_box, :piece)
+      trolley.boxes_opened += 1
+    }
+
+    @goods = @goods.adding(-1, pack)
+    trolley.goods = trolley.goods.adding(1, pack)
+    trolley.missing -= @pieces_in(pack)
+  }
+
+  trolley
+}
+
+pub data Slip {
+  place: Place,
+  item: Item,
+  count: Few,
+  pack: Pack,
   pieces: Int,
-  authors: List<Volunteer>,
+  authors: List<Person>,  // who placed it, and who chose its quantity
   looked_odd: Bool,
-  is_confirmed: Bool = false,
+  confirmer: Person? = none,
   closed_as: Text = "",
+  missing: Int = 0,
+  trail: List<Text>,
 }
 
-data Ward { slips: List<Slip> = [], filled: List<Int> }
-
-fn Ward.looks_odd(self, pieces: Int) -> Bool {
-  @filled.size >= 5 and pieces > 4 * @filled[@filled.size - 5..].sorted()[2]
+pub data Model {
+  postings: Map<Person, Place?>,
+  shelves: List<Shelf>,  // one for each Item
+  slips: List<Slip> = [],
+  filled: List<(Place, Item, Int)> = [],
 }
 
-fn Ward.stage(self, slip: Slip) -> Text {
+pub fn Model.place_of(self, who: Person) -> Place? { try @postings.get(who) }
+
+pub fn Model.index(self, back: Back) -> Int { @slips.size - 1 - back % @slips.size }
+
+pub fn Model.last_five(self, place: Place, item: Item) -> List<Int> {
+  amounts = @filled.filter(fill => fill.0 == place and fill.1 == item).map(fill => fill.2)
+  amounts[max(0, amounts.size - 5)..]
+}
+
+fn Model.looks_odd(self, place: Place, item: Item, pieces: Int) -> Bool {
+  amounts = @last_five(place, item).sorted()
+  amounts.size == 5 and pieces > 4 * amounts[2]
+}
+
+pub fn Model.stage(self, slip: Slip) -> Text {
   if slip.closed_as != "" { return slip.closed_as }
-  is_held = (slip.looked_odd or @looks_odd(slip.pieces)) and not slip.is_confirmed
-  if is_held { "held" } else { "ready" }
+  is_odd = slip.looked_odd or @looks_odd(slip.place, slip.item, slip.pieces)
+  if is_odd and slip.confirmer is none { "held" } else { "ready" }
 }
 
-fn amount(count: Few, is_boxes: Bool) -> (Unit, Int) {
-  if is_boxes { (:box, count * 100) } else { (:piece, count) }
+// What would be fetched for the order now.
+pub fn Model.trolley_for(self, slip: Slip) -> Trolley {
+  var shelf = copy @shelves[Int(slip.item)]
+  shelf.fetch(slip.pieces)
 }
 
-// Makes the move on both sides, and expects the server to accept it just when the model does.
-fn Ward.play(edit self, ship: Ship, crew: [TestClient], move: Move) {
-  if move is :order(who, count, is_boxes) {
-    (unit, pieces) = amount(count, is_boxes)
-    id = ship.order(crew[Int(who)], count, unit)
-    return @slips.push(Slip { id, pieces, authors: [who], looked_odd: @looks_odd(pieces) })
-  }
-
-  back = match move {
-    :change(_, place, _, _) | :confirm(_, place) | :cancel(_, place) | :fill(place) => place
-    :order(_, _, _) => return
-  }
-
-  at = @slips.size - 1 - back % @slips.size
-  var slip = copy @slips[at]
-  stage = @stage(slip)
+// Makes the move, if it's allowed.
+pub fn Model.play(edit self, move: Move) -> Answer {
   match move {
-    :change(who, _, count, is_boxes) => {
-      (unit, pieces) = amount(count, is_boxes)
-      is_refused = crew[Int(who)].send(ship.changing(slip.id, count, unit)) fails _
-      expect is_refused == (slip.closed_as != "" or pieces == slip.pieces)
-      if is_refused { return }
+    :order(who, item, count, pack) => return @order(who, item, count, pack)
+    :change(who, back, _, _)
+        | :confirm(who, back)
+        | :cancel(who, back)
+        | :fill(who, back)
+        | :turn_down(who, back) => {
+      return @act(who, @index(back), move)
+    }
+    :post(who, place) => @postings[who] = place
+    :deliver(item, count, pack) => {
+      @shelves[Int(item)].goods = @shelves[Int(item)].goods.adding(count, pack)
+    }
+    :recount(item, count, pack) => @shelves[Int(item)].goods = Goods {}.adding(count, pack)
+    :resize_box(item, per_box) => {
+      is_on_order = @slips.any(slip => slip.item == item and slip.closed_as == "")
+      if is_on_order and per_box != @shelves[Int(item)].per_box { return :invalid }
+      @shelves[Int(item)].per_box = per_box
+    }
+    :set_retired(item, is_retired) => @shelves[Int(item)].is_retired = is_retired
+    :restart => {}
+  }
+
+  :ok
+}
+
+fn Model.order(edit self, who: Person, item: Item, count: Few, pack: Pack) -> Answer {
+  place = @place_of(who) else return :forbidden
+  if @shelves[Int(item)].is_retired { return :invalid }
+  pieces = count * @shelves[Int(item)].pieces_in(pack)
+  looked_odd = @looks_odd(place, item, pieces)
+  @slips.push(Slip {
+    place,
+    item,
+    count,
+    pack,
+    pieces,
+    authors: [who],
+    looked_odd,
+    trail: ["{who.name} placed"],
+  })
+
+  :ok
+}
+
+fn Model.act(edit self, who: Person, at: Int, move: Move) -> Answer {
+  var slip = copy @slips[at]
+  (stage, is_theirs) = (@stage(slip), @place_of(who) == slip.place)
+  if who is not :sam and @place_of(who) is none { return :forbidden }
+  if who is not :sam and not is_theirs { return :not_found }
+  if slip.closed_as != "" { return :forbidden }
+  match move {
+    :change(_, _, count, pack) if is_theirs => {
+      if (count, pack) == (slip.count, slip.pack) { return :invalid }
+      pieces = count * @shelves[Int(slip.item)].pieces_in(pack)
+      looked_odd = @looks_odd(slip.place, slip.item, pieces)
       slip = Slip {
-        id: slip.id,
+        ..slip,
+        count,
+        pack,
         pieces,
         authors: [slip.authors[0], who],
-        looked_odd: @looks_odd(pieces),
+        looked_odd,
+        confirmer: none,
       }
+
+      slip.trail.push("{who.name} changed")
     }
-    :confirm(who, _) => {
-      is_refused = crew[Int(who)].send(ship.confirming(slip.id)) fails _
-      expect is_refused == (stage != "held" or slip.authors.has(who))
-      if not is_refused { slip.is_confirmed = true }
+    :confirm(_, _) if is_theirs and stage == "held" and not slip.authors.has(who) => {
+      slip.confirmer = who
+      slip.trail.push("{who.name} confirmed")
     }
-    :cancel(who, _) => {
-      is_refused = crew[Int(who)].send(ship.canceling(slip.id)) fails _
-      expect is_refused == (slip.closed_as != "")
-      if not is_refused { slip.closed_as = "canceled" }
-    }
-    :fill(_) if stage == "ready" => {
-      ship.sam.send(ship.filling(slip.id))
+    :cancel(_, _) if is_theirs => slip.closed_as = "canceled"
+    :turn_down(:sam, _) => slip.closed_as = "turned_down"
+    :fill(:sam, _) if stage == "ready" => {
+      if @shelves[Int(slip.item)].goods == Goods {} { return :invalid }
+      slip.missing = @shelves[Int(slip.item)].fetch(slip.pieces).missing
       slip.closed_as = "filled"
-      @filled.push(slip.pieces)
+      @filled.push((slip.place, slip.item, slip.pieces))
     }
-    else => {}
+    else => return :forbidden
   }
 
+  if slip.closed_as != "" { slip.trail.push("{who.name} {slip.closed_as}") }
   @slips[at] = slip
-}
-
-test "the server agrees with a plain model of a ward" (moves: List<Move>) {
-  set_time_limit(5m)
-  play(() => {
-    ship = Ship()
-    crew = [copy ship.ann, copy ship.bo, invited("Cy", :crew, ship.ward).0]
-
-    // The ward starts one fill short of five, with one small order and one large one waiting.
-    var ward = Ward { filled: [1, 2, 90, 3] }
-    ship.fill_pieces(ship.ann, ward.filled)
-    opening: List<Move> = [:order(:ann, 3, true), :order(:bo, 2, false)]
-    for move in opening + moves[..min(moves.size, 30)] {
-      ward.play(ship, crew, move)
-      for slip in ward.slips { expect ship.card(slip.id).stage.name == ward.stage(slip) }
-    }
-
-    stock = ship.stock()
-    expect stock.cartons * 1_000 + stock.boxes * 100 + stock.pieces == 50_000 - ward.filled.sum()
-  })
+  :ok
 }

@@ -1,0 +1,330 @@
+// Plays days on a ship against both the real server and model.tests. After each move, the answer
+// and all that anyone is shown have to agree.
+import calls { CallError, Edit, Seen }
+import server/scenarios { TestClient, kill, start }
+import ../share/picking { Pick }
+import ../share/units { Packing, Packs, Quantity, Unit }
+import ./board
+import ./departments
+import ./filling
+import ./main { play }
+import ./model { Answer, Back, Few, Goods, Item, Model, Move, Pack, Person, Shelf, Slip, Trolley }
+import ./order { Step }
+import ./ordering
+import ./orders { Terms }
+import ./people { invited }
+import ./pick_list
+import ./ship { Ship }
+import ./stock
+import ./supplies { Details }
+
+with scenarios
+
+// The lists go in the order of the model's Person, Item and slips.
+type Day {
+  ship: Ship,
+  clients: List<TestClient>,
+  user_ids: List<Text>,
+  supply_ids: List<Text>,
+  order_ids: List<Text> = [],
+  model: Model,
+}
+
+// The ward is one fill of gloves short of five, with a large order and a small one waiting. The lab
+// has had five fills of gauze, which comes in small packs and is running low.
+fn Day.new() -> Day {
+  ship = Ship()
+  clients = [
+    copy ship.ann,
+    copy ship.bo,
+    invited("Cy", :crew, ship.ward).0,
+    copy ship.lee,
+    copy ship.sam,
+  ]
+  everyone = ship.sam.send(Server.people.list())
+  user_ids = Person.all.flat_map(
+    who => everyone.filter(it => it.name.lower_ascii() == who.name).map(it => copy it.id)
+  )
+  gauze = ship.sam.send(Server.supplies.add(Details {
+    name: "Gauze",
+    pieces_per_box: 4,
+    boxes_per_carton: 3,
+  }))
+
+  model = Model {
+    postings: Map.of(Person.all, who => (who, first_posting(who))),
+    shelves: [
+      Shelf { per_box: 100, per_carton: 10, goods: Goods { cartons: 50 } },
+      Shelf { per_box: 4, per_carton: 3, goods: Goods {} },
+    ],
+  }
+
+  var day = Day { supply_ids: [copy ship.gloves, gauze], ship, clients, user_ids, model }
+  day.expect_ok([:deliver(:gauze, 4, :carton)])
+  for count in [1, 2, 12, 3] {
+    day.expect_ok([:order(:ann, :gloves, count, :piece), :fill(:sam, 0)])
+  }
+
+  for count in [2, 9, 1, 3, 2] {
+    day.expect_ok([:order(:lee, :gauze, count, :piece), :fill(:sam, 0)])
+  }
+
+  day.expect_ok([:order(:ann, :gloves, 3, :box), :order(:bo, :gloves, 2, :piece)])
+  day
+}
+
+table first_posting(who: Person) -> model.Place? {
+  :sam => none
+  :lee => :lab
+  else => :ward
+}
+
+fn Day.expect_ok(edit self, moves: [Move]) {
+  for move in moves { expect @answer(move) is :ok }
+}
+
+// Makes the move on both sides. A broken rule or a panic is neither side's answer, so it can't pass
+// for a refusal.
+fn Day.answer(edit self, move: Move) -> Answer {
+  answered = @send(move) catch refusal { refusal.kind.name }
+  expected = @model.play(move)
+  expect answered == expected.name
+  expected
+}
+
+fn Day.play(edit self, move: Move) -> Answer {
+  answer = @answer(move)
+  @compare_orders()
+  @compare_store()
+  @compare_boards()
+  answer
+}
+
+// ## The calls, which are made from what the model knows
+
+fn quantity_of(count: Few, pack: Pack) -> Quantity {
+  Quantity { count, unit: Unit.from_name(pack.name) else panic("they have the same names") }
+}
+
+fn packs_of(goods: Goods) -> Packs {
+  Packs { cartons: goods.cartons, boxes: goods.boxes, pieces: goods.pieces }
+}
+
+fn packing_of(shelf: Shelf) -> Packing {
+  Packing { pieces_per_box: shelf.per_box, boxes_per_carton: shelf.per_carton }
+}
+
+fn pick_of(trolley: Trolley) -> Pick {
+  expect trolley.cartons_opened <= 1 and trolley.boxes_opened <= 1
+  Pick {
+    packs: packs_of(trolley.goods),
+    opens_carton: trolley.cartons_opened == 1,
+    opens_box: trolley.boxes_opened == 1,
+  }
+}
+
+fn Day.terms(self, back: Back) -> Terms {
+  slip = @model.slips[@model.index(back)]
+  Terms { id: @order_ids[@model.index(back)], quantity: quantity_of(slip.count, slip.pack) }
+}
+
+fn Day.send(edit self, move: Move) -> Str fails CallError {
+  sam = @ship.sam
+  match move {
+    :order(who, item, count, pack) => {
+      seen = Seen.of(packing_of(@model.shelves[Int(item)]))
+      placing = Server.ordering.place(@supply_ids[Int(item)], seen, quantity_of(count, pack), "")
+      @order_ids.push(@clients[Int(who)].send(placing))
+    }
+    :change(who, back, count, pack) => {
+      edited = Edit.of(@terms(back).quantity, quantity_of(count, pack))
+      _ = @clients[Int(who)].send(Server.ordering.change(@terms(back).id, edited, ""))
+    }
+    :confirm(who, back) => @clients[Int(who)].send(Server.ordering.confirm(Seen.of(@terms(back))))
+    :cancel(who, back) => @clients[Int(who)].send(Server.ordering.cancel(Seen.of(@terms(back))))
+    :fill(who, back) => {
+      pick = pick_of(@model.trolley_for(@model.slips[@model.index(back)]))
+      @clients[Int(who)].send(Server.filling.fill(Seen.of(@terms(back)), Seen.of(pick)))
+    }
+    :turn_down(who, back) => {
+      @clients[Int(who)].send(Server.filling.turn_down(Seen.of(@terms(back)), "Not today"))
+    }
+    :post(who, place) => {
+      department_id = place.map(it => if it is :ward { copy @ship.ward } else { copy @ship.lab })
+      sam.send(Server.departments.post(@user_ids[Int(who)], department_id))
+    }
+    :deliver(item, count, pack) => {
+      Packs { cartons, boxes, pieces } = packs_of(Goods {}.adding(count, pack))
+      sam.send(Server.stock.receive(@supply_ids[Int(item)], cartons, boxes, pieces))
+    }
+    :recount(item, count, pack) => {
+      counted =
+        Edit.of(packs_of(@model.shelves[Int(item)].goods), packs_of(Goods {}.adding(count, pack)))
+      _ = sam.send(Server.stock.recount(@supply_ids[Int(item)], counted))
+    }
+    :resize_box(item, pieces_per_box) => {
+      details = sam.send(Server.supplies.one(@supply_ids[Int(item)])).details
+      resized = Edit.of(details, Details { ..details, pieces_per_box })
+      _ = sam.send(Server.supplies.update(@supply_ids[Int(item)], resized))
+    }
+    :set_retired(item, is_retired) =>
+      sam.send(Server.supplies.set_retired(@supply_ids[Int(item)], is_retired))
+    :restart => {
+      kill()
+      start([])
+    }
+  }
+
+  "ok"
+}
+
+// ## What's shown
+
+table verb(step: Step) -> Str {
+  :placed(_)   => "placed"
+  :changed(_)  => "changed"
+  :confirmed   => "confirmed"
+  :filled(_)   => "filled"
+  :canceled    => "canceled"
+  :turned_down => "turned_down"
+}
+
+fn Day.compare_orders(self) {
+  for at, slip in @model.slips {
+    card = @ship.card(@order_ids[at])
+    expect (card.stage.name, card.pieces, card.missing)
+      == (@model.stage(slip)[..], slip.pieces, slip.missing)
+    expect (card.department.lower_ascii(), card.supply.lower_ascii())
+      == (slip.place.name, slip.item.name)
+    expect (card.confirmed_by else "").lower_ascii() == (slip.confirmer?.name else "")
+    expect card.trail.map(entry => "{entry.name.lower_ascii()} {verb(entry.step)}") == slip.trail
+    expect card.recent.fills.map(fill => Int(fill.pieces))
+      == @model.last_five(slip.place, slip.item)
+  }
+}
+
+// The ids of the orders at that stage, in one place or else in all, oldest first.
+fn Day.ids_at(self, stage: Str, place: model.Place? = none) -> List<Text> {
+  var ids = List<Text>()
+  for at, slip in @model.slips {
+    if @model.stage(slip) == stage and (place is none or place == slip.place) {
+      ids.push(@order_ids[at])
+    }
+  }
+
+  ids
+}
+
+fn Day.compare_store(self) {
+  for item, shelf in @model.shelves {
+    listing = @ship.sam.send(Server.supplies.one(@supply_ids[item])).listing
+    expect (listing.stock, listing.packing) == (packs_of(shelf.goods), packing_of(shelf))
+  }
+
+  list = @ship.sam.send(Server.pick_list.current())
+  expect list.held.map(card => copy card.terms.id).sorted() == @ids_at("held").sorted()
+  expect list.ready.map(line => copy line.card.terms.id).sorted() == @ids_at("ready").sorted()
+  for line in list.ready {
+    at = @order_ids.find(line.card.terms.id) else panic("it's listed above")
+    trolley = @model.trolley_for(@model.slips[at])
+    expect line.missing == trolley.missing
+    expect line.pick == if trolley.goods == Goods {} { none } else { some(pick_of(trolley)) }
+  }
+}
+
+fn Day.compare_boards(self) {
+  for who in Person.all {
+    mine = @clients[Int(who)].send(Server.board.mine())
+    place = @model.place_of(who) else {
+      expect mine.held.size + mine.ready.size + mine.closed.size == 0
+      continue
+    }
+
+    expect mine.held.map(card => copy card.terms.id) == @ids_at("held", place)
+    expect mine.ready.map(card => copy card.terms.id) == @ids_at("ready", place)
+    expect mine.closed.all(card => card.department.lower_ascii() == place.name)
+  }
+}
+
+// ## The days
+
+test "the server agrees with the model on any day" (moves: List<Move>) {
+  set_time_limit(5m)
+  play(() => {
+    var day = Day()
+    for move in moves[..min(moves.size, 30)] { _ = day.play(move) }
+  })
+}
+
+// Most moves above are refused, or don't touch an order. These keep to one ward's gloves, so that
+// holds, edits and confirmations pile up while the median moves.
+type Volunteer = ann | bo | cy
+
+type WardMove =
+  | order(Volunteer, Few, Pack)
+  | change(Volunteer, Back, Few, Pack)
+  | confirm(Volunteer, Back)
+  | cancel(Volunteer, Back)
+  | fill(Back)
+
+test "the server agrees with the model on a busy ward" (moves: List<WardMove>) {
+  set_time_limit(5m)
+  play(() => {
+    var day = Day()
+    for move in moves[..min(moves.size, 30)] {
+      _ = day.play(match move {
+        :order(who, count, pack) => :order(Person.all[Int(who)], :gloves, count, pack)
+        :change(who, back, count, pack) => :change(Person.all[Int(who)], back, count, pack)
+        :confirm(who, back) => :confirm(Person.all[Int(who)], back)
+        :cancel(who, back) => :cancel(Person.all[Int(who)], back)
+        :fill(back) => :fill(:sam, back)
+      })
+    }
+  })
+}
+
+// Generated days may miss any of these, and the answers are worked out by hand.
+test "the server agrees with the model on a day of holds, moves and shortages" {
+  script: List<(Move, Answer)> = [
+    (:order(:lee, :gauze, 3, :carton), :ok),  // 36 pieces, where the lab's median is 2
+    (:fill(:sam, 0), :forbidden),
+    (:confirm(:lee, 0), :forbidden),
+    (:confirm(:cy, 0), :not_found),
+    (:post(:cy, :lab), :ok),
+    (:confirm(:cy, 0), :ok),
+    (:change(:cy, 0, 9, :box), :ok),
+    (:fill(:sam, 0), :forbidden),
+    (:confirm(:cy, 0), :forbidden),
+    (:post(:sam, :lab), :ok),
+    (:confirm(:sam, 0), :ok),
+    (:post(:sam, none), :ok),
+    (:post(:lee, none), :ok),
+    (:cancel(:lee, 0), :forbidden),
+    (:order(:lee, :gauze, 1, :piece), :forbidden),
+    (:resize_box(:gauze, 5), :invalid),
+    (:restart, :ok),
+    (:fill(:cy, 0), :forbidden),
+    (:fill(:sam, 0), :ok),  // It's 5 short, and empties the shelf.
+    (:resize_box(:gauze, 5), :ok),
+    (:order(:bo, :gauze, 2, :carton), :ok),  // The ward has no history of gauze.
+    (:fill(:sam, 0), :invalid),
+    (:set_retired(:gauze, true), :ok),
+    (:order(:bo, :gauze, 1, :box), :invalid),
+    (:recount(:gauze, 12, :piece), :ok),
+    (:deliver(:gauze, 1, :carton), :ok),
+    (:change(:ann, 0, 1, :box), :ok),
+    (:fill(:sam, 0), :ok),  // It opens the carton, though 12 pieces are loose.
+    (:fill(:sam, 2), :ok),  // The ward's fifth fill of gloves puts its 3 boxes on hold.
+    (:fill(:sam, 3), :forbidden),
+    (:turn_down(:bo, 3), :forbidden),
+    (:turn_down(:sam, 3), :ok),
+    (:confirm(:bo, 3), :forbidden),
+  ]
+
+  play(() => {
+    var day = Day()
+    for (move, answer) in script { expect day.play(move) == answer }
+    expect day.model.slips.map(slip => slip.missing).sum() == 5
+    expect day.model.shelves[1].goods == Goods { boxes: 2, pieces: 12 }
+  })
+}
