@@ -1,10 +1,11 @@
 import calls { Edit }
 import tasks
 import server/scenarios { anonymous, kill, start }
-import ./account { joined }
+import ./account { joined, signed_in }
 import ./main { play }
 import ./people { invited }
 import ./ship { Ship }
+import ./habits
 import ./orders
 import ./supplies
 import ./departments
@@ -167,6 +168,44 @@ test "when a fill races an edit and a cancellation, the stock agrees with the on
 
     expect replies.count(reply => reply.status() == 200) == 1
     expect ship.stock().cartons == if ship.card(id).stage is :filled { 48 } else { 50 }
+  }))
+}
+
+test "when two fills race for the last cartons, one is sent whole and the other isn't sent short" {
+  play(() => simulate(only: [], () => {
+    ship = Ship()
+    ids = [ship.order(ship.ann, 30, :carton), ship.order(ship.lee, 30, :carton)]
+    (storekeepers, fillings) =
+      ([copy ship.sam, signed_in("admin")], ids.map(id => ship.filling(id)))
+    replies = tasks.map_index(2, i => storekeepers[i].post_call(fillings[i]))
+
+    expect replies.count(reply => reply.status() == 200) == 1
+    for i, id in ids {
+      expect ship.card(id).stage == if replies[i].status() == 200 { :filled } else { :ready }
+    }
+
+    expect ship.stock().cartons == 20
+  }))
+}
+
+test "when an order races new pack sizes, only one is saved, and the order means what was shown" {
+  play(() => simulate(only: [], () => {
+    ship = Ship()
+    larger = supplies.Details { ..supplies.gloves, pieces_per_box: 500 }
+    replies = tasks.map_index(2, i => if i == 0 {
+      ship.ann.post_call(Server.ordering.place(ship.gloves, Seen.of(usual_packing), two_boxes, ""))
+    } else {
+      ship.sam.post_call(Server.supplies.update(ship.gloves, Edit.of(supplies.gloves, larger)))
+    })
+
+    expect replies.count(reply => reply.status() == 200) == 1
+    slip = ship.ann.send(Server.habits.slip(ship.gloves))
+    pieces = slip.open.map(card => Int(card.pieces))
+    if replies[0].status() == 200 {
+      expect slip.supply.packing == usual_packing and pieces == [200]
+    } else {
+      expect slip.supply.packing.pieces_per_box == 500 and pieces.is_empty()
+    }
   }))
 }
 
