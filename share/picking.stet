@@ -71,6 +71,8 @@ pub fn pick(packing: Packing, shelf: Packs, wanted: Int) -> (Pick, Packs) {
 }
 
 fn one_if(condition: Bool) -> Int {
+  claim 0 <= result <= 1 and (result == 1) == condition  // The claims above call this too.
+
   if condition { 1 } else { 0 }
 }
 

@@ -17,6 +17,10 @@ pub type PackSize = Int where 1 <= it <= 10_000, "Enter a whole number from 1 to
 pub data Packing { pieces_per_box: PackSize, boxes_per_carton: PackSize }
 
 pub fn Packing.pieces_in(self, unit: Unit) -> Int {
+  claim if unit is :piece { result == 1 }
+  claim if unit is :box { result == @pieces_per_box }
+  claim if unit is :carton { result == @pieces_per_box * @boxes_per_carton }
+
   match unit {
     :piece => 1
     :box => @pieces_per_box

@@ -81,6 +81,13 @@ pub fn own_fills(db: State, who: Viewer) -> List<(Text, Recent)> {
 pub fn open(db: State, who: Viewer, id: Str, row: Private<Order>) -> Filed? {
   claim (result is not none) == (who.keeps_store or who.department_id == row.owner)
 
+  // It comes with its own department's fills of its own supply, which decide whether it's held.
+  claim if result is some(filed) {
+    filed.id == id
+      and filed.department_id == row.owner
+      and filed.recent == (db.recent_fills.row((row.owner, filed.order.supply_id)) else Recent {})
+  }
+
   reads_for = if who.keeps_store { row.owner } else { try who.department_id }
   saved = try row.read(private_rows.read_as(reads_for))
   Filed {

@@ -30,7 +30,11 @@ pub data Order {
   trail: List<Event>,        // oldest first
 }
 
-pub fn Order.pieces(self) -> Pieces { @packing.pieces(@quantity) }
+pub fn Order.pieces(self) -> Pieces {
+  claim result == @packing.pieces(@quantity)  // The rules call this too, so they'd share a slip.
+
+  @packing.pieces(@quantity)
+}
 
 // How many pieces short it was sent.
 pub fn Order.missing(self) -> Int {

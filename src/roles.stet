@@ -16,7 +16,11 @@ pub fn with_rank(rank: Int) -> Role {
 }
 
 // An admin may do all that a storekeeper may.
-pub fn keeps_store(rank: Int) -> Bool { rank >= Role.storekeeper.rank() }
+pub fn keeps_store(rank: Int) -> Bool {
+  claim result == (rank >= 1)  // The rules call this too, so they'd share a slip.
+
+  rank >= Role.storekeeper.rank()
+}
 
 pub fn check_at_least(rank: Int, least: Role) {
   if rank < least.rank() { fail calls.forbidden("You aren't allowed to do that.") }
