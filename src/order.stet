@@ -31,7 +31,8 @@ pub data Order {
 }
 
 pub fn Order.pieces(self) -> Pieces {
-  claim result == @packing.pieces(@quantity)  // The rules call this too, so they'd share a slip.
+  // The rules call this too, so they'd share a slip.
+  claim result == @quantity.count * @packing.pieces_in(@quantity.unit)
 
   @packing.pieces(@quantity)
 }
