@@ -67,6 +67,18 @@ test "a large order with too short a history to hold it is pointed out, and can 
   })
 }
 
+test "a likely mix-up is still pointed out when it would empty the shelf" {
+  play(() => {
+    ship = Ship()
+    ship.fill_pieces(ship.ann, [10, 10])
+    _ = ship.order(ship.ann, 60, :carton)
+    expect ship.sam.open_tab("/picking").texts(css(".caution")) == [
+      "That's 6,000 times their usual, with too few fills to hold it.",
+      "That's all there is, and 10,020 pieces short.",
+    ]
+  })
+}
+
 test "an order that's changed while the storekeeper is away isn't marked filled unread" {
   play(() => {
     ship = Ship()
