@@ -79,6 +79,25 @@ test "a likely mix-up is still pointed out when it would empty the shelf" {
   })
 }
 
+// The ward usually takes one box, and the lab has ordered two.
+test "a line has each caution that's true of it, whichever others it has" {
+  set_time_limit(5m)
+  (fills, ordered, in_stock) = (each(0, 1, 4), each(4, 5), each(0, 3, 5, 7))
+  play(() => {
+    ship = Ship()
+    ship.fill_pieces(ship.ann, List.filled(fills, 100))
+    counted = Edit.of(ship.stock(), Packs { boxes: in_stock })
+    _ = ship.sam.send(Server.stock.recount(ship.gloves, counted))
+    _ = (ship.order(ship.ann, ordered, :box), ship.order(ship.lee, 2, :box))
+
+    shown = ship.sam.open_tab("/picking").texts(css("section:last-of-type .caution")).join(" ")
+    expect shown.contains("times their usual") == (fills > 0 and ordered > 4)
+    expect shown.contains("none in stock") == (in_stock == 0)
+    expect shown.contains("pieces short") == (0 < in_stock < ordered)
+    expect shown.contains("isn't enough for every order") == (ordered <= in_stock < ordered + 2)
+  })
+}
+
 test "an order that's changed while the storekeeper is away isn't marked filled unread" {
   play(() => {
     ship = Ship()
