@@ -42,6 +42,7 @@ The brief leaves these open. Each says what the app does until the owner decides
 - An order is for one supply. No unit is chosen beforehand, so everyone has to pick one.
 - Suggestions begin with a department's first filled order. With two or four, the usual amount is the lower of the middle two.
 - A unit is suggested when the amount is over four times the usual or under a quarter of it, and the same number in another unit is within those bounds. If two are, it's the nearer by ratio, so half the usual is as far as double, and in a tie it's the smaller unit. Small orders are never held.
+- Until there are five fills, the pick list points out an order that's over four times the usual, whatever else it says about the stock.
 - "Last five" goes by when orders were filled, and not by when they were placed.
 - Anyone in a department may change or cancel its open orders, since whoever placed one may have left the ship.
 - Changing 10 boxes to 1 carton is an edit, even if the pieces are the same. Saving the same number and unit isn't.

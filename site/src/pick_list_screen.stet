@@ -7,6 +7,7 @@ import ../../share/picking { Pick }
 import ../../share/units { Unit }
 import ../../share/usual
 import ../../src/filling
+import ../../src/orders { Card }
 import ../../src/pick_list { Line }
 import ./amounts
 import ./first_steps { FirstSteps }
@@ -71,7 +72,8 @@ view PickRow(line: Line) {
     <div class="titled plan">
       if line.pick is some(pick) { <PacksToFetch pick={pick}/> }
       <small>"Ordered as {amounts.spelled_out(@card.packing, @card.terms.quantity)}"</small>
-      if caution(line) is some(text) { <span class="warning caution">{text}</span> }
+      if mix_up_caution(@card) is some(text) { <span class="warning caution">{text}</span> }
+      if stock_caution(line) is some(text) { <span class="warning caution">{text}</span> }
     </div>
     <div class="row screen-only">
       <TurnDownButton card={@card}/>
@@ -84,16 +86,17 @@ view PickRow(line: Line) {
   </li>
 }
 
-fn caution(line: Line) -> Text? {
+fn stock_caution(line: Line) -> Text? {
   if line.pick is none { return "There's none in stock." }
   if line.missing > 0 {
     return "That's all there is, and {Unit.piece.counted(line.missing)} short."
   }
 
-  if line.is_scarce { return "There isn't enough for every order of this." }
+  if line.is_scarce { "There isn't enough for every order of this." } else { none }
+}
 
-  // With too few fills for a hold, nobody else has had a second look.
-  card = line.card
+// With too few fills for a hold, nobody else has had a second look.
+fn mix_up_caution(card: Card) -> Text? {
   amount = try card.recent.usual()
   if card.confirmed_by is not none or usual.compare(card.pieces, amount) is not :far_above {
     return none
