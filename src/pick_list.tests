@@ -112,6 +112,22 @@ test "an order that's changed while the storekeeper is away isn't marked filled 
   })
 }
 
+test "a delivery that's entered while the storekeeper is away isn't sent unread" {
+  play(() => {
+    ship = Ship()
+    _ = ship.sam.send(Server.stock.recount(ship.gloves, Edit.of(ship.stock(), Packs { boxes: 2 })))
+    id = ship.order(ship.ann, 4, :box)
+    tab = ship.sam.open_tab("/picking")
+    expect plans(tab)[0] == "2 boxes"
+    signed_in("admin").send(Server.stock.receive(ship.gloves, 1, none, none))
+    wait(5s)
+    tab.click("Mark filled: Gloves for Ward")
+    expect ship.card(id).stage is :ready and plans(tab) == ["4 boxes", "Open a carton."]
+    tab.click("Mark filled: Gloves for Ward")
+    expect ship.stock() == Packs { boxes: 8 }
+  })
+}
+
 test "crew can't open the pick list" {
   play(() => {
     expect Ship().ann.open_tab("/picking").is_visible("Only the storekeeper can do that.")
