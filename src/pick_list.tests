@@ -4,7 +4,7 @@ import server/scenarios { wait }
 import ../share/units { Packs }
 import ./account { signed_in }
 import ./main { play }
-import ./ship { Ship }
+import ./ship { Ship, filling_as_listed }
 import ./stock
 import ./departments
 
@@ -125,6 +125,40 @@ test "a delivery that's entered while the storekeeper is away isn't sent unread"
     expect ship.card(id).stage is :ready and plans(tab) == ["4 boxes", "Open a carton."]
     tab.click("Mark filled: Gloves for Ward")
     expect ship.stock() == Packs { boxes: 8 }
+  })
+}
+
+type Meanwhile = delivery | count | labs_fill | new_quantity | new_order
+
+fn wards_pick(ship: Ship) -> Pick? {
+  lines = ship.sam.send(Server.pick_list.current()).ready
+  try lines.first_where(line => line.card.department == "Ward")?.pick
+}
+
+// The screen may or may not have caught up by the time of the press.
+test "one press fills an order just if its pick is still the one that was read" {
+  set_time_limit(5m)
+  shelf = each(Packs { boxes: 3 }, Packs { boxes: 9 }, Packs { cartons: 1 })
+  (meanwhile, delay) = (each(Meanwhile.all), each(0s, 5s))
+  play(() => {
+    (ship, admin) = (Ship(), signed_in("admin"))
+    _ = admin.send(Server.stock.recount(ship.gloves, Edit.of(ship.stock(), shelf)))
+    (wards, labs) = (ship.order(ship.ann, 4, :box), ship.order(ship.lee, 1, :box))
+    (tab, was_read) = (ship.sam.open_tab("/picking"), wards_pick(ship))
+    match meanwhile {
+      :delivery => admin.send(Server.stock.receive(ship.gloves, none, 4, none))
+      :count =>
+        _ = admin.send(Server.stock.recount(ship.gloves, Edit.of(shelf, Packs { pieces: 400 })))
+      :labs_fill => admin.send(filling_as_listed(admin, labs))
+      :new_quantity => _ = ship.ann.send(ship.changing(wards, 2, :box))
+      :new_order => _ = ship.order(ship.lee, 2, :box)
+    }
+
+    is_same = wards_pick(ship) == was_read
+    wait(delay)
+    tab.click(css("section:last-of-type button:not(.ghost)"))
+    if tab.is_visible("Send it short") { tab.click("Send it short") }
+    expect ship.card(wards).stage == if is_same { :filled } else { :ready }
   })
 }
 
