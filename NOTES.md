@@ -49,6 +49,7 @@ The brief leaves these open. Each says what the app does until the owner decides
 - A confirmation stands if the person who gave it later moves or leaves. An order stays with its department when the person who placed it moves.
 - Disabling someone takes them out of their department.
 - If there's too little in stock, the storekeeper can wait for a delivery, or send all that there is, which closes the order.
+- If someone else's delivery, count or fill changes a pick while it's on the storekeeper's screen, the next press on it is stopped, so that they can check it against what they've fetched.
 - Turning an order down takes a reason, which the department sees.
 - A supply's pack sizes can't be changed while it has open orders, since "2 boxes" would then mean something else. Earlier orders keep the sizes that they were placed with, so the usual amount stays the same in pieces.
 - A retired supply can't be ordered, but its open orders can still be changed and filled.

@@ -128,6 +128,36 @@ test "a delivery that's entered while the storekeeper is away isn't sent unread"
   })
 }
 
+test "the storekeeper's own fill changes the next line's pick, and that takes no second press" {
+  play(() => {
+    ship = Ship()
+    _ = (ship.order(ship.lee, 3, :box), ship.order(ship.ann, 3, :box))
+    tab = ship.sam.open_tab("/picking")
+    tab.click("Mark filled: Gloves for Lab")
+    wait(each(0s, 5s))
+    expect plans(tab) == ["3 boxes"]
+    tab.click("Mark filled: Gloves for Ward")
+    expect ship.stock() == Packs { cartons: 49, boxes: 4 }
+  })
+}
+
+test "an order isn't sent shorter than the question said, if an earlier fill is saved late" {
+  play(() => {
+    ship = Ship()
+    _ = ship.sam.send(Server.stock.recount(ship.gloves, Edit.of(ship.stock(), Packs { boxes: 3 })))
+    (_, id) = (ship.order(ship.lee, 1, :box), ship.order(ship.ann, 4, :box))
+    tab = ship.sam.open_tab("/picking")
+    tab.set_network(:late_request(2s))
+    tab.click("Mark filled: Gloves for Lab")
+    tab.set_network(:ok)
+    tab.click("Send short: Gloves for Ward")
+    expect tab.is_visible("Send 3 boxes of Gloves to Ward?")
+    wait(5s)
+    tab.click("Send it short")
+    expect ship.card(id).stage is :ready and ship.stock() == Packs { boxes: 2 }
+  })
+}
+
 type Meanwhile = delivery | count | labs_fill | new_quantity | new_order
 
 fn wards_pick(ship: Ship) -> Pick? {

@@ -1,5 +1,5 @@
 // The storekeeper's first screen: what to fetch for each department.
-import calls { Seen }
+import calls
 import icons { Icon }
 import widgets/dialog
 import widgets/toasts
@@ -117,18 +117,17 @@ view PacksToFetch(pick: Pick) {
 view FillButton(line: Line, pick: Pick) {
   live card = line.card
   live decision = calls.deciding_on(@card.terms)
+  live pick_decision = calls.deciding_on(pick)
   live label = if line.missing > 0 { "Send short" } else { "Mark filled" }
 
   fn fill() {
-    // allow(unchecked-edit): filling one row changes the next one's pick, which the server compares.
-    seen_pick = Seen.of(pick)
     sending = "{pick.packs.text()} of {@card.supply} to {@card.department}"
     if line.missing > 0 {
       detail = "That closes the order, {Unit.piece.counted(line.missing)} short."
       if not await dialog.confirm("Send {sending}?", detail, accept: "Send it short") { return }
     }
 
-    await Server.filling.fill(@decision.seen, seen_pick)
+    await Server.filling.fill(@decision.seen, @pick_decision.seen)
     toasts.show("Sent {sending}.", kind: :success)
   }
 
