@@ -46,6 +46,17 @@ test "someone whose only colleague has left is told that nobody can confirm" wit
   })
 }
 
+test "nobody is told to wait for someone who hasn't accepted their invitation" with test_tabs {
+  play(() => {
+    ship = Ship()
+    ship.sam.send(Server.people.invite("Kim", "kim@example.com", :crew, ship.lab))
+    ship.fill_pieces(ship.lee, [1, 1, 1, 1, 1])
+    id = ship.order(ship.lee, 5, :piece)
+    expect ship.lee.open_tab("/orders/{id}")
+      .has_text(css(".notice"), "Nobody else in Lab can confirm it.")
+  })
+}
+
 test "an order is confirmed, changed, corrected and filled, and its trail tells all that"
     with test_tabs {
   play(() => {
