@@ -1,10 +1,12 @@
 // One order's screen, as each person sees it.
 import calls { Edit }
 import test_tabs { BrowserTab, css }
-import server/scenarios { wait }
+import server/scenarios { anonymous, as_user, checkpoint, wait }
 import ../share/units { Packs }
+import ./account { mailed_code }
 import ./main { play }
 import ./people { invited }
+import ./reset
 import ./ship { Ship }
 import ./stock
 
@@ -54,6 +56,48 @@ test "nobody is told to wait for someone who hasn't accepted their invitation" w
     id = ship.order(ship.lee, 5, :piece)
     expect ship.lee.open_tab("/orders/{id}")
       .has_text(css(".notice"), "Nobody else in Lab can confirm it.")
+  })
+}
+
+type AccountMove = invite | accept | withdraw | disable | enable | to_lab | to_ward
+
+// Returns whether Kim can sign in, and is then allowed to confirm the order.
+fn kim_can_confirm(id: Str) -> Bool {
+  reply = anonymous().post_call(Server.account.sign_in("kim@example.com", "a-password"))
+  if reply.status() != 200 { return false }
+  card = as_user("kim").with_login(reply).send(Server.orders.one(id)) catch _ { return false }
+  card.allowed.has(:confirm)
+}
+
+// Some of the moves are refused, which is fine.
+test "a held order waits for someone just if they could confirm it" (moves: List<AccountMove>)
+    with test_tabs {
+  set_time_limit(5m)
+  play(() => {
+    ship = Ship()
+    ship.fill_pieces(ship.lee, [1, 1, 1, 1, 1])
+    id = ship.order(ship.lee, 5, :piece)
+    tabs = [ship.lee.open_tab("/orders/{id}"), ship.sam.open_tab("/picking")]
+    var code = ""
+    for move in [AccountMove.invite] + moves[..min(moves.size, 6)] {
+      kim = ship.sam.send(Server.people.list()).first_where(it => it.name == "Kim")?.id else "gone"
+      since = checkpoint()
+      reply = match move {
+        :invite =>
+          ship.sam.post_call(Server.people.invite("Kim", "kim@example.com", :crew, ship.lab))
+        :accept => anonymous().post_call(Server.reset.set_password(code, "a-password"))
+        :withdraw => ship.sam.post_call(Server.people.withdraw(kim))
+        :disable => ship.sam.post_call(Server.people.set_disabled(kim, true))
+        :enable => ship.sam.post_call(Server.people.set_disabled(kim, false))
+        :to_lab => ship.sam.post_call(Server.departments.post(kim, ship.lab))
+        :to_ward => ship.sam.post_call(Server.departments.post(kim, ship.ward))
+      }
+
+      if move is :invite and reply.status() == 200 { code = mailed_code("Kim", since) }
+      wait(5s)
+      advice = if kim_can_confirm(id) { "Waiting for Kim" } else { "Nobody else in Lab" }
+      for tab in tabs { expect tab.has_text(css("main"), advice) }
+    }
   })
 }
 
