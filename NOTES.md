@@ -47,7 +47,7 @@ The brief leaves these open. Each says what the app does until the owner decides
 - Anyone in a department may change or cancel its open orders, since whoever placed one may have left the ship.
 - Changing 10 boxes to 1 carton is an edit, even if the pieces are the same. Saving the same number and unit isn't.
 - A confirmation stands if the person who gave it later moves or leaves. An order stays with its department when the person who placed it moves.
-- Disabling someone takes them out of their department.
+- Disabling someone takes them out of their department. Someone who hasn't accepted their invitation isn't named as able to confirm.
 - If there's too little in stock, the storekeeper can wait for a delivery, or send all that there is, which closes the order.
 - If someone else's delivery, count or fill changes a pick while it's on the storekeeper's screen, the next press on it is stopped, so that they can check it against what they've fetched.
 - Turning an order down takes a reason, which the department sees.

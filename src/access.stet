@@ -2,6 +2,7 @@
 // test the user themselves. An export that's only for storekeepers takes `Staff`.
 import calls
 import server/backend { User }
+import server/members { Members }
 import server/private_rows { Private }
 import ../share/usual { Recent }
 import ./order { Filed, Order, Stage }
@@ -193,11 +194,13 @@ fn person_refusal(who: Viewer, filed: Filed, action: Action) -> Str? {
   none
 }
 
-// The ids of the people who could confirm the order now.
-pub fn confirmers(db: State, filed: Filed) -> List<Text> {
+// The ids of the people who could confirm the order now. Someone who is invited is already in their
+// department, but can't sign in until they accept.
+pub fn confirmers(db: State, accounts: Members, filed: Filed) -> List<Text> {
   if filed.stage() is not :held { return [] }
   db.postings.all().to_list().filter_map(((id, department_id)) => {
-    if department_id == filed.department_id and not filed.order.is_own(id) { id } else { none }
+    if department_id != filed.department_id or filed.order.is_own(id) { return none }
+    if accounts.get(id) is some(member) and not member.invited { id } else { none }
   })
 }
 

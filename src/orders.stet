@@ -6,7 +6,7 @@ import ./access { Action, Viewer }
 import ./account
 import ./departments
 import ./order { Event, Filed, Stage, Step }
-import ./state { State }
+import ./state { database, State }
 
 // What a decision about an order rests on. A screen may be out of date, so the page passes this
 // back in place of an id, and the mutation refuses if it has changed since.
@@ -38,7 +38,6 @@ pub data Card {
   placed_by: Text,
   placed_at: Moment,
   confirmed_by: Text?,
-  confirmers: List<Text>,  // the names of those who could confirm it now
   trail: List<Entry>,
   allowed: List<Action>,
 }
@@ -58,7 +57,6 @@ pub fn Card.new(db: State, viewer: Viewer, filed: Filed) -> Card {
     placed_by: account.name_of(db, saved.placed_by),
     placed_at: saved.placed_at,
     confirmed_by: saved.confirmed_by.map(id => account.name_of(db, id)),
-    confirmers: access.confirmers(db, filed).map(id => account.name_of(db, id)).sorted(),
     trail: saved.trail.map(event => Entry(db, event)),
     allowed: Action.all.filter(action => access.refusal(viewer, filed, action) is none),
   }
@@ -67,4 +65,13 @@ pub fn Card.new(db: State, viewer: Viewer, filed: Filed) -> Card {
 export query one(user: User, db: State, id: Text) -> Card {
   viewer = access.viewer(db, user)
   Card(db, viewer, access.order(db, viewer, id))
+}
+
+// The names of those who could confirm it now. A Card can't have these, since a query that takes
+// `db` can't see the accounts.
+export query confirmers(user: User, id: Text) -> List<Text> {
+  db = database.state()
+  filed = access.order(db, access.viewer(db, user), id)
+  ids = access.confirmers(db, database.members(), filed)
+  ids.map(member_id => account.name_of(db, member_id)).sorted()
 }

@@ -39,7 +39,8 @@ test "someone whose only colleague has left is told that nobody can confirm" wit
     (_, kim_id) = invited("Kim", :crew, ship.lab)
     ship.fill_pieces(ship.lee, [1, 1, 1, 1, 1])
     id = ship.order(ship.lee, 5, :piece)
-    expect ship.card(id).confirmers == ["Kim"]
+    expect ship.lee.send(Server.orders.confirmers(id)) == ["Kim"]
+    expect ship.ann.send(Server.orders.confirmers(id)) fails e and e.kind is :not_found
     ship.sam.send(Server.people.set_disabled(kim_id, true))
     expect ship.sam.send(Server.departments.post(kim_id, ship.lab)) fails e
       and e.message.contains("disabled")

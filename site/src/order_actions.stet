@@ -8,7 +8,7 @@ import ../../src/ordering
 import ../../src/orders { Card }
 import ./amounts
 import ./layout { Field }
-import ./order_parts { who_can_confirm, why_held }
+import ./order_parts { WhoCanConfirm, why_held }
 import ./quantity_fields { QuantityFields }
 
 // Says why an order is held. Putting the unit right is the easiest thing to do, and confirming
@@ -35,7 +35,7 @@ pub view HoldNotice(card: Card) {
     if @meant is some(likely) { <h3>"Was this meant to be {likely.text()}?"</h3> }
     <p>
       {why_held(card)}
-      if not card.allowed.has(:confirm) { " {who_can_confirm(card)}" }
+      if not card.allowed.has(:confirm) { " " <WhoCanConfirm card={card}/> }
     </p>
     <div class="row">
       if card.allowed.has(:change) and @meant is some(likely) {

@@ -67,9 +67,15 @@ pub fn why_held(card: Card) -> Text {
   "That was over {usual.times_allowed} times the usual amount when it was ordered."
 }
 
-pub fn who_can_confirm(card: Card) -> Text {
-  last = card.confirmers.last()
-    else return "Nobody else in {card.department} can confirm it. The storekeeper can add a colleague."
-  others = card.confirmers[..card.confirmers.size - 1]
+pub view WhoCanConfirm(card: Card) {
+  live confirmers = Server.orders.confirmers(card.terms.id)
+
+  if @confirmers is some(names) { {waiting_for(names, card.department)} }
+}
+
+fn waiting_for(names: [Text], department: Str) -> Text {
+  last = names.last()
+    else return "Nobody else in {department} can confirm it. The storekeeper can add a colleague."
+  others = names[..names.size - 1]
   "Waiting for {if others.is_empty() { "" } else { "{others.join(", ")} or " }}{last} to confirm it."
 }

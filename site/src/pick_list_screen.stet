@@ -12,7 +12,7 @@ import ../../src/pick_list { Line }
 import ./amounts
 import ./first_steps { FirstSteps }
 import ./layout { Shell }
-import ./order_parts { Amount, OrderTitle, who_can_confirm }
+import ./order_parts { Amount, OrderTitle, WhoCanConfirm }
 import ./quantity_fields { UnitIcon }
 import ./turn_down { TurnDownButton }
 
@@ -49,7 +49,7 @@ view PickListScreen() at "/picking" in Shell {
           <li>
             <OrderTitle card={card}/>
             <div class="titled">
-              <Amount card={card}/><small>"{card.department}: {who_can_confirm(card)}"</small>
+              <Amount card={card}/><small>"{card.department}: " <WhoCanConfirm card={card}/></small>
             </div>
             <div class="row"><TurnDownButton card={card}/></div>
           </li>
