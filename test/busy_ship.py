@@ -1,6 +1,6 @@
 #!/usr/bin/env python3
 """Runs the built server through thousands of orders from several callers at once, and checks that
-the stock and the history add up. ORDERS sets how many."""
+the stock and the history add up, and that no search is costly. ORDERS sets how many."""
 import http.client, json, os, subprocess, tempfile, time
 from concurrent.futures import ThreadPoolExecutor
 
@@ -9,10 +9,11 @@ ORDERS = int(os.environ.get("ORDERS", 2000))
 CALLERS = 8
 PACKING = {"pieces_per_box": 100, "boxes_per_carton": 10}
 CARTONS = 10_000
+QUERY = {"search": "", "filter": "", "sort": "", "page": 1, "page_size": 25}
 cookie = ""
 
 
-def call(export, **arguments):
+def post(export, **arguments):
     global cookie
     connection = http.client.HTTPConnection("127.0.0.1", PORT, timeout=60)
     headers = {"content-type": "application/json", "cookie": cookie}
@@ -20,8 +21,13 @@ def call(export, **arguments):
     reply = connection.getresponse()
     body = reply.read()
     connection.close()
-    assert reply.status == 200, (export, reply.status, body)
     cookie = (reply.getheader("set-cookie") or cookie).split(";")[0]
+    return reply.status, body
+
+
+def call(export, **arguments):
+    status, body = post(export, **arguments)
+    assert status == 200, (export, status, body)
     return json.loads(body)
 
 
@@ -46,6 +52,14 @@ def order_and_fill(number):
     return call("supplies/one", id=supply)["listing"]["in_stock"]
 
 
+def check_is_cheap(field, text):
+    """The history has to answer or refuse in a few seconds, whatever it's asked."""
+    start = time.monotonic()
+    status, _ = post("history/page", query={**QUERY, field: text})
+    seconds = time.monotonic() - start
+    assert status in (200, 413) and seconds < 5, (field, len(text), status, seconds)
+
+
 def check():
     sign_in()
     [admin] = call("people/list")
@@ -56,9 +70,10 @@ def check():
 
     for search, total in [("", each * CALLERS), ("supply 3", each)]:
         start = time.monotonic()
-        query = {"search": search, "filter": "", "sort": "", "page": 1, "page_size": 25}
-        assert call("history/page", query=query)["total"] == total
+        assert call("history/page", query={**QUERY, "search": search})["total"] == total
         print(f"the history found {total} orders in {time.monotonic() - start:.3f} s")
+
+    check_is_cheap("search", " ".join(f"w{i}" for i in range(200_000)))
 
 
 with tempfile.TemporaryDirectory() as data:
