@@ -52,6 +52,14 @@ def order_and_fill(number):
     return call("supplies/one", id=supply)["listing"]["in_stock"]
 
 
+def awkward_texts(size):
+    """One long word, one that's slow to fold, and many words, filters and sorts."""
+    yield "s" * size
+    yield "é" * (size // 6)
+    for item in ("supply ", "w{} ", "stage:{},", "field{}:x,", "-{},"):
+        yield "".join(item.format(i) for i in range(size // 3))[:size]
+
+
 def check_is_cheap(field, text):
     """The history has to answer or refuse in a few seconds, whatever it's asked."""
     start = time.monotonic()
@@ -73,7 +81,11 @@ def check():
         assert call("history/page", query={**QUERY, "search": search})["total"] == total
         print(f"the history found {total} orders in {time.monotonic() - start:.3f} s")
 
-    check_is_cheap("search", " ".join(f"w{i}" for i in range(200_000)))
+    # The sizes go past the largest request that a server takes by default.
+    for size in (1_000 * 2**power for power in range(12)):
+        for field in ("search", "filter", "sort"):
+            for text in awkward_texts(size):
+                check_is_cheap(field, text)
 
 
 with tempfile.TemporaryDirectory() as data:
