@@ -54,3 +54,4 @@ The brief leaves these open. Each says what the app does until the owner decides
 - A supply's pack sizes can't be changed while it has open orders, since "2 boxes" would then mean something else. Earlier orders keep the sizes that they were placed with, so the usual amount stays the same in pieces.
 - A retired supply can't be ordered, but its open orders can still be changed and filled.
 - No two supplies have the same name, and no two departments, whatever their capitals.
+- A request of over 16 KB is refused. Only a search could be that long.

@@ -19,6 +19,8 @@ import ./supplies
 
 pub fn config() -> http.Config {
   http.Config {
+    // The fullest form sends about 4 KB. This bounds the work that a search can ask for.
+    max_body: 16 << 10,
     logged_params: ["id"],  // The log shows each mutation's id, so it mustn't be a secret.
   }
 }

@@ -68,6 +68,16 @@ def check_is_cheap(field, text):
     assert status in (200, 413) and seconds < 5, (field, len(text), status, seconds)
 
 
+def check_fullest_forms():
+    """The limit on a request's size leaves room for these, even at 12 bytes to a character."""
+    was = {"name": "🧤" * 100, "location": "🚢" * 60, **PACKING}
+    supply = call("supplies/add", details=was)
+    call("supplies/update", id=supply, change={"was": was, "now": {**was, "name": "🧦" * 100}})
+    quantity = {"count": 100_000, "unit": "carton"}
+    call("ordering/place", supply_id=supply, seen=PACKING, quantity=quantity, remark="🩺" * 300)
+    call("history/page", query={**QUERY, "search": "🧤" * 300})
+
+
 def check():
     sign_in()
     [admin] = call("people/list")
@@ -81,10 +91,12 @@ def check():
         assert call("history/page", query={**QUERY, "search": search})["total"] == total
         print(f"the history found {total} orders in {time.monotonic() - start:.3f} s")
 
+    check_fullest_forms()
+
     # The sizes go past the largest request that a server takes by default.
     for size in (1_000 * 2**power for power in range(12)):
-        for field in ("search", "filter", "sort"):
-            for text in awkward_texts(size):
+        for text in awkward_texts(size):
+            for field in ("search", "filter", "sort"):
                 check_is_cheap(field, text)
 
 
