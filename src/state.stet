@@ -51,6 +51,11 @@ pub data OrderIndexes {
 
 pub OrderIndexes is store.Indexes<Text, Private<Order>> {
   fn add_keys(edit self, _id: Text, row: Private<Order>) {
+    spec inside = row.read_for_index(old @open_by_supply)
+
+    // The rule about pack sizes finds open orders by this index, as the code that it checks does.
+    claim if inside.outcome is none { @open_by_supply.has(inside.supply_id) }
+
     saved = row.read_for_index(@open_by_supply)
     if saved.outcome is none {
       @open_by_department.add(row.owner)
