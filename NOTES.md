@@ -7,6 +7,12 @@ The brief leaves these open. Each says what the app does until the owner decides
 - **When is an order judged?** When it's placed, when its quantity is changed, and again for as long as it waits. One that was over the limit when its quantity was set stays held even if the median then rises. One that was under it becomes held if later fills put it over.
 - **How does an order that was filled short count?** At the amount that was ordered, so that a shortage doesn't drag the usual amount down and get the next normal order held.
 - **What happens to the stock when pack sizes change?** The counts of cartons, boxes and loose pieces stay, so the pieces in all follow the new sizes. If a box goes from 100 to 200 pieces, 5 cartons of 10 boxes go from 5,000 pieces to 10,000. That's right when a wrong size is corrected. If the maker has changed the packs and old ones are still on the shelf, the storekeeper has to correct the count, say by entering those as loose pieces, and the app doesn't prompt for that.
+- **What happens to the usual amount when pack sizes change?** It stays the same in pieces, which is right for new packs and wrong for a corrected size, the other way round from the stock. Say that boxes of 10 were listed as 100, and the ward always takes 2 boxes. After the correction, it's asked "Did you mean 2 cartons?", and up to 8 cartons aren't held. The storekeeper could instead be asked which kind of change it is, and the app convert the stock or the fills to match.
+- **Should one fill be enough to suggest a unit?** It is, and a fill can't be taken back. So if a department's first order is 10 cartons by mistake and is filled, the next person to type 10 pieces is asked "Did you mean 10 cartons?" Suggesting a larger unit could instead wait for three fills.
+- **Should lines of the pick list allow for each other?** They don't. Each is worked out from the whole shelf, and again after each fill. So on paper, two orders of 3 boxes both say "Open a carton.", and whoever does that twice has one carton fewer than the count says. Planning them in turn would mend that, but would fix the order in which they're filled.
+- **Whose is an order that a colleague has edited?** Both the person's who placed it and the editor's, so neither can confirm it. In a department of two, the first has to set another quantity, or cancel it and order again. Letting them confirm a quantity that they didn't choose would still take two people.
+- **Should open orders add up toward a hold?** They don't, so with a limit of 40 pieces, ten orders of 40 all go to the storekeeper. The order form only lists those that are already open.
+- **Should there be a limit on open orders, or on edits to one?** There's none, so crew are trusted not to flood the store with a script. About 50,000 open orders with the longest notes stop the pick list from loading, and each edit saves the order's whole trail again.
 
 ## Rules that always hold
 
