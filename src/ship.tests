@@ -1,7 +1,7 @@
 // A ship for scenes to start from, and the calls that its people make.
 import calls { Edit, ExportCall, Seen }
 import server/scenarios { TestClient }
-import ../share/units { Count, Packs, Quantity, Unit }
+import ../share/units { Count, Packing, Packs, Quantity, Unit }
 import ./departments
 import ./filling
 import ./ordering
@@ -69,6 +69,23 @@ pub fn filling_as_listed(storekeeper: TestClient, id: Str) -> ExportCall<()> {
 // Orders each of these amounts of gloves, and has Sam fill it.
 pub fn Ship.fill_pieces(self, who: TestClient, amounts: [Int]) {
   for pieces in amounts { @sam.send(@filling(@order(who, pieces, :piece))) }
+}
+
+// Orders this quantity of gloves several times, and has Sam fill each.
+pub fn Ship.fill_times(self, who: TestClient, times: Int, count: Count, unit: Unit) {
+  for _ in 0..times { @sam.send(@filling(@order(who, count, unit))) }
+}
+
+pub fn Ship.set_stock(self, counted: Packs) {
+  _ = @sam.send(Server.stock.recount(@gloves, Edit.of(@stock(), counted)))
+}
+
+// The call that Sam's page would make now, to give the gloves these sizes.
+pub fn Ship.resizing(self, packing: Packing) -> ExportCall<supplies.Details> {
+  details = @sam.send(Server.supplies.one(@gloves)).details
+  Packing { pieces_per_box, boxes_per_carton } = packing
+  resized = supplies.Details { ..details, pieces_per_box, boxes_per_carton }
+  Server.supplies.update(@gloves, Edit.of(details, resized))
 }
 
 // Gives the ward a usual amount of 10 gloves, and has Ann order 10 cartons.

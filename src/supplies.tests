@@ -1,6 +1,9 @@
 import test_tabs { css }
-import server/scenarios
+import server/scenarios { TestClient }
+import ../share/units { Quantity }
+import ../share/usual { Recent }
 import ./account { joined, signed_in }
+import ./habits
 import ./main { play }
 import ./ship { Ship }
 import ./stock
@@ -75,5 +78,41 @@ test "two supplies can't have the same name" {
 test "crew can't list a supply" {
   play(() => {
     expect joined("ann").send(Server.supplies.add(gloves)) fails e and e.kind is :forbidden
+  })
+}
+
+// ## Changing pack sizes
+
+const first_stock = Packs { cartons: 4, boxes: 1, pieces: 7 }
+
+// The ward always takes 2 boxes, and the lab 30 pieces.
+fn ship_with_habits() -> Ship {
+  ship = Ship()
+  ship.fill_times(ship.ann, 5, 2, :box)
+  ship.fill_times(ship.lee, 5, 30, :piece)
+  ship.set_stock(first_stock)
+  ship
+}
+
+fn sizes(pieces_per_box: PackSize, boxes_per_carton: PackSize = 10) -> Packing {
+  Packing { pieces_per_box, boxes_per_carton }
+}
+
+fn recent_of(ship: Ship, who: TestClient) -> Recent {
+  who.send(Server.habits.slip(ship.gloves)).recent
+}
+
+test "a corrected size keeps the counts, and each fill counts as what was ordered" {
+  play(() => {
+    ship = ship_with_habits()
+    _ = ship.sam.send(ship.resizing(sizes(10)))
+    listing = ship.sam.send(Server.supplies.one(ship.gloves)).listing
+    expect listing.stock == first_stock and listing.in_stock == 417
+
+    wards = recent_of(ship, ship.ann)
+    expect wards.suggestion(sizes(10), Quantity { count: 2, unit: :box }) is none
+    expect wards.usual() == 20 and recent_of(ship, ship.lee).usual() == 30
+    expect ship.card(ship.order(ship.ann, 8, :box)).stage is :ready
+    expect ship.card(ship.order(ship.ann, 9, :box)).stage is :held
   })
 }
