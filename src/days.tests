@@ -8,7 +8,9 @@ import ./board
 import ./departments
 import ./filling
 import ./main { play }
-import ./model { Answer, Back, Few, Goods, Item, Model, Move, Pack, Person, Shelf, Slip, Trolley }
+import ./model {
+  Answer, Back, Few, Goods, Item, Model, Move, Pack, Person, Reason, Shelf, Slip, Trolley,
+}
 import ./order { Step }
 import ./ordering
 import ./orders { Terms }
@@ -162,9 +164,9 @@ fn Day.send(edit self, move: Move) -> Str fails CallError {
         Edit.of(packs_of(@model.shelves[Int(item)].goods), packs_of(Goods {}.adding(count, pack)))
       _ = sam.send(Server.stock.recount(@supply_ids[Int(item)], counted))
     }
-    :resize_box(item, pieces_per_box) => {
+    :resize(item, _, pieces_per_box, boxes_per_carton) => {
       details = sam.send(Server.supplies.one(@supply_ids[Int(item)])).details
-      resized = Edit.of(details, Details { ..details, pieces_per_box })
+      resized = Edit.of(details, Details { ..details, pieces_per_box, boxes_per_carton })
       _ = sam.send(Server.supplies.update(@supply_ids[Int(item)], resized))
     }
     :set_retired(item, is_retired) =>
@@ -283,6 +285,32 @@ test "the server agrees with the model on a busy ward" (moves: List<WardMove>) {
   })
 }
 
+// An open order blocks most changes of size above. Here each order of gauze is closed at once, and
+// there are so few sizes that the box often stays the same, or goes back to what it was.
+type Small = Int where 3 <= it <= 5
+
+type GauzeMove = use_some(model.Place, Few, Pack) | resize(Reason, Small, Small) | restart
+
+test "the server agrees with the model while pack sizes keep changing" (moves: List<GauzeMove>) {
+  set_time_limit(5m)
+  play(() => {
+    var day = Day()
+    day.expect_ok([:deliver(:gauze, 2, :carton), :deliver(:gauze, 2, :box)])
+    for move in moves[..min(moves.size, 15)] {
+      match move {
+        :use_some(place, count, pack) => {
+          who: Person = if place is :ward { :ann } else { :lee }
+          day.expect_ok([:deliver(:gauze, count, pack), :order(who, :gauze, count, pack)])
+          if day.play(:fill(:sam, 0)) is not :ok { day.expect_ok([:cancel(who, 0)]) }
+        }
+        :resize(reason, per_box, per_carton) =>
+          expect day.play(:resize(:gauze, reason, per_box, per_carton)) is :ok
+        :restart => _ = day.play(:restart)
+      }
+    }
+  })
+}
+
 // Generated days may miss any of these, and the answers are worked out by hand.
 test "the server agrees with the model on a day of holds, moves and shortages" {
   script: List<(Move, Answer)> = [
@@ -301,11 +329,11 @@ test "the server agrees with the model on a day of holds, moves and shortages" {
     (:post(:lee, none), :ok),
     (:cancel(:lee, 0), :forbidden),
     (:order(:lee, :gauze, 1, :piece), :forbidden),
-    (:resize_box(:gauze, 5), :invalid),
+    (:resize(:gauze, :listed_wrong, 5, 3), :invalid),
     (:restart, :ok),
     (:fill(:cy, 0), :forbidden),
     (:fill(:sam, 0), :ok),  // It's 5 short, and empties the shelf.
-    (:resize_box(:gauze, 5), :ok),
+    (:resize(:gauze, :listed_wrong, 5, 3), :ok),
     (:order(:bo, :gauze, 2, :carton), :ok),  // The ward has no history of gauze.
     (:fill(:sam, 0), :invalid),
     (:set_retired(:gauze, true), :ok),

@@ -6,6 +6,7 @@ pub type Place = ward | lab
 pub type Item = gloves | gauze
 pub type Pack = piece | box | carton
 pub type Few = Int where 1 <= it <= 12
+pub type Reason = listed_wrong | new_packs
 pub type Back = Int where 0 <= it <= 3  // which order, counted back from the newest
 
 pub type Move =
@@ -18,7 +19,7 @@ pub type Move =
   | post(Person, Place?)
   | deliver(Item, Few, Pack)
   | recount(Item, Few, Pack)  // finds just that on the shelf
-  | resize_box(Item, Few)
+  | resize(Item, Reason?, Few, Few)  // to a box, and to a carton
   | set_retired(Item, Bool)
   | restart
 
@@ -98,11 +99,14 @@ pub data Slip {
   trail: List<Text>,
 }
 
+// An order that was filled. It's old once the packs have changed since.
+pub data Taken { slip: Slip, pieces: Int, is_old: Bool = false }
+
 pub data Model {
   postings: Map<Person, Place?>,
   shelves: List<Shelf>,  // one for each Item
   slips: List<Slip> = [],
-  filled: List<(Place, Item, Int)> = [],
+  filled: List<Taken> = [],
 }
 
 pub fn Model.place_of(self, who: Person) -> Place? { try @postings.get(who) }
@@ -110,7 +114,8 @@ pub fn Model.place_of(self, who: Person) -> Place? { try @postings.get(who) }
 pub fn Model.index(self, back: Back) -> Int { @slips.size - 1 - back % @slips.size }
 
 pub fn Model.last_five(self, place: Place, item: Item) -> List<Int> {
-  amounts = @filled.filter(fill => fill.0 == place and fill.1 == item).map(fill => fill.2)
+  theirs = @filled.filter(taken => taken.slip.place == place and taken.slip.item == item)
+  amounts = theirs.map(taken => taken.pieces)
   amounts[max(0, amounts.size - 5)..]
 }
 
@@ -147,15 +152,39 @@ pub fn Model.play(edit self, move: Move) -> Answer {
       @shelves[Int(item)].goods = @shelves[Int(item)].goods.adding(count, pack)
     }
     :recount(item, count, pack) => @shelves[Int(item)].goods = Goods {}.adding(count, pack)
-    :resize_box(item, per_box) => {
-      is_on_order = @slips.any(slip => slip.item == item and slip.closed_as == "")
-      if is_on_order and per_box != @shelves[Int(item)].per_box { return :invalid }
-      @shelves[Int(item)].per_box = per_box
-    }
+    :resize(item, reason, per_box, per_carton) => return @resize(item, reason, per_box, per_carton)
     :set_retired(item, is_retired) => @shelves[Int(item)].is_retired = is_retired
     :restart => {}
   }
 
+  :ok
+}
+
+fn Model.resize(edit self, item: Item, reason: Reason?, per_box: Int, per_carton: Int) -> Answer {
+  was = copy @shelves[Int(item)]
+  var shelf = Shelf { ..was, per_box, per_carton }
+  if shelf == was { return :ok }
+  if reason is none or @slips.any(slip => slip.item == item and slip.closed_as == "") {
+    return :invalid
+  }
+
+  // Whatever is in a pack of an old size is tipped out of it.
+  if reason is some(:new_packs) {
+    shelf.goods.boxes += shelf.goods.cartons * was.per_carton
+    shelf.goods.cartons = 0
+    if per_box != was.per_box {
+      shelf.goods.pieces += shelf.goods.boxes * was.per_box
+      shelf.goods.boxes = 0
+    }
+  }
+
+  for edit taken in @filled {
+    if taken.slip.item != item { continue }
+    if reason is some(:new_packs) { taken.is_old = true }
+    if not taken.is_old { taken.pieces = taken.slip.count * shelf.pieces_in(taken.slip.pack) }
+  }
+
+  @shelves[Int(item)] = shelf
   :ok
 }
 
@@ -211,7 +240,7 @@ fn Model.act(edit self, who: Person, at: Int, move: Move) -> Answer {
       if @shelves[Int(slip.item)].goods == Goods {} { return :invalid }
       slip.missing = @shelves[Int(slip.item)].fetch(slip.pieces).missing
       slip.closed_as = "filled"
-      @filled.push((slip.place, slip.item, slip.pieces))
+      @filled.push(Taken { slip, pieces: slip.pieces })
     }
     else => return :forbidden
   }
