@@ -6,8 +6,7 @@ The brief leaves these open. Each says what the app does until the owner decides
 - **Who is a colleague?** Someone else in the same department. The storekeeper can't confirm an order from outside it, so a department of one needs a second person before a held order can move. The storekeeper may put anyone there, including themselves.
 - **When is an order judged?** When it's placed, when its quantity is changed, and again for as long as it waits. One that was over the limit when its quantity was set stays held even if the median then rises. One that was under it becomes held if later fills put it over.
 - **How does an order that was filled short count?** At the amount that was ordered, so that a shortage doesn't drag the usual amount down and get the next normal order held.
-- **What happens to the stock when pack sizes change?** The counts of cartons, boxes and loose pieces stay, so the pieces in all follow the new sizes. If a box goes from 100 to 200 pieces, 5 cartons of 10 boxes go from 5,000 pieces to 10,000. That's right when a wrong size is corrected. If the maker has changed the packs and old ones are still on the shelf, the storekeeper has to correct the count, say by entering those as loose pieces, and the app doesn't prompt for that.
-- **What happens to the usual amount when pack sizes change?** It stays the same in pieces, which is right for new packs and wrong for a corrected size, the other way round from the stock. Say that boxes of 10 were listed as 100, and the ward always takes 2 boxes. After the correction, it's asked "Did you mean 2 cartons?", and up to 8 cartons aren't held. The storekeeper could instead be asked which kind of change it is, and the app convert the stock or the fills to match.
+- **Which kind was a change of sizes that was made before the app asked?** Nothing recorded that, so it isn't taken for new packs, and the next correction reaches the fills from before it too.
 - **Should one fill be enough to suggest a unit?** It is, and a fill can't be taken back. So if a department's first order is 10 cartons by mistake and is filled, the next person to type 10 pieces is asked "Did you mean 10 cartons?" Suggesting a larger unit could instead wait for three fills.
 - **Should lines of the pick list allow for each other?** They don't. Each is worked out from the whole shelf, and again after each fill. So on paper, two orders of 3 boxes both say "Open a carton.", and whoever does that twice has one carton fewer than the count says. Planning them in turn would mend that, but would fix the order in which they're filled.
 - **Whose is an order that a colleague has edited?** Both the person's who placed it and the editor's, so neither can confirm it. In a department of two, the first has to set another quantity, or cancel it and order again. Letting them confirm a quantity that they didn't choose would still take two people.
@@ -39,7 +38,8 @@ The brief leaves these open. Each says what the app does until the owner decides
 ### The store
 - Only a storekeeper changes supplies, stock, departments or who is in them.
 - Nobody is sent more than they ordered, and what's sent is exactly what leaves the stock. Nothing else that's done to an order changes any stock.
-- New pack sizes leave the counts of cartons, boxes and loose pieces as they were.
+- Correcting pack sizes that were listed wrong never changes the counts of cartons, boxes and loose pieces. Every department's fills then count as the number and unit that were ordered, in the corrected sizes, but those from before the latest new packs keep their pieces.
+- New packs never change the pieces in stock, or a usual amount. If the box is the same size, the old cartons are counted as boxes, and otherwise everything is counted as loose pieces. They're refused if that's over 100,000,000 of either.
 - No supply or department is ever removed.
 - An order is picked in as many whole cartons as fit and are there, then as many whole boxes, counting those still in cartons, and the rest in loose pieces.
 - Only then is it decided what to open: one box if too few pieces are loose, and one carton if too few boxes are out of theirs. So with 1 carton and 150 loose pieces, 100 to a box, an order of 100 pieces opens the carton and gets a sealed box.
@@ -57,7 +57,8 @@ The brief leaves these open. Each says what the app does until the owner decides
 - If there's too little in stock, the storekeeper can wait for a delivery, or send all that there is, which closes the order.
 - If someone else's delivery, count or fill changes a pick while it's on the storekeeper's screen, the next press on it is stopped, so that they can check it against what they've fetched.
 - Turning an order down takes a reason, which the department sees.
-- A supply's pack sizes can't be changed while it has open orders, since "2 boxes" would then mean something else. Earlier orders keep the sizes that they were placed with, so the usual amount stays the same in pieces.
+- A supply's pack sizes can't be changed while it has open orders, since "2 boxes" would then mean something else. Closed orders keep the sizes that they were placed with.
+- Whoever changes pack sizes has to say whether they were listed wrong or the packs have changed, with neither chosen beforehand. They're shown what the stock will become, and stopped once if it has changed meanwhile. Afterwards a recount is suggested, until they save one or leave the screen.
 - A retired supply can't be ordered, but its open orders can still be changed and filled.
 - No two supplies have the same name, and no two departments, whatever their capitals.
 - A request of over 16 KB is refused. Only a search could be that long.

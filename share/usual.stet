@@ -6,8 +6,8 @@ import ./units { Packing, Pieces, Quantity, Unit }
 pub const fills_compared = 5
 pub const times_allowed = 4
 
-// A filled order.
-pub data Fill { key order_id: Text, at: Moment, pieces: Pieces }
+// A filled order. `pack_changes` is its supply's count of those at the time.
+pub data Fill { key order_id: Text, at: Moment, pieces: Pieces, pack_changes: Int = 0 }
 
 // The last few filled orders, oldest first.
 pub data Recent { fills: List<Fill> = [] } where fills.size <= fills_compared

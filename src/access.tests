@@ -1,8 +1,8 @@
-import calls { Edit, Seen }
+import calls { Edit, ExportCall, Seen }
 import server/access_test { Customer }
 import server/scenarios { TestClient, anonymous }
 import server/two_worlds
-import ../share/units { Quantity }
+import ../share/units { Packs, Quantity }
 import ./account { joined, signed_in }
 import ./main { play }
 import ./people { invited }
@@ -32,6 +32,7 @@ test "only staff can tell what a member's email address is" with scenarios {
   set_time_limit(5m)
   two_worlds.run(play, worlds => {
     (admin, (bo, _)) = (signed_in("admin"), invited("bo"))
+    _ = bo.post_call(resizing(admin.send(Server.supplies.add(gloves))))
     _ = worlds.secretly_either(
       owner: admin,
       outsiders: [bo, anonymous()],
@@ -81,6 +82,12 @@ test "someone in no department can't tell what the store has" with scenarios {
       ship.sam.post_call(Server.departments.add("Galley"))
     })
   })
+}
+
+// This is for gloves that have no stock.
+fn resizing(id: Str) -> ExportCall<Details> {
+  smaller = Edit.of(gloves, Details { ..gloves, pieces_per_box: 10 })
+  Server.supplies.resize(id, Seen.of(Packs {}), smaller, :listed_wrong)
 }
 
 const only_for_storekeepers = """

@@ -164,10 +164,16 @@ fn Day.send(edit self, move: Move) -> Str fails CallError {
         Edit.of(packs_of(@model.shelves[Int(item)].goods), packs_of(Goods {}.adding(count, pack)))
       _ = sam.send(Server.stock.recount(@supply_ids[Int(item)], counted))
     }
-    :resize(item, _, pieces_per_box, boxes_per_carton) => {
-      details = sam.send(Server.supplies.one(@supply_ids[Int(item)])).details
+    :resize(item, reason, pieces_per_box, boxes_per_carton) => {
+      id = @supply_ids[Int(item)]
+      details = sam.send(Server.supplies.one(id)).details
       resized = Edit.of(details, Details { ..details, pieces_per_box, boxes_per_carton })
-      _ = sam.send(Server.supplies.update(@supply_ids[Int(item)], resized))
+      seen = Seen.of(packs_of(@model.shelves[Int(item)].goods))
+      _ = sam.send(match reason {
+        none => Server.supplies.update(id, resized)
+        some(:listed_wrong) => Server.supplies.resize(id, seen, resized, :listed_wrong)
+        some(:new_packs) => Server.supplies.resize(id, seen, resized, :new_packs)
+      })
     }
     :set_retired(item, is_retired) =>
       sam.send(Server.supplies.set_retired(@supply_ids[Int(item)], is_retired))
@@ -304,7 +310,7 @@ test "the server agrees with the model while pack sizes keep changing" (moves: L
           if day.play(:fill(:sam, 0)) is not :ok { day.expect_ok([:cancel(who, 0)]) }
         }
         :resize(reason, per_box, per_carton) =>
-          expect day.play(:resize(:gauze, reason, per_box, per_carton)) is :ok
+          _ = day.play(:resize(:gauze, reason, per_box, per_carton))
         :restart => _ = day.play(:restart)
       }
     }

@@ -41,7 +41,13 @@ export mutation fill(
   (pick, stock) = plan(wanted, supply)
   seen_pick.check_unchanged(pick, "The stock has just changed. Check what to pick, and try again.")
 
-  latest = Fill { order_id: filed.id, at: tx.now, pieces: wanted.pieces() }
+  latest = Fill {
+    order_id: filed.id,
+    at: tx.now,
+    pieces: wanted.pieces(),
+    pack_changes: supply.pack_changes,
+  }
+
   db.recent_fills.put((filed.department_id, wanted.supply_id), filed.recent.adding(latest))
   db.supplies.put(wanted.supply_id, Supply { ..supply, stock })
   filled = Order { ..wanted, outcome: :filled(pick.packs) }

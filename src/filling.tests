@@ -1,8 +1,7 @@
-import calls { Edit }
 import server/scenarios
+import ../share/units { Packing }
 import ./main { play }
 import ./ship { Ship }
-import ./supplies
 
 with scenarios
 
@@ -85,8 +84,8 @@ test "pack sizes can't change until the open orders are closed, and turning one 
   play(() => {
     ship = Ship()
     id = ship.order(ship.ann, 2, :box)
-    larger = supplies.Details { ..supplies.gloves, pieces_per_box: 500 }
-    repacking = Server.supplies.update(ship.gloves, Edit.of(supplies.gloves, larger))
+    larger = Packing { pieces_per_box: 500, boxes_per_carton: 10 }
+    repacking = ship.resizing(each(:listed_wrong, :new_packs), larger)
     expect ship.sam.send(repacking) fails e and e.message.contains("open orders")
 
     seen = Seen.of(ship.card(id).terms)

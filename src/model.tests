@@ -18,7 +18,7 @@ pub type Move =
   | turn_down(Person, Back)
   | post(Person, Place?)
   | deliver(Item, Few, Pack)
-  | recount(Item, Few, Pack)  // finds just that on the shelf
+  | recount(Item, Few, Pack)         // finds just that on the shelf
   | resize(Item, Reason?, Few, Few)  // to a box, and to a carton
   | set_retired(Item, Bool)
   | restart
@@ -163,7 +163,10 @@ pub fn Model.play(edit self, move: Move) -> Answer {
 fn Model.resize(edit self, item: Item, reason: Reason?, per_box: Int, per_carton: Int) -> Answer {
   was = copy @shelves[Int(item)]
   var shelf = Shelf { ..was, per_box, per_carton }
-  if shelf == was { return :ok }
+  if shelf == was {
+    return if reason is none { :ok } else { :invalid }
+  }
+
   if reason is none or @slips.any(slip => slip.item == item and slip.closed_as == "") {
     return :invalid
   }
@@ -181,7 +184,9 @@ fn Model.resize(edit self, item: Item, reason: Reason?, per_box: Int, per_carton
   for edit taken in @filled {
     if taken.slip.item != item { continue }
     if reason is some(:new_packs) { taken.is_old = true }
-    if not taken.is_old { taken.pieces = taken.slip.count * shelf.pieces_in(taken.slip.pack) }
+    if not taken.is_old {
+      taken.pieces = taken.slip.count * shelf.pieces_in(taken.slip.pack)
+    }
   }
 
   @shelves[Int(item)] = shelf

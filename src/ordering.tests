@@ -14,6 +14,7 @@ with scenarios
 
 const two_boxes = Quantity { count: 2, unit: :box }
 const usual_packing = Packing { pieces_per_box: 100, boxes_per_carton: 10 }
+const larger_packing = Packing { ..usual_packing, pieces_per_box: 500 }
 
 test "an order is seen by its department and the storekeeper, and by nobody else" {
   play(() => {
@@ -46,8 +47,7 @@ test "an order needs a department, and a supply that the store carries" {
 test "an order isn't placed from a screen that shows old pack sizes" {
   play(() => {
     ship = Ship()
-    larger = supplies.Details { ..supplies.gloves, pieces_per_box: 500 }
-    _ = ship.sam.send(Server.supplies.update(ship.gloves, Edit.of(supplies.gloves, larger)))
+    _ = ship.sam.send(ship.resizing(each(:listed_wrong, :new_packs), larger_packing))
     expect ship.ann.send(
       Server.ordering.place(ship.gloves, Seen.of(usual_packing), two_boxes, "")
     ) fails e and e.message.contains("pack sizes have just changed")
@@ -191,11 +191,11 @@ test "when two fills race for the last cartons, one is sent whole and the other 
 test "when an order races new pack sizes, only one is saved, and the order means what was shown" {
   play(() => simulate(only: [], () => {
     ship = Ship()
-    larger = supplies.Details { ..supplies.gloves, pieces_per_box: 500 }
+    resizing = ship.resizing(:listed_wrong, larger_packing)
     replies = tasks.map_index(2, i => if i == 0 {
       ship.ann.post_call(Server.ordering.place(ship.gloves, Seen.of(usual_packing), two_boxes, ""))
     } else {
-      ship.sam.post_call(Server.supplies.update(ship.gloves, Edit.of(supplies.gloves, larger)))
+      ship.sam.post_call(resizing)
     })
 
     expect replies.count(reply => reply.status() == 200) == 1

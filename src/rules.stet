@@ -132,14 +132,21 @@ pub fn closers_are_entitled(before: State, after: State, tx: Tx) -> Bool {
   })
 }
 
-// This goes both ways: each fill is added to the recent ones, and nothing else changes them.
+// This goes both ways: each fill is added to the recent ones, and nothing else changes them but a
+// corrected size.
 pub fn fills_are_recorded(before: State, after: State, tx: Tx) -> Bool {
   each_is_added = every_order(before, after, change => {
-    latest = Fill { order_id: change.id, at: tx.now, pieces: change.now.pieces() }
-    not change.fills() or recent_in(after, change) == recent_in(before, change).adding(latest)
+    if not change.fills() { return true }
+    pack_changes = before.supplies.get(change.now.supply_id)?.pack_changes else return false
+    latest = Fill { order_id: change.id, at: tx.now, pieces: change.now.pieces(), pack_changes }
+    recent_in(after, change) == recent_in(before, change).adding(latest)
   })
 
   each_is_added and after.recent_fills.all_changes(before.recent_fills, (key, _, recent) => {
+    if is_corrected(before.supplies.get(key.1), after.supplies.get(key.1)) {
+      return follows_correction(before, after, key)
+    }
+
     latest = recent?.fills.last() else return false
     (some(old_row), some(row)) =
       (before.orders.get(latest.order_id), after.orders.get(latest.order_id)) else return false
@@ -218,11 +225,53 @@ pub fn open_orders_fix_packs(before: State, after: State) -> Bool {
   })
 }
 
-// The stock is a count of real packs, which new sizes don't make or take away.
-pub fn new_sizes_keep_counts(before: State, after: State) -> Bool {
+fn is_corrected(old_supply: Supply?, new_supply: Supply?) -> Bool {
+  (some(was), some(now)) = (old_supply, new_supply) else return false
+  was.packing != now.packing and was.pack_changes == now.pack_changes
+}
+
+// The stock is a count of real packs, which a correction doesn't make or take away.
+pub fn corrections_keep_counts(before: State, after: State) -> Bool {
+  after.supplies.all_changes(before.supplies, (_, was, now) => {
+    not is_corrected(was, now) or was?.stock == now?.stock
+  })
+}
+
+pub fn corrections_reach_fills(before: State, after: State) -> Bool {
+  after.supplies.all_changes(before.supplies, (id, was, now) => {
+    not is_corrected(was, now)
+      or before.departments.all().keys().all(it => follows_correction(before, after, (it, id)))
+  })
+}
+
+fn follows_correction(before: State, after: State, key: (Text, Text)) -> Bool {
+  supply = after.supplies.get(key.1) else return false
+  is_recount(before, supply, before.recent_fills.get(key), after.recent_fills.get(key))
+}
+
+// They're the same fills. Those since the latest new packs count as the number and unit that were
+// ordered, in the corrected sizes, and the others keep their pieces.
+pub fn is_recount(db: State, supply: Supply, old_recent: Recent?, new_recent: Recent?) -> Bool {
+  (some(was), some(now)) = (old_recent, new_recent) else return old_recent == new_recent
+  now.fills == was.fills.map(fill => recounted(db, supply, fill))
+}
+
+pub fn recounted(db: State, supply: Supply, fill: Fill) -> Fill {
+  if fill.pack_changes == supply.pack_changes and db.orders.get(fill.order_id) is some(row) {
+    return Fill { ..fill, pieces: supply.packing.pieces(inside(row).quantity) }
+  }
+
+  fill
+}
+
+pub fn new_packs_keep_pieces(before: State, after: State) -> Bool {
   after.supplies.all_changes(before.supplies, (_, old_supply, new_supply) => {
     (some(was), some(now)) = (old_supply, new_supply) else return true
-    was.packing == now.packing or was.stock == now.stock
+    now.pack_changes == was.pack_changes
+      or (now.pack_changes - 1 == was.pack_changes
+        and now.packing != was.packing
+        and now.packing.total(now.stock) == was.packing.total(was.stock)
+        and after.recent_fills.all_changes(before.recent_fills, (_, _, _) => false))
   })
 }
 

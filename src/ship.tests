@@ -1,6 +1,7 @@
 // A ship for scenes to start from, and the calls that its people make.
 import calls { Edit, ExportCall, Seen }
 import server/scenarios { TestClient }
+import ../share/resizing { Reason }
 import ../share/units { Count, Packing, Packs, Quantity, Unit }
 import ./departments
 import ./filling
@@ -81,11 +82,11 @@ pub fn Ship.set_stock(self, counted: Packs) {
 }
 
 // The call that Sam's page would make now, to give the gloves these sizes.
-pub fn Ship.resizing(self, packing: Packing) -> ExportCall<supplies.Details> {
+pub fn Ship.resizing(self, reason: Reason, packing: Packing) -> ExportCall<supplies.Details> {
   details = @sam.send(Server.supplies.one(@gloves)).details
   Packing { pieces_per_box, boxes_per_carton } = packing
   resized = supplies.Details { ..details, pieces_per_box, boxes_per_carton }
-  Server.supplies.update(@gloves, Edit.of(details, resized))
+  Server.supplies.resize(@gloves, Seen.of(@stock()), Edit.of(details, resized), reason)
 }
 
 // Gives the ward a usual amount of 10 gloves, and has Ann order 10 cartons.

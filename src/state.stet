@@ -33,6 +33,7 @@ pub data Supply {
   packing: Packing,
   stock: Packs = Packs {},
   is_retired: Bool = false,
+  pack_changes: Int = 0,  // how often it has come in new packs, which a correction doesn't count
 }
 
 pub data SupplyIndexes { name: store.Index<Text> }
@@ -210,10 +211,22 @@ pub State is saved_state.Stored {
     proved require packs_are_fixed
 
     counts_are_kept = tx.keeps_rule(
-      "new pack sizes leave the counts of cartons, boxes and pieces alone",
-      rules.new_sizes_keep_counts(before, after),
+      "a corrected size leaves the counts of cartons, boxes and pieces alone",
+      rules.corrections_keep_counts(before, after),
     )
     proved require counts_are_kept
+
+    fills_are_corrected = tx.keeps_rule(
+      "a corrected size counts each department's fills as they were ordered",
+      rules.corrections_reach_fills(before, after),
+    )
+    proved require fills_are_corrected
+
+    pieces_are_kept = tx.keeps_rule(
+      "new packs leave the pieces in stock and the usual amounts alone",
+      rules.new_packs_keep_pieces(before, after),
+    )
+    proved require pieces_are_kept
 
     orders_match = tx.keeps_rule(
       "an order is for a supply that's carried, in its present pack sizes",

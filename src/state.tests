@@ -1,7 +1,7 @@
 // These tests break each rule in `State.rules` on purpose. The mutations never do, so nothing else
 // would notice if a rule were weakened or removed.
 
-import ../share/units { Count, PackCount, Quantity }
+import ../share/units { Count, PackCount, Pieces, Quantity }
 import ../share/usual { Fill }
 import ./order { Remark, Step }
 
@@ -303,14 +303,43 @@ test "pack sizes don't change under an open order" {
 
   var before = sample()
   force_fill(edit before)
-  counted = Supply { ..repacked, stock: Packs { boxes: 7 } }
+  counted = Supply { ..repacked, stock: Packs { pieces: 700 }, pack_changes: 1 }
   expect broken_rule("sam", db => db.supplies.put("gloves", counted), before) == ""
 }
 
-test "new pack sizes leave the counts alone" {
+test "a corrected size leaves the counts alone" {
   packing = Packing { pieces_per_box: 50, boxes_per_carton: 10 }
   converted = Supply { ..gloves, name: "Gauze", packing, stock: Packs { boxes: 18 } }
-  expect broken_rule("sam", db => db.supplies.put("gauze", converted)).contains("leave the counts")
+  expect broken_rule("sam", db => db.supplies.put("gauze", converted)).contains("leaves the counts")
+}
+
+// Returns the rule that's broken if the gloves become boxes of 50 after the ward's fill of 2 boxes,
+// and that fill then counts as this many pieces.
+fn resizing(stock: Packs, pack_changes: Int, pieces: Pieces, earlier_changes: Int = 0) -> Text {
+  var before = sample()
+  force_fill(edit before)
+  _ = before.supplies.update("gloves", supply => { supply.pack_changes = earlier_changes })
+  packing = Packing { pieces_per_box: 50, boxes_per_carton: 10 }
+  broken_rule("sam", db => {
+    db.supplies.put("gloves", Supply { ..gloves, packing, stock, pack_changes })
+    _ = db.recent_fills.update(("ward", "gloves"), recent => { recent.fills[0].pieces = pieces })
+  }, before)
+}
+
+test "a corrected size counts the fills as they were ordered, back to the latest new packs" {
+  stock = Packs { boxes: 7 }
+  expect resizing(stock, 0, 100) == ""
+  expect resizing(stock, 0, 200).contains("as they were ordered")
+  expect resizing(stock, 0, 99).contains("recent fills")
+  expect resizing(stock, 1, 200, earlier_changes: 1) == ""
+  expect resizing(stock, 1, 100, earlier_changes: 1).contains("recent fills")
+}
+
+test "new packs leave the pieces in stock and the usual amounts alone" {
+  expect resizing(Packs { pieces: 700 }, 1, 200) == ""
+  expect resizing(Packs { boxes: 7 }, 1, 200).contains("new packs leave")
+  expect resizing(Packs { pieces: 700 }, 1, 100).contains("recent fills")
+  expect resizing(Packs { pieces: 700 }, 0, 200, earlier_changes: 1).contains("new packs leave")
 }
 
 test "an order is for a supply that's carried, in its present pack sizes" {

@@ -1,11 +1,14 @@
 // The list of supplies, which the storekeeper keeps.
-import calls { Edit }
+import calls { Edit, Seen }
 import fields
 import text_search
 import unicode
 import server/backend { Staff, Tx, User }
+import ../share/resizing { Reason }
 import ../share/units { PackSize, Packing, Packs }
-import ./access
+import ../share/usual { Fill, Recent }
+import ./access { Viewer }
+import ./rules
 import ./state { Location, Name, State, Supply }
 
 // What the storekeeper enters for a supply.
@@ -38,7 +41,7 @@ pub data Listing {
 pub Listing is fields.Fields
 
 pub fn Listing.new(id: Str, supply: Supply) -> Listing {
-  Supply { name, location, packing, stock, is_retired } = supply
+  Supply { name, location, packing, stock, is_retired, pack_changes: _ } = supply
   Listing { id, name, location, packing, stock, in_stock: packing.total(stock), is_retired }
 }
 
@@ -63,19 +66,111 @@ export mutation add(_: Staff, edit db: State, edit tx: Tx, details: Details) -> 
   id
 }
 
+// Changes the name and the location. Other pack sizes need a reason, and go to `resize`.
 export mutation update(_: Staff, edit db: State, id: Text, change: Edit<Details>) -> Details {
   saved = access.supply(db, id)
   details = change.over(Details(saved))
-  check_name_is_free(db, id, details.name)
-  if details.packing() != saved.packing and db.orders.count_by(it => it.open_by_supply, id) > 0 {
+  if details.packing() != saved.packing {
+    fail calls.invalid("Say whether the sizes were listed wrong, or the packs have changed.")
+  }
+
+  supply = relabeled(db, id, saved, details)
+  db.supplies.put(id, supply)
+  Details(supply)
+}
+
+// `seen` is the stock from which the page showed what it would become.
+export mutation resize(
+  staff: Staff,
+  edit db: State,
+  id: Text,
+  seen: Seen<Packs>,
+  change: Edit<Details>,
+  reason: Reason,
+) -> Details {
+  // The rules can't see the request, and tell the two kinds apart by this count.
+  claim if succeeds and (old db).supplies.row(id) is some(was) {
+    db.supplies.row(id) is some(now)
+      and now.packing != was.packing
+      and now.pack_changes == was.pack_changes + (if reason is :new_packs { 1 } else { 0 })
+  }
+
+  saved = access.supply(db, id)
+  details = change.over(Details(saved))
+  packing = details.packing()
+  if packing == saved.packing {
+    fail calls.invalid("Those are the sizes that it already has.")
+  }
+
+  if db.orders.count_by(it => it.open_by_supply, id) > 0 {
     fail calls.invalid(
       "New pack sizes would change what its open orders mean. Fill those or turn them down first."
     )
   }
 
-  Details { name, location, .. } = details
-  db.supplies.put(id, Supply { ..saved, name, location, packing: details.packing() })
-  details
+  seen.check_unchanged(saved.stock, "The stock has just changed. Check it, and save again.")
+  stock = resizing.stock_after(reason, saved.packing, packing, saved.stock)
+    else fail calls.invalid(resizing.too_many_to_count)
+  var supply = Supply { ..relabeled(db, id, saved, details), packing, stock }
+  match reason {
+    :listed_wrong =>
+      correct_fills(edit db, access.storekeeper(db, User.of_staff(staff)), id, supply)
+    :new_packs => supply.pack_changes += 1
+  }
+
+  db.supplies.put(id, supply)
+  Details(supply)
+}
+
+fn relabeled(db: State, id: Str, saved: Supply, details: Details) -> Supply {
+  check_name_is_free(db, id, details.name)
+  Supply { ..saved, name: details.name, location: details.location }
+}
+
+// Counts every department's fills of the supply in its corrected sizes.
+fn correct_fills(edit db: State, viewer: Viewer, id: Str, supply: Supply) {
+  spec before = old db
+
+  claim identical(db, State { ..before, recent_fills: db.recent_fills })
+  claim if succeeds {
+    every key: (Text, Text) {
+      if key.1 == id and db.departments.row(key.0) is not none {
+        rules.is_recount(before, supply, before.recent_fills.row(key), db.recent_fills.row(key))
+      } else {
+        identical(db.recent_fills.row(key), before.recent_fills.row(key))
+      }
+    }
+  }
+
+  department_ids = db.departments.all().keys()
+  for done, department_id in department_ids {
+    invariant identical(db, State { ..before, recent_fills: db.recent_fills })
+    invariant every key: (Text, Text) {
+      if key.1 == id and department_ids[..done].has(key.0) {
+        rules.is_recount(before, supply, before.recent_fills.row(key), db.recent_fills.row(key))
+      } else {
+        identical(db.recent_fills.row(key), before.recent_fills.row(key))
+      }
+    }
+
+    recent = db.recent_fills.get((department_id, id)) else continue
+    db.recent_fills.put((department_id, id), corrected(db, viewer, recent, supply))
+  }
+}
+
+fn corrected(db: State, viewer: Viewer, recent: Recent, supply: Supply) -> Recent {
+  claim if succeeds { rules.is_recount(db, supply, recent, result) }
+
+  var fills = copy recent.fills
+  for i, fill in recent.fills {
+    invariant every j in 0..i { fills[j] == rules.recounted(db, supply, recent.fills[j]) }
+
+    // The sizes that were wrong say nothing about the packs that came before them.
+    if fill.pack_changes != supply.pack_changes { continue }
+    fills[i].pieces = supply.packing.pieces(access.order(db, viewer, fill.order_id).order.quantity)
+  }
+
+  Recent { fills }
 }
 
 // A supply is never deleted, since earlier orders refer to it.

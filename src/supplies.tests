@@ -1,7 +1,6 @@
 import test_tabs { css }
-import server/scenarios { TestClient }
+import server/scenarios { TestClient, wait }
 import ../share/units { Quantity }
-import ../share/usual { Recent }
 import ./account { joined, signed_in }
 import ./habits
 import ./main { play }
@@ -40,6 +39,7 @@ test "the storekeeper corrects a supply, and retires it" with test_tabs {
     tab = admin.open_tab("/supplies/{id}")
     tab.click("Edit")
     tab.type("Pieces per box", "200")
+    tab.click("They were listed wrong")
     tab.click("Save")
     tab.click("Retire")
     tab.click("Supplies")
@@ -48,7 +48,7 @@ test "the storekeeper corrects a supply, and retires it" with test_tabs {
   })
 }
 
-test "new pack sizes keep the counts on the shelf, and what was sent before" {
+test "a corrected size keeps the counts on the shelf, and what was sent before" {
   play(() => {
     ship = Ship()
     gauze = ship.add_supply("Gauze")
@@ -59,10 +59,13 @@ test "new pack sizes keep the counts on the shelf, and what was sent before" {
     expect before.listing.in_stock == 5_030
 
     larger = Details { ..before.details, pieces_per_box: 200 }
-    _ = ship.sam.send(Server.supplies.update(gauze, Edit.of(before.details, larger)))
+    seen = Seen.of(before.listing.stock)
+    _ = ship.sam.send(
+      Server.supplies.resize(gauze, seen, Edit.of(before.details, larger), :listed_wrong)
+    )
     after = ship.sam.send(Server.supplies.one(gauze)).listing
     expect after.stock == Packs { cartons: 5, pieces: 30 } and after.in_stock == 10_030
-    expect ship.card(id).pieces == 200 and ship.card(id).recent.usual() == 200
+    expect ship.card(id).pieces == 200 and ship.card(id).recent.usual() == 400
   })
 }
 
@@ -105,7 +108,7 @@ fn recent_of(ship: Ship, who: TestClient) -> Recent {
 test "a corrected size keeps the counts, and each fill counts as what was ordered" {
   play(() => {
     ship = ship_with_habits()
-    _ = ship.sam.send(ship.resizing(sizes(10)))
+    _ = ship.sam.send(ship.resizing(:listed_wrong, sizes(10)))
     listing = ship.sam.send(Server.supplies.one(ship.gloves)).listing
     expect listing.stock == first_stock and listing.in_stock == 417
 
@@ -114,5 +117,132 @@ test "a corrected size keeps the counts, and each fill counts as what was ordere
     expect wards.usual() == 20 and recent_of(ship, ship.lee).usual() == 30
     expect ship.card(ship.order(ship.ann, 8, :box)).stage is :ready
     expect ship.card(ship.order(ship.ann, 9, :box)).stage is :held
+  })
+}
+
+test "a change of size has to say which kind it is, and a change of name isn't asked"
+    with test_tabs {
+  play(() => {
+    ship = ship_with_habits()
+    unexplained = Edit.of(gloves, Details { ..gloves, pieces_per_box: 10 })
+    expect ship.sam.send(Server.supplies.update(ship.gloves, unexplained)) fails e
+      and e.message == "Say whether the sizes were listed wrong, or the packs have changed."
+
+    tab = ship.sam.open_tab("/supplies/{ship.gloves}")
+    tab.click("Edit")
+    tab.type("Pieces per box", "10")
+    expect not tab.is_checked("They were listed wrong")
+      and not tab.is_checked("The packs have changed")
+    tab.click("Save")
+    expect ship.sam.send(Server.supplies.one(ship.gloves)).details == gloves
+
+    // A choice is forgotten if the sizes are put back.
+    tab.click("The packs have changed")
+    tab.type("Pieces per box", "100")
+    tab.type("Name", "Mitts")
+    expect not tab.is_visible("The packs have changed")
+    tab.click("Save")
+    expect tab.texts(css("h1")) == ["Mitts"] and tab.count(css(".alert")) == 0
+    expect ship.stock() == first_stock
+  })
+}
+
+test "the stock is saved as it was shown, and a recount is suggested until there's been one"
+    with test_tabs {
+  (reason, field, size, shown, saved, usual) = each(
+    (
+      "They were listed wrong",
+      "Pieces per box",
+      "10",
+      "4 cartons + 1 box + 7 pieces, which is 417 pieces in all",
+      first_stock,
+      20,
+    ),
+    (
+      "The packs have changed",
+      "Pieces per box",
+      "50",
+      "4,107 pieces, all counted as loose",
+      Packs { pieces: 4_107 },
+      200,
+    ),
+    (
+      "The packs have changed",
+      "Boxes per carton",
+      "20",
+      "41 boxes + 7 pieces, which is 4,107 pieces in all",
+      Packs { boxes: 41, pieces: 7 },
+      200,
+    ),
+  )
+
+  play(() => {
+    ship = ship_with_habits()
+    tab = ship.sam.open_tab("/supplies/{ship.gloves}")
+    tab.click("Edit")
+    tab.type(field, size)
+    tab.click(reason)
+    expect tab.texts(css("dialog .notice")) == ["The stock will be {shown}."]
+    tab.click("Save")
+    expect ship.stock() == saved and recent_of(ship, ship.ann).usual() == usual
+    expect tab.has_text(css(".alert"), "worth a recount")
+
+    tab.type("Pieces counted", "5")
+    tab.click("Save the count")
+    expect tab.count(css(".alert")) == 0 and ship.stock() == Packs { ..saved, pieces: 5 }
+    tab.click("Edit")
+    tab.type(field, "3")
+    expect not tab.is_checked(reason)
+  })
+}
+
+test "a delivery that's entered meanwhile isn't repacked unread" with test_tabs {
+  play(() => {
+    ship = ship_with_habits()
+    tab = ship.sam.open_tab("/supplies/{ship.gloves}")
+    tab.click("Edit")
+    tab.type("Pieces per box", "50")
+    tab.click("The packs have changed")
+    signed_in("admin").send(Server.stock.receive(ship.gloves, 1, none, none))
+    wait(each(0s, 5s))
+    tab.click("Save")
+    expect ship.stock().cartons == 5 and tab.has_text(css("dialog .notice"), "5,107 pieces")
+    tab.click("Save")
+    expect ship.stock() == Packs { pieces: 5_107 }
+  })
+}
+
+test "fills from before new packs keep their pieces when a size is corrected" {
+  play(() => {
+    ship = Ship()
+    ship.fill_times(ship.ann, 2, 2, :box)
+    _ = ship.sam.send(ship.resizing(:new_packs, sizes(50)))
+    ship.fill_times(ship.ann, 3, 4, :box)
+    _ = ship.sam.send(ship.resizing(:listed_wrong, sizes(60)))
+
+    fills = recent_of(ship, ship.ann).fills
+    expect fills.map(fill => Int(fill.pieces)) == [200, 200, 240, 240, 240]
+    expect ship.card(ship.order(ship.ann, 960, :piece)).stage is :ready
+    expect ship.card(ship.order(ship.ann, 961, :piece)).stage is :held
+    for card in fills[2..].map(fill => ship.card(fill.order_id)) {
+      expect card.terms.quantity.text() == "4 boxes" and card.pieces == 200
+    }
+  })
+}
+
+test "new packs are refused if the store couldn't count the stock" {
+  (packing, cartons, most) = each(
+    (sizes(50), 100_000, Packs { pieces: 100_000_000 }),
+    (sizes(100, 20), 10_000_000, Packs { boxes: 100_000_000 }),
+  )
+
+  play(() => {
+    ship = Ship()
+    ship.set_stock(Packs { cartons, boxes: 1 })
+    expect ship.sam.send(ship.resizing(:new_packs, packing)) fails e
+      and e.message == "That would be more than the store can count."
+    ship.set_stock(Packs { cartons })
+    _ = ship.sam.send(ship.resizing(:new_packs, packing))
+    expect ship.stock() == most
   })
 }

@@ -1,5 +1,6 @@
 // One supply, as the storekeeper sees it: its stock, and the forms that change it.
 import editing { Draft }
+import icons { Icon }
 import widgets/toasts
 import ../../src/habits
 import ../../src/stock
@@ -13,6 +14,7 @@ view SupplyScreen(id: Text) at "/supplies/{id}" in Shell {
   live supply = @sheet.listing
   live usage = await Server.habits.of_supply(id)
   var is_editing = false
+  var suggests_recount = false
 
   <title>{@supply.name}</title>
   <header>
@@ -31,6 +33,14 @@ view SupplyScreen(id: Text) at "/supplies/{id}" in Shell {
       if @supply.is_retired { "Bring back" } else { "Retire" }
     </button>
   </header>
+  if @suggests_recount {
+    <p class="alert warning" role="status">
+      <Icon name={icons.info}/>
+      <span>
+        "The pack sizes have changed, so it's worth a recount. Enter it under “Correct the count”."
+      </span>
+    </p>
+  }
   <dl class="stats">
     <div><dt>"Unopened cartons"</dt><dd>{@supply.stock.cartons.with_commas()}</dd></div>
     <div><dt>"Unopened boxes"</dt><dd>{@supply.stock.boxes.with_commas()}</dd></div>
@@ -39,11 +49,16 @@ view SupplyScreen(id: Text) at "/supplies/{id}" in Shell {
   </dl>
   <div class="columns">
     <DeliveryForm id={id}/>
-    <RecountForm supply={@supply}/>
+    <RecountForm supply={@supply} on.count={@suggests_recount = false}/>
   </div>
   <section><h2>"Who takes it"</h2><UsageTable rows={@usage} packing={@supply.packing}/></section>
   if @is_editing {
-    <SupplyEditor id={id} details={@sheet.details} on.close={@is_editing = false}/>
+    <SupplyEditor
+      supply={@supply}
+      details={@sheet.details}
+      on.resize={@suggests_recount = true}
+      on.close={@is_editing = false}
+    />
   }
 }
 
@@ -66,7 +81,7 @@ view DeliveryForm(id: Text) {
   </form>
 }
 
-view RecountForm(supply: Listing) {
+view RecountForm(supply: Listing, on.count) {
   var draft = Draft.of(supply.stock)
 
   <form
@@ -76,6 +91,7 @@ view RecountForm(supply: Listing) {
     on.submit={
       await Server.stock.recount(supply.id, form)
       toasts.show("The count has been saved.", kind: :success)
+      await on.count()
     }
   >
     <hgroup><h2>"Correct the count"</h2><p>"Enter what's really on the shelf."</p></hgroup>
