@@ -75,6 +75,33 @@ test "with a short history it still suggests, upward too, and says that nothing 
   })
 }
 
+test "one or two mistaken fills aren't suggested to the next person, though three are"
+    with test_tabs {
+  fills = each(1, 2, 3)
+  play(() => {
+    ship = Ship()
+    ship.fill_times(ship.bo, fills, 10, :carton)
+    tab = ship.ann.open_tab("/new/{ship.gloves}")
+    enter(tab, "10", "pieces")
+    remark = "That's 10 pieces, far less than the usual 10 cartons (10,000 pieces)."
+    if fills < 3 {
+      expect verdict(tab) == [remark]
+    } else {
+      expect verdict(tab) == ["Did you mean 10 cartons?", remark, "Yes, make it 10 cartons"]
+    }
+  })
+}
+
+test "one fill is enough to suggest a smaller unit" with test_tabs {
+  play(() => {
+    ship = Ship()
+    ship.fill_pieces(ship.bo, [10])
+    tab = ship.ann.open_tab("/new/{ship.gloves}")
+    enter(tab, "10", "cartons")
+    expect verdict(tab)[0] == "Did you mean 10 pieces?"
+  })
+}
+
 test "a first order needs a unit and a number, and a second is warned of the first" with test_tabs {
   play(() => {
     ship = Ship()
