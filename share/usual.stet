@@ -110,6 +110,11 @@ pub fn Recent.suggestion(self, packing: Packing, typed: Quantity) -> Quantity? {
   claim if @fills.all(fill => fill.pieces == packing.pieces(typed)) { result is none }
   claim if result is some(meant) { @fills.any(fill => fill.pieces <= 4 * packing.pieces(meant)) }
 
+  // One or two fills may be mistakes, so they talk nobody into more than they typed.
+  claim if @fills.size < 3 and result is some(meant) {
+    packing.pieces(meant) <= packing.pieces(typed)
+  }
+
   usual = try @usual()
   if compare(packing.pieces(typed), usual) is :near { return none }
   var best: Quantity? = none

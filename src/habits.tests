@@ -102,6 +102,30 @@ test "one fill is enough to suggest a smaller unit" with test_tabs {
   })
 }
 
+// This presses whatever the form offers, so it doesn't depend on where an offer comes from.
+test "the form offers more than was typed only once there are three fills" with test_tabs {
+  set_time_limit(5m)
+  (fills, usual) = (each(1, 2, 3), each(2, 200, 2_000))
+  play(() => {
+    ship = Ship()
+    ship.fill_pieces(ship.bo, List.filled(fills, usual))
+    tab = ship.ann.open_tab("/new/{ship.gloves}")
+    for (unit, size) in [("pieces", 1), ("boxes", 100), ("cartons", 1_000)] {
+      for count in [1, 2, 11, 30] {
+        enter(tab, "{count}", unit)
+        typed = count * size
+        is_offered = tab.count(css(".verdict button")) > 0
+        expect is_offered == (typed > 4 * usual or (4 * typed < usual and fills == 3))
+        if not is_offered { continue }
+        tab.click(css(".verdict button"))
+        offered =
+          tab.texts(css(".this .number"))[0].replace(",", "").to_int() else panic("a number")
+        expect offered < typed or fills == 3
+      }
+    }
+  })
+}
+
 test "a first order needs a unit and a number, and a second is warned of the first" with test_tabs {
   play(() => {
     ship = Ship()
