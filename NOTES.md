@@ -7,7 +7,6 @@ The brief leaves these open. Each says what the app does until the owner decides
 - **When is an order judged?** When it's placed, when its quantity is changed, and again for as long as it waits. One that was over the limit when its quantity was set stays held even if the median then rises. One that was under it becomes held if later fills put it over.
 - **How does an order that was filled short count?** At the amount that was ordered, so that a shortage doesn't drag the usual amount down and get the next normal order held.
 - **Which kind was a change of sizes that was made before the app asked?** Nothing recorded that, so it isn't taken for new packs, and the next correction reaches the fills from before it too.
-- **Should one fill be enough to suggest a unit?** It is, and a fill can't be taken back. So if a department's first order is 10 cartons by mistake and is filled, the next person to type 10 pieces is asked "Did you mean 10 cartons?" Suggesting a larger unit could instead wait for three fills.
 - **Should lines of the pick list allow for each other?** They don't. Each is worked out from the whole shelf, and again after each fill. So on paper, two orders of 3 boxes both say "Open a carton.", and whoever does that twice has one carton fewer than the count says. Planning them in turn would mend that, but would fix the order in which they're filled.
 - **Whose is an order that a colleague has edited?** Both the person's who placed it and the editor's, so neither can confirm it. In a department of two, the first has to set another quantity, or cancel it and order again. Letting them confirm a quantity that they didn't choose would still take two people.
 - **Should open orders add up toward a hold?** They don't, so with a limit of 40 pieces, ten orders of 40 all go to the storekeeper. The order form only lists those that are already open.
@@ -34,6 +33,7 @@ The brief leaves these open. Each says what the app does until the owner decides
 - An order that's filled, canceled or turned down never changes again, and no order is ever deleted.
 - Only filled orders count toward what a department usually takes, and each counts once.
 - A suggested unit keeps the number that was typed, and never leads to an order that would be held.
+- With fewer than three fills, nobody is offered more than they typed, whether in another unit or as the usual amount.
 
 ### The store
 - Only a storekeeper changes supplies, stock, departments or who is in them.
@@ -46,7 +46,7 @@ The brief leaves these open. Each says what the app does until the owner decides
 
 ## Other rules that a user would notice
 - An order is for one supply. No unit is chosen beforehand, so everyone has to pick one.
-- Suggestions begin with a department's first filled order. With two or four, the usual amount is the lower of the middle two.
+- Smaller suggestions begin with a department's first filled order, and larger ones with its third. With two or four fills, the usual amount is the lower of the middle two.
 - A unit is suggested when the amount is over four times the usual or under a quarter of it, and the same number in another unit is within those bounds. If two are, it's the nearer by ratio, so half the usual is as far as double, and in a tie it's the smaller unit. Small orders are never held.
 - Until there are five fills, the pick list points out an order that's over four times the usual, whatever else it says about the stock.
 - "Last five" goes by when orders were filled, and not by when they were placed.

@@ -5,6 +5,7 @@ import ./units { Packing, Pieces, Quantity, Unit }
 
 pub const fills_compared = 5
 pub const times_allowed = 4
+const fills_trusted = 3
 
 // A filled order. `pack_changes` is its supply's count of those at the time.
 pub data Fill { key order_id: Text, at: Moment, pieces: Pieces, pack_changes: Int = 0 }
@@ -69,14 +70,37 @@ pub fn compare(pieces: Pieces, usual: Pieces) -> Comparison {
   if pieces * times_allowed < usual { :far_below } else { :near }
 }
 
+// The usual amount, if `pieces` is so far from it that the form should offer something else. One
+// or two fills may be mistakes, so they're no reason to offer more.
+fn Recent.amount_to_offer(self, pieces: Pieces) -> Pieces? {
+  usual = try @usual()
+  match compare(pieces, usual) {
+    :far_above => usual
+    :far_below if @fills.size >= fills_trusted => usual
+    else => none
+  }
+}
+
+// The usual amount in its simplest form, for when no other unit would mend what was typed.
+pub fn Recent.usual_instead(self, packing: Packing, typed: Quantity) -> Quantity? {
+  claim if result is some(offered) { @usual() == packing.pieces(offered) }
+  claim if @fills.size < 3 and result is some(offered) {
+    packing.pieces(offered) <= packing.pieces(typed)
+  }
+
+  packing.simplest(try @amount_to_offer(packing.pieces(typed)))
+}
+
 // If a quantity is far from the usual, returns the same number in a unit that would be near it.
 pub fn Recent.suggestion(self, packing: Packing, typed: Quantity) -> Quantity? {
   claim never panics
 
   // There's one just when what was typed is out of bounds, and some unit would be within them.
+  // Too small an amount takes three fills.
   claim (result is not none)
     == (@usual() is some(median)
       and not is_in_bounds(packing.pieces(typed), median)
+      and (@fills.size >= 3 or packing.pieces(typed) > median)
       and any unit: Unit { is_in_bounds(pieces_if(packing, typed, unit), median) })
 
   // It's within them, and no other unit is nearer. Of two that are as near, it's the smaller.
@@ -115,8 +139,7 @@ pub fn Recent.suggestion(self, packing: Packing, typed: Quantity) -> Quantity? {
     packing.pieces(meant) <= packing.pieces(typed)
   }
 
-  usual = try @usual()
-  if compare(packing.pieces(typed), usual) is :near { return none }
+  usual = try @amount_to_offer(packing.pieces(typed))
   var best: Quantity? = none
   for unit in Unit.all {
     other = Quantity { count: typed.count, unit }

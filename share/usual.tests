@@ -37,18 +37,19 @@ test "with an even number of fills, the usual amount is the lower middle one" {
 test "the suggested unit is the one that brings the number near the usual amount" {
   expect suggested([12], 10, :carton) == "10 pieces"
   expect suggested([800], 10, :carton) == "10 boxes"
-  expect suggested([200], 2, :piece) == "2 boxes"
-  expect suggested([3_000], 2, :box) == "2 cartons"
+  expect suggested([200, 200, 200], 2, :piece) == "2 boxes"
+  expect suggested([3_000, 3_000, 3_000], 2, :box) == "2 cartons"
 }
 
 test "nothing is suggested without a history, for a usual amount, or if no unit would fit" {
   expect suggested([], 10, :carton) == "nothing"
-  expect suggested([200], each(50, 800), :piece) == "nothing"
+  expect suggested([200, 200, 200], each(50, 800), :piece) == "nothing"
   expect suggested([200], 10, :carton) == "nothing"
 }
 
 test "a quarter of the usual and four times it are both within bounds, and no further" {
-  expect suggested([4_000], 1, :piece) == "1 carton" and suggested([4_001], 1, :piece) == "nothing"
+  expect suggested(List.filled(3, 4_000), 1, :piece) == "1 carton"
+  expect suggested(List.filled(3, 4_001), 1, :piece) == "nothing"
   expect suggested([25], 1, :carton) == "1 box" and suggested([24], 1, :carton) == "nothing"
   expect suggested([250], 1, :carton) == "nothing" and suggested([249], 1, :carton) == "1 box"
 }

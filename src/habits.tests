@@ -62,7 +62,7 @@ test "with a short history it still suggests, upward too, and says that nothing 
     with test_tabs {
   play(() => {
     ship = Ship()
-    ship.fill_pieces(ship.bo, [200])
+    ship.fill_pieces(ship.bo, [200, 200, 200])
     tab = ship.ann.open_tab("/new/{ship.gloves}")
     enter(tab, "2", "pieces")
     expect verdict(tab)[..2]
@@ -179,7 +179,10 @@ test "the largest packs, stock and order are worked out exactly on every screen"
     huge = supplies.Details { name: "Beads", pieces_per_box: 10_000, boxes_per_carton: 10_000 }
     beads = ship.sam.send(Server.supplies.add(huge))
     ship.sam.send(Server.stock.receive(beads, 100_000_000, 100_000_000, 99_999_999))
-    ship.sam.send(ship.filling(ship.order(ship.ann, 100_000, :carton, beads)))
+    for _ in 0..3 {
+      ship.sam.send(ship.filling(ship.order(ship.ann, 100_000, :carton, beads)))
+    }
+
     tab = ship.ann.open_tab("/new/{beads}")
     enter(tab, "100000", "pieces")
     expect verdict(tab)[0] == "Did you mean 100,000 cartons?"
@@ -188,9 +191,9 @@ test "the largest packs, stock and order are worked out exactly on every screen"
     expect tab.is_visible("10,000,000,000,000 pieces")
 
     store = ship.sam.open_tab("/supplies/{beads}")
-    expect store.texts(css(".stats dd"))[3] == "9,991,000,099,999,999"
+    expect store.texts(css(".stats dd"))[3] == "9,971,000,099,999,999"
     store.visit("/supplies")
-    expect store.has_text(css("tbody"), "99,900,000 cartons")
+    expect store.has_text(css("tbody"), "99,700,000 cartons")
   })
 }
 

@@ -68,7 +68,7 @@ view Verdict(typed: Quantity, packing: Packing, recent: Recent, on.pick: Quantit
       </button>
     } else {
       <p>{explanation(@pieces, packing, recent)}</p>
-      if @is_odd and recent.usual() is some(amount) and packing.simplest(amount) is some(as_usual) {
+      if recent.usual_instead(packing, typed) is some(as_usual) {
         <button type="button" on.click={on.pick(as_usual)}>
           "Make it the usual {as_usual.text()}"
         </button>
