@@ -4,6 +4,7 @@ import server/scenarios { wait }
 import ../share/units { Packs }
 import ./account { signed_in }
 import ./main { play }
+import ./people { invited }
 import ./ship { Ship, filling_as_listed }
 import ./stock
 import ./departments
@@ -220,5 +221,47 @@ test "lines go in the order of their places, with no caution for just enough or 
     expect tab.texts(css(".order-title a")) == ["Gloves", "Masks", "Aprons"]
     expect plans(tab) == ["10 cartons", "1 carton", "5 cartons"]
     expect tab.has_text(css("main"), "confirmed by Bo")
+  })
+}
+
+// ## On paper
+
+fn printed_plans(tab: BrowserTab) -> List<Text> {
+  tab.set_printing(true)
+  printed = plans(tab)
+  tab.set_printing(false)
+  printed
+}
+
+test "on paper each line allows for those above it, and on the screen none does" {
+  play(() => {
+    ship = Ship()
+    ship.set_stock(Packs { cartons: 1 })
+    (cy, _) = invited("Cy", :crew, ship.sam.send(Server.departments.add("Theater")))
+    wards = ship.order(ship.ann, 5, :box)
+    ids = [ship.order(ship.lee, 3, :box), ship.order(cy, 3, :box), wards]
+    tab = ship.sam.open_tab("/picking")
+    (opening, scarce) = ("Open a carton.", "There isn't enough for every order of this.")
+    expect plans(tab)
+      == ["3 boxes", opening, scarce, "3 boxes", opening, scarce, "5 boxes", opening, scarce]
+    expect printed_plans(tab) == [
+      "3 boxes",
+      opening,
+      scarce,
+      "3 boxes",
+      scarce,
+      "4 boxes",
+      "That's all there is, and 100 pieces short.",
+    ]
+
+    tab.click("Mark filled: Gloves for Lab")
+    tab.click("Mark filled: Gloves for Theater")
+    tab.click("Send short: Gloves for Ward")
+    tab.click("Send it short")
+    for i, boxes in [3, 3, 4] {
+      expect ship.card(ids[i]).trail[1].step == :filled(Packs { boxes })
+    }
+
+    expect ship.stock() == Packs {}
   })
 }
