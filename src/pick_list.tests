@@ -1,7 +1,7 @@
-import calls { Edit }
+import calls { Edit, Seen }
 import test_tabs { BrowserTab, css }
 import server/scenarios { wait }
-import ../share/units { Packs }
+import ../share/units { Packs, Unit }
 import ./account { signed_in }
 import ./main { play }
 import ./people { invited }
@@ -263,5 +263,47 @@ test "on paper each line allows for those above it, and on the screen none does"
     }
 
     expect ship.stock() == Packs {}
+  })
+}
+
+type Few = Int where 0 <= it <= 5
+data Wish { is_wards: Bool, is_gauze: Bool, count: Few, unit: Unit }
+
+// The ward is some small fills short of five, so a line can also put a later one on hold.
+test "marking a printed list from top to bottom saves just what the paper says" (
+  wishes: List<Wish>,
+  fills_to_go: Few,
+  cartons: Few,
+  boxes: Few,
+  pieces: Few,
+) {
+  set_time_limit(5m)
+  play(() => {
+    ship = Ship()
+    gauze = ship.add_supply("Gauze", "Rack A")
+    ship.fill_times(ship.ann, 5 - fills_to_go, 3, :piece)
+    ship.set_stock(Packs { cartons, boxes, pieces })
+    for wish in wishes[..min(wishes.size, 12)] {
+      who = if wish.is_wards { ship.ann } else { ship.lee }
+      _ = ship.order(
+        who,
+        wish.count + 1,
+        wish.unit,
+        if wish.is_gauze { gauze } else { ship.gloves },
+      )
+    }
+
+    for line in ship.sam.send(Server.pick_list.current()).ready {
+      id = line.card.terms.id
+      pick = line.pick else {
+        listed = ship.sam.send(Server.pick_list.current()).ready
+        expect listed.all(it => it.card.terms.id != id or it.pick is none)
+        continue
+      }
+
+      ship.sam.send(Server.filling.fill(Seen.of(line.card.terms), Seen.of(pick)))
+      expect ship.card(id).trail[1].step == :filled(pick.packs)
+      expect ship.card(id).missing == line.missing
+    }
   })
 }
