@@ -7,7 +7,6 @@ The brief leaves these open. Each says what the app does until the owner decides
 - **When is an order judged?** When it's placed, when its quantity is changed, and again for as long as it waits. One that was over the limit when its quantity was set stays held even if the median then rises. One that was under it becomes held if later fills put it over.
 - **How does an order that was filled short count?** At the amount that was ordered, so that a shortage doesn't drag the usual amount down and get the next normal order held.
 - **Which kind was a change of sizes that was made before the app asked?** Nothing recorded that, so it isn't taken for new packs, and the next correction reaches the fills from before it too.
-- **Should lines of the pick list allow for each other?** They don't. Each is worked out from the whole shelf, and again after each fill. So on paper, two orders of 3 boxes both say "Open a carton.", and whoever does that twice has one carton fewer than the count says. Planning them in turn would mend that, but would fix the order in which they're filled.
 - **Whose is an order that a colleague has edited?** Both the person's who placed it and the editor's, so neither can confirm it. In a department of two, the first has to set another quantity, or cancel it and order again. Letting them confirm a quantity that they didn't choose would still take two people.
 - **Should open orders add up toward a hold?** They don't, so with a limit of 40 pieces, ten orders of 40 all go to the storekeeper. The order form only lists those that are already open.
 - **Should there be a limit on open orders, or on edits to one?** There's none, so crew are trusted not to flood the store with a script. About 50,000 open orders with the longest notes stop the pick list from loading, and each edit saves the order's whole trail again.
@@ -43,6 +42,7 @@ The brief leaves these open. Each says what the app does until the owner decides
 - No supply or department is ever removed.
 - An order is picked in as many whole cartons as fit and are there, then as many whole boxes, counting those still in cartons, and the rest in loose pieces.
 - Only then is it decided what to open: one box if too few pieces are loose, and one carton if too few boxes are out of theirs. So with 1 carton and 150 loose pieces, 100 to a box, an order of 100 pieces opens the carton and gets a sealed box.
+- Marking a printed pick list filled from top to bottom, with nothing else changed, saves exactly what the paper says.
 
 ## Other rules that a user would notice
 - An order is for one supply. No unit is chosen beforehand, so everyone has to pick one.
@@ -54,6 +54,7 @@ The brief leaves these open. Each says what the app does until the owner decides
 - Changing 10 boxes to 1 carton is an edit, even if the pieces are the same. Saving the same number and unit isn't.
 - A confirmation stands if the person who gave it later moves or leaves. An order stays with its department when the person who placed it moves.
 - Disabling someone takes them out of their department. Someone who hasn't accepted their invitation isn't named as able to confirm.
+- On paper, each line of the pick list is worked out from what the lines above it leave. If their fills will put an order on hold, its line says not to pick it, in place of its cautions. On the screen, each is worked out from the whole shelf, so orders can be filled in any order.
 - If there's too little in stock, the storekeeper can wait for a delivery, or send all that there is, which closes the order.
 - If someone else's delivery, count or fill changes a pick while it's on the storekeeper's screen, the next press on it is stopped, so that they can check it against what they've fetched.
 - Turning an order down takes a reason, which the department sees.

@@ -235,8 +235,8 @@ fn Day.compare_store(self) {
   for line in list.ready {
     at = @order_ids.find(line.card.terms.id) else panic("it's listed above")
     trolley = @model.trolley_for(@model.slips[at])
-    expect line.missing == trolley.missing
-    expect line.pick == if trolley.goods == Goods {} { none } else { some(pick_of(trolley)) }
+    expect line.plan.missing == trolley.missing
+    expect line.plan.pick == if trolley.goods == Goods {} { none } else { some(pick_of(trolley)) }
   }
 }
 

@@ -10,7 +10,7 @@ import ./orders { Terms }
 import ./state { State, Supply }
 
 // Picks the whole order, or else all that there is. Also returns the stock that's left.
-fn plan(wanted: Order, supply: Supply) -> (Pick, Packs) {
+pub fn plan(wanted: Order, supply: Supply) -> (Pick, Packs) {
   if wanted.packing != supply.packing { panic("pack sizes can't change while an order is open") }
   picking.pick(
     supply.packing,

@@ -1,15 +1,35 @@
 // Every department's open orders, as the storekeeper works through them.
 import server/backend { User }
 import ../share/picking { Pick }
+import ../share/usual { Fill, Recent }
 import ./access
+import ./departments
 import ./filling
-import ./order { Filed }
+import ./order { Filed, Order }
 import ./orders { Card }
-import ./state { State }
+import ./state { State, Supply }
 
-// `pick` is none if there's no stock to pick from. `is_scarce` says that there's too little for
-// all the orders that are ready, so the storekeeper should choose who gets it.
-pub data Line { card: Card, location: Text, pick: Pick?, missing: Int, is_scarce: Bool }
+// `pick` is none if there's no stock to pick from.
+pub data Plan { pick: Pick?, missing: Int }
+
+fn Plan.new(wanted: Order, supply: Supply) -> Plan {
+  Plan {
+    pick: filling.pick_for(wanted, supply),
+    missing: max(0, wanted.pieces() - supply.packing.total(supply.stock)),
+  }
+}
+
+pub data Line {
+  card: Card,
+  location: Text,
+  plan: Plan,  // from what's on the shelf now
+
+  // From what the lines above leave. It's none if filling those will put this order on hold.
+  on_paper: Plan?,
+
+  // There's too little for all the orders that are ready, so the storekeeper should choose.
+  is_scarce: Bool,
+}
 
 pub data Setup { has_supplies: Bool, has_departments: Bool, has_crew: Bool }
 
@@ -21,20 +41,20 @@ export query current(user: User, db: State) -> PickList {
   open = access.open_orders(db, viewer)
   ready = open.filter(filed => filed.stage() is :ready)
   demand = demand_by_supply(ready)
-  lines = ready.map(filed => {
+  var lines = List<Line>(), round = Round {}
+  for filed in ready.sorted_by(filed => place_on_list(db, filed)) {
     supply = access.supply(db, filed.order.supply_id)
-    in_stock = supply.packing.total(supply.stock)
-    Line {
+    lines.push(Line {
       card: Card(db, viewer, filed),
       location: supply.location,
-      pick: filling.pick_for(filed.order, supply),
-      missing: max(0, filed.order.pieces() - in_stock),
-      is_scarce: (demand.get(filed.order.supply_id) else 0) > in_stock,
-    }
-  })
+      plan: Plan(filed.order, supply),
+      on_paper: round.fill(filed, supply),
+      is_scarce: (demand.get(filed.order.supply_id) else 0) > supply.packing.total(supply.stock),
+    })
+  }
 
   PickList {
-    ready: lines.sorted_by(line => (line.card.department[..], line.location[..])),
+    ready: lines,
     held: open.filter(filed => filed.stage() is :held).map(filed => Card(db, viewer, filed)),
     setup: Setup {
       has_supplies: db.supplies.size() > 0,
@@ -42,6 +62,34 @@ export query current(user: User, db: State) -> PickList {
       has_crew: db.postings.size() > 0,
     },
   }
+}
+
+fn place_on_list(db: State, filed: Filed) -> (Text, Text) {
+  (departments.name_of(db, filed.department_id), access.supply(db, filed.order.supply_id).location)
+}
+
+// What the lines so far will have changed, once they've been filled in turn.
+type Round {
+  supplies: Map<Text, Supply> = Map(),
+  recent_fills: Map<(Text, Text), Recent> = Map(),  // by department and supply
+}
+
+// Returns none if the order will be held by its turn.
+fn Round.fill(edit self, filed: Filed, saved: Supply) -> Plan? {
+  wanted = filed.order
+  edit supply = @supplies.get_or_insert(wanted.supply_id, saved)
+  edit recent = @recent_fills.get_or_insert((filed.department_id, wanted.supply_id), filed.recent)
+  if (Filed { ..filed, recent }).stage() is :held { return none }
+  plan = Plan(wanted, supply)
+  if plan.pick is not none {
+    supply.stock = filling.plan(wanted, supply).1
+
+    // Only its pieces matter to a hold.
+    recent =
+      recent.adding(Fill { order_id: filed.id, at: wanted.placed_at, pieces: wanted.pieces() })
+  }
+
+  plan
 }
 
 fn demand_by_supply(ready: [Filed]) -> Map<Text, i128> {

@@ -163,7 +163,7 @@ type Meanwhile = delivery | count | labs_fill | new_quantity | new_order
 
 fn wards_pick(ship: Ship) -> Pick? {
   lines = ship.sam.send(Server.pick_list.current()).ready
-  try lines.first_where(line => line.card.department == "Ward")?.pick
+  try lines.first_where(line => line.card.department == "Ward")?.plan.pick
 }
 
 // The screen may or may not have caught up by the time of the press.
@@ -266,6 +266,35 @@ test "on paper each line allows for those above it, and on the screen none does"
   })
 }
 
+test "the paper gives the order of work, keeps the cautions, and skips a line that will be held" {
+  play(() => {
+    ship = Ship()
+    ship.fill_times(ship.ann, 4, 10, :piece)
+    ship.fill_times(ship.lee, 1, 10, :piece)
+    ship.set_stock(Packs { cartons: 1, boxes: 2, pieces: 20 })
+    _ = ship.order(ship.lee, 1, :carton)
+    for (count, unit) in [(10, Unit.piece), (1, :box), (40, :piece)] {
+      _ = ship.order(ship.ann, count, unit)
+    }
+
+    tab = ship.sam.open_tab("/picking")
+    expect printed_plans(tab) == [
+      "1 carton",
+      "That's 100 times their usual, with too few fills to hold it.",
+      "10 pieces",
+      "Don't pick this. After the lines above, it's over 4 times their usual, and will be held.",
+      "40 pieces",
+      "Open a box.",
+    ]
+
+    expect tab.texts(css("hgroup p")) == ["Each order is worked out from what's on the shelf now."]
+    tab.set_printing(true)
+    expect tab.texts(css("hgroup p")) == [
+      "Pick these and mark them filled in this order, from top to bottom. Each is worked out from what the lines above it leave.",
+    ]
+  })
+}
+
 type Few = Int where 0 <= it <= 5
 data Wish { is_wards: Bool, is_gauze: Bool, count: Few, unit: Unit }
 
@@ -295,15 +324,20 @@ test "marking a printed list from top to bottom saves just what the paper says" 
 
     for line in ship.sam.send(Server.pick_list.current()).ready {
       id = line.card.terms.id
-      pick = line.pick else {
+      plan = line.on_paper else {
+        expect ship.card(id).stage is :held
+        continue
+      }
+
+      pick = plan.pick else {
         listed = ship.sam.send(Server.pick_list.current()).ready
-        expect listed.all(it => it.card.terms.id != id or it.pick is none)
+        expect listed.any(it => it.card.terms.id == id and it.plan.pick is none)
         continue
       }
 
       ship.sam.send(Server.filling.fill(Seen.of(line.card.terms), Seen.of(pick)))
       expect ship.card(id).trail[1].step == :filled(pick.packs)
-      expect ship.card(id).missing == line.missing
+      expect ship.card(id).missing == plan.missing
     }
   })
 }

@@ -64,7 +64,10 @@ pub fn Ship.filling(self, id: Str) -> ExportCall<()> { filling_as_listed(@sam, i
 pub fn filling_as_listed(storekeeper: TestClient, id: Str) -> ExportCall<()> {
   lines = storekeeper.send(Server.pick_list.current()).ready
   line = lines.first_where(it => it.card.terms.id == id) else panic("it isn't ready")
-  Server.filling.fill(Seen.of(line.card.terms), Seen.of(line.pick else panic("there's no stock")))
+  Server.filling.fill(
+    Seen.of(line.card.terms),
+    Seen.of(line.plan.pick else panic("there's no stock")),
+  )
 }
 
 // Orders each of these amounts of gloves, and has Sam fill it.

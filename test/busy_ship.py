@@ -48,7 +48,7 @@ def order_and_fill(number):
         quantity = {"count": 137, "unit": "piece"}
         call("ordering/place", supply_id=supply, seen=PACKING, quantity=quantity, remark="")
         [line] = [it for it in call("pick_list/current")["ready"] if it["card"]["supply_id"] == supply]
-        call("filling/fill", seen=line["card"]["terms"], seen_pick=line["pick"])
+        call("filling/fill", seen=line["card"]["terms"], seen_pick=line["plan"]["pick"])
     return call("supplies/one", id=supply)["listing"]["in_stock"]
 
 

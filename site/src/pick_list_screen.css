@@ -9,6 +9,10 @@
   background: color-mix(in oklab, var(--primary) 10%, var(--card));
 }
 
+@media screen {
+  .paper-only { display: none }
+}
+
 @media screen and (max-width: 60rem) {
   .picks > li { grid-template-columns: 1fr }
 }

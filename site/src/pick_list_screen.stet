@@ -8,7 +8,7 @@ import ../../share/units { Unit }
 import ../../share/usual
 import ../../src/filling
 import ../../src/orders { Card }
-import ../../src/pick_list { Line }
+import ../../src/pick_list { Line, Plan }
 import ./amounts
 import ./first_steps { FirstSteps }
 import ./layout { Shell }
@@ -23,7 +23,11 @@ view PickListScreen() at "/picking" in Shell {
   <title>"Pick list"</title>
   <header>
     <hgroup>
-      <h1>"Pick list"</h1><p>"Each order is worked out from what's on the shelf now."</p>
+      <h1>"Pick list"</h1>
+      <p class="screen-only">"Each order is worked out from what's on the shelf now."</p>
+      <p class="paper-only">
+        "Pick these and mark them filled in this order, from top to bottom. Each is worked out from what the lines above it leave."
+      </p>
     </hgroup>
     <button class="screen-only wide-only" on.click={Window.print()}>
       <Icon name={icons.printer}/>"Print"
@@ -69,15 +73,11 @@ view PickRow(line: Line) {
         <small class="location"><Icon name={icons.map_pin}/>{line.location}</small>
       }
     </div>
-    <div class="titled plan">
-      if line.pick is some(pick) { <PacksToFetch pick={pick}/> }
-      <small>"Ordered as {amounts.spelled_out(@card.packing, @card.terms.quantity)}"</small>
-      if mix_up_caution(@card) is some(text) { <span class="warning caution">{text}</span> }
-      if stock_caution(line) is some(text) { <span class="warning caution">{text}</span> }
-    </div>
+    <div class="screen-only"><PlanDetails line={line} plan={line.plan}/></div>
+    <div class="paper-only"><PlanDetails line={line} plan={line.on_paper}/></div>
     <div class="row screen-only">
       <TurnDownButton card={@card}/>
-      if line.pick is some(pick) {
+      if line.plan.pick is some(pick) {
         <FillButton line={line} pick={pick}/>
       } else {
         <a class="button small" href="/supplies/{@card.supply_id}">"Add stock"</a>
@@ -86,13 +86,33 @@ view PickRow(line: Line) {
   </li>
 }
 
-fn stock_caution(line: Line) -> Text? {
-  if line.pick is none { return "There's none in stock." }
-  if line.missing > 0 {
-    return "That's all there is, and {Unit.piece.counted(line.missing)} short."
+// `plan` is none for an order that the lines above it will put on hold.
+view PlanDetails(line: Line, plan: Plan?) {
+  live card = line.card
+
+  <div class="titled plan">
+    if plan is some(Plan { pick: some(pick), .. }) { <PacksToFetch pick={pick}/> }
+    <small>"Ordered as {amounts.spelled_out(@card.packing, @card.terms.quantity)}"</small>
+    if plan is some(fetching) {
+      if mix_up_caution(@card) is some(text) { <span class="warning caution">{text}</span> }
+      if stock_caution(fetching, line.is_scarce) is some(text) {
+        <span class="warning caution">{text}</span>
+      }
+    } else {
+      <span class="warning caution">
+        "Don't pick this. After the lines above, it's over {usual.times_allowed} times their usual, and will be held."
+      </span>
+    }
+  </div>
+}
+
+fn stock_caution(plan: Plan, is_scarce: Bool) -> Text? {
+  if plan.pick is none { return "There's none in stock." }
+  if plan.missing > 0 {
+    return "That's all there is, and {Unit.piece.counted(plan.missing)} short."
   }
 
-  if line.is_scarce { "There isn't enough for every order of this." } else { none }
+  if is_scarce { "There isn't enough for every order of this." } else { none }
 }
 
 // With too few fills for a hold, nobody else has had a second look.
@@ -117,13 +137,14 @@ view PacksToFetch(pick: Pick) {
 view FillButton(line: Line, pick: Pick) {
   live card = line.card
   live decision = calls.deciding_on(@card.terms)
+  live missing = line.plan.missing
   live pick_decision = calls.deciding_on(pick)
-  live label = if line.missing > 0 { "Send short" } else { "Mark filled" }
+  live label = if @missing > 0 { "Send short" } else { "Mark filled" }
 
   fn fill() {
     sending = "{pick.packs.text()} of {@card.supply} to {@card.department}"
-    if line.missing > 0 {
-      detail = "That closes the order, {Unit.piece.counted(line.missing)} short."
+    if @missing > 0 {
+      detail = "That closes the order, {Unit.piece.counted(@missing)} short."
       if not await dialog.confirm("Send {sending}?", detail, accept: "Send it short") { return }
     }
 
@@ -133,7 +154,7 @@ view FillButton(line: Line, pick: Pick) {
 
   <button
     class="small"
-    class.primary={line.missing == 0}
+    class.primary={@missing == 0}
     aria-label="{@label}: {@card.supply} for {@card.department}"
     on.click={await fill()}
   >
