@@ -1,6 +1,7 @@
 import test_tabs { open_tab }
 import server/scenarios { TestClient, anonymous, checkpoint }
 import ./account { mailed_code, signed_in }
+import ./departments
 import ./main { play }
 import ./people
 import ./reset
@@ -60,5 +61,26 @@ test "an admin can disable another, even the first, but not themselves" with sce
     ann.send(Server.people.set_disabled(id_of(ann, "admin"), true))
     expect first.send(Server.people.list()) fails e and e.kind is :signed_out
     expect ann.send(Server.people.set_disabled(ann_id, true)) fails e and e.kind is :forbidden
+  })
+}
+
+// ## Inviting someone again
+
+fn kim_in(staff: TestClient) -> Person {
+  staff.send(Server.people.list()).first_where(it => it.name == "Kim") else panic("not listed")
+}
+
+test "the form leaves the department and the role of someone who is already invited"
+    with scenarios, test_tabs {
+  play(() => {
+    admin = signed_in("admin")
+    ward = admin.send(Server.departments.add("Ward"))
+    admin.send(Server.people.invite("Kim", "kim@example.com", :storekeeper, ward))
+    office = admin.open_tab("/people")
+    office.click("Invite someone")
+    office.type("Their name", "Kim")
+    office.type("Their email", "kim@example.com")
+    office.click("Invite")
+    expect (kim_in(admin).role, kim_in(admin).department) == (:storekeeper, "Ward")
   })
 }
