@@ -84,3 +84,29 @@ test "the form leaves the department and the role of someone who is already invi
     expect (kim_in(admin).role, kim_in(admin).department) == (:storekeeper, "Ward")
   })
 }
+
+test "no invitation changes anyone who is already listed, or mails them" with scenarios {
+  set_time_limit(5m)
+  (standing, role, sender) =
+    (each(Standing.all), each(Role.crew, Role.storekeeper), each("admin", "Sam"))
+  play(() => {
+    (admin, _, since) = (signed_in("admin"), invited("Sam", :storekeeper), checkpoint())
+    ward = admin.send(Server.departments.add("Ward"))
+    admin.send(Server.people.invite("Kim", "kim@example.com", role, ward))
+    code = mailed_code("Kim", since)
+    match standing {
+      :invited => {}
+      :active => anonymous().send(Server.reset.set_password(code, "a-password"))
+      :disabled => admin.send(Server.people.set_disabled(kim_in(admin).id, true))
+    }
+
+    (staff, listed, later) = (signed_in(sender), admin.send(Server.people.list()), checkpoint())
+    for email in ["kim@example.com", "KIM@Example.com", " kim@example.com "] {
+      reply = staff.post_call(Server.people.invite("Kimberly", email, :crew, none))
+      expect admin.send(Server.people.list()) == listed and 400 <= reply.status() < 500
+    }
+
+    scenarios.wait(1m)
+    expect later.outgoing_calls("MAIL kim@example.com").is_empty()
+  })
+}
