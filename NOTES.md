@@ -53,6 +53,7 @@ The brief leaves these open. Each says what the app does until the owner decides
 - Anyone in a department may change or cancel its open orders, since whoever placed one may have left the ship.
 - Changing 10 boxes to 1 carton is an edit, even if the pieces are the same. Saving the same number and unit isn't.
 - A confirmation stands if the person who gave it later moves or leaves. An order stays with its department when the person who placed it moves.
+- An invitation that hasn't been accepted can be sent again by whoever may withdraw it, unless the account is disabled. That replaces the link, and changes nothing else. The invitation form refuses an address that's already invited.
 - Disabling someone takes them out of their department. Someone who hasn't accepted their invitation isn't named as able to confirm.
 - On paper, each line of the pick list is worked out from what the lines above it leave. If their fills will put an order on hold, its line says not to pick it, in place of its cautions. On the screen, each is worked out from the whole shelf, so orders can be filled in any order.
 - If there's too little in stock, the storekeeper can wait for a delivery, or send all that there is, which closes the order.

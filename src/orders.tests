@@ -60,7 +60,7 @@ test "nobody is told to wait for someone who hasn't accepted their invitation" w
   })
 }
 
-type AccountMove = invite | accept | withdraw | disable | enable | to_lab | to_ward
+type AccountMove = invite | send_again | accept | withdraw | disable | enable | to_lab | to_ward
 
 // Returns whether Kim can sign in, and is then allowed to confirm the order.
 fn kim_can_confirm(id: Str) -> Bool {
@@ -86,6 +86,7 @@ test "a held order waits for someone just if they could confirm it" (moves: List
       reply = match move {
         :invite =>
           ship.sam.post_call(Server.people.invite("Kim", "kim@example.com", :crew, ship.lab))
+        :send_again => ship.sam.post_call(Server.people.send_again(kim))
         :accept => anonymous().post_call(Server.reset.set_password(code, "a-password"))
         :withdraw => ship.sam.post_call(Server.people.withdraw(kim))
         :disable => ship.sam.post_call(Server.people.set_disabled(kim, true))
@@ -94,7 +95,10 @@ test "a held order waits for someone just if they could confirm it" (moves: List
         :to_ward => ship.sam.post_call(Server.departments.post(kim, ship.ward))
       }
 
-      if move is :invite and reply.status() == 200 { code = mailed_code("Kim", since) }
+      if move is :invite | :send_again and reply.status() == 200 {
+        code = mailed_code("Kim", since)
+      }
+
       wait(5s)
       advice = if kim_can_confirm(id) { "Waiting for Kim" } else { "Nobody else in Lab" }
       for tab in tabs { expect tab.has_text(css("main"), advice) }

@@ -4,6 +4,7 @@
 //
 // Nothing here sets a password or an address, since whoever can do that can sign in as anyone, and
 // read what's private to them. People choose their own passwords, by a link that's mailed to them.
+import calls
 import fields
 import text_search
 import server/backend { After, Staff, Tx }
@@ -71,14 +72,17 @@ fn describe(db: State, staff: Staff, member: members.Member) -> Person {
     department_id,
     department: department_id.map(id => departments.name_of(db, id)),
     is_waiting: is_waiting(db, member),
-    may_change: member.role < staff.role
-      or (member.role == staff.role and staff.role >= Role.admin.rank() and member.id != staff.id),
+    may_change: may_change(staff, member),
   }
 }
 
-// Adds a member, and mails them a link. Until they've used it, inviting them again sends a new one.
-// Checking the mail settings needs a port, which a transaction can't use. So this returns `After`,
-// and Invitation's `save` is the transaction.
+fn may_change(staff: Staff, member: members.Member) -> Bool {
+  member.role < staff.role
+    or (member.role == staff.role and staff.role >= Role.admin.rank() and member.id != staff.id)
+}
+
+// Adds a member, and mails them a link. Checking the mail settings needs a port, which a
+// transaction can't use. So this returns `After`, and Invitation's `save` is the transaction.
 export mutation invite(
   _: Staff,
   name: UserName,
@@ -95,10 +99,38 @@ data Invitation { name: UserName, email: Text, role: Role, department_id: Text? 
 Invitation is backend.Change {
   fn save(self, staff: Staff, edit db: State, edit tx: Tx) {
     if @role is not :crew { roles.check_at_least(staff.role, :admin) }
+    if tx.members.by_name(@email) is some(earlier) and earlier.invited and not earlier.disabled {
+      advice = if may_change(staff, earlier) { "choose" } else { "ask an admin to choose" }
+      fail calls.invalid(
+        "That address is already invited. For a new link, {advice} “Send again” in their row's menu.",
+        field: "email",
+      )
+    }
+
     member = password_reset.invite(edit tx, @email, members.as_staff(staff), database)
     members.set_role(edit tx, member.id, @role.rank(), members.as_staff(staff), database)
     db.names.put(member.id, @name)
     departments.set_posting(edit db, member.id, @department_id)
+  }
+}
+
+// Mails a new link to someone who hasn't accepted, which ends their old one.
+export mutation send_again(_: Staff, id: Text) -> After<NewLink, ()> {
+  account_mail.check_can_send()
+  After(NewLink { id })
+}
+
+data NewLink { id: Text }
+
+NewLink is backend.Change {
+  fn save(self, staff: Staff, edit _db: State, edit tx: Tx) {
+    member = tx.members.get(@id) else fail calls.not_found("That invitation has been withdrawn.")
+    if not member.invited { fail calls.invalid("They've already joined.") }
+    if member.disabled {
+      fail calls.invalid("Their account is disabled. Enable it first.")
+    }
+
+    _ = password_reset.invite(edit tx, member.name, members.as_staff(staff), database)
   }
 }
 

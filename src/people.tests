@@ -1,4 +1,4 @@
-import test_tabs { open_tab }
+import test_tabs { css, open_tab }
 import server/scenarios { TestClient, anonymous, checkpoint }
 import ./account { mailed_code, signed_in }
 import ./departments
@@ -82,6 +82,9 @@ test "the form leaves the department and the role of someone who is already invi
     office.type("Their email", "kim@example.com")
     office.click("Invite")
     expect (kim_in(admin).role, kim_in(admin).department) == (:storekeeper, "Ward")
+    expect office.texts(css(".field-error")) == [
+      "That address is already invited. For a new link, choose “Send again” in their row's menu.",
+    ]
   })
 }
 
@@ -108,5 +111,60 @@ test "no invitation changes anyone who is already listed, or mails them" with sc
 
     scenarios.wait(1m)
     expect later.outgoing_calls("MAIL kim@example.com").is_empty()
+  })
+}
+
+test "Send again replaces the link, whether or not it has expired, and nothing else"
+    with scenarios, test_tabs {
+  set_time_limit(5m)
+  play(() => {
+    (admin, since) = (signed_in("admin"), checkpoint())
+    ward = admin.send(Server.departments.add("Ward"))
+    admin.send(Server.people.invite("Kim", "kim@example.com", :storekeeper, ward))
+    (old_code, was) = (mailed_code("Kim", since), kim_in(admin))
+    scenarios.wait(each(1h, 200h))
+
+    (office, later) = (signed_in("admin").open_tab("/people"), checkpoint())
+    office.click("Account of kim@example.com")
+    office.click("Send again")
+    code = mailed_code("Kim", later)
+    expect kim_in(signed_in("admin")) == was
+    expect anonymous().send(Server.reset.set_password(old_code, "a-password")) fails _
+    anonymous().send(Server.reset.set_password(code, "a-password"))
+    me = signed_in("Kim").send(Server.account.me())
+    expect (me.name, me.department, me.keeps_store, me.is_admin) == ("Kim", "Ward", true, false)
+  })
+}
+
+test "a link is sent again by just those who may withdraw it" with scenarios {
+  set_time_limit(5m)
+  (role, senders_role) = (each(Role.all), each(Role.all))
+  play(() => {
+    (admin, (sender, _)) = (signed_in("admin"), invited("Sam", senders_role))
+    admin.send(Server.people.invite("Kim", "kim@example.com", role, none))
+    id = kim_in(admin).id
+    is_allowed = senders_role is :admin or (senders_role is :storekeeper and role is :crew)
+    if senders_role is not :crew {
+      expect sender.send(Server.people.invite("Kim", "kim@example.com", :crew, none)) fails e
+        and e.message.contains("ask an admin") != is_allowed
+    }
+
+    status = if is_allowed { 200 } else { 403 }
+    expect sender.post_call(Server.people.send_again(id)).status() == status
+    expect sender.post_call(Server.people.withdraw(id)).status() == status
+  })
+}
+
+test "no link is sent from an old screen to someone who has joined, or is withdrawn or disabled"
+    with scenarios {
+  play(() => {
+    (admin, (_, anns_id)) = (signed_in("admin"), invited("Ann"))
+    expect admin.send(Server.people.send_again(anns_id)) fails e and e.message.contains("joined")
+    admin.send(Server.people.invite("Kim", "kim@example.com", :crew, none))
+    id = kim_in(admin).id
+    admin.send(Server.people.set_disabled(id, true))
+    expect admin.send(Server.people.send_again(id)) fails e and e.message.contains("disabled")
+    admin.send(Server.people.withdraw(id))
+    expect admin.send(Server.people.send_again(id)) fails e and e.kind is :not_found
   })
 }

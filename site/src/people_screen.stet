@@ -92,6 +92,14 @@ view DepartmentMenu(person: Person, listings: List<departments.Listing>) {
 view AccountMenu(person: Person, is_admin: Bool) {
   live is_disabled = person.standing is :disabled
 
+  fn send_again() {
+    await Server.people.send_again(person.id)
+    toasts.show(
+      "{person.name} will get a new link, and the old one no longer works.",
+      kind: :success,
+    )
+  }
+
   <Menu class="ghost icon small" aria-label="Account of {person.email}">
     view label() { <Icon name={icons.ellipsis}/> }
     for role in Role.all.filter(it => is_admin and it != person.role) key role {
@@ -103,6 +111,7 @@ view AccountMenu(person: Person, is_admin: Bool) {
       if @is_disabled { "Enable" } else { "Disable" }
     </MenuItem>
     if person.standing is :invited {
+      <MenuItem on.click={await send_again()}>"Send again"</MenuItem>
       <MenuItem on.click={await Server.people.withdraw(person.id)}>
         "Withdraw the invitation"
       </MenuItem>
