@@ -224,6 +224,22 @@ test "lines go in the order of their places, with no caution for just enough or 
   })
 }
 
+test "locations are sorted by their numbers, whatever their capitals, on both lists" {
+  play(() => {
+    ship = Ship()
+    for location in ["Rack 10", "rack 9", "Rack 2", "Rack 2, shelf 11", "RACK 2, shelf 3"] {
+      _ = ship.order(ship.ann, 1, :box, ship.add_supply("Kept at {location}", location))
+    }
+
+    in_order: List<Text> = ["Rack 2", "RACK 2, shelf 3", "Rack 2, shelf 11", "rack 9", "Rack 10"]
+    tab = ship.sam.open_tab("/supplies")
+    tab.click("Location")
+    expect tab.texts(css("tbody td:nth-child(2)")) == in_order + [""]
+    tab.visit("/picking")
+    expect tab.texts(css(".location")) == in_order
+  })
+}
+
 // ## On paper
 
 fn printed_plans(tab: BrowserTab) -> List<Text> {
