@@ -55,6 +55,7 @@ The brief leaves these open. Each says what the app does until the owner decides
 - A confirmation stands if the person who gave it later moves or leaves. An order stays with its department when the person who placed it moves.
 - An invitation that hasn't been accepted can be sent again by whoever may withdraw it, unless the account is disabled. That replaces the link, and changes nothing else. The invitation form refuses an address that's already invited.
 - Disabling someone takes them out of their department. Someone who hasn't accepted their invitation isn't named as able to confirm.
+- Locations are sorted with runs of digits as numbers, and without regard to capitals, so Rack 2 comes before rack 9 and Rack 10.
 - On paper, each line of the pick list is worked out from what the lines above it leave. If their fills will put an order on hold, its line says not to pick it, in place of its cautions. On the screen, each is worked out from the whole shelf, so orders can be filled in any order.
 - If there's too little in stock, the storekeeper can wait for a delivery, or send all that there is, which closes the order.
 - If someone else's delivery, count or fill changes a pick while it's on the storekeeper's screen, the next press on it is stopped, so that they can check it against what they've fetched.

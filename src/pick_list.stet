@@ -1,4 +1,5 @@
 // Every department's open orders, as the storekeeper works through them.
+import extra/text_order
 import server/backend { User }
 import ../share/picking { Pick }
 import ../share/usual { Fill, Recent }
@@ -65,7 +66,8 @@ export query current(user: User, db: State) -> PickList {
 }
 
 fn place_on_list(db: State, filed: Filed) -> (Text, Text) {
-  (departments.name_of(db, filed.department_id), access.supply(db, filed.order.supply_id).location)
+  location = access.supply(db, filed.order.supply_id).location
+  (departments.name_of(db, filed.department_id), text_order.sort_key(location))
 }
 
 // What the lines so far will have changed, once they've been filled in turn.
