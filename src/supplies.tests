@@ -78,6 +78,16 @@ test "two supplies can't have the same name" {
   })
 }
 
+test "a name that differs only by a doubled space, a line break or a zero-width space is taken" {
+  name = each("Face  masks", "Face\nmasks", "Face \u{200b}masks", "Fa\u{200b}ce masks")
+  play(() => {
+    admin = signed_in("admin")
+    _ = admin.send(Server.supplies.add(Details { ..gloves, name: "Face masks" }))
+    expect admin.send(Server.supplies.add(Details { ..gloves, name })) fails e
+      and e.message == "There's already a supply with that name."
+  })
+}
+
 test "crew can't list a supply" {
   play(() => {
     expect joined("ann").send(Server.supplies.add(gloves)) fails e and e.kind is :forbidden
