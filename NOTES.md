@@ -63,5 +63,5 @@ The brief leaves these open. Each says what the app does until the owner decides
 - A supply's pack sizes can't be changed while it has open orders, since "2 boxes" would then mean something else. Closed orders keep the sizes that they were placed with.
 - Whoever changes pack sizes has to say whether they were listed wrong or the packs have changed, with neither chosen beforehand. They're shown what the stock will become, and stopped once if it has changed meanwhile. Afterwards a recount is suggested, until they save one or leave the screen.
 - A retired supply can't be ordered, but its open orders can still be changed and filled.
-- No two supplies have the same name, and no two departments, whatever their capitals.
+- No supply or department can be given another's name, whatever its capitals. A name is saved and compared with one space for each run of spaces or line breaks, none at its ends, and no zero-width spaces. Twins that were saved before that rule keep their names until someone edits one.
 - A request of over 16 KB is refused. Only a search could be that long.

@@ -1,8 +1,8 @@
 // The ship's departments, and who works in each.
 import calls { Edit }
 import text_search
-import unicode
 import server/backend { Staff, Tx }
+import ./names
 import ./state { Name, State }
 
 pub type DepartmentName = Name
@@ -20,8 +20,7 @@ export query list(_: Staff, db: State) -> List<Listing> {
 
 export mutation add(_: Staff, edit db: State, edit tx: Tx, name: DepartmentName) -> Text {
   id = tx.new_id()
-  check_name_is_free(db, id, name)
-  db.departments.insert(id, state.Department { name })
+  db.departments.insert(id, state.Department { name: free_name(db, id, name) })
   id
 }
 
@@ -32,17 +31,20 @@ export mutation rename(
   change: Edit<DepartmentName>,
 ) -> DepartmentName {
   saved = db.departments.get(id) else fail calls.not_found("There's no such department.")
-  name = change.over(saved.name)
-  check_name_is_free(db, id, name)
+  name = free_name(db, id, change.over(saved.name))
   db.departments.put(id, state.Department { name })
   name
 }
 
-fn check_name_is_free(db: State, id: Str, name: Str) {
-  (holder, _) = db.departments.find(it => it.name, unicode.name_key(name)) else return
-  if holder != id {
+// Returns the name to save, unless another department has it.
+fn free_name(db: State, id: Str, typed: Name) -> Name {
+  name = names.tidy(typed)
+  holders = db.departments.all_with_key(it => it.name, names.key_of(name)).keys()
+  if holders.any(holder => holder != id) {
     fail calls.invalid("There's already a department with that name.")
   }
+
+  name
 }
 
 // Puts someone in a department, or with none takes them out of theirs.

@@ -5,6 +5,7 @@ import server/private_rows { Private }
 import server/saved_state { Tx }
 import ../share/units { Packing, Packs }
 import ../share/usual { Fill, Recent }
+import ./names
 import ./order { Event, Order }
 import ./roles
 import ./state { State, Supply }
@@ -292,6 +293,23 @@ pub fn references_hold(before: State, after: State) -> Bool {
       id = now else return true
       after.departments.has(id)
     })
+}
+
+pub fn new_names_are_free(before: State, after: State) -> Bool {
+  after.supplies.all_new_values(
+    before.supplies,
+    supply => supply.name,
+    name => {
+      after.supplies.count_by(it => it.name, names.key_of(name)) <= 1
+    },
+  )
+    and after.departments.all_new_values(
+      before.departments,
+      department => department.name,
+      name => {
+        after.departments.count_by(it => it.name, names.key_of(name)) <= 1
+      },
+    )
 }
 
 pub fn trails_only_grow(before: State, after: State) -> Bool {

@@ -1,12 +1,12 @@
 // What the server saves. Rows are held in memory, and each change is synced to a log on disk before
 // the reply is sent.
-import unicode
 import server/members
 import server/private_rows { Private }
 import server/saved_state
 import server/store
 import ../share/units { Packing, Packs }
 import ../share/usual { Recent }
+import ./names { key_of }
 import ./order { Event, Filed, Order }
 import ./roles { Role }
 import ./rules
@@ -19,12 +19,12 @@ pub type Location = Text where it.char_count() <= 60, "Keep the location to 60 c
 
 pub data Department { name: Name }
 
+// Neither index of names is unique. Older data may have two that differ only in their spaces, and
+// the server wouldn't start on it. `rules.new_names_are_free` refuses any more.
 pub data DepartmentIndexes { name: store.Index<Text> }
 
 pub DepartmentIndexes is store.Indexes<Text, Department> {
-  fn add_keys(edit self, _id: Text, department: Department) {
-    @name.add_unique(unicode.name_key(department.name))
-  }
+  fn add_keys(edit self, _id: Text, department: Department) { @name.add(key_of(department.name)) }
 }
 
 pub data Supply {
@@ -39,9 +39,7 @@ pub data Supply {
 pub data SupplyIndexes { name: store.Index<Text> }
 
 pub SupplyIndexes is store.Indexes<Text, Supply> {
-  fn add_keys(edit self, _id: Text, supply: Supply) {
-    @name.add_unique(unicode.name_key(supply.name))
-  }
+  fn add_keys(edit self, _id: Text, supply: Supply) { @name.add(key_of(supply.name)) }
 }
 
 pub data OrderIndexes {
@@ -239,6 +237,12 @@ pub State is saved_state.Stored {
       rules.references_hold(before, after),
     )
     proved require references_hold
+
+    names_are_free = tx.keeps_rule(
+      "no supply or department is given another's name",
+      rules.new_names_are_free(before, after),
+    )
+    proved require names_are_free
 
     trails_grow =
       tx.keeps_rule("an order's trail is never rewritten", rules.trails_only_grow(before, after))

@@ -361,6 +361,19 @@ test "no supply or department is removed, and people are put in real ones" {
   expect broken_rule("sam", db => db.postings.put("ann", "lab")) == ""
 }
 
+test "no supply or department is given another's name, though older twins may stay" {
+  twin = Supply { ..gloves, name: "GLO\u{200b}VES" }
+  expect broken_rule("sam", db => db.supplies.put(each("gauze", "new"), twin))
+    .contains("another's name")
+  expect broken_rule("sam", db => db.departments.put(each("lab", "new"), Department {
+    name: " Ward",
+  })).contains("another's name")
+
+  var before = sample()
+  before.supplies.put("twin", twin)
+  expect broken_rule("sam", db => set_stock(edit db, "twin", Packs { boxes: 1 }), before) == ""
+}
+
 // Returns the rule that's broken if this person saves order 1 like this.
 fn saving(user_id: Str, saved: Order, before: State = sample()) -> Text {
   broken_rule(user_id, db => put(edit db, "1", saved), before)

@@ -2,12 +2,12 @@
 import calls { Edit, Seen }
 import fields
 import text_search
-import unicode
 import server/backend { Staff, Tx, User }
 import ../share/resizing { Reason }
 import ../share/units { PackSize, Packing, Packs }
 import ../share/usual { Fill, Recent }
 import ./access { Viewer }
+import ./names
 import ./rules
 import ./state { Location, Name, State, Supply }
 
@@ -60,9 +60,8 @@ export query one(_: Staff, db: State, id: Text) -> Sheet {
 
 export mutation add(_: Staff, edit db: State, edit tx: Tx, details: Details) -> Text {
   id = tx.new_id()
-  check_name_is_free(db, id, details.name)
-  Details { name, location, .. } = details
-  db.supplies.insert(id, Supply { name, location, packing: details.packing() })
+  name = free_name(db, id, details.name)
+  db.supplies.insert(id, Supply { name, location: details.location, packing: details.packing() })
   id
 }
 
@@ -95,6 +94,13 @@ export mutation resize(
       and now.pack_changes == was.pack_changes + (if reason is :new_packs { 1 } else { 0 })
   }
 
+  // The proof of the rule about names needs this.
+  claim if succeeds
+      and db.supplies.row(id) is some(now)
+      and (old db).supplies.row(id)?.name != now.name {
+    db.supplies.count_by(it => it.name, names.key_of(now.name)) <= 1
+  }
+
   saved = access.supply(db, id)
   details = change.over(Details(saved))
   packing = details.packing()
@@ -122,9 +128,11 @@ export mutation resize(
   Details(supply)
 }
 
+// A name that isn't edited isn't checked, so a supply that has a twin in older data can still be
+// moved or resized.
 fn relabeled(db: State, id: Str, saved: Supply, details: Details) -> Supply {
-  check_name_is_free(db, id, details.name)
-  Supply { ..saved, name: details.name, location: details.location }
+  name = if details.name == saved.name { saved.name } else { free_name(db, id, details.name) }
+  Supply { ..saved, name, location: details.location }
 }
 
 // Counts every department's fills of the supply in its corrected sizes.
@@ -178,9 +186,13 @@ export mutation set_retired(_: Staff, edit db: State, id: Text, is_retired: Bool
   db.supplies.put(id, Supply { ..access.supply(db, id), is_retired })
 }
 
-fn check_name_is_free(db: State, id: Str, name: Str) {
-  (holder, _) = db.supplies.find(it => it.name, unicode.name_key(name)) else return
-  if holder != id {
+// Returns the name to save, unless another supply has it.
+fn free_name(db: State, id: Str, typed: Name) -> Name {
+  name = names.tidy(typed)
+  holders = db.supplies.all_with_key(it => it.name, names.key_of(name)).keys()
+  if holders.any(holder => holder != id) {
     fail calls.invalid("There's already a supply with that name.", field: "name")
   }
+
+  name
 }

@@ -88,6 +88,17 @@ test "a name that differs only by a doubled space, a line break or a zero-width 
   })
 }
 
+test "a supply that has a twin in older data can be moved, or renamed to anything free" {
+  twin = Supply { name: "Face  masks", location: "", packing: gloves.packing() }
+  var db = State {}
+  db.supplies.insert("first", Supply { ..twin, name: "Face masks" })
+  db.supplies.insert("twin", twin)
+  expect relabeled(db, "twin", twin, Details { ..Details(twin), location: "Rack 2" })
+    == Supply { ..twin, location: "Rack 2" }
+  expect relabeled(db, "twin", twin, Details { ..gloves, name: "Old  masks" }).name == "Old masks"
+  expect relabeled(db, "twin", twin, Details { ..gloves, name: "Face masks" }) fails _
+}
+
 test "crew can't list a supply" {
   play(() => {
     expect joined("ann").send(Server.supplies.add(gloves)) fails e and e.kind is :forbidden
