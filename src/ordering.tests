@@ -5,6 +5,7 @@ import ./account { joined, signed_in }
 import ./main { play }
 import ./people { invited }
 import ./ship { Ship }
+import ./filling
 import ./habits
 import ./orders
 import ./supplies
@@ -134,6 +135,55 @@ test "a canceled order is closed for good, and doesn't count as a fill" {
     expect ship.sam.send(filling) fails e and e.message == "That order has been canceled."
     expect ship.ann.send(ship.changing(id, 1, :box)) fails e and e.message.contains("canceled")
     expect ship.card(id).recent.fills.is_empty()
+  })
+}
+
+// ## Floods
+
+test "a department's 501st open order is refused, until one of its others is closed" {
+  set_time_limit(5m)
+  play(() => {
+    ship = Ship()
+    held = ship.held_order()
+    placing = Server.ordering.place(ship.gloves, Seen.of(usual_packing), two_boxes, "")
+    for _ in 0..499 { _ = ship.ann.send(placing) }
+    expect ship.bo.send(placing) fails e
+      and e.message
+        == "Your department already has 500 open orders, which is the most. Cancel one, or wait until one is filled."
+    _ = ship.lee.send(placing)
+
+    ship.ann.send(ship.canceling(held))
+    replies = tasks.map_index(2, i => (if i == 0 { ship.ann } else { ship.bo }).post_call(placing))
+    expect replies.map(reply => reply.status()).sorted() == [200, 400]
+  })
+}
+
+type Ending = canceled | turned_down | confirmed_and_filled
+
+test "an order's 51st edit is refused, and it can still be closed in any way" {
+  set_time_limit(5m)
+  ending = each(Ending.all)
+  play(() => {
+    ship = Ship()
+    id = ship.held_order()
+    _ = ship.ann.send(ship.changing(id, 1, :box))
+    ship.bo.send(ship.confirming(id))  // That isn't an edit.
+    for count in 2..=50 { _ = ship.ann.send(ship.changing(id, count, :box)) }
+    expect ship.bo.send(ship.changing(id, 1, :piece)) fails e
+      and e.message
+        == "This order has been changed 50 times, which is the most. Cancel it, and order again."
+    expect ship.card(id).pieces == 5_000
+
+    match ending {
+      :canceled => ship.ann.send(ship.canceling(id))
+      :turned_down => ship.sam.send(Server.filling.turn_down(Seen.of(ship.card(id).terms), "No"))
+      :confirmed_and_filled => {
+        ship.bo.send(ship.confirming(id))
+        ship.sam.send(ship.filling(id))
+      }
+    }
+
+    expect ship.card(id).stage is not :held | :ready
   })
 }
 
