@@ -349,3 +349,17 @@ pub fn refusals_have_reasons(before: State, after: State) -> Bool {
       or (change.now.trail.last() is some(event) and not event.remark.is_blank())
   })
 }
+
+// Older data may be over these two limits, and its orders can still be confirmed and closed.
+pub fn open_orders_are_few(before: State, after: State) -> Bool {
+  every_order(before, after, change => {
+    change.was is not none
+      or after.orders.count_by(it => it.open_by_department, change.department_id) <= 500
+  })
+}
+
+pub fn edits_are_few(before: State, after: State) -> Bool {
+  every_order(before, after, change => {
+    not change.sets_quantity() or change.now.trail.count(event => event.step is :changed(_)) <= 50
+  })
+}

@@ -55,6 +55,9 @@ pub OrderIndexes is store.Indexes<Text, Private<Order>> {
     // The rule about pack sizes finds open orders by this index, as the code that it checks does.
     claim if inside.outcome is none { @open_by_supply.has(inside.supply_id) }
 
+    // The limit on open orders counts them by this one.
+    claim if inside.outcome is none { @open_by_department.has(row.owner) }
+
     saved = row.read_for_index(@open_by_supply)
     if saved.outcome is none {
       @open_by_department.add(row.owner)
@@ -259,5 +262,15 @@ pub State is saved_state.Stored {
       rules.refusals_have_reasons(before, after),
     )
     proved require reasons_are_given
+
+    orders_are_few = tx.keeps_rule(
+      "a new order leaves its department with at most 500 open",
+      rules.open_orders_are_few(before, after),
+    )
+    proved require orders_are_few
+
+    edits_are_few =
+      tx.keeps_rule("an order is edited at most 50 times", rules.edits_are_few(before, after))
+    proved require edits_are_few
   }
 }

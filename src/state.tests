@@ -437,3 +437,25 @@ test "turning an order down takes a reason" {
   refused = Order { ..two_boxes, outcome: :turned_down }
   expect saving("sam", logged(refused, "sam", :turned_down, each("", " "))).contains("a reason")
 }
+
+test "a new order leaves its department with at most 500 open" {
+  var before = sample()
+  for id in 2..500 { put(edit before, "{id}", two_boxes) }
+  expect broken_rule("ann", db => put(edit db, "new", two_boxes), before) == ""
+  put(edit before, "500", two_boxes)
+  expect broken_rule("ann", db => put(edit db, "new", two_boxes), before).contains("at most 500")
+
+  put(edit before, "older", two_boxes)
+  expect broken_rule("sam", db => force_fill(edit db), before) == ""
+}
+
+test "an order is edited at most 50 times" {
+  earlier_edits = each(49, 50, 51)
+  var edited = two_boxes, before = sample()
+  for _ in 0..earlier_edits { edited = logged(edited, "ann", :changed(edited.quantity)) }
+  put(edit before, "1", edited)
+  quantity = Quantity { count: 1, unit: :box }
+  broken = saving("ann", logged(Order { ..edited, quantity }, "ann", :changed(quantity)), before)
+  expect if earlier_edits < 50 { broken == "" } else { broken.contains("at most 50 times") }
+  expect broken_rule("sam", db => force_fill(edit db, edited), before) == ""
+}
