@@ -9,7 +9,6 @@ The brief leaves these open. Each says what the app does until the owner decides
 - **Which kind was a change of sizes that was made before the app asked?** Nothing recorded that, so it isn't taken for new packs, and the next correction reaches the fills from before it too.
 - **Whose is an order that a colleague has edited?** Both the person's who placed it and the editor's, so neither can confirm it. In a department of two, the first has to set another quantity, or cancel it and order again. Letting them confirm a quantity that they didn't choose would still take two people.
 - **Should open orders add up toward a hold?** They don't, so with a limit of 40 pieces, ten orders of 40 all go to the storekeeper. The order form only lists those that are already open.
-- **Should there be a limit on open orders, or on edits to one?** There's none, so crew are trusted not to flood the store with a script. About 50,000 open orders with the longest notes stop the pick list from loading, and each edit saves the order's whole trail again.
 
 ## Rules that always hold
 
@@ -30,6 +29,7 @@ The brief leaves these open. Each says what the app does until the owner decides
 - Each change to an order adds a line to its trail, with who did what and when. No line is ever changed or removed.
 - Nobody orders, changes or confirms in someone else's name, or for a department that they aren't in.
 - An order that's filled, canceled or turned down never changes again, and no order is ever deleted.
+- A department's 501st open order is refused, and so is an order's 51st edit. That order can still be confirmed, filled, canceled or turned down.
 - Only filled orders count toward what a department usually takes, and each counts once.
 - A suggested unit keeps the number that was typed, and never leads to an order that would be held.
 - With fewer than three fills, nobody is offered more than they typed, whether in another unit or as the usual amount.

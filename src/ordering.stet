@@ -4,9 +4,12 @@ import server/backend { Tx, User }
 import server/private_rows { Private }
 import ../share/units { Packing, Quantity }
 import ./access
-import ./order { Event, Order, Remark }
+import ./order { Event, Order, Remark, most_edits }
 import ./orders { Terms }
 import ./state { State }
+
+// For each department, so that none can flood the pick list.
+const most_open_orders = 500
 
 // `seen` has the pack sizes that were shown, since "2 boxes" means something else if they've
 // changed.
@@ -24,6 +27,12 @@ export mutation place(
   supply = access.supply(db, supply_id)
   if supply.is_retired {
     fail calls.invalid("The store no longer carries {supply.name}.")
+  }
+
+  if db.orders.count_by(it => it.open_by_department, department_id) >= most_open_orders {
+    fail calls.invalid(
+      "Your department already has {most_open_orders} open orders, which is the most. Cancel one, or wait until one is filled."
+    )
   }
 
   seen.check_unchanged(
@@ -58,6 +67,12 @@ export mutation change(
   remark: Remark,
 ) -> Quantity {
   filed = access.order_for(db, access.viewer(db, user), id, :change)
+  if not filed.order.has_edits_left() {
+    fail calls.invalid(
+      "This order has been changed {most_edits} times, which is the most. Cancel it, and order again."
+    )
+  }
+
   quantity = edited.over(filed.order.quantity)
   if quantity == filed.order.quantity {
     fail calls.invalid("That's the quantity that it already has.")
