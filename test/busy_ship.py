@@ -1,11 +1,14 @@
 #!/usr/bin/env python3
 """Runs the built server through thousands of orders from several callers at once, and checks that
-the stock and the history add up, and that no search is costly. ORDERS sets how many."""
+the stock and the history add up, and that no search is costly. ORDERS sets how many. It then floods
+FLOODED departments to their limit, and edits EDITED of the orders of each to theirs."""
 import http.client, json, os, subprocess, tempfile, time
 from concurrent.futures import ThreadPoolExecutor
 
 PORT = int(os.environ["PORT"])
 ORDERS = int(os.environ.get("ORDERS", 2000))
+FLOODED = int(os.environ.get("FLOODED", 1))
+EDITED = int(os.environ.get("EDITED", 20))
 CALLERS = 8
 PACKING = {"pieces_per_box": 100, "boxes_per_carton": 10}
 CARTONS = 10_000
@@ -78,6 +81,38 @@ def check_fullest_forms():
     call("history/page", query={**QUERY, "search": "🧤" * 300})
 
 
+def flood(user_id, number):
+    """Gives a new department all the open orders that it may have, with the longest notes."""
+    call("departments/post", user_id=user_id, department_id=call("departments/add", name=f"Deck {number}"))
+    supply = call("supplies/add", details={"name": f"Flood {number}", "location": "", **PACKING})
+    call("stock/receive", id=supply, cartons=CARTONS, boxes=None, pieces=None)
+    quantities = [{"count": count, "unit": "piece"} for count in range(1, 53)]
+    placing = {"supply_id": supply, "seen": PACKING, "quantity": quantities[0], "remark": "🩺" * 300}
+
+    def edit_to_limit(order):
+        edits = [{"was": was, "now": now} for was, now in zip(quantities, quantities[1:])]
+        statuses = [post("ordering/change", id=order, edited=it, remark="🩺" * 300)[0] for it in edits]
+        assert statuses == [200] * 50 + [400], statuses
+
+    with ThreadPoolExecutor(CALLERS) as callers:
+        replies = list(callers.map(lambda _: post("ordering/place", **placing), range(520)))
+        assert sorted(status for status, _ in replies) == [200] * 500 + [400] * 20
+        orders = [json.loads(body) for status, body in replies if status == 200]
+        list(callers.map(edit_to_limit, orders[:EDITED]))
+
+    # A list takes room for each order, and not for each edit.
+    for export, arguments, listed in [
+        ("pick_list/current", {}, 500 * (number + 1)),
+        ("board/mine", {}, 500),
+        ("board/workload", {}, 1),
+        ("habits/slip", {"supply_id": supply}, 500),
+    ]:
+        start = time.monotonic()
+        status, body = post(export, **arguments)
+        assert status == 200 and len(body) < 3_000 * listed, (export, status, len(body))
+        print(f"{export} sent {len(body)} bytes in {time.monotonic() - start:.3f} s")
+
+
 def check():
     sign_in()
     [admin] = call("people/list")
@@ -98,6 +133,9 @@ def check():
         for text in awkward_texts(size):
             for field in ("search", "filter", "sort"):
                 check_is_cheap(field, text)
+
+    for number in range(FLOODED):
+        flood(admin["id"], number)
 
 
 with tempfile.TemporaryDirectory() as data:
