@@ -109,10 +109,16 @@ fn open_each(db: State, who: Viewer, rows: [(Text, Private<Order>)]) -> List<Fil
   rows.filter_map(((id, row)) => open(db, who, id, row))
 }
 
-// Every open order that the viewer may see. Each department's are oldest first.
-pub fn open_orders(db: State, who: Viewer) -> List<Filed> {
-  if not who.keeps_store { return own_open_orders(db, who) }
-  open_each(db, who, db.orders.all_by(it => it.open_by_department).to_list())
+// What `keep` makes of every open order that the viewer may see. Each department's are oldest
+// first. They're opened one at a time, since all their trails may not fit in a request's memory.
+pub fn open_orders<T: Owned, E>(db: State, who: Viewer, keep: fn(Filed) -> T fails E) -> List<T> {
+  if not who.keeps_store { return own_open_orders(db, who).map(filed => keep(filed)) }
+  var kept = List<T>()
+  for row in db.orders.all_by(it => it.open_by_department) {
+    if open(db, who, row.key(), row.value()) is some(filed) { kept.push(keep(filed)) }
+  }
+
+  kept
 }
 
 pub fn own_open_orders(db: State, who: Viewer) -> List<Filed> {

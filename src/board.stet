@@ -27,9 +27,10 @@ pub data Workload { to_confirm: Int = 0, to_pick: Int = 0 }
 
 export query workload(user: User, db: State) -> Workload {
   viewer = access.find_viewer(db, user) else return Workload {}
-  open = access.open_orders(db, viewer)
-  Workload {
-    to_confirm: open.count(filed => access.refusal(viewer, filed, :confirm) is none),
-    to_pick: open.count(filed => access.refusal(viewer, filed, :fill) is none),
-  }
+  tasks = access.open_orders(db, viewer, filed => Workload {
+    to_confirm: if access.refusal(viewer, filed, :confirm) is none { 1 } else { 0 },
+    to_pick: if access.refusal(viewer, filed, :fill) is none { 1 } else { 0 },
+  })
+
+  Workload { to_confirm: tasks.sum(it => it.to_confirm), to_pick: tasks.sum(it => it.to_pick) }
 }

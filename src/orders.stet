@@ -38,8 +38,9 @@ pub data Card {
   placed_by: Text,
   placed_at: Moment,
   confirmed_by: Text?,
-  trail: List<Entry>,
+  latest_remark: Entry?,
   allowed: List<Action>,
+  trail: List<Entry> = [],  // Only `one` has this, since it would make a long list too large.
 }
 
 pub fn Card.new(db: State, viewer: Viewer, filed: Filed) -> Card {
@@ -57,14 +58,15 @@ pub fn Card.new(db: State, viewer: Viewer, filed: Filed) -> Card {
     placed_by: account.name_of(db, saved.placed_by),
     placed_at: saved.placed_at,
     confirmed_by: saved.confirmed_by.map(id => account.name_of(db, id)),
-    trail: saved.trail.map(event => Entry(db, event)),
+    latest_remark: saved.trail.last_where(it => not it.remark.is_blank()).map(it => Entry(db, it)),
     allowed: Action.all.filter(action => access.refusal(viewer, filed, action) is none),
   }
 }
 
 export query one(user: User, db: State, id: Text) -> Card {
   viewer = access.viewer(db, user)
-  Card(db, viewer, access.order(db, viewer, id))
+  filed = access.order(db, viewer, id)
+  Card { ..Card(db, viewer, filed), trail: filed.order.trail.map(event => Entry(db, event)) }
 }
 
 // The names of those who could confirm it now. A Card can't have these, since a query that takes

@@ -4,7 +4,6 @@ import server/backend { User }
 import ../share/picking { Pick }
 import ../share/usual { Fill, Recent }
 import ./access
-import ./departments
 import ./filling
 import ./order { Filed, Order }
 import ./orders { Card }
@@ -36,17 +35,26 @@ pub data Setup { has_supplies: Bool, has_departments: Bool, has_crew: Bool }
 
 pub data PickList { ready: List<Line>, held: List<Card>, setup: Setup }
 
+// An open order. `filed` is without its trail, which no plan needs.
+data Waiting { card: Card, filed: Filed }
+
 // Each department's lines come together, in the order of their places in the store.
 export query current(user: User, db: State) -> PickList {
   viewer = access.storekeeper(db, user)
-  open = access.open_orders(db, viewer)
-  ready = open.filter(filed => filed.stage() is :ready)
+  open = access.open_orders(db, viewer, filed => Waiting {
+    card: Card(db, viewer, filed),
+    filed: Filed { ..filed, order: Order { ..filed.order, trail: [] } },
+  })
+
+  ready = open.filter(it => it.card.stage is :ready)
   demand = demand_by_supply(ready)
   var lines = List<Line>(), round = Round {}
-  for filed in ready.sorted_by(filed => place_on_list(db, filed)) {
+  for Waiting { card, filed } in ready.sorted_by(
+    it => (it.card.department, shelf_key(db, it.card))
+  ) {
     supply = access.supply(db, filed.order.supply_id)
     lines.push(Line {
-      card: Card(db, viewer, filed),
+      card,
       location: supply.location,
       plan: Plan(filed.order, supply),
       on_paper: round.fill(filed, supply),
@@ -56,7 +64,7 @@ export query current(user: User, db: State) -> PickList {
 
   PickList {
     ready: lines,
-    held: open.filter(filed => filed.stage() is :held).map(filed => Card(db, viewer, filed)),
+    held: open.filter(it => it.card.stage is :held).map(it => copy it.card),
     setup: Setup {
       has_supplies: db.supplies.size() > 0,
       has_departments: db.departments.size() > 0,
@@ -65,9 +73,8 @@ export query current(user: User, db: State) -> PickList {
   }
 }
 
-fn place_on_list(db: State, filed: Filed) -> (Text, Text) {
-  location = access.supply(db, filed.order.supply_id).location
-  (departments.name_of(db, filed.department_id), text_order.sort_key(location))
+fn shelf_key(db: State, card: Card) -> Text {
+  text_order.sort_key(access.supply(db, card.supply_id).location)
 }
 
 // What the lines so far will have changed, once they've been filled in turn.
@@ -94,10 +101,10 @@ fn Round.fill(edit self, filed: Filed, saved: Supply) -> Plan? {
   plan
 }
 
-fn demand_by_supply(ready: [Filed]) -> Map<Text, i128> {
+fn demand_by_supply(ready: [Waiting]) -> Map<Text, i128> {
   var demand = Map<Text, i128>()
-  for filed in ready {
-    demand.get_or_insert(filed.order.supply_id, 0) += filed.order.pieces()
+  for waiting in ready {
+    demand.get_or_insert(waiting.card.supply_id, 0) += waiting.card.pieces
   }
 
   demand

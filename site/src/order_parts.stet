@@ -53,7 +53,7 @@ pub view OrderTitle(card: Card) {
       <RelativeTime at={card.placed_at} is_past={true}/>
       if card.confirmed_by is some(name) { " · confirmed by {name}" }
     </small>
-    if card.trail.last_where(entry => not entry.remark.is_blank()) is some(entry) {
+    if card.latest_remark is some(entry) {
       <span class="remark">"{entry.name}: “{entry.remark}”"</span>
     }
   </div>
