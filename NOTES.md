@@ -1,14 +1,9 @@
 # Notes
 
 ## Open questions
-The brief leaves these open. Each says what the app does until the owner decides otherwise.
+This says what the app does until the owner decides otherwise.
 
-- **Who is a colleague?** Someone else in the same department. The storekeeper can't confirm an order from outside it, so a department of one needs a second person before a held order can move. The storekeeper may put anyone there, including themselves.
-- **When is an order judged?** When it's placed, when its quantity is changed, and again for as long as it waits. One that was over the limit when its quantity was set stays held even if the median then rises. One that was under it becomes held if later fills put it over.
-- **How does an order that was filled short count?** At the amount that was ordered, so that a shortage doesn't drag the usual amount down and get the next normal order held.
 - **Which kind was a change of sizes that was made before the app asked?** Nothing recorded that, so it isn't taken for new packs, and the next correction reaches the fills from before it too.
-- **Whose is an order that a colleague has edited?** Both the person's who placed it and the editor's, so neither can confirm it. In a department of two, the first has to set another quantity, or cancel it and order again. Letting them confirm a quantity that they didn't choose would still take two people.
-- **Should open orders add up toward a hold?** They don't, so with a limit of 40 pieces, ten orders of 40 all go to the storekeeper. The order form only lists those that are already open.
 
 ## Rules that always hold
 
@@ -23,14 +18,17 @@ The brief leaves these open. Each says what the app does until the owner decides
 
 ### Orders
 - An order is held when it's over four times the median of its department's last five filled orders for that supply, if there are five. Exactly four times isn't over. Amounts are compared in pieces.
+- An order is judged when it's placed, when its quantity is changed, and again for as long as it waits. One that was over the limit when its quantity was set stays held even if the median then rises. One that was under it becomes held if later fills put it over.
+- Open orders don't add up toward a hold. With a limit of 40 pieces, ten orders of 40 all go to the storekeeper, and the order form only lists those that are already open.
 - A held order is never filled until a colleague has confirmed it.
-- Nobody confirms an order that they placed, or a quantity that they set.
+- A colleague is someone else in the same department. The storekeeper can't confirm an order from outside it, but may put anyone there, including themselves. So a department of one needs a second person before a held order can move.
+- Neither the person who placed an order nor the one who set its present quantity can confirm it.
 - Only a held order can be confirmed. Editing the quantity clears a confirmation, and nothing else clears or replaces one.
 - Each change to an order adds a line to its trail, with who did what and when. No line is ever changed or removed.
 - Nobody orders, changes or confirms in someone else's name, or for a department that they aren't in.
 - An order that's filled, canceled or turned down never changes again, and no order is ever deleted.
 - A department's 501st open order is refused, and so is an order's 51st edit. That order can still be confirmed, filled, canceled or turned down.
-- Only filled orders count toward what a department usually takes, and each counts once.
+- Only filled orders count toward what a department usually takes, and each counts once. One that was filled short counts at the amount that was ordered, so that a shortage doesn't drag the usual amount down.
 - A suggested unit keeps the number that was typed, and never leads to an order that would be held.
 - With fewer than three fills, nobody is offered more than they typed, whether in another unit or as the usual amount.
 
@@ -51,6 +49,7 @@ The brief leaves these open. Each says what the app does until the owner decides
 - Until there are five fills, the pick list points out an order that's over four times the usual, whatever else it says about the stock.
 - "Last five" goes by when orders were filled, and not by when they were placed.
 - Anyone in a department may change or cancel its open orders, since whoever placed one may have left the ship.
+- If an order's placer and its editor are the only two in the department, it's told that the placer can set the quantity anew, or cancel it and order again, after which the editor can confirm. Once the edits are used up, it's told only the second. Someone who is alone in a department is told neither, since they'd still have nobody to confirm.
 - Changing 10 boxes to 1 carton is an edit, even if the pieces are the same. Saving the same number and unit isn't.
 - A confirmation stands if the person who gave it later moves or leaves. An order stays with its department when the person who placed it moves.
 - An invitation that hasn't been accepted can be sent again by whoever may withdraw it, unless the account is disabled. That replaces the link, and changes nothing else. The invitation form refuses an address that's already invited.

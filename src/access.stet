@@ -210,6 +210,14 @@ pub fn confirmers(db: State, accounts: Members, filed: Filed) -> List<Text> {
   })
 }
 
+// Whether the editor could confirm the order, if whoever placed it chose the quantity instead.
+pub fn editor_could_confirm(db: State, filed: Filed) -> Bool {
+  Order { placed_by, set_by, .. } = filed.order
+  set_by != placed_by
+    and db.postings.get(placed_by) == filed.department_id
+    and db.postings.get(set_by) == filed.department_id
+}
+
 pub fn order_for(db: State, who: Viewer, id: Str, action: Action) -> Filed {
   filed = order(db, who, id)
   if refusal(who, filed, action) is some(reason) { fail calls.forbidden(reason) }

@@ -5,7 +5,7 @@ import server/scenarios { anonymous, as_user, checkpoint, wait }
 import ../share/units { Packs }
 import ./account { mailed_code }
 import ./main { play }
-import ./people { invited }
+import ./people { id_of, invited }
 import ./reset
 import ./ship { Ship }
 import ./stock
@@ -57,6 +57,52 @@ test "nobody is told to wait for someone who hasn't accepted their invitation" w
     id = ship.order(ship.lee, 5, :piece)
     expect ship.lee.open_tab("/orders/{id}")
       .has_text(css(".notice"), "Nobody else in Lab can confirm it.")
+  })
+}
+
+const nobody_else = "Nobody else in Ward can confirm it. The storekeeper can add a colleague."
+
+test "when an edit leaves nobody to confirm, the department is told a way out, which works"
+    with test_tabs {
+  play(() => {
+    ship = Ship()
+    id = ship.held_order()
+    _ = ship.bo.send(ship.changing(id, 9, :carton))
+    (anns, bos) = (ship.ann.open_tab("/"), ship.bo.open_tab("/orders/{id}"))
+    way_out = "Or Ann, who placed it, can set the quantity anew, or cancel it and order again."
+    for tab in [anns, bos] {
+      expect tab.texts(css(".notice p"))
+        == ["That's 900 times the usual 10 pieces. {nobody_else} {way_out}"]
+    }
+
+    expect ship.sam.open_tab("/picking").texts(css("#held .amount + small"))
+      == ["Ward: {nobody_else}"]
+    _ = ship.ann.send(ship.changing(id, 90, :box))
+    ship.bo.send(ship.confirming(id))
+  })
+}
+
+type Twist = third_colleague | placer_leaves | editor_leaves | no_edits_left
+
+test "a way out is only given where it's needed and would work" with test_tabs {
+  twist = each(Twist.all)
+  play(() => {
+    ship = Ship()
+    id = ship.held_order()
+    edits = if twist is :no_edits_left { 50 } else { 1 }
+    for count in 1..=edits { _ = ship.bo.send(ship.changing(id, count, :box)) }
+    if twist is :third_colleague { _ = invited("Cy", :crew, ship.ward) }
+    if twist is :placer_leaves | :editor_leaves {
+      leaver = id_of(ship.sam, if twist is :placer_leaves { "Ann" } else { "Bo" })
+      ship.sam.send(Server.departments.post(leaver, ship.lab))
+    }
+
+    reader = if twist is :placer_leaves { ship.bo } else { ship.ann }
+    expect reader.open_tab("/orders/{id}").texts(css(".notice p"))[0].ends_with(match twist {
+      :third_colleague => "Waiting for Cy to confirm it."
+      :placer_leaves | :editor_leaves => nobody_else
+      :no_edits_left => "Or Ann, who placed it, can cancel it and order again."
+    })
   })
 }
 

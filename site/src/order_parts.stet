@@ -70,7 +70,18 @@ pub fn why_held(card: Card) -> Text {
 pub view WhoCanConfirm(card: Card) {
   live confirmers = Server.orders.confirmers(card.terms.id)
 
-  if @confirmers is some(names) { {waiting_for(names, card.department)} }
+  if @confirmers is some(names) {
+    {waiting_for(names, card.department)}
+    if names.is_empty() and card.editor_could_confirm and card.allowed.has(:cancel) {
+      " {way_out(card)}"
+    }
+  }
+}
+
+// For a department whose only two people have placed and edited the order.
+fn way_out(card: Card) -> Text {
+  anew = if card.has_edits_left { "set the quantity anew, or " } else { "" }
+  "Or {card.placed_by}, who placed it, can {anew}cancel it and order again."
 }
 
 fn waiting_for(names: [Text], department: Str) -> Text {
