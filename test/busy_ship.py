@@ -113,6 +113,13 @@ def flood(user_id, number):
         print(f"{export} sent {len(body)} bytes in {time.monotonic() - start:.3f} s")
 
 
+def check_flood_is_cleared():
+    """No order is ever deleted, so the history has to bear a flood for good."""
+    for line in call("pick_list/current")["ready"]:
+        call("filling/turn_down", seen=line["card"]["terms"], reason="A flood")
+    assert call("history/page", query={**QUERY, "search": "flood"})["total"] == 500 * FLOODED
+
+
 def check():
     sign_in()
     [admin] = call("people/list")
@@ -136,6 +143,7 @@ def check():
 
     for number in range(FLOODED):
         flood(admin["id"], number)
+    check_flood_is_cleared()
 
 
 with tempfile.TemporaryDirectory() as data:
