@@ -129,14 +129,15 @@ pub fn own_open_orders(db: State, who: Viewer) -> List<Filed> {
   )
 }
 
-// Every closed order that the viewer may see.
-pub fn closed_orders(db: State, who: Viewer) -> List<Filed> {
+// What `keep` makes of every closed order that the viewer may see, again one at a time.
+pub fn closed_orders<T: Owned, E>(db: State, who: Viewer, keep: fn(Filed) -> T fails E) -> List<T> {
   walk = db.orders.all_by(it => it.closed_by_department)
-  open_each(
-    db,
-    who,
-    if who.keeps_store { walk.to_list() } else { walk.under(own_department(who)).to_list() },
-  )
+  var kept = List<T>()
+  for row in (if who.keeps_store { walk } else { walk.under(own_department(who)) }) {
+    if open(db, who, row.key(), row.value()) is some(filed) { kept.push(keep(filed)) }
+  }
+
+  kept
 }
 
 // The latest to be closed come first.

@@ -56,7 +56,7 @@ fn Row.has_word(self, word: Str) -> Bool {
 
 export query page(user: User, db: State, query: Query) -> ServerPage<Row> {
   (words, stages) = (query.search_words(), query.filter_values("stage"))
-  var rows = access.closed_orders(db, access.viewer(db, user)).map(filed => Row(db, filed))
+  var rows = access.closed_orders(db, access.viewer(db, user), filed => Row(db, filed))
   rows.retain(row => stages.is_empty() or stages.has(row.stage.name))
   rows.retain(row => words.all(word => row.has_word(word)))
 
