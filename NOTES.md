@@ -1,9 +1,7 @@
 # Notes
 
 ## Open questions
-This says what the app does until the owner decides otherwise.
-
-- **Which kind was a change of sizes that was made before the app asked?** Nothing recorded that, so it isn't taken for new packs, and the next correction reaches the fills from before it too.
+There are none.
 
 ## Rules that always hold
 
@@ -13,12 +11,12 @@ This says what the app does until the owner decides otherwise.
 | A visitor | Join, sign in and reset a password. |
 | Someone in no department | See their own account, and nothing else. |
 | Crew in a department | See the supplies and their own department's orders. Place, change, confirm and cancel that department's orders. |
-| A storekeeper | See every department's orders, and fill them or turn them down. List supplies, count the stock, name departments, put people in them, and invite or disable crew. |
+| A storekeeper | See every department's orders, and fill them or turn them down. List supplies, set their starting amounts, count the stock, name departments, put people in them, and invite or disable crew. |
 | An admin | All that a storekeeper may, and give out roles. |
 
 ### Orders
-- An order is held when it's over four times the median of its department's last five filled orders for that supply, if there are five. Exactly four times isn't over. Amounts are compared in pieces.
-- An order is judged when it's placed, when its quantity is changed, and again for as long as it waits. One that was over the limit when its quantity was set stays held even if the median then rises. One that was under it becomes held if later fills put it over.
+- An order is held when it's over four times the median of its department's last five filled orders for that supply. A starting amount stands in for each of the five that's missing, and without one there's no limit until there are five. Exactly four times isn't over. Amounts are compared in pieces.
+- An order is judged when it's placed, when its quantity is changed, and again for as long as it waits. One that was over the limit when its quantity was set stays held even if the limit then rises or goes. One that was under it is held just while later fills or a starting amount put it over.
 - Open orders don't add up toward a hold. With a limit of 40 pieces, ten orders of 40 all go to the storekeeper, and the order form only lists those that are already open.
 - A held order is never filled until a colleague has confirmed it.
 - A colleague is someone else in the same department. The storekeeper can't confirm an order from outside it, but may put anyone there, including themselves. So a department of one needs a second person before a held order can move.
@@ -28,14 +26,24 @@ This says what the app does until the owner decides otherwise.
 - Nobody orders, changes or confirms in someone else's name, or for a department that they aren't in.
 - An order that's filled, canceled or turned down never changes again, and no order is ever deleted.
 - A department's 501st open order is refused, and so is an order's 51st edit. That order can still be confirmed, filled, canceled or turned down.
-- Only filled orders count toward what a department usually takes, and each counts once. One that was filled short counts at the amount that was ordered, so that a shortage doesn't drag the usual amount down.
+- Of a department's orders, only filled ones count toward what it usually takes, and each counts once. One that was filled short counts at the amount that was ordered, so that a shortage doesn't drag the usual amount down.
 - A suggested unit keeps the number that was typed, and never leads to an order that would be held.
-- With fewer than three fills, nobody is offered more than they typed, whether in another unit or as the usual amount.
+- With fewer than three fills, nobody is offered more than they typed, whether in another unit or as the usual amount, unless their department has its own starting amount.
+
+### Starting amounts
+- A supply may have one for the whole ship, and one for any department. A department's own applies if it has one, and otherwise the ship's.
+- With five fills, or with no starting amount that applies, the limit and the offers go by the fills alone.
+- Only a storekeeper or an admin sets, changes or clears one, and doing so changes no order, fill or stock.
+- An order that's over the limit, or was when its quantity was set, is never filled unconfirmed, whatever is done to starting amounts.
+- A starting amount isn't a fill, and never appears as one in the history or the chart.
+- After a correction of pack sizes, each counts as its number and unit in the corrected sizes, unless it was set before the latest new packs, when it keeps its pieces. New packs never change its pieces. It's never shown as a number of packs that now means another amount.
+- Crew learn nothing of another department's starting amounts.
 
 ### The store
 - Only a storekeeper changes supplies, stock, departments or who is in them.
 - Nobody is sent more than they ordered, and what's sent is exactly what leaves the stock. Nothing else that's done to an order changes any stock.
 - Correcting pack sizes that were listed wrong never changes the counts of cartons, boxes and loose pieces. Every department's fills then count as the number and unit that were ordered, in the corrected sizes, but those from before the latest new packs keep their pieces.
+- A change of sizes from before the app asked which kind it was isn't taken for new packs, so the next correction reaches the fills from before it too.
 - New packs never change the pieces in stock, or a usual amount. If the box is the same size, the old cartons are counted as boxes, and otherwise everything is counted as loose pieces. They're refused if that's over 100,000,000 of either.
 - No supply or department is ever removed.
 - An order is picked in as many whole cartons as fit and are there, then as many whole boxes, counting those still in cartons, and the rest in loose pieces.
@@ -44,9 +52,15 @@ This says what the app does until the owner decides otherwise.
 
 ## Other rules that a user would notice
 - An order is for one supply. No unit is chosen beforehand, so everyone has to pick one.
-- Smaller suggestions begin with a department's first filled order, and larger ones with its third. With two or four fills, the usual amount is the lower of the middle two.
+- Smaller suggestions begin with a department's first filled order, or with any starting amount. Larger ones begin with its third, or at once with a starting amount of its own. With two or four fills and no starting amount, the usual amount is the lower of the middle two.
 - A unit is suggested when the amount is over four times the usual or under a quarter of it, and the same number in another unit is within those bounds. If two are, it's the nearer by ratio, so half the usual is as far as double, and in a tie it's the smaller unit. Small orders are never held.
-- Until there are five fills, the pick list points out an order that's over four times the usual, whatever else it says about the stock.
+- Where there's no limit yet, the pick list points out an order that's over four times the usual, whatever else it says about the stock.
+- A starting amount is a number and a unit, with an order's limits. Its form always starts blank, even to change one. A retired supply can have one, for the sake of its open orders.
+- Before a starting amount is saved or cleared, the storekeeper is shown how many open orders that would hold and release, and any new amount in pieces. They're stopped once if any of that, or the amount that it replaces, has changed meanwhile.
+- A supply's screen shows each starting amount with who set it and when, in just pieces if the packs have changed since. It lists the usual amount and the limit of every department that has a fill, or to which an amount applies.
+- The storekeeper has a list of the supplies that aren't retired and have no amount for the ship, and can set them there one after another.
+- Until the fifth fill, the order form, its chart and the reason for a hold give the starting amount that applies, and nothing says that holds haven't begun or that the limit comes from five filled orders. An order that stays held after the amount has changed is given the present one, if there is one.
+- The tiles for choosing a supply show the usual amount even before a first fill. Those that the department has had still come first.
 - "Last five" goes by when orders were filled, and not by when they were placed.
 - Anyone in a department may change or cancel its open orders, since whoever placed one may have left the ship.
 - If an order's placer and its editor are the only two in the department, it's told that the placer can set the quantity anew, or cancel it and order again, after which the editor can confirm. Once the edits are used up, it's told only the second. Someone who is alone in a department is told neither, since they'd still have nobody to confirm.
