@@ -240,6 +240,21 @@ test "locations are sorted by their numbers, whatever their capitals, on both li
   })
 }
 
+test "a held order's advice can be read in full at any width" {
+  play(() => {
+    ship = Ship()
+    ship.fill_times(ship.lee, 5, 10, :piece)
+    _ = ship.order(ship.lee, 10, :carton)
+    (tab, advice) = (ship.sam.open_tab("/picking"), css("#held small", showing: "Lab: "))
+    expect tab.texts(advice)
+      == ["Lab: Nobody else in Lab can confirm it. The storekeeper can add a colleague."]
+    for width in [320, 390, 700, 980, 1_280, 1_920] {
+      tab.resize(width, 800)
+      expect not tab.overflows_horizontally(advice) and not tab.overflows_horizontally(css("html"))
+    }
+  })
+}
+
 // ## On paper
 
 fn printed_plans(tab: BrowserTab) -> List<Text> {

@@ -1,5 +1,7 @@
 .picks > li { display: grid; grid-template-columns: 1fr 1fr 13rem; gap: .6rem 1.5rem; align-items: start; break-inside: avoid }
 .picks > li > .row { justify-content: end }
+/* The look cuts a list's small print off at one line. */
+.picks small { white-space: normal }
 .location { display: flex; align-items: center; gap: .25rem }
 .plan { gap: .25rem }
 .opening, .caution { font-size: .875rem; font-weight: 550 }
