@@ -2,13 +2,13 @@ import ./units { Count }
 
 const gloves = Packing { pieces_per_box: 100, boxes_per_carton: 10 }
 
-fn after_filling(amounts: [Int]) -> Recent {
+fn after_filling(amounts: [Int], starting: Starting? = none) -> Basis {
   var recent = Recent {}
   for i, pieces in amounts {
     recent = recent.adding(Fill { order_id: "{i}", at: Moment.epoch(), pieces })
   }
 
-  recent
+  Basis { recent, starting }
 }
 
 fn suggested(amounts: [Int], count: Count, unit: Unit, packing: Packing = gloves) -> Text {
@@ -16,9 +16,9 @@ fn suggested(amounts: [Int], count: Count, unit: Unit, packing: Packing = gloves
 }
 
 test "the limit is four times the median, and not the mean, the middle fill or the latest" {
-  recent = after_filling([30, 9_000, 5, 10, 20])
-  expect recent.usual() == 20
-  expect not recent.is_over_limit(80) and recent.is_over_limit(81)
+  basis = after_filling([30, 9_000, 5, 10, 20])
+  expect basis.usual() == 20
+  expect not basis.is_over_limit(80) and basis.is_over_limit(81)
 }
 
 test "nothing is over the limit until five orders have been filled" {
@@ -72,4 +72,28 @@ test "the nearer unit is suggested, however close the two are" {
   pairs = Packing { pieces_per_box: 2, boxes_per_carton: 50 }
   expect suggested([141_422], 100_000, :carton, pairs) == "100,000 boxes"
   expect suggested([141_421], 100_000, :carton, pairs) == "100,000 pieces"
+}
+
+test "a starting amount stands in for each fill that's missing" {
+  (fills, start) = ([30, 35, 40, 100, 120], Starting { pieces: 10, is_own: each(true, false) })
+  for count, usual in [10, 10, 10, 30, 35, 40] {
+    basis = after_filling(fills[..count], start)
+    expect basis.usual() == usual and basis.limit() == 4 * usual
+    expect (basis.stand_in() is none) == (count == 5)
+  }
+
+  // It may be the median itself, with fills on both sides.
+  expect after_filling([1, 2, 90, 99], start).usual() == 10
+}
+
+test "larger offers begin at once with a department's own amount, and wait with the ship's" {
+  (is_own, fills) = (each(true, false), each(0..=5))
+  basis = after_filling(List.filled(fills, 200), Starting { pieces: 200, is_own })
+  two_boxes = Quantity { count: 2, unit: :box }
+  expect basis.suggestion(gloves, Quantity { count: 2, unit: :carton }) == two_boxes
+  expect basis.usual_instead(gloves, Quantity { count: 11, unit: :box }) == two_boxes
+
+  larger = if is_own or fills >= 3 { some(two_boxes) } else { none }
+  expect basis.suggestion(gloves, Quantity { count: 2, unit: :piece }) == larger
+  expect basis.usual_instead(gloves, Quantity { count: 2, unit: :piece }) == larger
 }

@@ -4,7 +4,7 @@ import calls
 import server/backend { User }
 import server/members { Members }
 import server/private_rows { Private }
-import ../share/usual { Recent }
+import ../share/usual { Basis, Recent }
 import ./order { Filed, Order, Stage }
 import ./roles
 import ./state { State, Supply }
@@ -56,24 +56,24 @@ pub fn supply(db: State, id: Str) -> Supply {
 
 // ## Orders
 
-// A department's latest fills of a supply. They look empty to someone who may not see its orders.
-pub fn recent_fills(db: State, who: Viewer, department_id: Str, supply_id: Str) -> Recent {
+// What a department's orders of a supply are compared with. It looks empty to someone who may not
+// see those orders.
+pub fn basis(db: State, who: Viewer, department_id: Str, supply_id: Str) -> Basis {
   claim if who.keeps_store or who.department_id == department_id {
-    result == (db.recent_fills.row((department_id, supply_id)) else Recent {})
+    result.recent == (db.recent_fills.row((department_id, supply_id)) else Recent {})
   } else {
-    result.fills.is_empty()
+    result.recent.fills.is_empty()
   }
 
-  if not who.keeps_store and who.department_id != department_id { return Recent {} }
-  db.recent_fills.get((department_id, supply_id)) else Recent {}
+  if not who.keeps_store and who.department_id != department_id { return Basis {} }
+  Basis { recent: db.recent_fills.get((department_id, supply_id)) else Recent {} }
 }
 
-// What the viewer's own department has lately taken of a supply.
-pub fn own_recent_fills(db: State, who: Viewer, supply_id: Str) -> Recent {
-  recent_fills(db, who, own_department(who), supply_id)
+pub fn own_basis(db: State, who: Viewer, supply_id: Str) -> Basis {
+  basis(db, who, own_department(who), supply_id)
 }
 
-// The same for each supply that it has had, by the supply's id.
+// What the viewer's own department has lately taken of each supply, by the supply's id.
 pub fn own_fills(db: State, who: Viewer) -> List<(Text, Recent)> {
   db.recent_fills.all().under(own_department(who)).map(row => (row.key().1, row.value()))
 }
@@ -86,7 +86,8 @@ pub fn open(db: State, who: Viewer, id: Str, row: Private<Order>) -> Filed? {
   claim if result is some(filed) {
     filed.id == id
       and filed.department_id == row.owner
-      and filed.recent == (db.recent_fills.row((row.owner, filed.order.supply_id)) else Recent {})
+      and filed.basis.recent
+        == (db.recent_fills.row((row.owner, filed.order.supply_id)) else Recent {})
   }
 
   reads_for = if who.keeps_store { row.owner } else { try who.department_id }
@@ -95,7 +96,7 @@ pub fn open(db: State, who: Viewer, id: Str, row: Private<Order>) -> Filed? {
     id,
     department_id: row.owner,
     order: saved,
-    recent: recent_fills(db, who, row.owner, saved.supply_id),
+    basis: basis(db, who, row.owner, saved.supply_id),
   }
 }
 

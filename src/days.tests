@@ -206,7 +206,7 @@ fn Day.compare_orders(self) {
       == (slip.place.name, slip.item.name)
     expect (card.confirmed_by else "").lower_ascii() == (slip.confirmer?.name else "")
     expect card.trail.map(entry => "{entry.name.lower_ascii()} {verb(entry.step)}") == slip.trail
-    expect card.recent.fills.map(fill => Int(fill.pieces))
+    expect card.basis.recent.fills.map(fill => Int(fill.pieces))
       == @model.last_five(slip.place, slip.item)
   }
 }

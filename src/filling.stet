@@ -48,7 +48,7 @@ export mutation fill(
     pack_changes: supply.pack_changes,
   }
 
-  db.recent_fills.put((filed.department_id, wanted.supply_id), filed.recent.adding(latest))
+  db.recent_fills.put((filed.department_id, wanted.supply_id), filed.basis.recent.adding(latest))
   db.supplies.put(wanted.supply_id, Supply { ..supply, stock })
   filled = Order { ..wanted, outcome: :filled(pick.packs) }
   db.save_order(filed, filled, Event { step: :filled(pick.packs), user_id: user.id, at: tx.now })

@@ -71,7 +71,7 @@ test "an order is sent short only if the storekeeper saw that, and counts as wha
     expect ship.sam.send(stale) fails e and e.message.contains("stock has just changed")
     ship.sam.send(ship.filling(wards))
     expect ship.stock() == Packs {}
-    expect ship.card(wards).recent.usual() == 30_000
+    expect ship.card(wards).basis.usual() == 30_000
 
     nothing = Seen.of(Pick { packs: Packs {}, opens_carton: false, opens_box: false })
     terms = ship.card(ship.order(ship.ann, 1, :piece)).terms

@@ -2,7 +2,7 @@
 import fields
 import server/backend { User }
 import ../share/units { Pieces }
-import ../share/usual { Recent }
+import ../share/usual { Basis }
 import ./access
 import ./orders { Card }
 import ./state { State }
@@ -12,19 +12,23 @@ pub data Habit { supply_id: Text, usual: Pieces, last_filled: Moment }
 
 export query list(user: User, db: State) -> List<Habit> {
   access.own_fills(db, access.viewer(db, user)).filter_map(((supply_id, recent)) => {
-    some(Habit { supply_id, usual: try recent.usual(), last_filled: (try recent.fills.last()).at })
+    some(Habit {
+      supply_id,
+      usual: try (Basis { recent }).usual(),
+      last_filled: (try recent.fills.last()).at,
+    })
   })
 }
 
 // `open` has the department's orders of the same supply that haven't come yet.
-pub data Slip { supply: Listing, recent: Recent, open: List<Card> }
+pub data Slip { supply: Listing, basis: Basis, open: List<Card> }
 
 export query slip(user: User, db: State, supply_id: Text) -> Slip {
   viewer = access.viewer(db, user)
-  recent = access.own_recent_fills(db, viewer, supply_id)
+  basis = access.own_basis(db, viewer, supply_id)
   supply = Listing(supply_id, access.supply(db, supply_id))
   open = access.own_open_orders(db, viewer).filter(filed => filed.order.supply_id == supply_id)
-  Slip { supply, recent, open: open.map(filed => Card(db, viewer, filed)) }
+  Slip { supply, basis, open: open.map(filed => Card(db, viewer, filed)) }
 }
 
 pub data Usage { department: Text, usual: Pieces, limit: Int?, last_filled: Moment }
@@ -35,12 +39,12 @@ pub Usage is fields.Fields
 export query of_supply(user: User, db: State, supply_id: Text) -> List<Usage> {
   viewer = access.storekeeper(db, user)
   db.departments.all().to_list().filter_map(((id, department)) => {
-    recent = access.recent_fills(db, viewer, id, supply_id)
-    last_filled = (try recent.fills.last()).at
+    basis = access.basis(db, viewer, id, supply_id)
+    last_filled = (try basis.recent.fills.last()).at
     some(Usage {
       department: department.name,
-      usual: try recent.usual(),
-      limit: recent.limit(),
+      usual: try basis.usual(),
+      limit: basis.limit(),
       last_filled,
     })
   })

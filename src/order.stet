@@ -1,6 +1,6 @@
 // One order, and where it stands. Who may do what to it is in access.stet.
 import ../share/units { Packing, Packs, Pieces, Quantity }
-import ../share/usual { Recent }
+import ../share/usual { Basis }
 
 pub type Remark = Text where it.char_count() <= 300, "Keep it to 300 characters."
 
@@ -53,14 +53,14 @@ pub fn Order.has_edits_left(self) -> Bool {
 
 pub fn Order.is_own(self, user_id: Str) -> Bool { user_id == @placed_by or user_id == @set_by }
 
-// An order with what it's filed under, and its department's latest fills of the same supply.
-pub data Filed { id: Text, department_id: Text, order: Order, recent: Recent }
+// An order with what it's filed under, and what its department's orders of that supply go by.
+pub data Filed { id: Text, department_id: Text, order: Order, basis: Basis }
 
 pub type Stage = held | ready | filled | canceled | turned_down
 
 // This isn't saved, since filling one order can put another over the limit.
 pub fn Filed.stage(self) -> Stage {
-  spec is_unusual = @order.was_over_limit or @recent.is_over_limit(@order.pieces())
+  spec is_unusual = @order.was_over_limit or @basis.is_over_limit(@order.pieces())
 
   // An open order goes straight to the storekeeper, unless it's unusual and unconfirmed.
   claim (result is :held | :ready) == (@order.outcome is none)
@@ -71,7 +71,7 @@ pub fn Filed.stage(self) -> Stage {
     some(:canceled) => :canceled
     some(:turned_down) => :turned_down
     none if @order.confirmed_by is not none => :ready
-    none if @order.was_over_limit or @recent.is_over_limit(@order.pieces()) => :held
+    none if @order.was_over_limit or @basis.is_over_limit(@order.pieces()) => :held
     none => :ready
   }
 }

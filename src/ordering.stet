@@ -40,7 +40,7 @@ export mutation place(
     "Its pack sizes have just changed. Check the amount, and order again.",
   )
 
-  recent = access.own_recent_fills(db, viewer, supply_id)
+  basis = access.own_basis(db, viewer, supply_id)
   placed = Order {
     supply_id,
     packing: supply.packing,
@@ -48,7 +48,7 @@ export mutation place(
     placed_by: user.id,
     placed_at: tx.now,
     set_by: user.id,
-    was_over_limit: recent.is_over_limit(supply.packing.pieces(quantity)),
+    was_over_limit: basis.is_over_limit(supply.packing.pieces(quantity)),
     trail: [Event { step: :placed(quantity), user_id: user.id, at: tx.now, remark }],
   }
 
@@ -82,7 +82,7 @@ export mutation change(
     ..filed.order,
     quantity,
     set_by: user.id,
-    was_over_limit: filed.recent.is_over_limit(filed.order.packing.pieces(quantity)),
+    was_over_limit: filed.basis.is_over_limit(filed.order.packing.pieces(quantity)),
     confirmed_by: none,
   }
 

@@ -134,7 +134,7 @@ test "a canceled order is closed for good, and doesn't count as a fill" {
     ship.bo.send(ship.canceling(id))
     expect ship.sam.send(filling) fails e and e.message == "That order has been canceled."
     expect ship.ann.send(ship.changing(id, 1, :box)) fails e and e.message.contains("canceled")
-    expect ship.card(id).recent.fills.is_empty()
+    expect ship.card(id).basis.recent.fills.is_empty()
   })
 }
 
@@ -266,7 +266,7 @@ test "an order is filled once, even if the server crashes or its disk fails" {
     (same_call, filling) = (ship.sam.with_header("idempotency-key", "k1"), ship.filling(id))
     _ = simulate(() => same_call.post_call(filling))
     same_call.send(filling)
-    expect ship.stock().cartons == 48 and ship.card(id).recent.fills.size == 1
+    expect ship.stock().cartons == 48 and ship.card(id).basis.recent.fills.size == 1
   })
 }
 
@@ -276,6 +276,6 @@ test "a hold, and the fills behind it, last through a restart" {
     id = ship.held_order()
     kill()
     start([])
-    expect ship.card(id).stage is :held and ship.card(id).recent.usual() == 10
+    expect ship.card(id).stage is :held and ship.card(id).basis.usual() == 10
   })
 }

@@ -1,7 +1,7 @@
 // Orders as the page shows them.
 import server/backend { User }
 import ../share/units { Packing, Pieces, Quantity }
-import ../share/usual { Recent }
+import ../share/usual { Basis }
 import ./access { Action, Viewer }
 import ./account
 import ./departments
@@ -34,7 +34,7 @@ pub data Card {
   packing: Packing,
   pieces: Pieces,
   missing: Int,
-  recent: Recent,
+  basis: Basis,
   placed_by: Text,
   placed_at: Moment,
   confirmed_by: Text?,
@@ -56,7 +56,7 @@ pub fn Card.new(db: State, viewer: Viewer, filed: Filed) -> Card {
     packing: saved.packing,
     pieces: saved.pieces(),
     missing: saved.missing(),
-    recent: filed.recent,
+    basis: filed.basis,
     placed_by: account.name_of(db, saved.placed_by),
     placed_at: saved.placed_at,
     confirmed_by: saved.confirmed_by.map(id => account.name_of(db, id)),

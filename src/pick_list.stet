@@ -2,7 +2,7 @@
 import extra/text_order
 import server/backend { User }
 import ../share/picking { Pick }
-import ../share/usual { Fill, Recent }
+import ../share/usual { Basis, Fill }
 import ./access
 import ./filling
 import ./order { Filed, Order }
@@ -80,22 +80,25 @@ fn shelf_key(db: State, card: Card) -> Text {
 // What the lines so far will have changed, once they've been filled in turn.
 type Round {
   supplies: Map<Text, Supply> = Map(),
-  recent_fills: Map<(Text, Text), Recent> = Map(),  // by department and supply
+  bases: Map<(Text, Text), Basis> = Map(),  // by department and supply
 }
 
 // Returns none if the order will be held by its turn.
 fn Round.fill(edit self, filed: Filed, saved: Supply) -> Plan? {
   wanted = filed.order
   edit supply = @supplies.get_or_insert(wanted.supply_id, saved)
-  edit recent = @recent_fills.get_or_insert((filed.department_id, wanted.supply_id), filed.recent)
-  if (Filed { ..filed, recent }).stage() is :held { return none }
+  edit basis = @bases.get_or_insert((filed.department_id, wanted.supply_id), filed.basis)
+  if (Filed { ..filed, basis }).stage() is :held { return none }
   plan = Plan(wanted, supply)
   if plan.pick is not none {
     supply.stock = filling.plan(wanted, supply).1
 
     // Only its pieces matter to a hold.
-    recent =
-      recent.adding(Fill { order_id: filed.id, at: wanted.placed_at, pieces: wanted.pieces() })
+    basis.recent = basis.recent.adding(Fill {
+      order_id: filed.id,
+      at: wanted.placed_at,
+      pieces: wanted.pieces(),
+    })
   }
 
   plan

@@ -4,7 +4,7 @@
 import server/private_rows { Private }
 import server/saved_state { Tx }
 import ../share/units { Packing, Packs }
-import ../share/usual { Fill, Recent }
+import ../share/usual { Basis, Fill, Recent }
 import ./names
 import ./order { Event, Order }
 import ./roles
@@ -33,8 +33,10 @@ fn recent_in(db: State, change: Change) -> Recent {
   db.recent_fills.get((change.department_id, change.now.supply_id)) else Recent {}
 }
 
+fn basis_in(db: State, change: Change) -> Basis { Basis { recent: recent_in(db, change) } }
+
 fn is_unusual(db: State, change: Change, was: Order) -> Bool {
-  was.was_over_limit or recent_in(db, change).is_over_limit(was.pieces())
+  was.was_over_limit or basis_in(db, change).is_over_limit(was.pieces())
 }
 
 fn Change.sets_quantity(self) -> Bool { @was?.quantity != @now.quantity }
@@ -76,7 +78,7 @@ pub fn orders_are_signed(before: State, after: State, tx: Tx) -> Bool {
 
 pub fn quantities_are_judged(before: State, after: State) -> Bool {
   every_order(before, after, change => if change.sets_quantity() {
-    change.now.was_over_limit == recent_in(before, change).is_over_limit(change.now.pieces())
+    change.now.was_over_limit == basis_in(before, change).is_over_limit(change.now.pieces())
   } else {
     change.now.was_over_limit == change.was?.was_over_limit
   })

@@ -1,6 +1,7 @@
 import test_tabs { css }
 import server/scenarios { TestClient, wait }
 import ../share/units { Quantity }
+import ../share/usual { Basis }
 import ./account { joined, signed_in }
 import ./habits
 import ./main { play }
@@ -65,7 +66,7 @@ test "a corrected size keeps the counts on the shelf, and what was sent before" 
     )
     after = ship.sam.send(Server.supplies.one(gauze)).listing
     expect after.stock == Packs { cartons: 5, pieces: 30 } and after.in_stock == 10_030
-    expect ship.card(id).pieces == 200 and ship.card(id).recent.usual() == 400
+    expect ship.card(id).pieces == 200 and ship.card(id).basis.usual() == 400
   })
 }
 
@@ -122,8 +123,8 @@ fn sizes(pieces_per_box: PackSize, boxes_per_carton: PackSize = 10) -> Packing {
   Packing { pieces_per_box, boxes_per_carton }
 }
 
-fn recent_of(ship: Ship, who: TestClient) -> Recent {
-  who.send(Server.habits.slip(ship.gloves)).recent
+fn basis_of(ship: Ship, who: TestClient) -> Basis {
+  who.send(Server.habits.slip(ship.gloves)).basis
 }
 
 test "a corrected size keeps the counts, and each fill counts as what was ordered" {
@@ -133,9 +134,9 @@ test "a corrected size keeps the counts, and each fill counts as what was ordere
     listing = ship.sam.send(Server.supplies.one(ship.gloves)).listing
     expect listing.stock == first_stock and listing.in_stock == 417
 
-    wards = recent_of(ship, ship.ann)
+    wards = basis_of(ship, ship.ann)
     expect wards.suggestion(sizes(10), Quantity { count: 2, unit: :box }) is none
-    expect wards.usual() == 20 and recent_of(ship, ship.lee).usual() == 30
+    expect wards.usual() == 20 and basis_of(ship, ship.lee).usual() == 30
     expect ship.card(ship.order(ship.ann, 8, :box)).stage is :ready
     expect ship.card(ship.order(ship.ann, 9, :box)).stage is :held
   })
@@ -205,7 +206,7 @@ test "the stock is saved as it was shown, and a recount is suggested until there
     tab.click(reason)
     expect tab.texts(css("dialog .notice")) == ["The stock will be {shown}."]
     tab.click("Save")
-    expect ship.stock() == saved and recent_of(ship, ship.ann).usual() == usual
+    expect ship.stock() == saved and basis_of(ship, ship.ann).usual() == usual
     expect tab.has_text(css(".alert"), "worth a recount")
 
     tab.type("Pieces counted", "5")
@@ -241,7 +242,7 @@ test "fills from before new packs keep their pieces when a size is corrected" {
     ship.fill_times(ship.ann, 3, 4, :box)
     _ = ship.sam.send(ship.resizing(:listed_wrong, sizes(60)))
 
-    fills = recent_of(ship, ship.ann).fills
+    fills = basis_of(ship, ship.ann).recent.fills
     expect fills.map(fill => Int(fill.pieces)) == [200, 200, 240, 240, 240]
     expect ship.card(ship.order(ship.ann, 960, :piece)).stage is :ready
     expect ship.card(ship.order(ship.ann, 961, :piece)).stage is :held

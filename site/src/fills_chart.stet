@@ -1,23 +1,23 @@
 // A department's last fills as bars, beside a new order and the limit that it's held above.
 import locale
 import ../../share/units { Unit }
-import ../../share/usual { Recent, fills_compared, times_allowed }
+import ../../share/usual { Basis, fills_compared, times_allowed }
 
 // The number of pieces at the chart's right edge. An order that's far larger runs off it, since
 // the earlier bars would otherwise be too thin to see.
-fn scale_for(recent: Recent, ordered: Int?) -> Int {
-  largest_fill = recent.fills.map(fill => Int(fill.pieces)).max() else return ordered else 1
-  needed = max(largest_fill, (recent.limit() else 0) * 5 / 4)
+fn scale_for(basis: Basis, ordered: Int?) -> Int {
+  largest_fill = basis.recent.fills.map(fill => Int(fill.pieces)).max() else return ordered else 1
+  needed = max(largest_fill, (basis.limit() else 0) * 5 / 4)
   (ordered else 0).clamp(needed, 3 * needed)
 }
 
-pub view FillsChart(recent: Recent, ordered: Int?) {
-  live scale = scale_for(recent, ordered)
-  live limit_at = recent.limit().map(limit => percent(limit, @scale))
+pub view FillsChart(basis: Basis, ordered: Int?) {
+  live scale = scale_for(basis, ordered)
+  live limit_at = basis.limit().map(limit => percent(limit, @scale))
 
   <figure class="fills">
     <ol aria-label="Pieces in each order">
-      for fill in recent.fills {
+      for fill in basis.recent.fills {
         <Bar label={day_of(fill.at)} pieces={fill.pieces} scale={@scale} limit_at={@limit_at}/>
       }
       if ordered is some(pieces) {
@@ -26,18 +26,16 @@ pub view FillsChart(recent: Recent, ordered: Int?) {
           pieces={pieces}
           scale={@scale}
           limit_at={@limit_at}
-          class={
-            if recent.limit() is some(limit) and pieces > limit { "this over" } else { "this" }
-          }
+          class={if basis.limit() is some(limit) and pieces > limit { "this over" } else { "this" }}
         />
       }
     </ol>
     <figcaption>
-      if recent.limit() is some(limit) {
+      if basis.limit() is some(limit) {
         <span class="limit-key"></span>
         "Held above {Unit.piece.counted(limit)}, which is {times_allowed} times the median of the last {fills_compared}."
       } else {
-        "Holds begin after {fills_compared} filled orders. This has had {recent.fills.size}."
+        "Holds begin after {fills_compared} filled orders. This has had {basis.recent.fills.size}."
       }
     </figcaption>
   </figure>

@@ -16,7 +16,7 @@ import ./quantity_fields { QuantityFields }
 pub view HoldNotice(card: Card) {
   live decision = calls.deciding_on(card.terms)
   live quantity = card.terms.quantity
-  live meant = card.recent.suggestion(card.packing, @quantity)
+  live meant = card.basis.suggestion(card.packing, @quantity)
 
   fn correct(to: Quantity) {
     _ = await Server.ordering.change(card.terms.id, Edit.of(@quantity, to), "")
@@ -92,7 +92,7 @@ view ChangeDialog(card: Card, on.close) {
         await on.close()
       }
     >
-      <QuantityFields draft={edit @draft} packing={card.packing} recent={card.recent}/>
+      <QuantityFields draft={edit @draft} packing={card.packing} basis={card.basis}/>
       <Field label="Note" name="remark" placeholder="Optional" autocomplete="off"/>
       if card.confirmed_by is some(name) {
         <p class="muted">"{name} confirmed {card.terms.quantity.text()}. A change clears that."</p>

@@ -41,7 +41,7 @@ view OrderForm(slip: Slip) {
   live decision = calls.deciding_on(@supply.packing)
   var draft = Draft<Quantity>.blank()
   live pieces = @draft.value().map(typed => @supply.packing.pieces(typed))
-  live is_over = @pieces is some(amount) and slip.recent.is_over_limit(amount)
+  live is_over = @pieces is some(amount) and slip.basis.is_over_limit(amount)
 
   <div class="columns top">
     <form
@@ -54,7 +54,7 @@ view OrderForm(slip: Slip) {
         router.push("/orders/{id}")
       }
     >
-      <QuantityFields draft={edit @draft} packing={@supply.packing} recent={slip.recent}/>
+      <QuantityFields draft={edit @draft} packing={@supply.packing} basis={slip.basis}/>
       <Field
         label="Note"
         name="remark"
@@ -69,7 +69,7 @@ view OrderForm(slip: Slip) {
     </form>
     <div class="card stack">
       <h2>"Your department's last filled orders, in pieces"</h2>
-      <FillsChart recent={slip.recent} ordered={@pieces.map(amount => Int(amount))}/>
+      <FillsChart basis={slip.basis} ordered={@pieces.map(amount => Int(amount))}/>
       <p class="muted">"In the store now: {@supply.stock.text()}"</p>
     </div>
   </div>

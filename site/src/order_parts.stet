@@ -60,7 +60,7 @@ pub view OrderTitle(card: Card) {
 }
 
 pub fn why_held(card: Card) -> Text {
-  if card.recent.is_over_limit(card.pieces) and card.recent.usual() is some(amount) {
+  if card.basis.is_over_limit(card.pieces) and card.basis.usual() is some(amount) {
     return "That's {amounts.multiple(card.pieces, amount)} the usual {amounts.in_packs(card.packing, amount)}."
   }
 

@@ -117,7 +117,7 @@ fn stock_caution(plan: Plan, is_scarce: Bool) -> Text? {
 
 // With too few fills for a hold, nobody else has had a second look.
 fn mix_up_caution(card: Card) -> Text? {
-  amount = try card.recent.usual()
+  amount = try card.basis.usual()
   if card.confirmed_by is not none or usual.compare(card.pieces, amount) is not :far_above {
     return none
   }

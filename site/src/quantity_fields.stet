@@ -2,11 +2,11 @@
 import editing { Draft }
 import icons { Icon }
 import ../../share/units { Packing, Pieces, Quantity, Unit }
-import ../../share/usual { Recent }
+import ../../share/usual { Basis }
 import ./amounts
 import ./layout { Field }
 
-pub view QuantityFields(edit draft: Draft<Quantity>, packing: Packing, recent: Recent) {
+pub view QuantityFields(edit draft: Draft<Quantity>, packing: Packing, basis: Basis) {
   <Field
     label="How many"
     class="count"
@@ -42,7 +42,7 @@ pub view QuantityFields(edit draft: Draft<Quantity>, packing: Packing, recent: R
   </fieldset>
   <div class="verdict" role="status">
     if @draft.value() is some(typed) {
-      <Verdict typed={typed} packing={packing} recent={recent} on.pick={@draft.set(value)}/>
+      <Verdict typed={typed} packing={packing} basis={basis} on.pick={@draft.set(value)}/>
     }
   </div>
 }
@@ -55,20 +55,20 @@ pub view UnitIcon(unit: Unit) {
   }
 }
 
-view Verdict(typed: Quantity, packing: Packing, recent: Recent, on.pick: Quantity) {
+view Verdict(typed: Quantity, packing: Packing, basis: Basis, on.pick: Quantity) {
   live pieces = packing.pieces(typed)
-  live is_odd = recent.usual() is some(amount) and usual.compare(@pieces, amount) is not :near
+  live is_odd = basis.usual() is some(amount) and usual.compare(@pieces, amount) is not :near
 
   <div class="notice" class.odd={@is_odd}>
-    if recent.suggestion(packing, typed) is some(meant) {
+    if basis.suggestion(packing, typed) is some(meant) {
       <h3>"Did you mean {meant.text()}?"</h3>
-      <p>{explanation(@pieces, packing, recent)}</p>
+      <p>{explanation(@pieces, packing, basis)}</p>
       <button type="button" class="primary" on.click={on.pick(meant)}>
         "Yes, make it {meant.text()}"
       </button>
     } else {
-      <p>{explanation(@pieces, packing, recent)}</p>
-      if recent.usual_instead(packing, typed) is some(as_usual) {
+      <p>{explanation(@pieces, packing, basis)}</p>
+      if basis.usual_instead(packing, typed) is some(as_usual) {
         <button type="button" on.click={on.pick(as_usual)}>
           "Make it the usual {as_usual.text()}"
         </button>
@@ -77,16 +77,16 @@ view Verdict(typed: Quantity, packing: Packing, recent: Recent, on.pick: Quantit
   </div>
 }
 
-fn explanation(pieces: Pieces, packing: Packing, recent: Recent) -> Text {
+fn explanation(pieces: Pieces, packing: Packing, basis: Basis) -> Text {
   opening = "That's {Unit.piece.counted(pieces)}"
-  amount = recent.usual()
+  amount = basis.usual()
     else return "{opening}. Your department hasn't had this before, so check the unit yourself."
   the_usual = "the usual {amounts.in_packs(packing, amount)}"
   match usual.compare(pieces, amount) {
     :near => "{opening}, in line with {the_usual}."
     :far_below => "{opening}, far less than {the_usual}."
     :far_above => {
-      outlook = if recent.is_over_limit(pieces) {
+      outlook = if basis.is_over_limit(pieces) {
         "A colleague will have to confirm it."
       } else {
         "It won't be held, so check it yourself."
