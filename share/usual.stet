@@ -29,6 +29,11 @@ pub fn Recent.adding(self, fill: Fill) -> Recent {
 // The starting amount that applies to a department, which is its own or else the ship's.
 pub data Starting { pieces: Pieces, is_own: Bool }
 
+pub fn applying(own: Pieces?, ships: Pieces?) -> Starting? {
+  if own is some(pieces) { return Starting { pieces, is_own: true } }
+  Starting { pieces: try ships, is_own: false }
+}
+
 // All that a department's orders of a supply are compared with.
 pub data Basis { recent: Recent = Recent {}, starting: Starting? = none }
 

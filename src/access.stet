@@ -7,7 +7,7 @@ import server/private_rows { Private }
 import ../share/usual { Basis, Recent }
 import ./order { Filed, Order, Stage }
 import ./roles
-import ./state { State, Supply }
+import ./state { State, Supply, whole_ship }
 
 // Someone who is in a department or keeps the store. Only this module can make one, so an export
 // can't skip the check, or ask as someone else.
@@ -60,13 +60,28 @@ pub fn supply(db: State, id: Str) -> Supply {
 // see those orders.
 pub fn basis(db: State, who: Viewer, department_id: Str, supply_id: Str) -> Basis {
   claim if who.keeps_store or who.department_id == department_id {
-    result.recent == (db.recent_fills.row((department_id, supply_id)) else Recent {})
+    is_saved_basis(db, department_id, supply_id, result)
   } else {
-    result.recent.fills.is_empty()
+    result.recent.fills.is_empty() and result.starting is none
   }
 
   if not who.keeps_store and who.department_id != department_id { return Basis {} }
-  Basis { recent: db.recent_fills.get((department_id, supply_id)) else Recent {} }
+  Basis {
+    recent: db.recent_fills.get((department_id, supply_id)) else Recent {},
+    starting: usual.applying(
+      own: db.starting_amounts.get((supply_id, department_id))?.pieces,
+      ships: db.starting_amounts.get((supply_id, whole_ship))?.pieces,
+    ),
+  }
+}
+
+// It has the department's fills, and its own starting amount if there is one, or else the ship's.
+spec fn is_saved_basis(db: State, department_id: Str, supply_id: Str, found: Basis) -> Bool {
+  own = db.starting_amounts.row((supply_id, department_id))
+  ships = db.starting_amounts.row((supply_id, whole_ship))
+  found.recent == (db.recent_fills.row((department_id, supply_id)) else Recent {})
+    and found.starting?.pieces == (if own is none { ships?.pieces } else { own?.pieces })
+    and (found.starting is none or found.starting?.is_own == (own is not none))
 }
 
 pub fn own_basis(db: State, who: Viewer, supply_id: Str) -> Basis {
@@ -82,12 +97,11 @@ pub fn own_fills(db: State, who: Viewer) -> List<(Text, Recent)> {
 pub fn open(db: State, who: Viewer, id: Str, row: Private<Order>) -> Filed? {
   claim (result is not none) == (who.keeps_store or who.department_id == row.owner)
 
-  // It comes with its own department's fills of its own supply, which decide whether it's held.
+  // It comes with its own department's basis for its own supply, which decides whether it's held.
   claim if result is some(filed) {
     filed.id == id
       and filed.department_id == row.owner
-      and filed.basis.recent
-        == (db.recent_fills.row((row.owner, filed.order.supply_id)) else Recent {})
+      and is_saved_basis(db, row.owner, filed.order.supply_id, filed.basis)
   }
 
   reads_for = if who.keeps_store { row.owner } else { try who.department_id }
@@ -116,6 +130,21 @@ pub fn open_orders<T: Owned, E>(db: State, who: Viewer, keep: fn(Filed) -> T fai
   if not who.keeps_store { return own_open_orders(db, who).map(filed => keep(filed)) }
   var kept = List<T>()
   for row in db.orders.all_by(it => it.open_by_department) {
+    if open(db, who, row.key(), row.value()) is some(filed) { kept.push(keep(filed)) }
+  }
+
+  kept
+}
+
+// The same for those of one supply.
+pub fn open_orders_of<T: Owned>(
+  db: State,
+  who: Viewer,
+  supply_id: Str,
+  keep: fn(Filed) -> T,
+) -> List<T> {
+  var kept = List<T>()
+  for row in db.orders.all_with_key(it => it.open_by_supply, supply_id) {
     if open(db, who, row.key(), row.value()) is some(filed) { kept.push(keep(filed)) }
   }
 

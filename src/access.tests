@@ -2,7 +2,7 @@ import calls { Edit, ExportCall, Seen }
 import server/access_test { Customer }
 import server/scenarios { TestClient, anonymous }
 import server/two_worlds
-import ../share/units { Packs, Quantity }
+import ../share/units { Packs, Quantity, Unit }
 import ./account { joined, signed_in }
 import ./main { play }
 import ./people { invited }
@@ -10,6 +10,7 @@ import ./supplies { Details, gloves }
 import ./departments
 import ./ordering
 import ./ship { Ship, filling_as_listed }
+import ./starting_amounts { Target }
 import ./stock
 import ./filling
 import ./orders { Terms }
@@ -72,6 +73,30 @@ test "one department can't tell what another has been sent" with scenarios {
   })
 }
 
+// The ward has an order that would be released if the lab's amount counted.
+test "one department can't tell whether another has a starting amount, or what it is"
+    with scenarios {
+  set_time_limit(5m)
+  two_worlds.run(play, worlds => {
+    ship = Ship()
+    _ = ship.order(ship.ann, 1, :box)
+    ship.start_at(10, :piece)
+    ship.start_at(2, :box, ship.lab)
+    _ = ship.order(ship.lee, 8, :box)
+    outsiders = [copy ship.ann, anonymous()]
+    _ = worlds.secretly_either(
+      owner: ship.sam,
+      outsiders: outsiders,
+      () => ship.sam.post_call(ship.clearing(ship.lab)),
+      () => ship.sam.post_call(ship.starting(Quantity { count: 7, unit: :carton }, ship.lab)),
+    )
+
+    for outsider in outsiders {
+      _ = outsider.post_call(Server.starting_amounts.outlook(ship.target(ship.lab), none))
+    }
+  })
+}
+
 test "someone in no department can't tell what the store has" with scenarios {
   set_time_limit(5m)
   two_worlds.run(play, worlds => {
@@ -85,14 +110,14 @@ test "someone in no department can't tell what the store has" with scenarios {
 }
 
 // This is for gloves that have no stock.
-fn resizing(id: Str) -> ExportCall<Details> {
-  smaller = Edit.of(gloves, Details { ..gloves, pieces_per_box: 10 })
+fn resizing(id: Str, listed: Details = gloves) -> ExportCall<Details> {
+  smaller = Edit.of(listed, Details { ..listed, pieces_per_box: 10 })
   Server.supplies.resize(id, Seen.of(Packs {}), smaller, :listed_wrong)
 }
 
 const only_for_storekeepers = """
   /_calls/people/* /_calls/departments/* /_calls/stock/* /_calls/filling/* /_calls/pick_list/*
-  /_calls/habits/of_supply /_calls/supplies/* except /_calls/supplies/list
+  /_calls/starting_amounts/* /_calls/habits/of_supply /_calls/supplies/* except /_calls/supplies/list
   """
 
 // List what a lower role may use after `except`, so that a route that's added later is refused too.
@@ -111,7 +136,9 @@ fn set_up_users(name: Str) -> Customer {
   expect signed_out.post("/_calls/sign_out", "").status() == 204
   ((clerk, _), (leaver, leaver_id)) =
     (invited("clerk-{name}", :storekeeper), invited("left-{name}", :storekeeper))
-  use_store(admin, user, colleague, name)
+  mitts = Details { ..gloves, name: "Mitts {name.size}" }
+  _ = admin.send(resizing(admin.send(Server.supplies.add(mitts)), mitts))
+  use_starting_amounts(admin, use_store(admin, user, colleague, name), department_id)
   Customer {
     people: [user, colleague],
     staff: [copy admin, copy clerk],  // They may see every user's data.
@@ -121,8 +148,9 @@ fn set_up_users(name: Str) -> Customer {
   }
 }
 
-// Takes orders through each step, since the test can't make up a Seen that's accepted.
-fn use_store(admin: TestClient, user: TestClient, colleague: TestClient, name: Str) {
+// Takes orders through each step, since the test can't make up a Seen that's accepted. Returns the
+// supply's id.
+fn use_store(admin: TestClient, user: TestClient, colleague: TestClient, name: Str) -> Text {
   supply_id = admin.send(Server.supplies.add(Details { ..gloves, name: "Gloves {name.size}" }))
   admin.send(Server.stock.receive(supply_id, 9, none, none))
   packing = admin.send(Server.supplies.one(supply_id)).listing.packing
@@ -146,4 +174,20 @@ fn use_store(admin: TestClient, user: TestClient, colleague: TestClient, name: S
   _ = colleague.send(
     Server.ordering.place(supply_id, Seen.of(packing), one_carton, "Held for {name}")
   )
+
+  supply_id
+}
+
+// Sets and clears each kind of amount, for the same reason.
+fn use_starting_amounts(admin: TestClient, supply_id: Str, department_id: Str) {
+  for target in [Target { supply_id }, Target { supply_id, department_id }] {
+    for unit in Unit.all {
+      quantity = Quantity { count: 1, unit }
+      outlook = admin.send(Server.starting_amounts.outlook(target, quantity))
+      admin.send(Server.starting_amounts.set(target, Seen.of(outlook), quantity))
+    }
+
+    outlook = admin.send(Server.starting_amounts.outlook(target, none))
+    admin.send(Server.starting_amounts.clear(target, Seen.of(outlook)))
+  }
 }

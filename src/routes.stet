@@ -13,6 +13,7 @@ import ./orders
 import ./people
 import ./pick_list
 import ./reset
+import ./starting_amounts
 import ./state { database }
 import ./stock
 import ./supplies
@@ -38,6 +39,7 @@ pub fn add(edit router: backend.Router) {
   people.add_routes(edit router)
   pick_list.add_routes(edit router)
   reset.add_routes(edit router)
+  starting_amounts.add_routes(edit router)
   stock.add_routes(edit router)
   supplies.add_routes(edit router)
   backend.add_sign_out(edit router, database)

@@ -4,11 +4,11 @@
 import server/private_rows { Private }
 import server/saved_state { Tx }
 import ../share/units { Packing, Packs }
-import ../share/usual { Basis, Fill, Recent }
+import ../share/usual { Basis, Fill, Recent, Starting }
 import ./names
 import ./order { Event, Order }
 import ./roles
-import ./state { State, Supply }
+import ./state { State, Supply, whole_ship }
 
 // An order that a change has added or edited. `was` is none for a new one.
 data Change { id: Text, department_id: Text, was: Order?, now: Order }
@@ -33,7 +33,19 @@ fn recent_in(db: State, change: Change) -> Recent {
   db.recent_fills.get((change.department_id, change.now.supply_id)) else Recent {}
 }
 
-fn basis_in(db: State, change: Change) -> Basis { Basis { recent: recent_in(db, change) } }
+fn basis_in(db: State, change: Change) -> Basis {
+  own = db.starting_amounts.get((change.now.supply_id, change.department_id))
+  amount = if own is none {
+    db.starting_amounts.get((change.now.supply_id, whole_ship))
+  } else {
+    own
+  }
+
+  Basis {
+    recent: recent_in(db, change),
+    starting: amount.map(it => Starting { pieces: it.pieces, is_own: own is not none }),
+  }
+}
 
 fn is_unusual(db: State, change: Change, was: Order) -> Bool {
   was.was_over_limit or basis_in(db, change).is_over_limit(was.pieces())
@@ -52,7 +64,8 @@ pub fn store_is_the_storekeepers(before: State, after: State, tx: Tx) -> Bool {
   roles.keeps_store(tx.role)
     or (after.supplies.all_changes(before.supplies, (_, _, _) => false)
       and after.departments.all_changes(before.departments, (_, _, _) => false)
-      and after.postings.all_changes(before.postings, (_, _, _) => false))
+      and after.postings.all_changes(before.postings, (_, _, _) => false)
+      and after.starting_amounts.all_changes(before.starting_amounts, (_, _, _) => false))
 }
 
 pub fn orders_last(before: State, after: State) -> Bool {
@@ -275,6 +288,25 @@ pub fn new_packs_keep_pieces(before: State, after: State) -> Bool {
         and now.packing != was.packing
         and now.packing.total(now.stock) == was.packing.total(was.stock)
         and after.recent_fills.all_changes(before.recent_fills, (_, _, _) => false))
+  })
+}
+
+pub fn starting_amounts_are_signed(before: State, after: State, tx: Tx) -> Bool {
+  after.starting_amounts.all_changes(before.starting_amounts, (key, _, now) => {
+    amount = now else return true
+    supply = after.supplies.get(key.0) else return false
+    (key.1 == whole_ship or after.departments.has(key.1))
+      and amount.pieces == supply.packing.pieces(amount.quantity)
+      and amount.pack_changes == supply.pack_changes
+      and (amount.set_by, amount.set_at) == (tx.user_id, tx.now)
+  })
+}
+
+pub fn starting_amounts_change_alone(before: State, after: State) -> Bool {
+  after.starting_amounts.all_changes(before.starting_amounts, (_, _, _) => {
+    after.orders.all_changes(before.orders, (_, _, _) => false)
+      and after.recent_fills.all_changes(before.recent_fills, (_, _, _) => false)
+      and after.supplies.all_changes(before.supplies, (_, _, _) => false)
   })
 }
 

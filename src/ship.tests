@@ -8,6 +8,7 @@ import ./filling
 import ./ordering
 import ./orders { Card }
 import ./people { invited }
+import ./starting_amounts { Outlook, Target }
 import ./stock
 import ./supplies
 import ./pick_list
@@ -90,6 +91,29 @@ pub fn Ship.resizing(self, reason: Reason, packing: Packing) -> ExportCall<suppl
   Packing { pieces_per_box, boxes_per_carton } = packing
   resized = supplies.Details { ..details, pieces_per_box, boxes_per_carton }
   Server.supplies.resize(@gloves, Seen.of(@stock()), Edit.of(details, resized), reason)
+}
+
+// The gloves' starting amount for a department, or with none for the ship.
+pub fn Ship.target(self, department_id: Text?) -> Target {
+  Target { supply_id: @gloves, department_id }
+}
+
+pub fn Ship.outlook(self, quantity: Quantity?, department_id: Text? = none) -> Outlook {
+  @sam.send(Server.starting_amounts.outlook(@target(department_id), quantity))
+}
+
+// The calls that Sam's page would make now, to set that amount and to clear it.
+pub fn Ship.starting(self, quantity: Quantity, department_id: Text? = none) -> ExportCall<()> {
+  seen = Seen.of(@outlook(quantity, department_id))
+  Server.starting_amounts.set(@target(department_id), seen, quantity)
+}
+
+pub fn Ship.clearing(self, department_id: Text? = none) -> ExportCall<()> {
+  Server.starting_amounts.clear(@target(department_id), Seen.of(@outlook(none, department_id)))
+}
+
+pub fn Ship.start_at(self, count: Count, unit: Unit, department_id: Text? = none) {
+  @sam.send(@starting(Quantity { count, unit }, department_id))
 }
 
 // Gives the ward a usual amount of 10 gloves, and has Ann order 10 cartons.

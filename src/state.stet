@@ -4,7 +4,7 @@ import server/members
 import server/private_rows { Private }
 import server/saved_state
 import server/store
-import ../share/units { Packing, Packs }
+import ../share/units { Packing, Packs, Pieces, Quantity }
 import ../share/usual { Recent }
 import ./names { key_of }
 import ./order { Event, Filed, Order }
@@ -42,6 +42,17 @@ pub SupplyIndexes is store.Indexes<Text, Supply> {
   fn add_keys(edit self, _id: Text, supply: Supply) { @name.add(key_of(supply.name)) }
 }
 
+pub data StartingAmount {
+  quantity: Quantity,  // as it was entered, which may have been in packs that have since changed
+  pieces: Pieces,
+  pack_changes: Int,  // its supply's count of those at the time
+  set_by: Text,
+  set_at: Moment,
+}
+
+// Takes a department's place in the key of the ship's starting amount. No id is empty.
+pub const whole_ship = ""
+
 pub data OrderIndexes {
   open_by_department: store.Index<Text>,
   open_by_supply: store.Index<Text>,
@@ -78,6 +89,9 @@ pub type State {
   // Each order is owned by its department. Its remarks may mention a patient.
   pub orders: store.Table<Text, Private<Order>, store.InMemory, OrderIndexes> = store.Table(),
   pub recent_fills: store.Table<(Text, Text), Recent> = store.Table(),  // by department and supply
+
+  // By supply, and then by department or `whole_ship`.
+  pub starting_amounts: store.Table<(Text, Text), StartingAmount> = store.Table(),
 }
 
 pub State is store.Tables
@@ -108,7 +122,15 @@ pub State is saved_state.Stored {
   // nothing is saved.
   fn rules(before: State, after: State, edit tx: saved_state.Tx) {
     // A new table won't compile until it's listed here.
-    State { names, departments: _, postings: _, supplies: _, orders: _, recent_fills: _ } = after
+    State {
+      names,
+      departments: _,
+      postings: _,
+      supplies: _,
+      orders: _,
+      recent_fills: _,
+      starting_amounts: _,
+    } = after
 
     only_own_name = names.all_changes(before.names, (member_id, _, _) => member_id == tx.user_id)
     names_are_own = tx.keeps_rule(
@@ -228,6 +250,18 @@ pub State is saved_state.Stored {
       rules.new_packs_keep_pieces(before, after),
     )
     proved require pieces_are_kept
+
+    amounts_are_signed = tx.keeps_rule(
+      "a starting amount is saved as it was entered, with who set it and when",
+      rules.starting_amounts_are_signed(before, after, tx),
+    )
+    proved require amounts_are_signed
+
+    amounts_come_alone = tx.keeps_rule(
+      "setting or clearing a starting amount changes no order, fill or stock",
+      rules.starting_amounts_change_alone(before, after),
+    )
+    proved require amounts_come_alone
 
     orders_match = tx.keeps_rule(
       "an order is for a supply that's carried, in its present pack sizes",

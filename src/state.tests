@@ -84,9 +84,9 @@ test "an order is never deleted or made into another" {
 
 test "people order in their own name, for their own department" {
   quantity = Quantity { count: 1, unit: :box }
-  one_box = logged(Order { ..two_boxes, quantity }, "bo", :changed(quantity))
-  expect broken_rule("bo", db => put(edit db, "1", Order { ..one_box, set_by: "bo" })) == ""
-  expect broken_rule("bo", db => put(edit db, "1", one_box)).contains("own name")
+  edited = logged(Order { ..two_boxes, quantity }, "bo", :changed(quantity))
+  expect broken_rule("bo", db => put(edit db, "1", Order { ..edited, set_by: "bo" })) == ""
+  expect broken_rule("bo", db => put(edit db, "1", edited)).contains("own name")
   expect broken_rule("bo", db => put(edit db, "1", Order { ..two_boxes, set_by: "bo" }))
     .contains("own name")
   expect broken_rule("bo", db => put(edit db, "2", Order { ..two_boxes, set_by: "bo" }))
@@ -341,6 +341,94 @@ test "new packs leave the pieces in stock and the usual amounts alone" {
   expect resizing(Packs { pieces: 700 }, 1, 100).contains("recent fills")
   expect resizing(Packs { pieces: 700 }, 0, 200, earlier_changes: 1).contains("new packs leave")
 }
+
+// ## Starting amounts
+
+const ten_pieces = StartingAmount {
+  quantity: Quantity { count: 10, unit: :piece },
+  pieces: 10,
+  pack_changes: 0,
+  set_by: "sam",
+  set_at: Moment.epoch(),
+}
+
+const one_box = StartingAmount {
+  ..ten_pieces,
+  quantity: Quantity { count: 1, unit: :box },
+  pieces: 100,
+}
+
+fn with_amounts(amounts: [(Str, StartingAmount)]) -> State {
+  var db = sample()
+  for (owner, amount) in amounts { db.starting_amounts.put(("gloves", owner), amount) }
+  db
+}
+
+test "an order is judged by its department's starting amount, or else by the ship's" {
+  for before in [
+    with_amounts([(whole_ship, ten_pieces), ("lab", one_box)]),
+    with_amounts([(whole_ship, one_box), ("ward", ten_pieces)]),
+  ] {
+    expect broken_rule("ann", db => put(edit db, "2", two_boxes), before).contains("compared")
+    expect broken_rule("sam", db => force_fill(edit db), before).contains("held order")
+  }
+
+  lenient = with_amounts([(whole_ship, ten_pieces), ("ward", one_box)])
+  expect broken_rule("sam", db => force_fill(edit db), lenient) == ""
+}
+
+fn setting(amount: StartingAmount, owner: Str = "ward", supply_id: Str = "gloves") -> Text {
+  broken_rule("sam", db => db.starting_amounts.put((supply_id, owner), amount))
+}
+
+test "only a storekeeper sets or clears a starting amount" {
+  key = ("gloves", "ward")
+  before = with_amounts([("ward", one_box)])
+  anns = StartingAmount { ..ten_pieces, set_by: "ann" }
+  expect broken_rule("ann", db => db.starting_amounts.put(key, anns)).contains("changes the store")
+  expect broken_rule("ann", db => db.starting_amounts.remove(key), before)
+    .contains("changes the store")
+  expect broken_rule("sam", db => db.starting_amounts.remove(key), before) == ""
+}
+
+test "a starting amount is saved as it was entered, with who set it and when" {
+  expect setting(one_box, each("ward", whole_ship)) == ""
+  for broken in [
+    setting(StartingAmount { ..one_box, pieces: 1 }),
+    setting(StartingAmount { ..one_box, pack_changes: 1 }),
+    setting(StartingAmount { ..one_box, set_by: "ann" }),
+    setting(StartingAmount { ..one_box, set_at: Moment.epoch() + 1h }),
+    setting(one_box, "galley"),
+    setting(one_box, supply_id: "cake"),
+  ] {
+    expect broken.contains("as it was entered")
+  }
+}
+
+test "setting or clearing a starting amount changes no order, fill or stock" {
+  refused = logged(Order { ..two_boxes, outcome: :turned_down }, "sam", :turned_down, "No")
+  (is_cleared, other) = (each(true, false), each("order", "fill", "stock"))
+  expect broken_rule(
+    "sam",
+    db => {
+      key = ("gloves", "lab")
+      if is_cleared {
+        db.starting_amounts.remove(key)
+      } else {
+        db.starting_amounts.put(key, one_box)
+      }
+
+      match other {
+        "order" => put(edit db, "1", refused)
+        "fill" => force_fill(edit db)
+        else => set_stock(edit db, "gloves", Packs {})
+      }
+    },
+    with_amounts([("lab", ten_pieces)]),
+  ).contains("changes no order")
+}
+
+// ## The other rules
 
 test "an order is for a supply that's carried, in its present pack sizes" {
   singles = Order { ..two_boxes, packing: Packing { pieces_per_box: 1, boxes_per_carton: 10 } }

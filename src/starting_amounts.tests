@@ -1,0 +1,141 @@
+import tasks
+import server/scenarios { TestClient }
+import ../share/units { Count, Unit }
+import ./account { signed_in }
+import ./departments
+import ./habits
+import ./main { play }
+import ./order { Stage }
+import ./people { invited }
+import ./ship { Ship }
+
+with scenarios
+
+fn stage_of(ship: Ship, who: TestClient, count: Count, unit: Unit) -> Stage {
+  ship.card(ship.order(who, count, unit)).stage
+}
+
+fn expect_limit(ship: Ship, who: TestClient, pieces: Count) {
+  expect stage_of(ship, who, pieces, :piece) is :ready
+  expect stage_of(ship, who, pieces + 1, :piece) is :held
+}
+
+// How many orders the change would hold, and how many it would release.
+fn effect(ship: Ship, quantity: Quantity?, department_id: Text? = none) -> (Int, Int) {
+  outlook = ship.outlook(quantity, department_id)
+  (outlook.holds, outlook.releases)
+}
+
+const ten_pieces = Quantity { count: 10, unit: :piece }
+const two_boxes = Quantity { count: 2, unit: :box }
+
+test "the ship's amount holds a first order in any department, and only of that supply" {
+  play(() => {
+    ship = Ship()
+    masks = ship.add_supply("Masks")
+    ship.start_at(10, :piece)
+    id = ship.order(ship.ann, 10, :carton)
+    expect ship.card(id).stage is :held
+    ship.bo.send(ship.confirming(id))
+    expect ship.card(id).stage is :ready
+    expect_limit(ship, ship.ann, 40)
+
+    (cy, _) = invited("Cy", :crew, ship.sam.send(Server.departments.add("Galley")))
+    expect_limit(ship, cy, 40)
+    expect ship.card(ship.order(ship.ann, 10, :carton, masks)).stage is :ready
+  })
+}
+
+test "a department's own amount comes before the ship's, until it's cleared" {
+  play(() => {
+    ship = Ship()
+    ship.start_at(10, :piece)
+    ship.start_at(2, :box, ship.lab)
+    eight = ship.order(ship.lee, 8, :box)
+    expect ship.card(eight).stage is :ready and stage_of(ship, ship.lee, 9, :box) is :held
+    expect stage_of(ship, ship.ann, 1, :box) is :held
+    expect effect(ship, Quantity { count: 1, unit: :piece }) == (0, 0)
+
+    expect ship.outlook(none, ship.lab) == Outlook { was: 200, pieces: none, holds: 1, releases: 0 }
+    ship.sam.send(ship.clearing(ship.lab))
+    expect ship.card(eight).stage is :held
+  })
+}
+
+test "crew can't set or clear any amount, or ask what that would do, and an admin can" {
+  play(() => {
+    ship = Ship()
+    for department_id in [none, some(ship.ward), some(ship.lab)] {
+      ship.start_at(2, :box, department_id)
+      asking = Server.starting_amounts.outlook(ship.target(department_id), none)
+      expect ship.ann.send(asking) fails e and e.kind is :forbidden
+      for call in [ship.starting(ten_pieces, department_id), ship.clearing(department_id)] {
+        expect ship.ann.send(call) fails e and e.kind is :forbidden
+      }
+
+      signed_in("admin").send(ship.starting(ten_pieces, department_id))
+      expect ship.outlook(none, department_id).was == 10
+    }
+  })
+}
+
+test "an amount is only for a real supply and a real department" {
+  play(() => {
+    ship = Ship()
+    seen = Seen.of(ship.outlook(ten_pieces))
+    for target in [Target { supply_id: "cake" }, ship.target("galley"), ship.target(whole_ship)] {
+      expect ship.sam.send(Server.starting_amounts.set(target, seen, ten_pieces)) fails e
+        and e.kind is :not_found
+    }
+  })
+}
+
+test "fills replace the stand-ins one by one, and after five the amount doesn't matter" {
+  afterwards = each(some(ten_pieces), some(Quantity { count: 5, unit: :carton }), none)
+  play(() => {
+    ship = Ship()
+    ship.start_at(10, :piece)
+    for (pieces, usual) in [(30, 10), (35, 10), (40, 30), (100, 35), (120, 40)] {
+      ship.fill_pieces(ship.ann, [pieces])
+      expect ship.ann.send(Server.habits.slip(ship.gloves)).basis.usual() == usual
+    }
+
+    ship.sam.send(if afterwards is some(it) { ship.starting(it) } else { ship.clearing() })
+    expect_limit(ship, ship.ann, 160)
+  })
+}
+
+test "an amount holds and releases waiting orders, but not one that was over it or is confirmed" {
+  play(() => {
+    ship = Ship()
+    five = ship.order(ship.ann, 5, :box)
+    expect ship.card(five).stage is :ready and effect(ship, ten_pieces) == (1, 0)
+    ship.start_at(10, :piece)
+    six = ship.order(ship.ann, 6, :box)
+    expect ship.card(five).stage is :held and ship.card(six).stage is :held
+
+    expect effect(ship, two_boxes) == (0, 1)
+    ship.start_at(2, :box)
+    expect ship.card(five).stage is :ready and ship.card(six).stage is :held
+    ship.sam.send(ship.clearing())
+    expect ship.card(five).stage is :ready and ship.card(six).stage is :held
+
+    ship.bo.send(ship.confirming(six))
+    expect effect(ship, ten_pieces) == (1, 0)
+    ship.start_at(10, :piece)
+    expect ship.card(five).stage is :held and ship.card(six).stage is :ready
+  })
+}
+
+test "when an amount races a fill that it would hold, only one of them is saved" {
+  play(() => simulate(only: [], () => {
+    ship = Ship()
+    id = ship.order(ship.ann, 5, :box)
+    storekeepers = [signed_in("admin"), copy ship.sam]
+    presses = [ship.starting(ten_pieces), ship.filling(id)]
+    are_saved = tasks.map_index(2, i => storekeepers[i].post_call(presses[i]).status() == 200)
+    expect are_saved[0] != are_saved[1]
+    expect ship.card(id).stage == if are_saved[0] { :held } else { :filled }
+    expect (ship.outlook(none).was is not none) == are_saved[0]
+  }))
+}
