@@ -8,7 +8,7 @@ import ../share/usual { Basis, Fill, Recent, Starting }
 import ./names
 import ./order { Event, Order }
 import ./roles
-import ./state { State, Supply, whole_ship }
+import ./state { StartingAmount, State, Supply, whole_ship }
 
 // An order that a change has added or edited. `was` is none for a new one.
 data Change { id: Text, department_id: Text, was: Order?, now: Order }
@@ -287,12 +287,18 @@ pub fn new_packs_keep_pieces(before: State, after: State) -> Bool {
       or (now.pack_changes - 1 == was.pack_changes
         and now.packing != was.packing
         and now.packing.total(now.stock) == was.packing.total(was.stock)
-        and after.recent_fills.all_changes(before.recent_fills, (_, _, _) => false))
+        and after.recent_fills.all_changes(before.recent_fills, (_, _, _) => false)
+        and after.starting_amounts.all_changes(before.starting_amounts, (_, _, _) => false))
   })
 }
 
+// A corrected size is the only other thing that may change one.
 pub fn starting_amounts_are_signed(before: State, after: State, tx: Tx) -> Bool {
   after.starting_amounts.all_changes(before.starting_amounts, (key, _, now) => {
+    if is_corrected(before.supplies.get(key.0), after.supplies.get(key.0)) {
+      return amount_follows_correction(before, after, key)
+    }
+
     amount = now else return true
     supply = after.supplies.get(key.0) else return false
     (key.1 == whole_ship or after.departments.has(key.1))
@@ -303,11 +309,31 @@ pub fn starting_amounts_are_signed(before: State, after: State, tx: Tx) -> Bool 
 }
 
 pub fn starting_amounts_change_alone(before: State, after: State) -> Bool {
-  after.starting_amounts.all_changes(before.starting_amounts, (_, _, _) => {
+  after.starting_amounts.all_changes(before.starting_amounts, (key, _, _) => {
+    if is_corrected(before.supplies.get(key.0), after.supplies.get(key.0)) { return true }
     after.orders.all_changes(before.orders, (_, _, _) => false)
       and after.recent_fills.all_changes(before.recent_fills, (_, _, _) => false)
       and after.supplies.all_changes(before.supplies, (_, _, _) => false)
   })
+}
+
+pub fn corrections_reach_starting_amounts(before: State, after: State) -> Bool {
+  after.supplies.all_changes(before.supplies, (id, was, now) => {
+    not is_corrected(was, now)
+      or before.starting_amounts.all().under(id).keys().all(key => amount_follows_correction(before, after, key))
+  })
+}
+
+fn amount_follows_correction(before: State, after: State, key: (Text, Text)) -> Bool {
+  supply = after.supplies.get(key.0) else return false
+  after.starting_amounts.get(key)
+    == before.starting_amounts.get(key).map(amount => recounted_amount(supply, amount))
+}
+
+// It counts as its number and unit in the corrected sizes, unless there have been new packs since.
+pub fn recounted_amount(supply: Supply, amount: StartingAmount) -> StartingAmount {
+  if amount.pack_changes != supply.pack_changes { return amount }
+  StartingAmount { ..amount, pieces: supply.packing.pieces(amount.quantity) }
 }
 
 // With any other sizes, the order would be judged and filled as the wrong number of pieces.

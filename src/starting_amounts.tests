@@ -1,6 +1,6 @@
 import tasks
 import server/scenarios { TestClient }
-import ../share/units { Count, Unit }
+import ../share/units { Count, Packing, Unit }
 import ./account { signed_in }
 import ./departments
 import ./habits
@@ -138,4 +138,46 @@ test "when an amount races a fill that it would hold, only one of them is saved"
     expect ship.card(id).stage == if are_saved[0] { :held } else { :filled }
     expect (ship.outlook(none).was is not none) == are_saved[0]
   }))
+}
+
+// ## Pack sizes
+
+fn boxes_of(pieces_per_box: Int) -> Packing { Packing { pieces_per_box, boxes_per_carton: 10 } }
+
+test "after a correction, an amount counts as its number and unit, and other supplies' stay" {
+  play(() => {
+    ship = Ship()
+    masks = Target { supply_id: ship.add_supply("Masks") }
+    seen = Seen.of(ship.sam.send(Server.starting_amounts.outlook(masks, two_boxes)))
+    ship.sam.send(Server.starting_amounts.set(masks, seen, two_boxes))
+    ship.start_at(2, :box)
+    ship.start_at(100, :piece, ship.lab)
+    _ = ship.sam.send(ship.resizing(:listed_wrong, boxes_of(10)))
+    expect_limit(ship, ship.ann, 80)
+    expect_limit(ship, ship.lee, 400)
+    expect ship.sam.send(Server.starting_amounts.outlook(masks, none)).was == 200
+  })
+}
+
+test "an amount keeps its pieces through new packs, and through any correction after those" {
+  play(() => {
+    ship = Ship()
+    ship.start_at(2, :box)
+    _ = ship.sam.send(ship.resizing(:new_packs, boxes_of(50)))
+    expect ship.outlook(none).was == 200
+    ship.start_at(4, :box, ship.lab)
+    _ = ship.sam.send(ship.resizing(:listed_wrong, boxes_of(60)))
+    expect_limit(ship, ship.ann, 800)
+    expect_limit(ship, ship.lee, 960)
+  })
+}
+
+test "an amount isn't saved from a screen that shows old pack sizes" {
+  play(() => {
+    ship = Ship()
+    setting = ship.starting(two_boxes)
+    _ = ship.sam.send(ship.resizing(:listed_wrong, boxes_of(10)))
+    expect ship.sam.send(setting) fails e and e.message == has_changed
+    expect ship.outlook(none).was is none
+  })
 }

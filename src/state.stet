@@ -263,6 +263,12 @@ pub State is saved_state.Stored {
     )
     proved require amounts_come_alone
 
+    amounts_are_corrected = tx.keeps_rule(
+      "a corrected size counts each starting amount as its number and unit",
+      rules.corrections_reach_starting_amounts(before, after),
+    )
+    proved require amounts_are_corrected
+
     orders_match = tx.keeps_rule(
       "an order is for a supply that's carried, in its present pack sizes",
       rules.orders_match_supplies(before, after),

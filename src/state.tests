@@ -428,6 +428,41 @@ test "setting or clearing a starting amount changes no order, fill or stock" {
   ).contains("changes no order")
 }
 
+// Returns the rule that's broken if the gauze becomes boxes of 50, and the ship's amount of 1 box
+// is then saved like this.
+fn resizing_amount(
+  amount: StartingAmount?,
+  earlier_changes: Int = 0,
+  new_changes: Int = 0,
+) -> Text {
+  var before = sample(), gauze = Supply { ..gloves, name: "Gauze", pack_changes: earlier_changes }
+  before.supplies.put("gauze", gauze)
+  key = ("gauze", whole_ship)
+  before.starting_amounts.put(key, one_box)
+  gauze.packing.pieces_per_box = 50
+  gauze.pack_changes += new_changes
+  broken_rule("sam", db => {
+    db.supplies.put("gauze", gauze)
+    if amount is some(it) {
+      db.starting_amounts.put(key, it)
+    } else {
+      db.starting_amounts.remove(key)
+    }
+  }, before)
+}
+
+test "a correction reaches the starting amounts since the latest new packs, which change none" {
+  halved = StartingAmount { ..one_box, pieces: 50 }
+  expect resizing_amount(halved) == ""
+  expect resizing_amount(one_box).contains("its number and unit")
+  expect resizing_amount(each(none, some(StartingAmount { ..halved, set_by: "ann" })))
+    .contains("as it was entered")
+  expect resizing_amount(one_box, earlier_changes: 1) == ""
+  expect resizing_amount(halved, earlier_changes: 1).contains("as it was entered")
+  expect resizing_amount(one_box, new_changes: 1) == ""
+  expect resizing_amount(each(none, some(halved)), new_changes: 1).contains("new packs leave")
+}
+
 // ## The other rules
 
 test "an order is for a supply that's carried, in its present pack sizes" {

@@ -119,8 +119,10 @@ export mutation resize(
     else fail calls.invalid(resizing.too_many_to_count)
   var supply = Supply { ..relabeled(db, id, saved, details), packing, stock }
   match reason {
-    :listed_wrong =>
+    :listed_wrong => {
       correct_fills(edit db, access.storekeeper(db, User.of_staff(staff)), id, supply)
+      correct_starting_amounts(edit db, id, supply)
+    }
     :new_packs => supply.pack_changes += 1
   }
 
@@ -179,6 +181,17 @@ fn corrected(db: State, viewer: Viewer, recent: Recent, supply: Supply) -> Recen
   }
 
   Recent { fills }
+}
+
+// These follow the rule for fills.
+fn correct_starting_amounts(edit db: State, id: Str, supply: Supply) {
+  for key in db.starting_amounts.all().under(id).keys() {
+    _ = db.starting_amounts.update(key, amount => {
+      if amount.pack_changes == supply.pack_changes {
+        amount.pieces = supply.packing.pieces(amount.quantity)
+      }
+    })
+  }
 }
 
 // A supply is never deleted, since earlier orders refer to it.
