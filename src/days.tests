@@ -9,7 +9,7 @@ import ./departments
 import ./filling
 import ./main { play }
 import ./model {
-  Answer, Back, Few, Goods, Item, Model, Move, Pack, Person, Reason, Shelf, Slip, Trolley,
+  Amount, Answer, Back, Few, Goods, Item, Model, Move, Pack, Person, Reason, Shelf, Slip, Trolley,
 }
 import ./order { Step }
 import ./ordering
@@ -17,6 +17,7 @@ import ./orders { Terms }
 import ./people { invited }
 import ./pick_list
 import ./ship { Ship }
+import ./starting_amounts { Outlook, Target }
 import ./stock
 import ./supplies { Details }
 
@@ -130,6 +131,23 @@ fn Day.terms(self, back: Back) -> Terms {
   Terms { id: @order_ids[@model.index(back)], quantity: quantity_of(slip.count, slip.pack) }
 }
 
+fn Day.department_id(self, place: model.Place?) -> Text? {
+  place.map(it => if it is :ward { copy @ship.ward } else { copy @ship.lab })
+}
+
+// Found by making the change on a copy of the model.
+fn Day.outlook(self, item: Item, place: model.Place?, amount: Amount?) -> Outlook {
+  var after = copy @model
+  _ = after.play(:start_at(:sam, item, place, amount))
+  stages = @model.slips.map(slip => "{@model.stage(slip)} to {after.stage(slip)}")
+  Outlook {
+    was: @model.guesses.get((item, place))?.pieces,
+    pieces: after.guesses.get((item, place))?.pieces,
+    holds: stages.count(it => it == "ready to held"),
+    releases: stages.count(it => it == "held to ready"),
+  }
+}
+
 fn Day.send(edit self, move: Move) -> Str fails CallError {
   sam = @ship.sam
   match move {
@@ -151,10 +169,8 @@ fn Day.send(edit self, move: Move) -> Str fails CallError {
     :turn_down(who, back) => {
       @clients[Int(who)].send(Server.filling.turn_down(Seen.of(@terms(back)), "Not today"))
     }
-    :post(who, place) => {
-      department_id = place.map(it => if it is :ward { copy @ship.ward } else { copy @ship.lab })
-      sam.send(Server.departments.post(@user_ids[Int(who)], department_id))
-    }
+    :post(who, place) =>
+      sam.send(Server.departments.post(@user_ids[Int(who)], @department_id(place)))
     :deliver(item, count, pack) => {
       Packs { cartons, boxes, pieces } = packs_of(Goods {}.adding(count, pack))
       sam.send(Server.stock.receive(@supply_ids[Int(item)], cartons, boxes, pieces))
@@ -177,6 +193,16 @@ fn Day.send(edit self, move: Move) -> Str fails CallError {
     }
     :set_retired(item, is_retired) =>
       sam.send(Server.supplies.set_retired(@supply_ids[Int(item)], is_retired))
+    :start_at(who, item, place, amount) => {
+      target = Target { supply_id: @supply_ids[Int(item)], department_id: @department_id(place) }
+      quantity = amount.map(it => quantity_of(it.count, it.pack))
+      outlook = @outlook(item, place, amount)
+      expect sam.send(Server.starting_amounts.outlook(target, quantity)) == outlook
+      @clients[Int(who)].send(match quantity {
+        some(it) => Server.starting_amounts.set(target, Seen.of(outlook), it)
+        none => Server.starting_amounts.clear(target, Seen.of(outlook))
+      })
+    }
     :restart => {
       kill()
       start([])
@@ -208,6 +234,7 @@ fn Day.compare_orders(self) {
     expect card.trail.map(entry => "{entry.name.lower_ascii()} {verb(entry.step)}") == slip.trail
     expect card.basis.recent.fills.map(fill => Int(fill.pieces))
       == @model.last_five(slip.place, slip.item)
+    expect card.basis.limit() == @model.limit(slip.place, slip.item)
   }
 }
 
@@ -315,6 +342,53 @@ test "the server agrees with the model while pack sizes keep changing" (moves: L
       }
     }
   })
+}
+
+// The ward has had no gauze, and the lab has had no gloves, so here starting amounts decide most
+// holds. Open orders are turned down before each change of size, which they would block.
+type EarlyMove =
+  | start_at(Item, model.Place?, Amount?)
+  | order(model.Place, Few, Pack)
+  | change(Back, Few, Pack)
+  | confirm(Back)
+  | fill(Back)
+  | close_and_resize(Reason, Small, Small)
+  | restart
+
+test "the server agrees with the model while fills replace starting amounts" (
+  moves: List<EarlyMove>,
+) {
+  set_time_limit(5m)
+  play(() => {
+    var day = Day()
+    day.expect_ok([:deliver(:gauze, 12, :carton), :order(:ann, :gauze, 5, :box)])
+    day.expect_ok([:start_at(:sam, :gauze, none, Amount { count: 1, pack: :box })])
+    for move in moves[..min(moves.size, 20)] {
+      _ = day.play(match move {
+        :start_at(item, place, amount) => :start_at(:sam, item, place, amount)
+        :order(:ward, count, pack) => :order(:ann, :gauze, count, pack)
+        :order(:lab, count, pack) => :order(:lee, :gloves, count, pack)
+        :change(back, count, pack) => :change(:ann, back, count, pack)
+        :confirm(back) => :confirm(:bo, back)
+        :fill(back) => :fill(:sam, back)
+        :close_and_resize(reason, per_box, per_carton) => {
+          day.turn_down_all(:gauze)
+          :resize(:gauze, reason, per_box, per_carton)
+        }
+        :restart => :restart
+      })
+    }
+  })
+}
+
+fn Day.turn_down_all(edit self, item: Item) {
+  for at in 0..@model.slips.size {
+    slip = copy @model.slips[at]
+    if slip.item != item or slip.closed_as != "" { continue }
+    terms = Terms { id: @order_ids[at], quantity: quantity_of(slip.count, slip.pack) }
+    @ship.sam.send(Server.filling.turn_down(Seen.of(terms), "New sizes"))
+    expect @model.act(:sam, at, :turn_down(:sam, 0)) is :ok
+  }
 }
 
 // Generated days may miss any of these, and the answers are worked out by hand.

@@ -9,6 +9,8 @@ pub type Few = Int where 1 <= it <= 12
 pub type Reason = listed_wrong | new_packs
 pub type Back = Int where 0 <= it <= 3  // which order, counted back from the newest
 
+pub data Amount { count: Few, pack: Pack }
+
 pub type Move =
   | order(Person, Item, Few, Pack)
   | change(Person, Back, Few, Pack)
@@ -21,6 +23,7 @@ pub type Move =
   | recount(Item, Few, Pack)         // finds just that on the shelf
   | resize(Item, Reason?, Few, Few)  // to a box, and to a carton
   | set_retired(Item, Bool)
+  | start_at(Person, Item, Place?, Amount?)  // for a place or the ship, and none clears it
   | restart
 
 pub type Answer = ok | forbidden | not_found | invalid
@@ -102,11 +105,15 @@ pub data Slip {
 // An order that was filled. It's old once the packs have changed since.
 pub data Taken { slip: Slip, pieces: Int, is_old: Bool = false }
 
+// A starting amount, which grows old in the same way.
+pub data Guess { amount: Amount, pieces: Int, is_old: Bool = false }
+
 pub data Model {
   postings: Map<Person, Place?>,
   shelves: List<Shelf>,  // one for each Item
   slips: List<Slip> = [],
   filled: List<Taken> = [],
+  guesses: Map<(Item, Place?), Guess> = Map(),
 }
 
 pub fn Model.place_of(self, who: Person) -> Place? { try @postings.get(who) }
@@ -119,9 +126,17 @@ pub fn Model.last_five(self, place: Place, item: Item) -> List<Int> {
   amounts[max(0, amounts.size - 5)..]
 }
 
+pub fn Model.limit(self, place: Place, item: Item) -> Int? {
+  var amounts = @last_five(place, item)
+  while amounts.size < 5 {
+    amounts.push(@guesses.get((item, some(place)))?.pieces else try @guesses.get((item, none))?.pieces)
+  }
+
+  4 * amounts.sorted()[2]
+}
+
 fn Model.looks_odd(self, place: Place, item: Item, pieces: Int) -> Bool {
-  amounts = @last_five(place, item).sorted()
-  amounts.size == 5 and pieces > 4 * amounts[2]
+  @limit(place, item) is some(most) and pieces > most
 }
 
 pub fn Model.stage(self, slip: Slip) -> Text {
@@ -154,6 +169,14 @@ pub fn Model.play(edit self, move: Move) -> Answer {
     :recount(item, count, pack) => @shelves[Int(item)].goods = Goods {}.adding(count, pack)
     :resize(item, reason, per_box, per_carton) => return @resize(item, reason, per_box, per_carton)
     :set_retired(item, is_retired) => @shelves[Int(item)].is_retired = is_retired
+    :start_at(who, item, place, amount) => {
+      if who is not :sam { return :forbidden }
+      _ = @guesses.swap_remove((item, place))
+      if amount is some(it) {
+        pieces = it.count * @shelves[Int(item)].pieces_in(it.pack)
+        @guesses[(item, place)] = Guess { amount: it, pieces }
+      }
+    }
     :restart => {}
   }
 
@@ -189,6 +212,12 @@ fn Model.resize(edit self, item: Item, reason: Reason?, per_box: Int, per_carton
     }
   }
 
+  for key, edit guess in @guesses {
+    if key.0 != item { continue }
+    if reason is some(:new_packs) { guess.is_old = true }
+    if not guess.is_old { guess.pieces = guess.amount.count * shelf.pieces_in(guess.amount.pack) }
+  }
+
   @shelves[Int(item)] = shelf
   :ok
 }
@@ -212,7 +241,7 @@ fn Model.order(edit self, who: Person, item: Item, count: Few, pack: Pack) -> An
   :ok
 }
 
-fn Model.act(edit self, who: Person, at: Int, move: Move) -> Answer {
+pub fn Model.act(edit self, who: Person, at: Int, move: Move) -> Answer {
   var slip = copy @slips[at]
   (stage, is_theirs) = (@stage(slip), @place_of(who) == slip.place)
   if who is not :sam and @place_of(who) is none { return :forbidden }

@@ -326,13 +326,34 @@ test "the paper gives the order of work, keeps the cautions, and skips a line th
   })
 }
 
+test "the paper skips a line that will be held once a fill has replaced a stand-in" {
+  play(() => {
+    ship = Ship()
+    ship.start_at(1, :box)
+    ship.fill_times(ship.ann, 2, 10, :piece)
+    (_, boxes) = (ship.order(ship.ann, 10, :piece), ship.order(ship.ann, 3, :box))
+    tab = ship.sam.open_tab("/picking")
+    expect plans(tab) == ["10 pieces", "3 boxes"]
+    expect printed_plans(tab) == [
+      "10 pieces",
+      "Don't pick this. After the lines above, it's over 4 times their usual, and will be held.",
+    ]
+
+    tab.click(css(".picks li:first-child button.primary"))
+    expect ship.card(boxes).stage is :held and tab.texts(css("#held .amount strong")) == ["3 boxes"]
+  })
+}
+
 type Few = Int where 0 <= it <= 5
 data Wish { is_wards: Bool, is_gauze: Bool, count: Few, unit: Unit }
 
-// The ward is some small fills short of five, so a line can also put a later one on hold.
+// The ward is some small fills short of five, so a line can also put a later one on hold. Any
+// starting amounts are in boxes.
 test "marking a printed list from top to bottom saves just what the paper says" (
   wishes: List<Wish>,
   fills_to_go: Few,
+  ships_amount: Few?,
+  wards_amount: Few?,
   cartons: Few,
   boxes: Few,
   pieces: Few,
@@ -353,6 +374,8 @@ test "marking a printed list from top to bottom saves just what the paper says" 
       )
     }
 
+    if ships_amount is some(count) { ship.start_at(count + 1, :box) }
+    if wards_amount is some(count) { ship.start_at(count + 1, :box, ship.ward) }
     for line in ship.sam.send(Server.pick_list.current()).ready {
       id = line.card.terms.id
       plan = line.on_paper else {
