@@ -88,9 +88,10 @@ pub fn own_basis(db: State, who: Viewer, supply_id: Str) -> Basis {
   basis(db, who, own_department(who), supply_id)
 }
 
-// What the viewer's own department has lately taken of each supply, by the supply's id.
-pub fn own_fills(db: State, who: Viewer) -> List<(Text, Recent)> {
-  db.recent_fills.all().under(own_department(who)).map(row => (row.key().1, row.value()))
+// The same for every supply, by its id.
+pub fn own_bases(db: State, who: Viewer) -> List<(Text, Basis)> {
+  department_id = own_department(who)
+  db.supplies.all().keys().map(id => (id, basis(db, who, department_id, id)))
 }
 
 // This is the only way for an export to look inside a saved order.

@@ -8,15 +8,12 @@ import ./orders { Card }
 import ./state { State }
 import ./supplies { Listing }
 
-pub data Habit { supply_id: Text, usual: Pieces, last_filled: Moment }
+// `last_filled` is none if there's only a starting amount to go by.
+pub data Habit { supply_id: Text, usual: Pieces, last_filled: Moment? }
 
 export query list(user: User, db: State) -> List<Habit> {
-  access.own_fills(db, access.viewer(db, user)).filter_map(((supply_id, recent)) => {
-    some(Habit {
-      supply_id,
-      usual: try (Basis { recent }).usual(),
-      last_filled: (try recent.fills.last()).at,
-    })
+  access.own_bases(db, access.viewer(db, user)).filter_map(((supply_id, basis)) => {
+    some(Habit { supply_id, usual: try basis.usual(), last_filled: basis.recent.fills.last()?.at })
   })
 }
 

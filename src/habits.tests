@@ -1,6 +1,9 @@
 // The order form and the usual amounts, through the page.
 import test_tabs { BrowserTab, css }
+import extra/data_table
 import server/scenarios
+import ../share/units { Packing, Quantity }
+import ./history
 import ./main { play }
 import ./ship { Ship }
 import ./stock
@@ -218,5 +221,138 @@ test "what the department had last is offered first, and retired supplies not at
     expect tab.count(css("tbody .button")) == 3
     tab.click("Order Gloves")
     expect tab.is_visible("How many") and tab.count(css(".alert")) == 0
+  })
+}
+
+// ## With a starting amount
+
+fn sources(tab: BrowserTab) -> List<Text> { tab.texts(css(".goes-by, figcaption")) }
+
+test "a first order of ten cartons is questioned and held, and each screen says what that goes by"
+    with test_tabs {
+  play(() => {
+    ship = Ship()
+    _ = ship.add_supply("Masks")
+    ship.start_at(10, :piece)
+    tab = ship.ann.open_tab("/new")
+    expect tab.texts(css(".tiles small")) == ["Usually 10 pieces", "None filled yet"]
+    tab.visit("/new/{ship.gloves}")
+    ships = "the ship's starting amount of 10 pieces"
+    caption = "Held above 40 pieces, which is 4 times the usual amount. That goes by {ships}."
+    expect sources(tab) == ["The usual amount goes by {ships}.", caption]
+    enter(tab, "10", "pieces")
+    expect tab.attribute(css(".this .limit"), "style") == "left: 80%;"
+    enter(tab, "10", "cartons")
+    expect verdict(tab) == [
+      "Did you mean 10 pieces?",
+      "That's 10,000 pieces, 1,000 times the usual 10 pieces. A colleague will have to confirm it.",
+      "Yes, make it 10 pieces",
+    ]
+    expect tab.texts(css(".fills .number")) == ["10,000"]
+
+    tab.click("Order it anyway")
+    expect sources(tab) == [caption]
+      and tab.texts(css(".notice p")) == [
+        "That's 1,000 times the usual 10 pieces, which goes by {ships}. Waiting for Bo to confirm it.",
+      ]
+
+    bos = ship.bo.open_tab("/")
+    bos.click("Confirm 10 cartons")
+    bos.click("Yes, we need that many")
+    expect bos.texts(css("#ready .amount strong")) == ["10 cartons"]
+    expect ship.ann.send(Server.history.page(data_table.Query {})).total == 0
+  })
+}
+
+test "the form gives the starting amount beside the fills, and not once there are five"
+    with test_tabs {
+  afterwards = each(none, some(Quantity { count: 5, unit: :carton }))
+  play(() => {
+    ship = Ship()
+    ship.start_at(10, :piece, ship.ward)
+    ship.fill_pieces(ship.ann, [30, 35, 40, 100])
+    tab = ship.ann.open_tab("/new/{ship.gloves}")
+    both = "4 fills and the department's starting amount of 10 pieces"
+    expect sources(tab) == [
+      "The usual amount goes by {both}.",
+      "Held above 140 pieces, which is 4 times the usual amount. That goes by {both}.",
+    ]
+    expect tab.texts(css(".fills .number")) == ["30", "35", "40", "100"]
+
+    ship.fill_pieces(ship.ann, [120])
+    if afterwards is some(amount) { ship.sam.send(ship.starting(amount, ship.ward)) }
+    tab.reload()
+    expect sources(tab) == ["Held above 160 pieces, which is 4 times the median of the last 5."]
+    expect not tab.screen().contains("starting")
+  })
+}
+
+test "the form offers more at once with a department's own amount, and with the ship's at three fills"
+    with test_tabs {
+  fills = each(0, 2, 3)
+  play(() => {
+    ship = Ship()
+    ship.start_at(2, :box)
+    ship.start_at(2, :box, ship.lab)
+    ship.fill_times(ship.ann, fills, 2, :box)
+    (wards, labs) =
+      (ship.ann.open_tab("/new/{ship.gloves}"), ship.lee.open_tab("/new/{ship.gloves}"))
+    for tab in [wards, labs] {
+      enter(tab, "2", "cartons")
+      expect verdict(tab)[0] == "Did you mean 2 boxes?"
+      enter(tab, "2", "pieces")
+    }
+
+    expect verdict(labs)[0] == "Did you mean 2 boxes?"
+    if fills < 3 {
+      expect verdict(wards) == ["That's 2 pieces, far less than the usual 2 boxes (200 pieces)."]
+    } else {
+      expect verdict(wards)[0] == "Did you mean 2 boxes?"
+    }
+  })
+}
+
+test "an order that stays held says why, after the amount is raised and after it's cleared"
+    with test_tabs {
+  play(() => {
+    ship = Ship()
+    ship.start_at(10, :piece)
+    id = ship.order(ship.ann, 6, :box)
+    ship.start_at(2, :box)
+    tab = ship.bo.open_tab("/orders/{id}")
+    was_over = "That was over 4 times the usual amount when it was ordered."
+    expect tab.texts(css(".notice p")) == [
+      "{was_over} The usual amount now goes by the ship's starting amount of 2 boxes (200 pieces).",
+    ]
+
+    ship.sam.send(ship.clearing())
+    tab.reload()
+    expect tab.texts(css(".notice p, figcaption")) == [
+      "{was_over} That went by a starting amount, which has since been cleared.",
+      "This order stays held, though there's no limit for new ones until 5 have been filled.",
+    ]
+  })
+}
+
+test "after new packs, crew are given a starting amount in the new ones" with test_tabs {
+  play(() => {
+    ship = Ship()
+    ship.start_at(2, :box)
+    halved = Packing { pieces_per_box: 50, boxes_per_carton: 10 }
+    _ = ship.sam.send(ship.resizing(:new_packs, halved))
+    expect sources(ship.ann.open_tab("/new/{ship.gloves}"))[0]
+      == "The usual amount goes by the ship's starting amount of 4 boxes (200 pieces)."
+  })
+}
+
+test "a tile with only a starting amount comes after what the department has had" with test_tabs {
+  play(() => {
+    ship = Ship()
+    ship.sam.send(ship.filling(ship.order(ship.ann, 3, :box, ship.add_supply("Swabs"))))
+    ship.start_at(2, :box, ship.ward)
+    tab = ship.ann.open_tab("/new")
+    expect tab.texts(css(".tiles :is(strong, small)"))
+      == ["Swabs", "Usually 3 boxes (300 pieces)", "Gloves", "Usually 2 boxes (200 pieces)"]
+    expect ship.lee.open_tab("/new").texts(css(".tiles small")).all(it => it == "None filled yet")
   })
 }

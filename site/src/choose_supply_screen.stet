@@ -18,7 +18,7 @@ fn choices_from(listings: [Listing], all_habits: [Habit]) -> List<Choice> {
   listings
     .filter(supply => not supply.is_retired)
     .map(supply => Choice { supply, habit: by_supply.get(supply.id) })
-    .sorted_by(choice => -(choice.habit?.last_filled.ms() else 0))
+    .sorted_by(choice => -(choice.habit?.last_filled?.ms() else 0))
 }
 
 fn Choice.fits(self, typed: Str) -> Bool {
@@ -62,7 +62,7 @@ view ChooseSupply() at "/new" in Shell {
 
 view SupplyTile(choice: Choice) {
   <li>
-    <a class="card titled" class.known={choice.habit is not none} href="/new/{choice.supply.id}">
+    <a class="card titled" class.known={choice.habit?.last_filled is not none} href="/new/{choice.supply.id}">
       <strong>{choice.supply.name}</strong>
       <small>
         if choice.habit is some(habit) {

@@ -1,17 +1,19 @@
 // A department's last fills as bars, beside a new order and the limit that it's held above.
 import locale
-import ../../share/units { Unit }
+import ../../share/units { Packing, Unit }
 import ../../share/usual { Basis, fills_compared, times_allowed }
+import ./amounts
 
 // The number of pieces at the chart's right edge. An order that's far larger runs off it, since
 // the earlier bars would otherwise be too thin to see.
 fn scale_for(basis: Basis, ordered: Int?) -> Int {
-  largest_fill = basis.recent.fills.map(fill => Int(fill.pieces)).max() else return ordered else 1
+  largest_fill = basis.recent.fills.map(fill => Int(fill.pieces)).max() else 0
   needed = max(largest_fill, (basis.limit() else 0) * 5 / 4)
+  if needed == 0 { return ordered else 1 }
   (ordered else 0).clamp(needed, 3 * needed)
 }
 
-pub view FillsChart(basis: Basis, ordered: Int?) {
+pub view FillsChart(basis: Basis, packing: Packing, ordered: Int?, is_held: Bool = false) {
   live scale = scale_for(basis, ordered)
   live limit_at = basis.limit().map(limit => percent(limit, @scale))
 
@@ -33,7 +35,14 @@ pub view FillsChart(basis: Basis, ordered: Int?) {
     <figcaption>
       if basis.limit() is some(limit) {
         <span class="limit-key"></span>
-        "Held above {Unit.piece.counted(limit)}, which is {times_allowed} times the median of the last {fills_compared}."
+        "Held above {Unit.piece.counted(limit)}, which is {times_allowed} times "
+        if amounts.goes_by(packing, basis) is some(sources) {
+          "the usual amount. That goes by {sources}."
+        } else {
+          "the median of the last {fills_compared}."
+        }
+      } else if is_held {
+        "This order stays held, though there's no limit for new ones until {fills_compared} have been filled."
       } else {
         "Holds begin after {fills_compared} filled orders. This has had {basis.recent.fills.size}."
       }

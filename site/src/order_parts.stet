@@ -60,11 +60,21 @@ pub view OrderTitle(card: Card) {
 }
 
 pub fn why_held(card: Card) -> Text {
+  sources = amounts.goes_by(card.packing, card.basis)
   if card.basis.is_over_limit(card.pieces) and card.basis.usual() is some(amount) {
-    return "That's {amounts.multiple(card.pieces, amount)} the usual {amounts.in_packs(card.packing, amount)}."
+    times = "{amounts.multiple(card.pieces, amount)} the usual {amounts.in_packs(card.packing, amount)}"
+    return "That's {times}{sources.map(it => ", which goes by {it}") else ""}."
   }
 
-  "That was over {usual.times_allowed} times the usual amount when it was ordered."
+  was_over = "That was over {usual.times_allowed} times the usual amount when it was ordered."
+  if sources is some(it) { return "{was_over} The usual amount now goes by {it}." }
+
+  // Fills are never taken away, so only a starting amount can have set a limit that's gone.
+  if card.basis.limit() is none {
+    return "{was_over} That went by a starting amount, which has since been cleared."
+  }
+
+  was_over
 }
 
 pub view WhoCanConfirm(card: Card) {

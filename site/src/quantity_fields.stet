@@ -45,6 +45,9 @@ pub view QuantityFields(edit draft: Draft<Quantity>, packing: Packing, basis: Ba
       <Verdict typed={typed} packing={packing} basis={basis} on.pick={@draft.set(value)}/>
     }
   </div>
+  if amounts.goes_by(packing, basis) is some(sources) {
+    <p class="muted goes-by">"The usual amount goes by {sources}."</p>
+  }
 }
 
 pub view UnitIcon(unit: Unit) {
