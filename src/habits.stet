@@ -28,21 +28,21 @@ export query slip(user: User, db: State, supply_id: Text) -> Slip {
   Slip { supply, basis, open: open.map(filed => Card(db, viewer, filed)) }
 }
 
-pub data Usage { department: Text, usual: Pieces, limit: Int?, last_filled: Moment }
+pub data Usage { department: Text, usual: Pieces, limit: Int?, last_filled: Moment? }
 
 pub Usage is fields.Fields
 
-// The storekeeper's view of one supply, with a row for each department that has had it.
+// The storekeeper's view of one supply, with a row for each department that has had it, or to
+// which a starting amount applies.
 export query of_supply(user: User, db: State, supply_id: Text) -> List<Usage> {
   viewer = access.storekeeper(db, user)
   db.departments.all().to_list().filter_map(((id, department)) => {
     basis = access.basis(db, viewer, id, supply_id)
-    last_filled = (try basis.recent.fills.last()).at
     some(Usage {
       department: department.name,
       usual: try basis.usual(),
       limit: basis.limit(),
-      last_filled,
+      last_filled: basis.recent.fills.last()?.at,
     })
   })
 }

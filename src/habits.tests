@@ -168,7 +168,7 @@ test "the storekeeper sees what each department usually takes of a supply" with 
     ship.fill_pieces(ship.ann, [300, 100, 200, 900, 150])
     ship.fill_pieces(ship.lee, [7, 5])
     tab = ship.sam.open_tab("/supplies/{ship.gloves}")
-    expect tab.texts(css("tbody td:not(:last-child)")) == [
+    expect tab.texts(css("#usage td:not(:last-child)")) == [
       "Lab", "5 pieces", "Too few fills yet",
       "Ward", "2 boxes (200 pieces)", "800 pieces",
     ]

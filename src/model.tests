@@ -129,7 +129,9 @@ pub fn Model.last_five(self, place: Place, item: Item) -> List<Int> {
 pub fn Model.limit(self, place: Place, item: Item) -> Int? {
   var amounts = @last_five(place, item)
   while amounts.size < 5 {
-    amounts.push(@guesses.get((item, some(place)))?.pieces else try @guesses.get((item, none))?.pieces)
+    amounts.push(
+      @guesses.get((item, some(place)))?.pieces else try @guesses.get((item, none))?.pieces
+    )
   }
 
   4 * amounts.sorted()[2]
@@ -215,7 +217,9 @@ fn Model.resize(edit self, item: Item, reason: Reason?, per_box: Int, per_carton
   for key, edit guess in @guesses {
     if key.0 != item { continue }
     if reason is some(:new_packs) { guess.is_old = true }
-    if not guess.is_old { guess.pieces = guess.amount.count * shelf.pieces_in(guess.amount.pack) }
+    if not guess.is_old {
+      guess.pieces = guess.amount.count * shelf.pieces_in(guess.amount.pack)
+    }
   }
 
   @shelves[Int(item)] = shelf

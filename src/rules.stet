@@ -320,7 +320,10 @@ pub fn starting_amounts_change_alone(before: State, after: State) -> Bool {
 pub fn corrections_reach_starting_amounts(before: State, after: State) -> Bool {
   after.supplies.all_changes(before.supplies, (id, was, now) => {
     not is_corrected(was, now)
-      or before.starting_amounts.all().under(id).keys().all(key => amount_follows_correction(before, after, key))
+      or before.starting_amounts.all()
+        .under(id)
+        .keys()
+        .all(key => amount_follows_correction(before, after, key))
   })
 }
 

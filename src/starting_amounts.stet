@@ -1,9 +1,12 @@
 // The storekeeper's guesses at what people take, which stand in for the fills that are missing.
 import calls { Seen }
-import server/backend { Tx, User }
+import fields
+import text_search
+import server/backend { Staff, Tx, User }
 import ../share/units { Pieces, Quantity }
 import ../share/usual { Basis }
 import ./access { Viewer }
+import ./account
 import ./order { Filed }
 import ./state { StartingAmount, State, whole_ship }
 
@@ -14,6 +17,38 @@ fn Target.row_key(self, db: State) -> (Text, Text) {
   id = @department_id else return (@supply_id, whole_ship)
   if not db.departments.has(id) { fail calls.not_found("There's no such department.") }
   (@supply_id, id)
+}
+
+// `quantity` is none if the packs have changed since, as it might then mean another amount.
+pub data Amount { quantity: Quantity?, pieces: Pieces, set_by: Text, set_at: Moment }
+
+// The ship's row has no department.
+pub data Row { department_id: Text? = none, department: Text? = none, amount: Amount? }
+
+pub Row is fields.Fields
+
+fn amount_of(db: State, supply_id: Str, owner: Str) -> Amount? {
+  saved = try db.starting_amounts.get((supply_id, owner))
+  is_in_present_packs = saved.pack_changes == access.supply(db, supply_id).pack_changes
+  Amount {
+    quantity: if is_in_present_packs { saved.quantity } else { none },
+    pieces: saved.pieces,
+    set_by: account.name_of(db, saved.set_by),
+    set_at: saved.set_at,
+  }
+}
+
+// The ship comes first, and then every department, whether or not it has an amount.
+export query of_supply(_: Staff, db: State, supply_id: Text) -> List<Row> {
+  var rows = db.departments.all().to_list().map(((id, department)) => Row {
+    department_id: id,
+    department: department.name,
+    amount: amount_of(db, supply_id, id),
+  })
+
+  rows.sort_by(row => text_search.fold(row.department else ""))
+  rows.insert(0, Row { amount: amount_of(db, supply_id, whole_ship) })
+  rows
 }
 
 // What a change would do: the amount before and after it, and how many open orders it would hold

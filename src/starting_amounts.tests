@@ -1,11 +1,14 @@
 import tasks
-import server/scenarios { TestClient }
+import test_tabs { BrowserTab, css }
+import server/scenarios { TestClient, kill, start, wait }
+import ../share/resizing { Reason }
 import ../share/units { Count, Packing, Unit }
 import ./account { signed_in }
 import ./departments
 import ./habits
 import ./main { play }
 import ./order { Stage }
+import ./ordering
 import ./people { invited }
 import ./ship { Ship }
 
@@ -179,5 +182,131 @@ test "an amount isn't saved from a screen that shows old pack sizes" {
     _ = ship.sam.send(ship.resizing(:listed_wrong, boxes_of(10)))
     expect ship.sam.send(setting) fails e and e.message == has_changed
     expect ship.outlook(none).was is none
+  })
+}
+
+// ## The supply's screen
+
+fn enter(tab: BrowserTab, count: Str, unit: Str) {
+  tab.type("How many", count)
+  tab.click(unit)
+}
+
+fn notice(tab: BrowserTab) -> Text { tab.texts(css("dialog .notice")).join(" ") }
+
+fn amounts(tab: BrowserTab) -> List<Text> { tab.texts(css("#starting td:nth-child(2)")) }
+
+fn usage(tab: BrowserTab) -> List<Text> { tab.texts(css("#usage td:not(:last-child)")) }
+
+test "the storekeeper sets, changes and clears amounts, and is told first what each will do"
+    with test_tabs {
+  play(() => {
+    ship = Ship()
+    _ = (ship.order(ship.lee, 8, :box), ship.order(ship.ann, 1, :box))
+    tab = ship.sam.open_tab("/supplies/{ship.gloves}")
+    expect tab.texts(css("#starting td:first-child")) == ["The whole ship", "Lab", "Ward"]
+    expect amounts(tab) == ["None", "None", "None"] and usage(tab).is_empty()
+
+    tab.click("Set for Ward")
+    enter(tab, "7", "cartons")
+    tab.press("escape")
+    tab.click("Set for Lab")
+    expect tab.value("How many") == "" and tab.count(css(".units :checked")) == 0
+    enter(tab, "1", "boxes")
+    expect notice(tab) == "That's 100 pieces. Saving it will hold 1 open order and release 0."
+    tab.click("Save")
+    expect usage(tab) == ["Lab", "1 box (100 pieces)", "400 pieces"]
+
+    tab.click("Change for Lab")
+    expect tab.value("How many") == "" and tab.count(css(".units :checked")) == 0
+    enter(tab, "2", "boxes")
+    expect notice(tab) == "That's 200 pieces. Saving it will hold 0 open orders and release 1."
+    tab.click("Save")
+    tab.click("Set for the whole ship")
+    enter(tab, "10", "pieces")
+    expect notice(tab) == "That's 10 pieces. Saving it will hold 1 open order and release 0."
+    tab.click("Save")
+    expect amounts(tab) == ["10 pieces", "2 boxes (200 pieces)", "None"]
+    expect usage(tab)
+      == ["Lab", "2 boxes (200 pieces)", "800 pieces", "Ward", "10 pieces", "40 pieces"]
+
+    tab.click("Clear for Lab")
+    expect notice(tab) == "Clearing it will hold 1 open order and release 0."
+    tab.click("Clear it")
+    expect amounts(tab) == ["10 pieces", "None", "None"] and tab.count(css("dialog")) == 0
+    expect usage(tab) == ["Lab", "10 pieces", "40 pieces", "Ward", "10 pieces", "40 pieces"]
+  })
+}
+
+test "each amount lasts through a restart, with who set it and when" with test_tabs {
+  play(() => {
+    ship = Ship()
+    ship.start_at(2, :box)
+    wait(3h)
+    signed_in("admin").send(ship.starting(ten_pieces, ship.ward))
+    saved = ship.sam.send(Server.starting_amounts.of_supply(ship.gloves))
+    kill()
+    start([])
+    expect ship.sam.send(Server.starting_amounts.of_supply(ship.gloves)) == saved
+    tab = ship.sam.open_tab("/supplies/{ship.gloves}")
+    expect amounts(tab) == ["2 boxes (200 pieces)", "None", "10 pieces"]
+    expect tab.texts(css("#starting td:nth-child(3)"))
+      == ["Sam, Mar 1, 2027, 9:00 AM", "", "Admin, Mar 1, 2027, 12:00 PM"]
+  })
+}
+
+test "an amount is shown in its packs after a correction, and in pieces after new packs"
+    with test_tabs {
+  (reason, box, shown) =
+    each((Reason.listed_wrong, 10, "2 boxes (20 pieces)"), (Reason.new_packs, 50, "200 pieces"))
+  play(() => {
+    ship = Ship()
+    ship.start_at(2, :box)
+    _ = ship.sam.send(ship.resizing(reason, boxes_of(box)))
+    expect amounts(ship.sam.open_tab("/supplies/{ship.gloves}"))[0] == shown
+  })
+}
+
+// The screen may or may not have caught up by the time of the press.
+test "a change is stopped once if it would now hold more than the storekeeper read" with test_tabs {
+  (is_clearing, delay) = (each(true, false), each(0s, 5s))
+  play(() => {
+    ship = Ship()
+    ship.start_at(10, :piece)
+    ship.start_at(2, :box, ship.lab)
+    tab = ship.sam.open_tab("/supplies/{ship.gloves}")
+    tab.click(if is_clearing { "Clear for Lab" } else { "Change for Lab" })
+    if not is_clearing { enter(tab, "1", "boxes") }
+    expect notice(tab).contains("hold 0")
+    placing = Server.ordering.place(
+      ship.gloves,
+      Seen.of(boxes_of(100)),
+      Quantity { count: 8, unit: :box },
+      "",
+    )
+    id = ship.lee.send(placing)
+    wait(delay)
+    button = if is_clearing { "Clear it" } else { "Save" }
+    tab.click(button)
+    expect ship.card(id).stage is :ready and notice(tab).contains("hold 1")
+    tab.click(button)
+    expect ship.card(id).stage is :held
+  })
+}
+
+test "an amount can't be saved until what it will do has been shown" with test_tabs {
+  play(() => {
+    ship = Ship()
+    tab = ship.sam.open_tab("/supplies/{ship.gloves}")
+    tab.click("Set for Ward")
+    enter(tab, "1", "boxes")
+    tab.set_network(:late_request(2s), only: "outlook")
+    tab.type("How many", "12")
+    expect notice(tab).starts_with("You'll see here") and tab.is_disabled("Save")
+    tab.set_network(:ok)
+    wait(5s)
+    expect notice(tab).starts_with("That's 1,200 pieces.")
+    tab.click("Save")
+    expect amounts(tab)[2] == "12 boxes (1,200 pieces)"
   })
 }

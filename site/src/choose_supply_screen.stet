@@ -62,7 +62,11 @@ view ChooseSupply() at "/new" in Shell {
 
 view SupplyTile(choice: Choice) {
   <li>
-    <a class="card titled" class.known={choice.habit?.last_filled is not none} href="/new/{choice.supply.id}">
+    <a
+      class="card titled"
+      class.known={choice.habit?.last_filled is not none}
+      href="/new/{choice.supply.id}"
+    >
       <strong>{choice.supply.name}</strong>
       <small>
         if choice.habit is some(habit) {

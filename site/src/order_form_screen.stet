@@ -69,7 +69,11 @@ view OrderForm(slip: Slip) {
     </form>
     <div class="card stack">
       <h2>"Your department's last filled orders, in pieces"</h2>
-      <FillsChart basis={slip.basis} packing={@supply.packing} ordered={@pieces.map(amount => Int(amount))}/>
+      <FillsChart
+        basis={slip.basis}
+        packing={@supply.packing}
+        ordered={@pieces.map(amount => Int(amount))}
+      />
       <p class="muted">"In the store now: {@supply.stock.text()}"</p>
     </div>
   </div>

@@ -62,7 +62,8 @@ pub view OrderTitle(card: Card) {
 pub fn why_held(card: Card) -> Text {
   sources = amounts.goes_by(card.packing, card.basis)
   if card.basis.is_over_limit(card.pieces) and card.basis.usual() is some(amount) {
-    times = "{amounts.multiple(card.pieces, amount)} the usual {amounts.in_packs(card.packing, amount)}"
+    times =
+      "{amounts.multiple(card.pieces, amount)} the usual {amounts.in_packs(card.packing, amount)}"
     return "That's {times}{sources.map(it => ", which goes by {it}") else ""}."
   }
 

@@ -30,7 +30,12 @@ view OrderScreen(id: Text) at "/orders/{id}" in Shell {
     if @card.stage is :held | :ready {
       <div class="card stack">
         <h2>"{@card.department}'s last filled orders, in pieces"</h2>
-        <FillsChart basis={@card.basis} packing={@card.packing} ordered={Int(@card.pieces)} is_held={@card.stage is :held}/>
+        <FillsChart
+          basis={@card.basis}
+          packing={@card.packing}
+          ordered={Int(@card.pieces)}
+          is_held={@card.stage is :held}
+        />
       </div>
     }
   </div>

@@ -7,6 +7,18 @@ import ./amounts
 import ./layout { Field }
 
 pub view QuantityFields(edit draft: Draft<Quantity>, packing: Packing, basis: Basis) {
+  <CountAndUnit draft={edit @draft} packing={packing}/>
+  <div class="verdict" role="status">
+    if @draft.value() is some(typed) {
+      <Verdict typed={typed} packing={packing} basis={basis} on.pick={@draft.set(value)}/>
+    }
+  </div>
+  if amounts.goes_by(packing, basis) is some(sources) {
+    <p class="muted goes-by">"The usual amount goes by {sources}."</p>
+  }
+}
+
+pub view CountAndUnit(edit draft: Draft<Quantity>, packing: Packing) {
   <Field
     label="How many"
     class="count"
@@ -40,14 +52,6 @@ pub view QuantityFields(edit draft: Draft<Quantity>, packing: Packing, basis: Ba
       </label>
     }
   </fieldset>
-  <div class="verdict" role="status">
-    if @draft.value() is some(typed) {
-      <Verdict typed={typed} packing={packing} basis={basis} on.pick={@draft.set(value)}/>
-    }
-  </div>
-  if amounts.goes_by(packing, basis) is some(sources) {
-    <p class="muted goes-by">"The usual amount goes by {sources}."</p>
-  }
 }
 
 pub view UnitIcon(unit: Unit) {

@@ -2,10 +2,13 @@
 import editing { Draft }
 import icons { Icon }
 import widgets/toasts
+import ../../share/usual { fills_compared }
 import ../../src/habits
+import ../../src/starting_amounts
 import ../../src/stock
 import ../../src/supplies { Listing }
 import ./layout { Field, Shell }
+import ./starting_amounts_table { StartingAmountsTable }
 import ./supply_forms { SupplyEditor }
 import ./usage_table { UsageTable }
 
@@ -13,6 +16,7 @@ view SupplyScreen(id: Text) at "/supplies/{id}" in Shell {
   live sheet = await Server.supplies.one(id)
   live supply = @sheet.listing
   live usage = await Server.habits.of_supply(id)
+  live amount_rows = await Server.starting_amounts.of_supply(id)
   var is_editing = false
   var suggests_recount = false
 
@@ -51,7 +55,18 @@ view SupplyScreen(id: Text) at "/supplies/{id}" in Shell {
     <DeliveryForm id={id}/>
     <RecountForm supply={@supply} on.count={@suggests_recount = false}/>
   </div>
-  <section><h2>"Who takes it"</h2><UsageTable rows={@usage} packing={@supply.packing}/></section>
+  <section id="starting">
+    <hgroup>
+      <h2>"Starting amounts"</h2>
+      <p>
+        "Roughly what one order should be, until a department has {fills_compared} fills. Its own comes before the ship's."
+      </p>
+    </hgroup>
+    <StartingAmountsTable rows={@amount_rows} supply={@supply}/>
+  </section>
+  <section id="usage">
+    <h2>"Who takes it"</h2><UsageTable rows={@usage} packing={@supply.packing}/>
+  </section>
   if @is_editing {
     <SupplyEditor
       supply={@supply}

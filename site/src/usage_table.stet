@@ -27,7 +27,11 @@ pub view UsageTable(rows: List<Usage>, packing: Packing) {
         } else {
           <span class="muted">"Too few fills yet"</span>
         }
-        "last_filled" => "{locale.date_time(row.last_filled)}"
+        "last_filled" => if row.last_filled is some(at) {
+          {locale.date_time(at)}
+        } else {
+          <span class="muted">"Never"</span>
+        }
         else => "{row.department}"
       }
     }
