@@ -112,8 +112,18 @@ pub fn Ship.clearing(self, department_id: Text? = none) -> ExportCall<()> {
   Server.starting_amounts.clear(@target(department_id), Seen.of(@outlook(none, department_id)))
 }
 
-pub fn Ship.start_at(self, count: Count, unit: Unit, department_id: Text? = none) {
-  @sam.send(@starting(Quantity { count, unit }, department_id))
+// Sets the amount of gloves, or else of the supply that's given.
+pub fn Ship.start_at(
+  self,
+  count: Count,
+  unit: Unit,
+  department_id: Text? = none,
+  supply_id: Text? = none,
+) {
+  target = Target { supply_id: supply_id else @gloves, department_id }
+  quantity = Quantity { count, unit }
+  seen = Seen.of(@sam.send(Server.starting_amounts.outlook(target, quantity)))
+  @sam.send(Server.starting_amounts.set(target, seen, quantity))
 }
 
 // Gives the ward a usual amount of 10 gloves, and has Ann order 10 cartons.

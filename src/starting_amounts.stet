@@ -9,6 +9,7 @@ import ./access { Viewer }
 import ./account
 import ./order { Filed }
 import ./state { StartingAmount, State, whole_ship }
+import ./supplies { Listing }
 
 // Whose amount of which supply. With no department, it's the ship's.
 pub data Target { supply_id: Text, department_id: Text? = none }
@@ -49,6 +50,16 @@ export query of_supply(_: Staff, db: State, supply_id: Text) -> List<Row> {
   rows.sort_by(row => text_search.fold(row.department else ""))
   rows.insert(0, Row { amount: amount_of(db, supply_id, whole_ship) })
   rows
+}
+
+// The supplies that aren't retired, and have no amount for the ship.
+export query unset(user: User, db: State) -> List<Listing> {
+  access.supplies(db, access.storekeeper(db, user))
+    .filter(
+      ((id, supply)) => not supply.is_retired and not db.starting_amounts.has((id, whole_ship))
+    )
+    .map(((id, supply)) => Listing(id, supply))
+    .sorted_by(listing => text_search.fold(listing.name))
 }
 
 // What a change would do: the amount before and after it, and how many open orders it would hold

@@ -151,8 +151,7 @@ test "after a correction, an amount counts as its number and unit, and other sup
   play(() => {
     ship = Ship()
     masks = Target { supply_id: ship.add_supply("Masks") }
-    seen = Seen.of(ship.sam.send(Server.starting_amounts.outlook(masks, two_boxes)))
-    ship.sam.send(Server.starting_amounts.set(masks, seen, two_boxes))
+    ship.start_at(2, :box, supply_id: masks.supply_id)
     ship.start_at(2, :box)
     ship.start_at(100, :piece, ship.lab)
     _ = ship.sam.send(ship.resizing(:listed_wrong, boxes_of(10)))
@@ -308,5 +307,81 @@ test "an amount can't be saved until what it will do has been shown" with test_t
     expect notice(tab).starts_with("That's 1,200 pieces.")
     tab.click("Save")
     expect amounts(tab)[2] == "12 boxes (1,200 pieces)"
+  })
+}
+
+// ## The list of supplies with no amount for the ship
+
+fn listed(tab: BrowserTab) -> List<Text> { tab.texts(css("tbody td:first-child")) }
+
+fn ships_pieces(ship: Ship, supply_id: Str) -> Pieces? {
+  ship.sam.send(Server.starting_amounts.of_supply(supply_id))[0].amount?.pieces
+}
+
+test "the storekeeper's list has the supplies with no amount for the ship, and refuses a bad one"
+    with test_tabs {
+  play(() => {
+    ship = Ship()
+    (masks, _) = (ship.add_supply("Masks"), ship.add_supply("Syringes"))
+    ship.sam.send(Server.supplies.set_retired(ship.add_supply("Gauze"), true))
+    ship.start_at(10, :piece)
+    ship.start_at(2, :box, ship.lab, masks)
+    tab = ship.sam.open_tab("/supplies")
+    tab.click("Starting amounts")
+    expect listed(tab) == ["Masks", "Syringes"]
+
+    tab.click("Set Masks")
+    tab.type("How many", "1")
+    tab.click("Save and go on")
+    expect tab.count(css("dialog .field-error")) == 1
+    for count in ["0", "100001"] {
+      enter(tab, count, "boxes")
+      tab.click("Save and go on")
+      expect tab.is_visible("Enter a whole number from 1 to 100,000.")
+    }
+
+    expect ships_pieces(ship, masks) is none
+    tab.type("How many", "1")
+    tab.click("Save and go on")
+    tab.click("Cancel")
+    expect listed(tab) == ["Syringes"] and ships_pieces(ship, masks) == 100
+    expect ship.ann.open_tab(tab.address()).is_visible("Only the storekeeper can do that.")
+  })
+}
+
+test "each save goes on to the next supply as they're listed, and skips one that was set meanwhile"
+    with test_tabs {
+  play(() => {
+    ship = Ship()
+    ids = ["Aprons", "Masks", "Swabs", "Tape"].map(name => ship.add_supply(name))
+    tab = ship.sam.open_tab("/supplies/starting-amounts")
+    tab.click("Supply")
+    tab.click("Supply")
+    expect listed(tab) == ["Tape", "Swabs", "Masks", "Gloves", "Aprons"]
+    tab.click("Set Swabs")
+    ship.start_at(9, :piece)
+    for i, name in ["Swabs", "Masks", "Aprons"] {
+      expect tab.texts(css("dialog h2")) == [name] and tab.is_focused("How many")
+      expect tab.value("How many") == "" and tab.count(css(".units :checked")) == 0
+      enter(tab, "{i + 1}", "boxes")
+      tab.press_in("How many", "enter")
+    }
+
+    expect tab.count(css("dialog")) == 0 and listed(tab) == ["Tape"]
+    expect ids.map(id => ships_pieces(ship, id) else 0) == [300, 200, 100, 0]
+  })
+}
+
+test "an amount that someone else has just set isn't replaced at the first press" with test_tabs {
+  play(() => {
+    ship = Ship()
+    _ = ship.add_supply("Masks")
+    (tab, setting) = (ship.sam.open_tab("/supplies/starting-amounts"), ship.starting(ten_pieces))
+    tab.click("Set Gloves")
+    enter(tab, "2", "boxes")
+    signed_in("admin").send(setting)
+    wait(each(0s, 5s))
+    tab.click("Save and go on")
+    expect tab.texts(css("dialog h2")) == ["Gloves"] and ships_pieces(ship, ship.gloves) == 10
   })
 }

@@ -14,6 +14,7 @@ import ./pick_list_screen
 import ./reset_screens
 import ./supplies_screen
 import ./supply_screen
+import ./unset_supplies_screen
 import ./welcome { Welcome }
 
 // The page's settings, which are all at their defaults.

@@ -16,7 +16,14 @@ fn effect(outlook: Outlook) -> Text {
 }
 
 // It starts blank even to change an amount, whose old unit may now mean something else.
-pub view SetAmountDialog(supply: Listing, target: Target, whose: Str, on.save, on.close) {
+pub view SetAmountDialog(
+  supply: Listing,
+  target: Target,
+  whose: Str,
+  has_next: Bool = false,
+  on.save,
+  on.close,
+) {
   var draft = Draft<Quantity>.blank()
   live outlook = Server.starting_amounts.outlook(target, @draft.value())
   live decision = calls.deciding_on(@outlook else not_yet_known)
@@ -45,7 +52,9 @@ pub view SetAmountDialog(supply: Listing, target: Target, whose: Str, on.save, o
       </p>
       <footer>
         <button type="button" on.click={on.close()}>"Cancel"</button>
-        <button class="primary" disabled={@outlook is none}>"Save"</button>
+        <button class="primary" disabled={@outlook is none}>
+          if has_next { "Save and go on" } else { "Save" }
+        </button>
       </footer>
     </form>
   </dialog.Dialog>

@@ -24,6 +24,7 @@ view SuppliesScreen() at "/supplies" in Shell {
   <header>
     <hgroup><h1>"Supplies"</h1><p>"What the store carries, and how it's packed."</p></hgroup>
     if @me.keeps_store {
+      <a class="button" href="/supplies/starting-amounts">"Starting amounts"</a>
       <button class="primary" on.click={@is_adding = true}>
         <Icon name={icons.plus}/>"Add a supply"
       </button>
