@@ -57,6 +57,16 @@ pub fn Basis.usual(self) -> Pieces? {
 
   var amounts = @recent.fills.map(fill => fill.pieces)
   if @starting is some(start) { amounts.grow_by(@fills_missing(), start.pieces) }
+  median_of(amounts)
+}
+
+fn median_of(amounts: [Pieces]) -> Pieces? {
+  claim (result is none) == amounts.is_empty()
+  claim if result is some(median) {
+    amounts.count(it => it < median) <= (amounts.size - 1) / 2
+      and amounts.count(it => it > median) <= amounts.size / 2
+  }
+
   if amounts.is_empty() { return none }
   amounts.sorted()[(amounts.size - 1) / 2]
 }
@@ -85,7 +95,7 @@ pub fn Basis.is_over_limit(self, pieces: Pieces) -> Bool {
   // An amount like those that they've been taking, and were expected to, is never held up. One that
   // dwarfs them all never gets by, even as a first order.
   claim if fills.all(fill => pieces <= fill.pieces)
-      and (fills.size >= 3 or @starting is none or stand_ins_dwarfed == 0) {
+      and (fills.size >= 3 or pieces <= (@starting?.pieces else pieces)) {
     not result
   }
 

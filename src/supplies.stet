@@ -185,8 +185,29 @@ fn corrected(db: State, viewer: Viewer, recent: Recent, supply: Supply) -> Recen
 
 // These follow the rule for fills.
 fn correct_starting_amounts(edit db: State, id: Str, supply: Supply) {
-  for key in db.starting_amounts.all().under(id).keys() {
-    _ = db.starting_amounts.update(key, amount => {
+  spec before = old db
+
+  claim identical(db, State { ..before, starting_amounts: db.starting_amounts })
+  claim every key: (Text, Text) {
+    if key.0 == id and before.starting_amounts.row(key) is some(was) {
+      db.starting_amounts.row(key) == rules.recounted_amount(supply, was)
+    } else {
+      identical(db.starting_amounts.row(key), before.starting_amounts.row(key))
+    }
+  }
+
+  keys = db.starting_amounts.all().under(id).keys()
+  for done, next in keys {
+    invariant identical(db, State { ..before, starting_amounts: db.starting_amounts })
+    invariant every key: (Text, Text) {
+      if keys[..done].has(key) and before.starting_amounts.row(key) is some(was) {
+        db.starting_amounts.row(key) == rules.recounted_amount(supply, was)
+      } else {
+        identical(db.starting_amounts.row(key), before.starting_amounts.row(key))
+      }
+    }
+
+    _ = db.starting_amounts.update(next, amount => {
       if amount.pack_changes == supply.pack_changes {
         amount.pieces = supply.packing.pieces(amount.quantity)
       }
