@@ -1,7 +1,8 @@
 #!/usr/bin/env python3
 """Runs the built server through thousands of orders from several callers at once, and checks that
 the stock and the history add up, and that no search is costly. ORDERS sets how many. It then floods
-FLOODED departments to their limit, and edits EDITED of the orders of each to theirs."""
+FLOODED departments to their limit, and edits EDITED of the orders of each to theirs. Last, it gives
+hundreds of supplies their starting amounts."""
 import http.client, json, os, subprocess, tempfile, time
 from concurrent.futures import ThreadPoolExecutor
 
@@ -81,6 +82,17 @@ def check_fullest_forms():
     call("history/page", query={**QUERY, "search": "🧤" * 300})
 
 
+def start_at(supply, quantity, department=None):
+    """Sets a starting amount, or clears it with None. Returns how many orders that held and released."""
+    target = {"supply_id": supply, "department_id": department}
+    seen = call("starting_amounts/outlook", target=target, quantity=quantity)
+    if quantity:
+        call("starting_amounts/set", target=target, seen=seen, quantity=quantity)
+    else:
+        call("starting_amounts/clear", target=target, seen=seen)
+    return seen["holds"], seen["releases"]
+
+
 def flood(user_id, number):
     """Gives a new department all the open orders that it may have, with the longest notes."""
     call("departments/post", user_id=user_id, department_id=call("departments/add", name=f"Deck {number}"))
@@ -100,6 +112,13 @@ def flood(user_id, number):
         orders = [json.loads(body) for status, body in replies if status == 200]
         list(callers.map(edit_to_limit, orders[:EDITED]))
 
+    # Only the edited orders are over four pieces.
+    start = time.monotonic()
+    assert start_at(supply, quantities[0]) == (EDITED, 0)
+    assert len(call("pick_list/current")["held"]) == EDITED
+    assert start_at(supply, {"count": 100_000, "unit": "carton"}) == (0, EDITED)
+    print(f"starting amounts held and released {EDITED} of 500 orders in {time.monotonic() - start:.3f} s")
+
     # A list takes room for each order, and not for each edit.
     for export, arguments, listed in [
         ("pick_list/current", {}, 500 * (number + 1)),
@@ -118,6 +137,32 @@ def check_flood_is_cleared():
     for line in call("pick_list/current")["ready"]:
         call("filling/turn_down", seen=line["card"]["terms"], reason="A flood")
     assert call("history/page", query={**QUERY, "search": "flood"})["total"] == 500 * FLOODED
+
+
+def check_hundreds_of_supplies():
+    """Each gets an amount for the ship and for every department, and then a corrected size."""
+    details = [{"name": f"Item {number}", "location": "", **PACKING} for number in range(500)]
+    departments = [None] + [it["id"] for it in call("departments/list")]
+
+    def set_and_correct(supply, was):
+        for department in departments:
+            start_at(supply, {"count": 2, "unit": "box"}, department)
+        change = {"was": was, "now": {**was, "pieces_per_box": 7}}
+        stock = {"cartons": 0, "boxes": 0, "pieces": 0}
+        call("supplies/resize", id=supply, seen=stock, change=change, reason="listed_wrong")
+
+    with ThreadPoolExecutor(CALLERS) as callers:
+        supplies = list(callers.map(lambda it: call("supplies/add", details=it), details))
+        unset = len(call("starting_amounts/unset"))
+        list(callers.map(set_and_correct, supplies, details))
+
+    start = time.monotonic()
+    assert len(call("starting_amounts/unset")) == unset - 500
+    assert sum(habit["usual"] == 14 for habit in call("habits/list")) == 500
+    rows = call("starting_amounts/of_supply", supply_id=supplies[0])
+    assert [row["amount"]["pieces"] for row in rows] == [14] * len(departments)
+    print(f"the amounts of 500 supplies were listed in {time.monotonic() - start:.3f} s")
+    assert start_at(supplies[0], None) == (0, 0)
 
 
 def check():
@@ -144,6 +189,7 @@ def check():
     for number in range(FLOODED):
         flood(admin["id"], number)
     check_flood_is_cleared()
+    check_hundreds_of_supplies()
 
 
 with tempfile.TemporaryDirectory() as data:
