@@ -58,7 +58,7 @@ There are none.
 - A starting amount is a number and a unit, with an order's limits. Its form always starts blank, even to change one. A retired supply can have one, for the sake of its open orders.
 - Before a starting amount is saved or cleared, the storekeeper is shown how many open orders that would hold and release, and any new amount in pieces. They're stopped once if any of that, or the amount that it replaces, has changed meanwhile.
 - A supply's screen shows each starting amount with who set it and when, in just pieces if the packs have changed since. It lists the usual amount and the limit of every department that has a fill, or to which an amount applies.
-- The storekeeper has a list of the supplies that aren't retired and have no amount for the ship, and can set them there one after another.
+- The storekeeper has a list of the supplies that aren't retired and have no amount for the ship, and can set them there one after another. Each save opens the next one below it, in the list's present order and search.
 - Until the fifth fill, the order form, its chart and the reason for a hold give the starting amount that applies, and nothing says that holds haven't begun or that the limit comes from five filled orders. An order that stays held after the amount has changed is given the present one, if there is one.
 - The tiles for choosing a supply show the usual amount even before a first fill. Those that the department has had still come first.
 - "Last five" goes by when orders were filled, and not by when they were placed.
