@@ -49,6 +49,8 @@ There are none.
 - An order is picked in as many whole cartons as fit and are there, then as many whole boxes, counting those still in cartons, and the rest in loose pieces.
 - Only then is it decided what to open: one box if too few pieces are loose, and one carton if too few boxes are out of theirs. So with 1 carton and 150 loose pieces, 100 to a box, an order of 100 pieces opens the carton and gets a sealed box.
 - Marking a printed pick list filled from top to bottom, with nothing else changed, saves exactly what the paper says.
+- "Mark all filled" fills only orders that its question showed, each once, with just the packs that it showed.
+- It never sends an order short, or changes another department's orders.
 
 ## Other rules that a user would notice
 - An order is for one supply. No unit is chosen beforehand, so everyone has to pick one.
@@ -72,6 +74,10 @@ There are none.
 - On paper, each line of the pick list is worked out from what the lines above it leave. If their fills will put an order on hold, its line says not to pick it, in place of its cautions. On the screen, each is worked out from the whole shelf, so orders can be filled in any order.
 - If there's too little in stock, the storekeeper can wait for a delivery, or send all that there is, which closes the order.
 - If someone else's delivery, count or fill changes a pick while it's on the storekeeper's screen, the next press on it is stopped, so that they can check it against what they've fetched.
+- A department with two or more lines has "Mark all filled", on the screen only. Its question lists those lines in the pick list's order, with the pick list's cautions. Each is worked out from the shelf as it was when the question opened, less what the lines above it in the question take.
+- The question leaves open a line that there's too little stock for by its turn, and every line of that supply below it. It also leaves open any other line that the fills above it will put on hold, but that one doesn't keep back those below it. It says why for each, and if that's all of them, there's nothing to accept.
+- Accepting fills the other lines from top to bottom, each as an ordinary fill. It stops at one whose order or pick is no longer as shown, or if the connection fails, and says where and why. A line that's left open is passed over, whatever has become of it.
+- It then says how many were filled, and how many are still open. Those are the department's lines on the pick list by then, including new ones, and any of the question's that are now held.
 - Turning an order down takes a reason, which the department sees.
 - A supply's pack sizes can't be changed while it has open orders, since "2 boxes" would then mean something else. Closed orders keep the sizes that they were placed with.
 - Whoever changes pack sizes has to say whether they were listed wrong or the packs have changed, with neither chosen beforehand. They're shown what the stock will become, and stopped once if it has changed meanwhile. Afterwards a recount is suggested, until they save one or leave the screen.
