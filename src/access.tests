@@ -117,7 +117,8 @@ fn resizing(id: Str, listed: Details = gloves) -> ExportCall<Details> {
 
 const only_for_storekeepers = """
   /_calls/people/* /_calls/departments/* /_calls/stock/* /_calls/filling/* /_calls/pick_list/*
-  /_calls/starting_amounts/* /_calls/habits/of_supply /_calls/supplies/* except /_calls/supplies/list
+  /_calls/starting_amounts/* /_calls/trolley/* /_calls/habits/of_supply
+  /_calls/supplies/* except /_calls/supplies/list
   """
 
 // List what a lower role may use after `except`, so that a route that's added later is refused too.

@@ -3,7 +3,7 @@ import extra/text_order
 import server/backend { User }
 import ../share/picking { Pick }
 import ../share/usual { Basis, Fill }
-import ./access
+import ./access { Viewer }
 import ./filling
 import ./order { Filed, Order }
 import ./orders { Card }
@@ -21,6 +21,7 @@ fn Plan.new(wanted: Order, supply: Supply) -> Plan {
 
 pub data Line {
   card: Card,
+  department_id: Text,
   location: Text,
   plan: Plan,  // from what's on the shelf now
 
@@ -36,29 +37,36 @@ pub data Setup { has_supplies: Bool, has_departments: Bool, has_crew: Bool }
 pub data PickList { ready: List<Line>, held: List<Card>, setup: Setup }
 
 // An open order. `filed` is without its trail, which no plan needs.
-data Waiting { card: Card, filed: Filed }
+pub data Waiting { card: Card, filed: Filed }
 
-// Each department's lines come together, in the order of their places in the store.
-export query current(user: User, db: State) -> PickList {
-  viewer = access.storekeeper(db, user)
-  open = access.open_orders(db, viewer, filed => Waiting {
+pub fn waiting(db: State, viewer: Viewer) -> List<Waiting> {
+  access.open_orders(db, viewer, filed => Waiting {
     card: Card(db, viewer, filed),
     filed: Filed { ..filed, order: Order { ..filed.order, trail: [] } },
   })
+}
 
-  ready = open.filter(it => it.card.stage is :ready)
-  demand = demand_by_supply(ready)
-  var lines = List<Line>(), round = Round {}
-  for Waiting { card, filed } in ready.sorted_by(
-    it => (it.card.department, shelf_key(db, it.card))
-  ) {
+// Each department's lines come together, in the order of their places in the store.
+pub fn ready_in_order(db: State, open: [Waiting]) -> List<Waiting> {
+  open
+    .filter(it => it.card.stage is :ready)
+    .sorted_by(it => (it.card.department, shelf_key(db, it.card)))
+}
+
+export query current(user: User, db: State) -> PickList {
+  open = waiting(db, access.storekeeper(db, user))
+  ready = ready_in_order(db, open)
+  demand = Demand(ready)
+  var lines = List<Line>(), round = Round()
+  for Waiting { card, filed } in ready {
     supply = access.supply(db, filed.order.supply_id)
     lines.push(Line {
       card,
+      department_id: filed.department_id,
       location: supply.location,
       plan: Plan(filed.order, supply),
       on_paper: round.fill(filed, supply),
-      is_scarce: (demand.get(filed.order.supply_id) else 0) > supply.packing.total(supply.stock),
+      is_scarce: demand.exceeds_stock(filed.order.supply_id, supply),
     })
   }
 
@@ -78,13 +86,20 @@ fn shelf_key(db: State, card: Card) -> Text {
 }
 
 // What the lines so far will have changed, once they've been filled in turn.
-type Round {
+pub type Round {
   supplies: Map<Text, Supply> = Map(),
   bases: Map<(Text, Text), Basis> = Map(),  // by department and supply
 }
 
+pub fn Round.new() -> Round { Round {} }
+
+// How many pieces the order will be short of by its turn.
+pub fn Round.missing(self, wanted: Order, saved: Supply) -> Int {
+  Plan(wanted, @supplies.get(wanted.supply_id) else saved).missing
+}
+
 // Returns none if the order will be held by its turn.
-fn Round.fill(edit self, filed: Filed, saved: Supply) -> Plan? {
+pub fn Round.fill(edit self, filed: Filed, saved: Supply) -> Plan? {
   wanted = filed.order
   edit supply = @supplies.get_or_insert(wanted.supply_id, saved)
   edit basis = @bases.get_or_insert((filed.department_id, wanted.supply_id), filed.basis)
@@ -104,11 +119,16 @@ fn Round.fill(edit self, filed: Filed, saved: Supply) -> Plan? {
   plan
 }
 
-fn demand_by_supply(ready: [Waiting]) -> Map<Text, i128> {
-  var demand = Map<Text, i128>()
-  for waiting in ready {
-    demand.get_or_insert(waiting.card.supply_id, 0) += waiting.card.pieces
-  }
+// The pieces of each supply that all the ready orders come to.
+pub type Demand { pieces: Map<Text, i128> }
 
-  demand
+pub fn Demand.new(ready: [Waiting]) -> Demand {
+  var pieces = Map<Text, i128>()
+  for it in ready { pieces.get_or_insert(it.card.supply_id, 0) += it.card.pieces }
+
+  Demand { pieces }
+}
+
+pub fn Demand.exceeds_stock(self, supply_id: Str, supply: Supply) -> Bool {
+  (@pieces.get(supply_id) else 0) > supply.packing.total(supply.stock)
 }

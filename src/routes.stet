@@ -17,6 +17,7 @@ import ./starting_amounts
 import ./state { database }
 import ./stock
 import ./supplies
+import ./trolley
 
 pub fn config() -> http.Config {
   http.Config {
@@ -42,6 +43,7 @@ pub fn add(edit router: backend.Router) {
   starting_amounts.add_routes(edit router)
   stock.add_routes(edit router)
   supplies.add_routes(edit router)
+  trolley.add_routes(edit router)
   backend.add_sign_out(edit router, database)
   router.background(() => account_mail.send_codes(database))
   router.background(() => account_mail.send_links(database))
