@@ -5,15 +5,12 @@ import widgets/dialog
 import widgets/toasts
 import ../../share/picking { Pick }
 import ../../share/units { Unit }
-import ../../share/usual
 import ../../src/filling
-import ../../src/orders { Card }
 import ../../src/pick_list { Line, Plan }
-import ./amounts
 import ./first_steps { FirstSteps }
 import ./layout { Shell }
 import ./order_parts { Amount, OrderTitle, WhoCanConfirm }
-import ./quantity_fields { UnitIcon }
+import ./pick_details { Caution, MixUpCaution, PickDetails, too_little_for_all, will_be_held }
 import ./turn_down { TurnDownButton }
 
 view PickListScreen() at "/picking" in Shell {
@@ -88,22 +85,14 @@ view PickRow(line: Line) {
 
 // `plan` is none for an order that the lines above it will put on hold.
 view PlanDetails(line: Line, plan: Plan?) {
-  live card = line.card
-
-  <div class="titled plan">
-    if plan is some(Plan { pick: some(pick), .. }) { <PacksToFetch pick={pick}/> }
-    <small>"Ordered as {amounts.spelled_out(@card.packing, @card.terms.quantity)}"</small>
+  <PickDetails card={line.card} pick={plan?.pick}>
     if plan is some(fetching) {
-      if mix_up_caution(@card) is some(text) { <span class="warning caution">{text}</span> }
-      if stock_caution(fetching, line.is_scarce) is some(text) {
-        <span class="warning caution">{text}</span>
-      }
+      <MixUpCaution card={line.card}/>
+      if stock_caution(fetching, line.is_scarce) is some(text) { <Caution text={text}/> }
     } else {
-      <span class="warning caution">
-        "Don't pick this. After the lines above, it's over {usual.times_allowed} times their usual, and will be held."
-      </span>
+      <Caution text="Don't pick this. {will_be_held}"/>
     }
-  </div>
+  </PickDetails>
 }
 
 fn stock_caution(plan: Plan, is_scarce: Bool) -> Text? {
@@ -112,26 +101,7 @@ fn stock_caution(plan: Plan, is_scarce: Bool) -> Text? {
     return "That's all there is, and {Unit.piece.counted(plan.missing)} short."
   }
 
-  if is_scarce { "There isn't enough for every order of this." } else { none }
-}
-
-// With too few fills for a hold, nobody else has had a second look.
-fn mix_up_caution(card: Card) -> Text? {
-  amount = try card.basis.usual()
-  if card.confirmed_by is not none or usual.compare(card.pieces, amount) is not :far_above {
-    return none
-  }
-
-  "That's {amounts.multiple(card.pieces, amount)} their usual, with too few fills to hold it."
-}
-
-view PacksToFetch(pick: Pick) {
-  <div class="packs">
-    for (unit, count) in pick.packs.parts() key unit {
-      <strong><UnitIcon unit={unit}/>{unit.counted(count)}</strong>
-    }
-  </div>
-  if not pick.opening().is_empty() { <span class="opening">{pick.opening()}</span> }
+  if is_scarce { too_little_for_all } else { none }
 }
 
 view FillButton(line: Line, pick: Pick) {
