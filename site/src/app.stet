@@ -6,6 +6,7 @@ import ./layout { Layout }
 import ./account_screen
 import ./board_screen
 import ./choose_supply_screen
+import ./fill_all_screen
 import ./history_screen
 import ./order_form_screen
 import ./order_screen

@@ -6,7 +6,9 @@ import ./amounts
 import ./quantity_fields { UnitIcon }
 
 pub const too_little_for_all = "There isn't enough for every order of this."
-pub const will_be_held = "After the lines above, it's over {usual.times_allowed} times their usual, and will be held."
+
+pub const will_be_held =
+  "After the lines above, it's over {usual.times_allowed} times their usual, and will be held."
 
 // The children are its cautions.
 pub view PickDetails(card: Card, pick: Pick?, children: view()) {
@@ -31,6 +33,7 @@ pub view Caution(text: Str) { <span class="warning caution">{text}</span> }
 // With too few fills for a hold, nobody else has had a second look.
 pub view MixUpCaution(card: Card) {
   amount = card.basis.usual() else return
+
   if card.confirmed_by is none and usual.compare(card.pieces, amount) is :far_above {
     times = amounts.multiple(card.pieces, amount)
     <Caution text="That's {times} their usual, with too few fills to hold it."/>

@@ -1,6 +1,7 @@
 // The storekeeper's first screen: what to fetch for each department.
 import calls
 import icons { Icon }
+import router
 import widgets/dialog
 import widgets/toasts
 import ../../share/picking { Pick }
@@ -33,10 +34,22 @@ view PickListScreen() at "/picking" in Shell {
   <FirstSteps setup={@list.setup}/>
   if @list.ready.is_empty() { <p class="empty">"There's nothing to pick."</p> }
   for name in @department_names {
+    lines = @list.ready.filter(line => line.card.department == name)
     <section>
-      <h2>{name}</h2>
+      <header>
+        <h2>{name}</h2>
+        if lines is [first, _, ..] {
+          <button
+            class="small screen-only"
+            aria-label="Mark all filled for {name}"
+            on.click={router.push("/picking/{first.department_id}")}
+          >
+            "Mark all filled"
+          </button>
+        }
+      </header>
       <ul class="list picks">
-        for line in @list.ready if line.card.department == name key line.card.terms.id {
+        for line in lines key line.card.terms.id {
           <PickRow line={line}/>
         }
       </ul>

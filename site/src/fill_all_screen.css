@@ -1,0 +1,8 @@
+.trolley { max-width: 48rem }
+.trolley > li { display: grid; grid-template-columns: 2rem 1fr 1.5fr; gap: .4rem .75rem; align-items: baseline }
+.supply { font-weight: 600; overflow-wrap: anywhere }
+
+@media (max-width: 40rem) {
+  .trolley > li { grid-template-columns: 2rem 1fr }
+  .trolley > li > :global(.plan) { grid-column: 2 }
+}
