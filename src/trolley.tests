@@ -1,10 +1,12 @@
 import calls { Edit }
 import test_tabs { BrowserTab, css }
-import server/scenarios { wait }
+import server/scenarios { TestClient, kill, start, wait }
 import ../share/units { Packs }
+import ./account { signed_in }
 import ./main { play }
-import ./ship { Ship }
+import ./ship { Ship, filling_as_listed }
 import ./supplies { Details }
+import ./stock
 
 with scenarios, test_tabs
 
@@ -234,5 +236,193 @@ test "the button and its question fit a phone, and the button isn't printed" {
     expect not tab.overflows_horizontally(css("li:first-child .plan small"))
     tab.click("Mark 1 filled, and leave 1 open")
     expect is_told(tab, "Ward: 1 order was filled, and 1 is still open.")
+  })
+}
+
+// ## Stopping
+
+// The ward has ordered a box each of gloves, masks and syringes, and Sam has the question open.
+fn three_lines() -> (Ship, List<Text>, BrowserTab) {
+  (ship, masks, syringes) = stocked_ship()
+  ids = [copy ship.gloves, masks, syringes].map(supply => ship.order(ship.ann, 1, :box, supply))
+  tab = open_question(ship)
+  (ship, ids, tab)
+}
+
+type Meanwhile = new_quantity | canceled | filled | held | too_little | other_packs | none_left
+
+// The page has had time to hear of the change, or hasn't.
+test "it stops at a line that's no longer as shown, and says where and why" {
+  set_time_limit(5m)
+  (meanwhile, delay) = (each(Meanwhile.all), each(0s, 5s))
+  play(() => {
+    (ship, ids, tab) = three_lines()
+    (admin, shown, masks) = (signed_in("admin"), question(tab), ship.card(ids[1]).supply_id)
+    match meanwhile {
+      :new_quantity => _ = ship.ann.send(ship.changing(ids[1], 2, :box))
+      :canceled => ship.ann.send(ship.canceling(ids[1]))
+      :filled => admin.send(filling_as_listed(admin, ids[1]))
+      :held => ship.start_at(1, :piece, supply_id: masks)
+      :too_little => recount(admin, masks, Packs { pieces: 99 })
+      :other_packs => recount(admin, masks, Packs { boxes: 50 })
+      :none_left => recount(admin, masks, Packs {})
+    }
+
+    wait(delay)
+    expect question(tab) == shown
+    masks_were = ship.card(ids[1])
+    tab.click("Mark 3 filled")
+    expect ship.card(ids[1]) == masks_were and stages(ship, [ids[0], ids[2]]) == "filled ready"
+    open = if meanwhile is :canceled | :filled { "1 is" } else { "2 are" }
+    expect tab.address() == "/picking"
+      and is_told(
+        tab,
+        "Ward: stopped at line 2, 1 box of Masks. {reason(meanwhile)} 1 order was filled, and {open} still open.",
+      )
+  })
+}
+
+fn recount(storekeeper: TestClient, id: Str, counted: Packs) {
+  _ = storekeeper.send(Server.stock.recount(id, Edit.of(Packs { cartons: 5 }, counted)))
+}
+
+table reason(meanwhile: Meanwhile) -> Str {
+  :new_quantity               => "That didn't go through, because this has changed since you saw it. Please check it and try again."
+  :canceled                   => "That order has been canceled."
+  :filled                     => "That order has already been filled."
+  :held                       => "That order is held until a colleague confirms it."
+  :too_little or :other_packs => "The stock has just changed. Check what to pick, and try again."
+  :none_left                  => "There's none of that in stock."
+}
+
+test "an order that's placed after the question opened is left for the next one" {
+  play(() => {
+    (ship, ids, tab) = three_lines()
+    later = ship.order(ship.ann, 1, :box)
+    wait(each(0s, 5s))
+    tab.click("Mark 3 filled")
+    expect stages(ship, ids + [later]) == "filled filled filled ready"
+    expect is_told(tab, "Ward: 3 orders were filled, and 1 is still open.")
+
+    // Forward asks afresh.
+    tab.forward()
+    expect question(tab) == ["Gloves", "1 box"]
+  })
+}
+
+test "a line that was shown as left open stays open after a delivery" {
+  play(() => {
+    (ship, masks, _) = stocked_ship()
+    ids = [ship.order(ship.ann, 6, :carton), ship.order(ship.ann, 1, :box, masks)]
+    tab = open_question(ship)
+    ship.sam.send(Server.stock.receive(ship.gloves, 1, none, none))
+    wait(5s)
+    tab.click("Mark 1 filled, and leave 1 open")
+    expect stages(ship, ids) == "ready filled"
+  })
+}
+
+test "it stops if the server goes, and doesn't go on when that's back" {
+  play(() => {
+    (ship, ids, tab) = three_lines()
+    tab.set_network(:late_reply(1s))
+    tab.click("Mark 3 filled")
+    kill()
+    wait(1m)
+    expect is_told(
+      tab,
+      "Ward: stopped at line 2, 1 box of Masks. The connection failed, so check whether that one was filled. Apart from it, 1 order was filled, and 1 is still open.",
+    )
+    start([])
+    wait(1m)
+    expect stages(ship, ids) == "filled ready ready"
+
+    tab.click("Back to the pick list")
+    tab.click(ask)
+    tab.click("Mark 2 filled")
+    wait(2s)
+    expect stages(ship, ids) == "filled filled filled"
+  })
+}
+
+test "with no connection it says that nothing was filled" {
+  play(() => {
+    (ship, ids, tab) = three_lines()
+    tab.set_network(:offline)
+    tab.click("Mark 3 filled")
+    wait(1m)
+    tab.set_network(:ok)
+    wait(1m)
+    expect stages(ship, ids) == "ready ready ready"
+    expect tab.texts(css("main button")) == ["Back to the pick list"]
+      and is_told(
+        tab,
+        "Ward: stopped at line 1, 1 box of Gloves. The server can't be reached. Please try again. 0 orders were filled, and 3 are still open.",
+      )
+  })
+}
+
+test "if a fill is never answered, it's counted as neither filled nor open" {
+  is_saved = each(true, false)
+  play(() => {
+    (ship, ids, tab) = three_lines()
+    tab.set_network(if is_saved { :lost_reply(1_000) } else { :lost_request(1_000) })
+    tab.click("Mark 3 filled")
+    wait(1m)
+    tab.set_network(:ok)
+    wait(1m)
+    expect stages(ship, ids) == "{if is_saved { "filled" } else { "ready" }} ready ready"
+    expect is_told(
+      tab,
+      "Ward: stopped at line 1, 1 box of Gloves. The connection failed, so check whether that one was filled. Apart from it, 0 orders were filled, and 2 are still open.",
+    )
+
+    tab.click("Back to the pick list")
+    tab.click(ask)
+    tab.click(css("footer .primary"))
+    expect stages(ship, ids) == "filled filled filled"
+    expect ship.stock() == Packs { cartons: 4, boxes: 9 }
+  })
+}
+
+test "a message that's lost, late or repeated fills nothing twice, and stops nothing" {
+  play(() => {
+    (ship, ids, tab) = three_lines()
+    tab.set_network(each(:lost_request(1), :lost_reply(1), :late_request(9s), :repeat(1s)))
+    tab.click("Mark 3 filled")
+    wait(4s)
+    expect is_told(tab, "Ward: 3 orders were filled, and 0 are still open.")
+    wait(1m)
+    expect stages(ship, ids) == "filled filled filled"
+    expect ship.stock() == Packs { cartons: 4, boxes: 9 }
+  })
+}
+
+test "it goes on if the storekeeper leaves the screen, and still tells them" {
+  play(() => {
+    (ship, ids, tab) = three_lines()
+    tab.set_network(:late_reply(1s))
+    tab.click("Mark 3 filled")
+    expect tab.is_visible("Filled 0 of 3") and tab.texts(css("main button")) == []
+    tab.click("History")
+    wait(3s)
+    expect stages(ship, ids) == "filled filled filled" and tab.address() == "/history"
+    expect is_told(tab, "Ward: 3 orders were filled, and 0 are still open.")
+  })
+}
+
+test "of two storekeepers who accept at once, one stops, and each line is filled once" {
+  play(() => {
+    (ship, ids, sams) = three_lines()
+    admins = signed_in("admin").open_tab("/picking/{ship.ward}")
+    sams.set_network(each(:late_request(1s), :late_reply(1s)))
+    sams.click("Mark 3 filled")
+    admins.click("Mark 3 filled")
+    wait(3s)
+    expect stages(ship, ids) == "filled filled filled"
+    expect ship.stock() == Packs { cartons: 4, boxes: 9 }
+    told = (sams.texts(css(".toast")) + admins.texts(css(".toast"))).sorted()
+    expect told.size == 2 and told[0].contains("3 orders were filled")
+    expect told[1].contains("has already been filled. 0 orders were filled")
   })
 }

@@ -1,11 +1,13 @@
 // The question that "Mark all filled" asks, and the fills that follow. It's a screen and not a
 // dialog, since a pick list behind it would be fetched again after every fill.
-import calls { Seen }
+import calls { CallError, Seen }
 import router
 import widgets/toasts
 import ../../share/picking { Pick }
 import ../../share/units { Unit }
 import ../../src/filling
+import ../../src/orders { Card, Terms }
+import ../../src/pick_list
 import ../../src/trolley { Item, Turn }
 import ./layout { Shell }
 import ./pick_details { Caution, MixUpCaution, PickDetails, too_little_for_all, will_be_held }
@@ -42,15 +44,19 @@ view Question(department_id: Text, department: Text, items: List<Item>) {
     skip if running
 
     @is_accepted = true
-    for item in items {
-      :fill(pick) = item.turn else continue
-      // allow(unchecked-edit): the question is never refreshed, so these are the values that were read.
-      await Server.filling.fill(Seen.of(item.card.terms), Seen.of(pick))
-      @filled += 1
+    stop = await fill_in_turn(items, () => { @filled += 1 })
+
+    // Without the server, the question is all that there is to go by.
+    is_cut_off = stop?.error.kind is some(:unreachable | :uncertain)
+    counted = if is_cut_off { none } else { await count_open(department_id, items) }
+    open = counted else (items.size - @filled)
+    if stop is some(it) {
+      toasts.show(it.report(department, @filled, open), kind: :error, duration: 0s)
+    } else {
+      toasts.show("{department}: {counts(@filled, open)}", kind: :success)
     }
 
-    toasts.show(summary(department, @filled, items.size - @filled), kind: :success)
-    router.return_to("/picking")
+    if counted is not none { router.return_to("/picking") }
   }
 
   <hgroup>
@@ -93,6 +99,52 @@ view BackButton() {
   <button on.click={router.return_to("/picking")}>"Back to the pick list"</button>
 }
 
+// `line` counts from 1.
+data Stop { line: Int, card: Card, error: CallError }
+
+// Returns none if it got to the end.
+fn fill_in_turn(items: [Item], after_each: fn()) -> Stop? {
+  for i, item in items {
+    :fill(pick) = item.turn else continue
+    await fill(item.card.terms, pick) catch error {
+      return Stop { line: i + 1, card: item.card, error }
+    }
+
+    await after_each()
+  }
+
+  none
+}
+
+// Without the timeout, a lost reply would be waited for until the outage was over, and the rest
+// would then be filled with nobody looking. A fill that has timed out is canceled, and the next try
+// at it is only told so, which is why there's a second.
+fn fill(terms: Terms, pick: Pick) {
+  await calls.with_timeout(30s, () => await calls.with_retries(tries: 2, () => {
+    // allow(unchecked-edit): the question is never refreshed, so these are what was read.
+    await Server.filling.fill(Seen.of(terms), Seen.of(pick))
+  }))
+}
+
+// The department's lines now, and those of the question that are held. It's none if there's no
+// answer.
+fn count_open(department_id: Str, items: [Item]) -> Int? {
+  list = await Server.pick_list.current() catch _ { return none }
+  asked = Set.of(items.map(item => copy item.card.terms.id))
+  list.ready.count(line => line.department_id == department_id)
+    + list.held.count(card => asked.has(card.terms.id))
+}
+
+fn Stop.report(self, department: Str, filled: Int, open: Int) -> Text {
+  place = "{department}: stopped at line {@line}, {@card.terms.quantity.text()} of {@card.supply}."
+  if @error.kind is not :uncertain { return "{place} {@error.message} {counts(filled, open)}" }
+  "{place} The connection failed, so check whether that one was filled. Apart from it, {counts(filled, open - 1)}"
+}
+
+fn counts(filled: Int, open: Int) -> Text {
+  "{filled.with_noun("order was", "orders were")} filled, and {open.with_noun("is", "are")} still open."
+}
+
 fn pick_of(turn: Turn) -> Pick? {
   if turn is :fill(pick) { pick } else { none }
 }
@@ -105,8 +157,4 @@ fn caution(item: Item) -> Text? {
     :behind_short => "Left open for lack of stock. A line above is waiting for the same supply."
     :held => "Left open. {will_be_held}"
   }
-}
-
-fn summary(department: Str, filled: Int, open: Int) -> Text {
-  "{department}: {filled.with_noun("order was", "orders were")} filled, and {open.with_noun("is", "are")} still open."
 }
