@@ -20,6 +20,7 @@ import ./ship { Ship }
 import ./starting_amounts { Outlook, Target }
 import ./stock
 import ./supplies { Details }
+import ./trolley { Turn }
 
 with scenarios
 
@@ -148,6 +149,22 @@ fn Day.outlook(self, item: Item, place: model.Place?, amount: Amount?) -> Outloo
   }
 }
 
+// What the question of "Mark all filled" should say of each order, found in the same way.
+fn Day.turns(self, place: model.Place) -> List<(Text, Turn)> {
+  var after = copy @model
+  after.fill_all(place).map(
+    ((at, fate)) => (
+      copy @order_ids[at],
+      match fate {
+        :sent(fetched) => Turn.fill(pick_of(fetched))
+        :short_by(missing) => :short(missing)
+        :kept_back => :behind_short
+        :held => :held
+      },
+    )
+  )
+}
+
 fn Day.send(edit self, move: Move) -> Str fails CallError {
   sam = @ship.sam
   match move {
@@ -165,6 +182,15 @@ fn Day.send(edit self, move: Move) -> Str fails CallError {
     :fill(who, back) => {
       pick = pick_of(@model.trolley_for(@model.slips[@model.index(back)]))
       @clients[Int(who)].send(Server.filling.fill(Seen.of(@terms(back)), Seen.of(pick)))
+    }
+    :fill_all(who, place) => {
+      department_id = @department_id(place) else panic("it's a place")
+      items = @clients[Int(who)].send(Server.trolley.of_department(department_id))
+      expect items.map(item => (copy item.card.terms.id, item.turn)) == @turns(place)
+      for item in items {
+        :fill(pick) = item.turn else continue
+        @clients[Int(who)].send(Server.filling.fill(Seen.of(item.card.terms), Seen.of(pick)))
+      }
     }
     :turn_down(who, back) => {
       @clients[Int(who)].send(Server.filling.turn_down(Seen.of(@terms(back)), "Not today"))
@@ -389,6 +415,31 @@ fn Day.turn_down_all(edit self, item: Item) {
     @ship.sam.send(Server.filling.turn_down(Seen.of(terms), "New sizes"))
     expect @model.act(:sam, at, :turn_down(:sam, 0)) is :ok
   }
+}
+
+// Here lines pile up in both departments, for scarce stock and near the limit, before each trolley.
+data Wish { place: model.Place, item: Item, count: Few, pack: Pack }
+
+test "the server agrees with the model on whole trolleys" (
+  wishes: List<Wish>,
+  gloves: Amount,
+  starting: Amount?,
+  first: model.Place,
+) {
+  set_time_limit(5m)
+  play(() => {
+    var day = Day()
+    day.expect_ok([
+      :recount(:gloves, gloves.count, gloves.pack),
+      :start_at(:sam, :gauze, none, starting),
+    ])
+    for wish in wishes[..min(wishes.size, 20)] {
+      who: Person = if wish.place is :ward { :ann } else { :lee }
+      day.expect_ok([:order(who, wish.item, wish.count, wish.pack)])
+    }
+
+    for place in [first, :ward, :lab] { expect day.play(:fill_all(:sam, place)) is :ok }
+  })
 }
 
 // Generated days may miss any of these, and the answers are worked out by hand.

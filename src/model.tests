@@ -17,6 +17,7 @@ pub type Move =
   | confirm(Person, Back)
   | cancel(Person, Back)
   | fill(Person, Back)
+  | fill_all(Person, Place)
   | turn_down(Person, Back)
   | post(Person, Place?)
   | deliver(Item, Few, Pack)
@@ -164,6 +165,10 @@ pub fn Model.play(edit self, move: Move) -> Answer {
         | :turn_down(who, back) => {
       return @act(who, @index(back), move)
     }
+    :fill_all(who, place) => {
+      if who is not :sam { return :forbidden }
+      _ = @fill_all(place)
+    }
     :post(who, place) => @postings[who] = place
     :deliver(item, count, pack) => {
       @shelves[Int(item)].goods = @shelves[Int(item)].goods.adding(count, pack)
@@ -183,6 +188,34 @@ pub fn Model.play(edit self, move: Move) -> Answer {
   }
 
   :ok
+}
+
+pub type Fate = sent(Trolley) | short_by(Int) | kept_back | held
+
+// Fills a place's lines from top to bottom, and returns each one's index and what became of it.
+// Both items are kept in one spot, so the lines are in the order that they were placed.
+pub fn Model.fill_all(edit self, place: Place) -> List<(Int, Fate)> {
+  var lines = List<Int>(), fates = List<(Int, Fate)>(), lacking = List<Item>()
+  for at, slip in @slips {
+    if slip.place == place and @stage(slip) == "ready" { lines.push(at) }
+  }
+
+  for at in lines {
+    slip = copy @slips[at]
+    trolley = @trolley_for(slip)
+    if lacking.has(slip.item) {
+      fates.push((at, :kept_back))
+    } else if trolley.missing > 0 {
+      lacking.push(slip.item)
+      fates.push((at, :short_by(trolley.missing)))
+    } else if @act(:sam, at, :fill(:sam, 0)) is :ok {
+      fates.push((at, :sent(trolley)))
+    } else {
+      fates.push((at, :held))
+    }
+  }
+
+  fates
 }
 
 fn Model.resize(edit self, item: Item, reason: Reason?, per_box: Int, per_carton: Int) -> Answer {
