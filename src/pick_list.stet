@@ -40,10 +40,19 @@ pub data PickList { ready: List<Line>, held: List<Card>, setup: Setup }
 pub data Waiting { card: Card, filed: Filed }
 
 pub fn waiting(db: State, viewer: Viewer) -> List<Waiting> {
+  claim if succeeds { result.all(it => is_as_saved(db, it)) }
+
   access.open_orders(db, viewer, filed => Waiting {
     card: Card(db, viewer, filed),
     filed: Filed { ..filed, order: Order { ..filed.order, trail: [] } },
   })
+}
+
+spec fn is_as_saved(db: State, it: Waiting) -> Bool {
+  saved = filling.saved_order(db, it.card.terms.id) else return false
+  db.orders.row(it.card.terms.id)?.owner == it.filed.department_id
+    and (it.card.terms.quantity, it.filed.order.quantity) == (saved.quantity, saved.quantity)
+    and it.filed.order.packing == saved.packing
 }
 
 // Each department's lines come together, in the order of their places in the store.

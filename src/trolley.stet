@@ -3,6 +3,7 @@
 import server/backend { User }
 import ../share/picking { Pick }
 import ./access
+import ./filling
 import ./order { Filed }
 import ./orders { Card }
 import ./pick_list { Demand, Round, Waiting }
@@ -19,10 +20,16 @@ pub type Turn =
 pub data Item { card: Card, turn: Turn, is_scarce: Bool }
 
 export query of_department(user: User, db: State, department_id: Text) -> List<Item> {
+  claim if succeeds {
+    result.all(item => is_theirs_and_whole(db, department_id, item))
+  }
+
   ready = pick_list.ready_in_order(db, pick_list.waiting(db, access.storekeeper(db, user)))
   demand = Demand(ready)
   var items = List<Item>(), round = Round(), short_supplies = Set<Text>()
   for Waiting { card, filed } in ready {
+    invariant items.all(item => is_theirs_and_whole(db, department_id, item))
+
     if filed.department_id != department_id { continue }
     supply = access.supply(db, filed.order.supply_id)
     items.push(Item {
@@ -35,12 +42,28 @@ export query of_department(user: User, db: State, department_id: Text) -> List<I
   items
 }
 
+// It's one of that department's orders, and any packs make up the whole of it.
+spec fn is_theirs_and_whole(db: State, department_id: Str, item: Item) -> Bool {
+  saved = filling.saved_order(db, item.card.terms.id) else return false
+  db.orders.row(item.card.terms.id)?.owner == department_id
+    and saved.quantity == item.card.terms.quantity
+    and (if item.turn is :fill(pick) {
+      saved.packing.total(pick.packs) == saved.pieces()
+    } else {
+      true
+    })
+}
+
 fn take_turn(
   edit round: Round,
   edit short_supplies: Set<Text>,
   filed: Filed,
   saved: Supply,
 ) -> Turn {
+  claim if result is :fill(pick) {
+    filed.order.packing.total(pick.packs) == filed.order.pieces()
+  }
+
   if short_supplies.has(filed.order.supply_id) { return :behind_short }
   missing = round.missing(filed.order, saved)
   if missing > 0 {

@@ -104,6 +104,13 @@ data Stop { line: Int, card: Card, error: CallError }
 
 // Returns none if it got to the end.
 fn fill_in_turn(items: [Item], after_each: fn()) -> Stop? {
+  // It only asks to fill a line that was shown with packs, and with just those.
+  claim before Server.filling.fill(seen, seen_pick) {
+    any item in items {
+      item.card.terms == seen.value and item.turn == :fill(seen_pick.value)
+    }
+  } except [after_each]
+
   for i, item in items {
     :fill(pick) = item.turn else continue
     await fill(item.card.terms, pick) catch error {
