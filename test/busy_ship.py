@@ -1,8 +1,8 @@
 #!/usr/bin/env python3
 """Runs the built server through thousands of orders from several callers at once, and checks that
 the stock and the history add up, and that no search is costly. ORDERS sets how many. It then floods
-FLOODED departments to their limit, and edits EDITED of the orders of each to theirs. Last, it gives
-hundreds of supplies their starting amounts."""
+FLOODED departments to their limit, and edits EDITED of the orders of each to theirs, and fills a
+trolley of 500 beside them. Last, it gives hundreds of supplies their starting amounts."""
 import http.client, json, os, subprocess, tempfile, time
 from concurrent.futures import ThreadPoolExecutor
 
@@ -95,7 +95,8 @@ def start_at(supply, quantity, department=None):
 
 def flood(user_id, number):
     """Gives a new department all the open orders that it may have, with the longest notes."""
-    call("departments/post", user_id=user_id, department_id=call("departments/add", name=f"Deck {number}"))
+    department = call("departments/add", name=f"Deck {number}")
+    call("departments/post", user_id=user_id, department_id=department)
     supply = call("supplies/add", details={"name": f"Flood {number}", "location": "", **PACKING})
     call("stock/receive", id=supply, cartons=CARTONS, boxes=None, pieces=None)
     quantities = [{"count": count, "unit": "piece"} for count in range(1, 53)]
@@ -122,6 +123,7 @@ def flood(user_id, number):
     # A list takes room for each order, and not for each edit.
     for export, arguments, listed in [
         ("pick_list/current", {}, 500 * (number + 1)),
+        ("trolley/of_department", {"department_id": department}, 500),
         ("board/mine", {}, 500),
         ("board/workload", {}, 1),
         ("habits/slip", {"supply_id": supply}, 500),
@@ -130,6 +132,34 @@ def flood(user_id, number):
         status, body = post(export, **arguments)
         assert status == 200 and len(body) < 3_000 * listed, (export, status, len(body))
         print(f"{export} sent {len(body)} bytes in {time.monotonic() - start:.3f} s")
+
+
+def check_fullest_trolley(user_id):
+    """Several callers accept the same question at once, and each stops at its first refusal."""
+    department = call("departments/add", name="Theater")
+    call("departments/post", user_id=user_id, department_id=department)
+    others = call("pick_list/current")["ready"]  # What a card allows depends on where the caller is posted.
+    supply = call("supplies/add", details={"name": "Swabs", "location": "", **PACKING})
+    call("stock/receive", id=supply, cartons=5, boxes=None, pieces=None)
+    for _ in range(500):
+        call("ordering/place", supply_id=supply, seen=PACKING, quantity={"count": 1, "unit": "piece"}, remark="")
+
+    start = time.monotonic()
+    items = call("trolley/of_department", department_id=department)
+
+    def accept(_):
+        for filled, item in enumerate(items):
+            status, _ = post("filling/fill", seen=item["card"]["terms"], seen_pick=item["turn"]["fill"])
+            if status != 200:
+                assert status == 403, status
+                return filled
+        return len(items)
+
+    with ThreadPoolExecutor(CALLERS) as callers:
+        assert sum(callers.map(accept, range(CALLERS))) == 500
+    print(f"a trolley of 500 was filled in {time.monotonic() - start:.3f} s")
+    assert call("supplies/one", id=supply)["listing"]["stock"] == {"cartons": 4, "boxes": 5, "pieces": 0}
+    assert call("pick_list/current")["ready"] == others
 
 
 def check_flood_is_cleared():
@@ -188,6 +218,7 @@ def check():
 
     for number in range(FLOODED):
         flood(admin["id"], number)
+    check_fullest_trolley(admin["id"])
     check_flood_is_cleared()
     check_hundreds_of_supplies()
 
