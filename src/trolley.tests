@@ -7,6 +7,7 @@ import ./main { play }
 import ./ship { Ship, filling_as_listed }
 import ./supplies { Details }
 import ./stock
+import ./departments
 
 with scenarios, test_tabs
 
@@ -236,6 +237,19 @@ test "the button and its question fit a phone, and the button isn't printed" {
     expect not tab.overflows_horizontally(css("li:first-child .plan small"))
     tab.click("Mark 1 filled, and leave 1 open")
     expect is_told(tab, "Ward: 1 order was filled, and 1 is still open.")
+  })
+}
+
+test "the longest name of a department doesn't push either off a phone" {
+  play(() => {
+    (ship, name) = (Ship(), "Otolaryngology".repeat(7))
+    _ = ship.sam.send(Server.departments.rename(ship.ward, Edit.of("Ward", name)))
+    _ = (ship.order(ship.ann, 1, :box), ship.order(ship.ann, 2, :box))
+    tab = ship.sam.open_tab("/picking")
+    tab.resize(320, 640)
+    expect not tab.overflows_horizontally(css("html"))
+    tab.click("Mark all filled for {name}")
+    expect tab.is_visible("Mark 2 filled") and not tab.overflows_horizontally(css("html"))
   })
 }
 

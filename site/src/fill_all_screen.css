@@ -1,3 +1,4 @@
+h1 { overflow-wrap: anywhere }
 .trolley { max-width: 48rem }
 .trolley > li { display: grid; grid-template-columns: 2rem 1fr 1.5fr; gap: .4rem .75rem; align-items: baseline }
 .supply { font-weight: 600; overflow-wrap: anywhere }

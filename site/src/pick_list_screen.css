@@ -1,3 +1,4 @@
+h2 { overflow-wrap: anywhere }
 .picks > li { display: grid; grid-template-columns: 1fr 1fr 13rem; gap: .6rem 1.5rem; align-items: start; break-inside: avoid }
 .picks > li > .row { justify-content: end }
 /* The look cuts a list's small print off at one line. */
