@@ -77,7 +77,9 @@ There are none.
 - A department with two or more lines has "Mark all filled", on the screen only. Its question lists those lines in the pick list's order, with the pick list's cautions. Each is worked out from the shelf as it was when the question opened, less what the lines above it in the question take.
 - The question leaves open a line that there's too little stock for by its turn, and every line of that supply below it. It also leaves open any other line that the fills above it will put on hold, but that one doesn't keep back those below it. It says why for each, and if that's all of them, there's nothing to accept.
 - Accepting fills the other lines from top to bottom, each as an ordinary fill. It stops at one whose order or pick is no longer as shown, or if the connection fails, and says where and why. A line that's left open is passed over, whatever has become of it.
-- It then says how many were filled, and how many are still open. Those are the department's lines on the pick list by then, including new ones, and any of the question's that are now held.
+- It then says how many were filled, and how many are still open. Those are the department's lines on the pick list by then, including new ones, and any of the question's that are now held. If the connection has failed, it counts only the question's.
+- The connection counts as failed once a fill has had no answer for 30 seconds. If that fill may have been saved, the storekeeper is told to check it, and it's counted as neither filled nor open.
+- The fills go on if the storekeeper moves to another screen, but not if they reload or close the tab.
 - Turning an order down takes a reason, which the department sees.
 - A supply's pack sizes can't be changed while it has open orders, since "2 boxes" would then mean something else. Closed orders keep the sizes that they were placed with.
 - Whoever changes pack sizes has to say whether they were listed wrong or the packs have changed, with neither chosen beforehand. They're shown what the stock will become, and stopped once if it has changed meanwhile. Afterwards a recount is suggested, until they save one or leave the screen.
