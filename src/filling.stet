@@ -34,20 +34,6 @@ export mutation fill(
   seen: Seen<Terms>,
   seen_pick: Seen<Pick>,
 ) {
-  // It fills just the order that was shown, while that's still open and for that quantity, and with
-  // just the packs that were shown. So packs that made up the whole order never leave it short.
-  claim if succeeds {
-    saved_order(old db, seen.value.id) is some(was)
-      and saved_order(db, seen.value.id) is some(now)
-      and was.outcome is none
-      and now.outcome == some(:filled(seen_pick.value.packs))
-      and (now.quantity, now.packing) == (seen.value.quantity, was.packing)
-  }
-
-  claim every id: Text {
-    id == seen.value.id or db.orders.row(id) == (old db).orders.row(id)
-  }
-
   filed = access.order_for(db, access.viewer(db, user), seen.value.id, :fill)
   seen.check_unchanged(Terms(filed))
   wanted = filed.order
@@ -67,6 +53,32 @@ export mutation fill(
   db.supplies.put(wanted.supply_id, Supply { ..supply, stock })
   filled = Order { ..wanted, outcome: :filled(pick.packs) }
   db.save_order(filed, filled, Event { step: :filled(pick.packs), user_id: user.id, at: tx.now })
+}
+
+// Nothing calls this. If `fill` had these claims itself, the proofs of the rules would know only
+// them, and not its body.
+pub fn fill_is_as_shown(
+  user: User,
+  edit db: State,
+  edit tx: Tx,
+  seen: Seen<Terms>,
+  seen_pick: Seen<Pick>,
+) {
+  // It fills just the order that was shown, while that's still open and for that quantity, and with
+  // just the packs that were shown. So packs that made up the whole order never leave it short.
+  claim if succeeds {
+    saved_order(old db, seen.value.id) is some(was)
+      and saved_order(db, seen.value.id) is some(now)
+      and was.outcome is none
+      and now.outcome == some(:filled(seen_pick.value.packs))
+      and (now.quantity, now.packing) == (seen.value.quantity, was.packing)
+  }
+
+  claim every id: Text {
+    id == seen.value.id or db.orders.row(id) == (old db).orders.row(id)
+  }
+
+  fill(user, edit db, edit tx, seen, seen_pick)
 }
 
 pub spec fn saved_order(db: State, id: Str) -> Order? {
