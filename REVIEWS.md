@@ -35,3 +35,46 @@ I saw each of these. None breaks a written rule, but each could hurt someone.
 - Nine exports, each called by a visitor, someone in no department, and crew of that department and of another. Joining with an invited address, and a second person at the same browser.
 - Invisible names, odd ways to type a number, odd pages of the history, a recount during a fill, and the printed list.
 - The largest pack sizes, stock and order, 495 held orders, 1,300 accounts, and 400,000 closed orders, whose history took 0.5 s.
+
+## 2027-01-09, a second look, at 459b561
+The code is as it was for the review above, so I looked where that didn't. I ran the built server, and the page in Chromium. I found two more bugs in the stop on a changed pick. In both, Sam never leaves the pick list or uses "Mark all filled".
+
+### Bug 1: ten minutes after a pick has changed, a press on it is no longer stopped
+**Input.** Syringes come 100 to a box. There are 150 loose ones and no packs, and the lab orders 1 box.
+1. Sam opens the pick list at a desk. It says "100 pieces", and Sam goes to fetch those, leaving it on the screen.
+2. The admin receives 4 boxes of syringes. On Sam's screen, the line changes to "1 box".
+3. Sam comes back 11 minutes later, and presses "Mark filled" on that line, once.
+
+**The right answer.** That press is stopped. NOTES.md says, "If someone else's delivery, count or fill changes a pick while it's on the storekeeper's screen, the next press on it is stopped, so that they can check it against what they've fetched." It gives no time limit, and fetching a trolley can easily take that long.
+
+**What it did.** It filled the order, and said "Sent 1 box of Syringes to Lab." The stock is saved as 3 boxes and 150 pieces, while the shelf has 4 boxes and 50. In the same run, Ann had changed the ward's masks from 1 box to 3 in step 2, and one press recorded 3 boxes as sent.
+
+It does the same if Sam marks another line first. The press was stopped after 5 seconds in Chromium. In a scene it was stopped after 9 minutes, and also after an hour if the tab had been hidden all that time.
+
+### Bug 2: a pick that goes away and comes back changed is filled without a stop
+**Input.** There are 100 loose syringes and no packs, and the ward orders 1 box.
+1. Sam's pick list says "100 pieces", and Sam fetches those.
+2. The admin finds the shelf empty and saves a count of none, and then receives 4 boxes. Sam's line now says "1 box".
+3. Sam presses "Mark filled", once, a few seconds later.
+
+**The right answer.** That press is stopped, by the same rule, since someone else's count and delivery changed the pick on Sam's screen.
+
+**What it did.** It filled the order, and said "Sent 1 box", though all 4 boxes are still on the shelf.
+
+The stop is also lost when an order is held on the way. With a starting amount of 1 box, Sam fetches the ward's 1 box. Ann changes it to 5 boxes, which holds it, and Bo confirms it. One press then records 5 boxes as sent. A change to 3 boxes, which isn't held, does stop the press.
+
+### For the owner to decide
+I saw each of these. None breaks a written rule, but each could hurt someone.
+1. **Typing a supply's exact name can open another.** The ward has had "Syringe 5 ml", and "Syringe 50 ml" since. Typing "Syringe 5 ml" under "New order" and pressing Enter opens the form for the 50 ml ones, since what was filled last comes first.
+2. **A later note hides an earlier one on the pick list.** Ann orders with "Latex-free only, patient is allergic", and changes the quantity with "One more please". Sam's line shows only the second. A note also can't be added or corrected without changing the quantity.
+3. **An order that's turned down can leave the board unseen.** Sam turns one down, and then fills six others for the lab. Its board shows six filled orders and "Nothing is waiting to be picked". Only the history has the one that isn't coming.
+4. **A printed page may not say whose lines it has.** Two departments' 39 lines took five pages, and each department was named once. Page 2 began with four of the lab's lines above the heading "Ward", and page 3 had no heading.
+5. **A disabled admin's invitations still work.** Zed invited a second address as an admin, and was then demoted and disabled. The link still made an active admin. People lists such an invitation, but not who sent it.
+6. **A delivery isn't stopped by new pack sizes, as an order is.** Sam types 2 cartons, and the admin then changes the box from 100 pieces to 500. One press adds 10,000 pieces, where Sam had 2,000.
+
+### What else I tried, and found right
+- Two people at one order, count or starting amount: an edit during another's edit or question, new packs under an open form, and a delivery during a slow fill. Each stale press was stopped.
+- Inviting an address again in other spellings, a disabled person's link and session, two admins demoting each other at once, joining with a wrong code, and restarts with a member's address as ADMIN_EMAIL.
+- A mail relay that was down across a restart, and one that refused some addresses among 150 good ones. Every good invitation arrived.
+- Data saved by two earlier versions, six kills while four callers ordered and filled, a second server on the same folder, and a journal cut in half. Nothing was lost, and the last two were refused at the start. I didn't try out/backup.
+- Numbers with separators in five languages, 26 names that look alike, searches with punctuation, a reload during a save, a held Enter key, printing in dark mode, seven screens on a phone, and 10,000 supplies.
