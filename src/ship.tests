@@ -57,7 +57,11 @@ pub fn Ship.order(
 
 pub fn Ship.card(self, id: Str) -> Card { @sam.send(Server.orders.one(id)) }
 
-pub fn Ship.stock(self) -> Packs { @sam.send(Server.supplies.one(@gloves)).listing.stock }
+pub fn Ship.stock(self) -> Packs { @stock_of(@gloves) }
+
+pub fn Ship.stock_of(self, supply_id: Str) -> Packs {
+  @sam.send(Server.supplies.one(supply_id)).listing.stock
+}
 
 // The call that Sam's page would make now, to fill this order.
 pub fn Ship.filling(self, id: Str) -> ExportCall<()> { filling_as_listed(@sam, id) }
@@ -81,8 +85,10 @@ pub fn Ship.fill_times(self, who: TestClient, times: Int, count: Count, unit: Un
   for _ in 0..times { @sam.send(@filling(@order(who, count, unit))) }
 }
 
-pub fn Ship.set_stock(self, counted: Packs) {
-  _ = @sam.send(Server.stock.recount(@gloves, Edit.of(@stock(), counted)))
+pub fn Ship.set_stock(self, counted: Packs) { _ = @sam.send(@counting(@gloves, counted)) }
+
+pub fn Ship.counting(self, supply_id: Str, counted: Packs) -> ExportCall<Packs> {
+  Server.stock.recount(supply_id, Edit.of(@stock_of(supply_id), counted))
 }
 
 // The call that Sam's page would make now, to give the gloves these sizes.

@@ -66,7 +66,7 @@ test "a line that the fills above it will hold takes no stock, and a held order 
 
 // Gloves are in Rack 1, masks in Rack 2 and syringes in Rack 3, with five cartons of each. This
 // returns the ids of the masks and the syringes too.
-fn stocked_ship() -> (Ship, Text, Text) {
+pub fn stocked_ship() -> (Ship, Text, Text) {
   ship = Ship()
   racked = Edit.of(supplies.gloves, Details { ..supplies.gloves, location: "Rack 1" })
   _ = ship.sam.send(Server.supplies.update(ship.gloves, racked))
