@@ -51,6 +51,8 @@ There are none.
 - Marking a printed pick list filled from top to bottom, with nothing else changed, saves exactly what the paper says.
 - "Mark all filled" fills only orders that its question showed, each once, with just the packs that it showed.
 - It never sends an order short, or changes another department's orders.
+- If someone else changes a pick that the storekeeper's tab has shown, it's never filled without a stop or a caution first.
+- The storekeeper's own fills in that tab never cause a stop on another line, or clear one.
 
 ## Other rules that a user would notice
 - An order is for one supply. No unit is chosen beforehand, so everyone has to pick one.
@@ -73,7 +75,9 @@ There are none.
 - Locations are sorted with runs of digits as numbers, and without regard to capitals, so Rack 2 comes before rack 9 and Rack 10.
 - On paper, each line of the pick list is worked out from what the lines above it leave. If their fills will put an order on hold, its line says not to pick it, in place of its cautions. On the screen, each is worked out from the whole shelf, so orders can be filled in any order.
 - If there's too little in stock, the storekeeper can wait for a delivery, or send all that there is, which closes the order.
-- If someone else's delivery, count or fill changes a pick while it's on the storekeeper's screen, the next press on it is stopped, so that they can check it against what they've fetched.
+- Once a tab has shown a line's pick, and someone else changes that pick or the order's quantity, the next "Mark filled" or "Send short" on that line is stopped once, and says what the pick was. That holds however long it takes, on whichever screen, and if the line is held or out of stock in between. What has to be opened is part of a pick.
+- A new line isn't stopped, and nor is one that gets its first pick. A change of stock that's undone before the tab has had it isn't a change, but an edit that's undone is.
+- Anything but that tab's own fills counts as someone else's doing, including the storekeeper's own delivery or count, or their fill in another tab. A double click or tap is one press.
 - A department with two or more lines has "Mark all filled", on the screen only. Its question lists those lines in the pick list's order, with the pick list's cautions. Each is worked out from the shelf as it was when the question opened, less what the lines above it in the question take.
 - The question leaves open a line that there's too little stock for by its turn, and every line of that supply below it. It also leaves open any other line that the fills above it will put on hold, but that one doesn't keep back those below it. It says why for each, and if that's all of them, there's nothing to accept.
 - Accepting fills the other lines from top to bottom, each as an ordinary fill. It stops at one whose order or pick is no longer as shown, or if the connection fails, and says where and why. A line that's left open is passed over, whatever has become of it.

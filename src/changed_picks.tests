@@ -174,3 +174,106 @@ test "the storekeeper's own trolley, a new order and a first pick take no second
     for id in [later, unstocked] { expect_one_press(ship, tab, id) }
   })
 }
+
+test "the stop says what the pick was, and a double press doesn't get past it" {
+  set_time_limit(2m)
+  how = each("mouse", "finger", "keys")
+  play(() => {
+    day = Fetching()
+    (tab, button) = (day.tab, fill_button(day.labs))
+    day.deliver()
+    wait(5s)
+    match how {
+      "mouse" => tab.double_click(button)
+      "finger" => for _ in 0..2 { tab.tap(button) }
+      else => for _ in 0..2 { tab.press_in(button, "enter") }
+    }
+
+    expect day.ship.card(day.labs).stage is :ready
+    expect tab.texts(css("#notices")) == [
+      "That wasn't saved. This has changed since you saw it, when it was 100 pieces. Check what you've fetched, and press again. Dismiss",
+    ]
+
+    wait(1s)
+    tab.press_in(button, "enter")
+    expect day.ship.card(day.labs).stage is :filled
+  })
+}
+
+test "if the server knows of a change first, its refusal is the only stop" {
+  play(() => {
+    day = Fetching()
+    day.tab.set_network(:late_request(1s))
+    day.tab.click(fill_button(day.labs))
+    day.deliver()
+    wait(5s)
+    expect day.ship.card(day.labs).stage is :ready and is_told_of_change(day.tab)
+    expect_one_press(day.ship, day.tab, day.labs)
+  })
+}
+
+test "an order that's changed and changed back is stopped" {
+  play(() => {
+    day = Fetching()
+    day.tab.click("History")
+    for count in [2, 1] {
+      _ = day.ship.lee.send(day.ship.changing(day.labs, count, :box))
+    }
+
+    day.tab.click(css("nav a[href='/picking']"))
+    expect_two_presses(day.ship, day.tab, day.labs)
+  })
+}
+
+// The lab's pick is back as it was by the time that Sam sees the list again.
+test "the storekeeper's own fills don't hide a change that came before them" {
+  play(() => {
+    ship = Ship()
+    ship.set_stock(Packs { boxes: 2, pieces: 500 })
+    labs = ship.order(ship.lee, 3, :box)
+    _ = (ship.order(ship.ann, 1, :box), ship.order(ship.ann, 1, :box))
+    tab = ship.sam.open_tab("/picking")
+    tab.click("Mark all filled for Ward")
+    signed_in("admin").send(Server.stock.receive(ship.gloves, none, 2, none))
+    tab.click("Mark 2 filled")
+    expect pick_shown(tab, labs) == ["2 boxes", "100 pieces"]
+    expect_two_presses(ship, tab, labs)
+  })
+}
+
+// Either fill opens the carton that the lab's line said to open.
+test "another storekeeper's fill isn't taken for the tab's own, even if both pressed that line" {
+  play(() => {
+    (ship, admin) = (Ship(), signed_in("admin"))
+    (labs, wards) = (ship.order(ship.lee, 1, :box), ship.order(ship.ann, 1, :box))
+    tab = ship.sam.open_tab("/picking")
+    tab.set_network(:late_request(1s))
+    tab.click(fill_button(wards))
+    admin.send(filling_as_listed(admin, wards))
+    wait(5s)
+    expect ship.card(wards).trail[1].name != "Sam" and pick_shown(tab, labs) == ["1 box"]
+    expect_two_presses(ship, tab, labs)
+  })
+}
+
+test "a fill that's never answered is the tab's own just if it was saved" {
+  set_time_limit(2m)
+  (is_saved, is_trolley) = (each(true, false), each(true, false))
+  play(() => {
+    (ship, admin) = (Ship(), signed_in("admin"))
+    (labs, wards) = (ship.order(ship.lee, 1, :box), ship.order(ship.ann, 1, :box))
+    _ = ship.order(ship.ann, 1, :box)
+    tab = ship.sam.open_tab("/picking")
+    if is_trolley { tab.click("Mark all filled for Ward") }
+    tab.set_network(if is_saved { :lost_reply(1_000) } else { :lost_request(1_000) })
+    tab.click(if is_trolley { "Mark 2 filled" } else { fill_button(wards) })
+    wait(1m)
+    tab.set_network(:ok)
+    wait(1m)
+    if is_trolley { tab.click("Back to the pick list") }
+    if not is_saved { admin.send(filling_as_listed(admin, wards)) }
+    wait(5s)
+    expect pick_shown(tab, labs) == ["1 box"]
+    if is_saved { expect_one_press(ship, tab, labs) } else { expect_two_presses(ship, tab, labs) }
+  })
+}

@@ -40,6 +40,7 @@ pub data Card {
   confirmed_by: Text?,
   latest_remark: Entry?,
   editor_could_confirm: Bool,
+  edits: Int,
   has_edits_left: Bool,
   allowed: List<Action>,
   trail: List<Entry> = [],  // Only `one` has this, since it would make a long list too large.
@@ -62,6 +63,7 @@ pub fn Card.new(db: State, viewer: Viewer, filed: Filed) -> Card {
     confirmed_by: saved.confirmed_by.map(id => account.name_of(db, id)),
     latest_remark: saved.trail.last_where(it => not it.remark.is_blank()).map(it => Entry(db, it)),
     editor_could_confirm: access.editor_could_confirm(db, filed),
+    edits: saved.edits(),
     has_edits_left: saved.has_edits_left(),
     allowed: Action.all.filter(action => access.refusal(viewer, filed, action) is none),
   }

@@ -2,6 +2,7 @@
 import extra/text_order
 import server/backend { User }
 import ../share/picking { Pick }
+import ../share/units { Packs }
 import ../share/usual { Basis, Fill }
 import ./access { Viewer }
 import ./filling
@@ -23,6 +24,7 @@ pub data Line {
   card: Card,
   department_id: Text,
   location: Text,
+  shelf: Packs,
   plan: Plan,  // from what's on the shelf now
 
   // From what the lines above leave. It's none if filling those will put this order on hold.
@@ -73,6 +75,7 @@ export query current(user: User, db: State) -> PickList {
       card,
       department_id: filed.department_id,
       location: supply.location,
+      shelf: supply.stock,
       plan: Plan(filed.order, supply),
       on_paper: round.fill(filed, supply),
       is_scarce: demand.exceeds_stock(filed.order.supply_id, supply),

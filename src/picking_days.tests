@@ -3,7 +3,7 @@
 import test_tabs { BrowserTab, css }
 import server/scenarios { TestClient, wait }
 import ../share/picking { Pick }
-import ../share/units { Packs, Quantity }
+import ../share/units { Count, Packs, Quantity }
 import ./account { signed_in }
 import ./changed_picks { fill_button, is_told_of_change }
 import ./main { play }
@@ -93,7 +93,7 @@ fn Day.take_changes(edit self) -> List<Text> {
   changed
 }
 
-// A change that's undone before the tab could show it needs no stop.
+// A change of stock that's undone before the tab could show it needs no stop.
 fn Day.catch_up(edit self) {
   for id in @open_ids() {
     if not @known.has(id) and @has_button(id) { @known[id] = @wanted(id) }
@@ -127,14 +127,8 @@ fn Day.carry_out(edit self, deed: Deed) {
       _ = @admin.send(ship.counting(ship.gloves, Packs { boxes, pieces: hundreds * 100 }))
     :places(is_wards, boxes) =>
       @ids.push(ship.order(if is_wards { ship.bo } else { ship.lee }, boxes + 1, :box))
-    :changes(order, boxes) => {
-      id = @open_id(order) else return
-      _ = @crew_of(id).send(ship.changing(id, boxes + 1, :box))
-    }
-    :holds(order) => {
-      id = @open_id(order) else return
-      _ = @crew_of(id).send(ship.changing(id, 17, :box))
-    }
+    :changes(order, boxes) => @change(order, boxes + 1)
+    :holds(order) => @change(order, 17)
     :confirms(order) => {
       id = @open_id(order) else return
       if ship.card(id).department == "Ward"
@@ -151,6 +145,13 @@ fn Day.carry_out(edit self, deed: Deed) {
       if @has_button(id) { @admin.send(filling_as_listed(@admin, id)) }
     }
   }
+}
+
+fn Day.change(edit self, position: Int, boxes: Count) {
+  id = @open_id(position) else return
+  if @ship.card(id).terms.quantity.count == boxes { return }  // The server refuses that.
+  _ = @crew_of(id).send(@ship.changing(id, boxes, :box))
+  if @known.has(id) { _ = @must_stop.add(id) }
 }
 
 fn Day.crew_of(self, id: Str) -> TestClient {

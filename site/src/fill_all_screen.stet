@@ -9,6 +9,7 @@ import ../../src/filling
 import ../../src/orders { Card, Terms }
 import ../../src/pick_list
 import ../../src/trolley { Item, Turn }
+import ./fills
 import ./layout { Shell }
 import ./pick_details { Caution, MixUpCaution, PickDetails, too_little_for_all, will_be_held }
 
@@ -113,7 +114,10 @@ fn fill_in_turn(items: [Item], after_each: fn()) -> Stop? {
 
   for i, item in items {
     :fill(pick) = item.turn else continue
-    await fill(item.card.terms, pick) catch error {
+
+    // Without the timeout, a lost reply would be waited for until the outage was over, and the rest
+    // would then be filled with nobody looking.
+    await fills.fill(item.card, pick, timeout: 30s) catch error {
       return Stop { line: i + 1, card: item.card, error }
     }
 
@@ -121,16 +125,6 @@ fn fill_in_turn(items: [Item], after_each: fn()) -> Stop? {
   }
 
   none
-}
-
-// Without the timeout, a lost reply would be waited for until the outage was over, and the rest
-// would then be filled with nobody looking. A fill that has timed out is canceled, and the next try
-// at it is only told so, which is why there's a second.
-fn fill(terms: Terms, pick: Pick) {
-  await calls.with_timeout(30s, () => await calls.with_retries(tries: 2, () => {
-    // allow(unchecked-edit): the question is never refreshed, so these are what was read.
-    await Server.filling.fill(Seen.of(terms), Seen.of(pick))
-  }))
 }
 
 // The department's lines now, and those of the question that are held. It's none if there's no

@@ -4,11 +4,26 @@ import ../../share/usual
 import ../../src/orders { Card }
 import ./amounts
 import ./quantity_fields { UnitIcon }
+import ./seen_picks { Fetch }
 
 pub const too_little_for_all = "There isn't enough for every order of this."
 
 pub const will_be_held =
   "After the lines above, it's over {usual.times_allowed} times their usual, and will be held."
+
+pub fn what_changed(card: Card, was: Fetch) -> Text {
+  packs = was.pick.packs.text()
+  is_order_news = was.quantity != card.terms.quantity and was.quantity.text() != packs
+  order = if is_order_news { ", for an order of {was.quantity.text()}" } else { "" }
+  "This has changed since you saw it, when it was {packs}{opened(was.pick)}{order}."
+}
+
+table opened(pick: Pick) -> Str {
+  Pick { opens_carton: true, opens_box: true, .. } => ", with a carton and a box to open"
+  Pick { opens_carton: true, .. } => ", with a carton to open"
+  Pick { opens_box: true, .. }    => ", with a box to open"
+  else                            => ""
+}
 
 // The children are its cautions.
 pub view PickDetails(card: Card, pick: Pick?, children: view()) {

@@ -1,22 +1,30 @@
 // The storekeeper's first screen: what to fetch for each department.
-import calls
+import calls { CallError }
 import icons { Icon }
 import router
 import widgets/dialog
 import widgets/toasts
 import ../../share/picking { Pick }
 import ../../share/units { Unit }
-import ../../src/filling
 import ../../src/pick_list { Line, Plan }
+import ./fills
 import ./first_steps { FirstSteps }
 import ./layout { Shell }
 import ./order_parts { Amount, OrderTitle, WhoCanConfirm }
-import ./pick_details { Caution, MixUpCaution, PickDetails, too_little_for_all, will_be_held }
+import ./pick_details {
+  Caution, MixUpCaution, PickDetails, too_little_for_all, what_changed, will_be_held,
+}
 import ./turn_down { TurnDownButton }
 
 view PickListScreen() at "/picking" in Shell {
   live list = await Server.pick_list.current()
   live department_names = Set.of(@list.ready.map(line => line.card.department))
+
+  task note_picks {
+    restart on @list, fills.unanswered
+
+    fills.note_list(@list)
+  }
 
   <title>"Pick list"</title>
   <header>
@@ -119,19 +127,53 @@ fn stock_caution(plan: Plan, is_scarce: Bool) -> Text? {
 
 view FillButton(line: Line, pick: Pick) {
   live card = line.card
-  live decision = calls.deciding_on(@card.terms)
   live missing = line.plan.missing
-  live pick_decision = calls.deciding_on(pick)
   live label = if @missing > 0 { "Send short" } else { "Mark filled" }
+  var pressed_at = 0.0
+  var stop: CallError? = none  // if the last press was stopped
+
+  fn stop_if_changed() {
+    was = fills.seen.before_change(@card.terms.id) else return
+    fills.note_stop(@card.terms.id)
+    advice = "Check what you've fetched, and press again."
+    refusal = calls.invalid("That wasn't saved. {what_changed(@card, was)} {advice}")
+    @stop = refusal
+    fail refusal
+  }
+
+  // The page only drops the rest of a double press after one that reached the server.
+  fn press(event: PointerEvent) {
+    is_quick = event.time_stamp - @pressed_at < 500.0
+    if @stop is some(refusal)
+        and (event.click_count > 1 or (is_quick and (event.touch or event.click_count == 0))) {
+      fail refusal
+    }
+
+    @pressed_at = event.time_stamp
+    @stop = none
+    await fill()
+  }
 
   fn fill() {
+    stop_if_changed()
+    (pressed, fetched) = (copy @card, copy pick)
     sending = "{pick.packs.text()} of {@card.supply} to {@card.department}"
     if @missing > 0 {
       detail = "That closes the order, {Unit.piece.counted(@missing)} short."
       if not await dialog.confirm("Send {sending}?", detail, accept: "Send it short") { return }
     }
 
-    await Server.filling.fill(@decision.seen, @pick_decision.seen)
+    stop_if_changed()
+    await fills.fill(pressed, fetched) catch error {
+      // The server knew of the change first, so its refusal is the stop.
+      if error.code == "changed_elsewhere" {
+        await next_draw()
+        fills.note_stop(pressed.terms.id)
+      }
+
+      fail error
+    }
+
     toasts.show("Sent {sending}.", kind: :success)
   }
 
@@ -139,7 +181,7 @@ view FillButton(line: Line, pick: Pick) {
     class="small"
     class.primary={@missing == 0}
     aria-label="{@label}: {@card.supply} for {@card.department}"
-    on.click={await fill()}
+    on.click={await press(event)}
   >
     {@label}
   </button>

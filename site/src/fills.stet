@@ -1,0 +1,82 @@
+// This tab's fills, and what it has shown of each line. They outlast any screen, but not a reload.
+import calls { Seen }
+import ../../share/picking { Pick }
+import ../../src/filling
+import ../../src/orders { Card, Terms }
+import ../../src/pick_list { PickList }
+import ./seen_picks { SeenPicks }
+
+pub var seen = SeenPicks()
+
+// The fills that may or may not have been saved yet.
+pub var unanswered: List<Card> = []
+
+// A supply's lines are passed over unless the list is in step with this tab's fills of it. So call
+// this again when `unanswered` changes.
+pub fn note_list(list: PickList) {
+  var noted = @seen
+  listed = Set.of(list.ready.map(line => copy line.card.terms.id))
+  ahead = @unanswered.filter(card => not listed.has(card.terms.id)).map(card => copy card.supply_id)
+  behind = list.ready
+    .filter(line => noted.has_filled(line.card.terms.id))
+    .map(it => copy it.card.supply_id)
+  out_of_step = Set.of(ahead + behind)
+  for line in list.ready {
+    if out_of_step.has(line.card.supply_id) { continue }
+    noted.note_line(line.card, line.shelf, line.plan.pick)
+  }
+
+  @seen = noted
+}
+
+pub fn note_stop(id: Str) { @seen.note_stop(id) }
+
+pub fn fill(card: Card, pick: Pick, timeout: Duration? = none) {
+  @unanswered.push(card)
+  await send(card.terms, pick, timeout) catch error {
+    if error.kind is :uncertain {
+      find_out(card, pick)
+    } else {
+      settle(card, pick, is_saved: false)
+    }
+
+    fail error
+  }
+
+  settle(card, pick, is_saved: true)
+}
+
+// A fill that has timed out is canceled, and the next try at it is only told so, which is why
+// there's a second.
+fn send(terms: Terms, pick: Pick, timeout: Duration?) {
+  limit = timeout else return await send_once(terms, pick)
+  await calls.with_timeout(
+    limit,
+    () => await calls.with_retries(tries: 2, () => await send_once(terms, pick)),
+  )
+}
+
+fn send_once(terms: Terms, pick: Pick) {
+  // allow(unchecked-edit): `seen` has what has changed since these were shown.
+  await Server.filling.fill(Seen.of(terms), Seen.of(pick))
+}
+
+// A fill that was saved is the tab's own, even if its reply was lost.
+action find_out(card: Card, pick: Pick) {
+  overlap if running
+
+  loop {
+    saved = await Server.orders.one(card.terms.id) catch error {
+      if error.kind is not :unreachable { return settle(card, pick, is_saved: false) }
+      await sleep(2s)
+      continue
+    }
+
+    return settle(card, pick, is_saved: saved.trail.last()?.step == some(:filled(pick.packs)))
+  }
+}
+
+fn settle(card: Card, pick: Pick, is_saved: Bool) {
+  if @unanswered.find(card) is some(at) { _ = @unanswered.remove(at) }
+  if is_saved and not @seen.has_filled(card.terms.id) { @seen.note_fill(card, pick) }
+}
