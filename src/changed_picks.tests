@@ -277,3 +277,61 @@ test "a fill that's never answered is the tab's own just if it was saved" {
     if is_saved { expect_one_press(ship, tab, labs) } else { expect_two_presses(ship, tab, labs) }
   })
 }
+
+// ## Pressing before an earlier fill has been answered
+
+// The first fill opens a carton or takes the last box, so the others aren't picked as they said.
+test "presses in quick succession over a slow link each fill their line" {
+  shelf = each(Packs { cartons: 1 }, Packs { boxes: 1, pieces: 250 })
+  is_saved_late = each(true, false)
+  play(() => {
+    ship = Ship()
+    ship.set_stock(shelf)
+    ids = [copy ship.lee, copy ship.ann, copy ship.bo].map(who => ship.order(who, 1, :box))
+    tab = ship.sam.open_tab("/picking")
+    tab.set_network(if is_saved_late { :late_request(1.5s) } else { :late_reply(1.5s) })
+    for id in ids { tab.click(fill_button(id)) }
+    wait(3s)
+    expect ids.all(id => ship.card(id).stage is :filled)
+    expect ship.stock()
+      == if shelf.cartons == 1 { Packs { boxes: 7 } } else { Packs { pieces: 50 } }
+  })
+}
+
+// Either the lab's fill or the ward's syringes have to open a carton.
+test "a press during the storekeeper's own trolley is filled, and doesn't stop the trolley" {
+  play(() => {
+    (ship, masks, syringes) = stocked_ship()
+    wards = [copy masks, copy masks, masks, copy syringes].map(
+      supply => ship.order(ship.ann, 1, :box, supply)
+    )
+    labs = ship.order(ship.lee, 1, :box, syringes)
+    tab = ship.sam.open_tab("/picking")
+    tab.click("Mark all filled for Ward")
+    tab.set_network(:late_reply(1.5s))
+    tab.click("Mark 4 filled")
+    tab.back()
+    tab.set_network(:late_reply(1.9s))
+    wait(2s)
+    expect tab.address() == "/picking" and ship.card(wards[3]).stage is :ready
+    tab.click(fill_button(labs))
+    wait(5s)
+    expect (wards + [labs]).all(id => ship.card(id).stage is :filled)
+    expect ship.stock_of(syringes) == Packs { cartons: 4, boxes: 8 }
+  })
+}
+
+test "a press that waits for an earlier fill is stopped if someone else changes its pick meanwhile" {
+  play(() => {
+    ship = Ship()
+    ship.set_stock(Packs { pieces: 250 })
+    (labs, wards) = (ship.order(ship.lee, 10, :piece), ship.order(ship.ann, 1, :box))
+    tab = ship.sam.open_tab("/picking")
+    tab.set_network(:late_request(1.5s))
+    for id in [copy labs, copy wards] { tab.click(fill_button(id)) }
+    signed_in("admin").send(Server.stock.receive(ship.gloves, none, 4, none))
+    wait(3s)
+    expect ship.stock() == Packs { boxes: 4, pieces: 240 } and is_told_of_change(tab)
+    expect_one_press(ship, tab, wards)
+  })
+}
