@@ -78,6 +78,7 @@ There are none.
 - Once a tab has shown a line's pick, and someone else changes that pick or the order's quantity, the next "Mark filled" or "Send short" on that line is stopped once, and says what the pick was. That holds however long it takes, on whichever screen, and if the line is held or out of stock in between. What has to be opened is part of a pick.
 - A new line isn't stopped, and nor is one that gets its first pick. A change of stock that's undone before the tab has had it isn't a change, but an edit that's undone is.
 - Anything but that tab's own fills counts as someone else's doing, including the storekeeper's own delivery or count, or their fill in another tab. A double click or tap is one press.
+- A press waits for that tab's earlier fills of the same supply, including a whole trolley's, and then sends the packs that they've left it. If they've left too little for what was pressed, it's refused, since nothing is sent short unasked.
 - A department with two or more lines has "Mark all filled", on the screen only. Its question lists those lines in the pick list's order, with the pick list's cautions. Each is worked out from the shelf as it was when the question opened, less what the lines above it in the question take.
 - The question leaves open a line that there's too little stock for by its turn, and every line of that supply below it. It also leaves open any other line that the fills above it will put on hold, but that one doesn't keep back those below it. It says why for each, and if that's all of them, there's nothing to accept.
 - Accepting fills the other lines from top to bottom, each as an ordinary fill. It stops at one whose order or pick is no longer as shown, or if the connection fails, and says where and why. A line that's left open is passed over, whatever has become of it.

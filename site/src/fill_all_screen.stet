@@ -45,6 +45,11 @@ view Question(department_id: Text, department: Text, items: List<Item>) {
     skip if running
 
     @is_accepted = true
+    supply_ids = items.map(item => copy item.card.supply_id)
+    await fills.after_earlier(supply_ids, () => await fill_and_report())
+  }
+
+  fn fill_and_report() {
     stop = await fill_in_turn(items, () => { @filled += 1 })
 
     // Without the server, the question is all that there is to go by.

@@ -31,6 +31,23 @@ pub fn note_list(list: PickList) {
 
 pub fn note_stop(id: Str) { @seen.note_stop(id) }
 
+// A press, or an accepted question, whose fills haven't ended.
+data Job { number: Int, supply_ids: Set<Text> }
+
+var jobs: List<Job> = []
+var jobs_begun = 0
+
+// A fill changes the other picks of its supply, so `work` waits for any earlier fills of these.
+pub fn after_earlier<E>(supply_ids: [Text], work: fn() fails E) {
+  @jobs_begun += 1
+  number = @jobs_begun
+  @jobs.push(Job { number, supply_ids: Set.of(supply_ids) })
+  on_exit(() => @jobs.retain(job => job.number != number))
+  await until not @jobs.any(job => job.number < number and supply_ids.any(id => job.supply_ids.has(id)))
+  await until not @unanswered.any(card => supply_ids.has(card.supply_id))
+  await work()
+}
+
 pub fn fill(card: Card, pick: Pick, timeout: Duration? = none) {
   @unanswered.push(card)
   await send(card.terms, pick, timeout) catch error {

@@ -6,6 +6,7 @@ import widgets/dialog
 import widgets/toasts
 import ../../share/picking { Pick }
 import ../../share/units { Unit }
+import ../../src/orders { Card }
 import ../../src/pick_list { Line, Plan }
 import ./fills
 import ./first_steps { FirstSteps }
@@ -157,14 +158,20 @@ view FillButton(line: Line, pick: Pick) {
   fn fill() {
     stop_if_changed()
     (pressed, fetched) = (copy @card, copy pick)
-    sending = "{pick.packs.text()} of {@card.supply} to {@card.department}"
     if @missing > 0 {
+      question = "Send {sending(pressed, fetched)}?"
       detail = "That closes the order, {Unit.piece.counted(@missing)} short."
-      if not await dialog.confirm("Send {sending}?", detail, accept: "Send it short") { return }
+      if not await dialog.confirm(question, detail, accept: "Send it short") { return }
     }
 
+    await fills.after_earlier([pressed.supply_id], () => await send(pressed, fetched))
+  }
+
+  fn send(pressed: Card, fetched: Pick) {
+    await next_draw()  // so that the latest list has been noted
     stop_if_changed()
-    await fills.fill(pressed, fetched) catch error {
+    latest = fills.seen.pick_in_place_of(pressed, fetched)
+    await fills.fill(pressed, latest) catch error {
       // The server knew of the change first, so its refusal is the stop.
       if error.code == "changed_elsewhere" {
         await next_draw()
@@ -174,7 +181,7 @@ view FillButton(line: Line, pick: Pick) {
       fail error
     }
 
-    toasts.show("Sent {sending}.", kind: :success)
+    toasts.show("Sent {sending(pressed, latest)}.", kind: :success)
   }
 
   <button
@@ -185,4 +192,8 @@ view FillButton(line: Line, pick: Pick) {
   >
     {@label}
   </button>
+}
+
+fn sending(card: Card, pick: Pick) -> Text {
+  "{pick.packs.text()} of {card.supply} to {card.department}"
 }

@@ -72,7 +72,18 @@ pub type SeenPicks {
 
 pub fn SeenPicks.new() -> SeenPicks { SeenPicks {} }
 
-pub fn SeenPicks.last_shown(self, id: Str) -> Fetch? { @lines.get(id)?.shown }
+fn SeenPicks.taken_from(self, supply_id: Str) -> Taken { @taken.get(supply_id) else Taken {} }
+
+// What to send for a press on `pressed`, now that the fills that were ahead of it have ended.
+pub fn SeenPicks.pick_in_place_of(self, card: Card, pressed: Pick) -> Pick {
+  // Nobody is sent less than the storekeeper agreed to.
+  claim card.packing.total(result.packs) == card.packing.total(pressed.packs)
+
+  known = @lines.get(card.terms.id) else return pressed
+  shelf = known.stock.shelf_with(@taken_from(card.supply_id)) else return pressed
+  latest = pick_from(card, shelf)
+  if card.packing.total(latest.packs) == card.packing.total(pressed.packs) { latest } else { pressed }
+}
 
 // It's none unless the line's next press is to be stopped.
 pub fn SeenPicks.before_change(self, id: Str) -> Fetch? { try @lines.get(id)?.before_change }
@@ -83,7 +94,7 @@ pub fn SeenPicks.has_filled(self, id: Str) -> Bool { @filled.has(id) }
 // tab's. `pick` is the one that's shown.
 pub fn SeenPicks.note_line(edit self, card: Card, shelf: Packs, pick: Pick?) {
   spec was = old @lines.get(card.terms.id)
-  spec own_fills = (old @taken).get(card.supply_id) else Taken {}
+  spec own_fills = old @taken_from(card.supply_id)
   spec stop = old @before_change(card.terms.id)
 
   // No stop is lost, and no other line is given one.
@@ -109,7 +120,7 @@ pub fn SeenPicks.note_line(edit self, card: Card, shelf: Packs, pick: Pick?) {
   }
 
   id = card.terms.id
-  stock = Stock { shelf, taken: @taken.get(card.supply_id) else Taken {} }
+  stock = Stock { shelf, taken: @taken_from(card.supply_id) }
   shown = pick.map(it => Fetch { quantity: card.terms.quantity, pick: it })
   known = @lines.get(id) else {
     if shown is some(first) {
@@ -138,7 +149,7 @@ pub fn SeenPicks.note_fill(edit self, card: Card, pick: Pick) {
   }
 
   _ = @lines.swap_remove(card.terms.id)
-  @taken[card.supply_id] = (@taken.get(card.supply_id) else Taken {}).adding(card.packing, pick)
+  @taken[card.supply_id] = @taken_from(card.supply_id).adding(card.packing, pick)
   _ = @filled.add(card.terms.id)
 }
 
