@@ -335,3 +335,106 @@ test "a press that waits for an earlier fill is stopped if someone else changes 
     expect_one_press(ship, tab, wards)
   })
 }
+
+// ## In the question of "Mark all filled"
+
+// Sam's list said a box of gloves and a box of masks. Ann has made that 2 boxes of masks, and Bo
+// has since ordered 3 boxes of gloves. The ids are in the list's order.
+fn changed_trolley() -> (Ship, List<Text>, BrowserTab) {
+  (ship, masks, _) = stocked_ship()
+  (gloves, changed) = (ship.order(ship.ann, 1, :box), ship.order(ship.ann, 1, :box, masks))
+  tab = ship.sam.open_tab("/picking")
+  wait(2m)
+  _ = ship.ann.send(ship.changing(changed, 2, :box))
+  ids = [gloves, ship.order(ship.bo, 3, :box), changed]
+  wait(each(0s, 5s))
+  tab.click("Mark all filled for Ward")
+  (ship, ids, tab)
+}
+
+pub fn cautions_at(tab: BrowserTab, line: Int) -> List<Text> {
+  tab.texts(css(".trolley > li:nth-child({line}) .caution"))
+}
+
+test "the question marks and counts the lines that have changed, and says who ordered each" {
+  set_time_limit(2m)
+  play(() => {
+    (ship, ids, tab) = changed_trolley()
+    expect tab.texts(css(".supply")) == ["Gloves", "Gloves", "Masks"]
+    expect tab.texts(css(".caution")) == cautions_at(tab, 3)
+    expect cautions_at(tab, 3)
+      == ["This has changed since you saw it, when it was 1 box, with a carton to open."]
+    expect tab.texts(css("footer .changes")) == ["1 line has changed since you saw it."]
+    expect tab.texts(css(".trolley .placed"))
+      == ["Ann · 2 minutes ago", "Bo · now", "Ann · 2 minutes ago"]
+
+    tab.click("Mark 3 filled")
+    expect ids.all(id => ship.card(id).stage is :filled)
+    expect ship.card(ids[2]).trail.last()?.step == some(:filled(Packs { boxes: 2 }))
+  })
+}
+
+test "backing out of the question leaves a changed line's stop in place" {
+  set_time_limit(2m)
+  play(() => {
+    (ship, ids, tab) = changed_trolley()
+    tab.click("Back to the pick list")
+    wait(1s)
+    expect_one_press(ship, tab, ids[0])
+    expect_two_presses(ship, tab, ids[2])
+  })
+}
+
+test "a line that has had its stop gets no caution, and one that's left open keeps its stop" {
+  play(() => {
+    (ship, masks, _) = stocked_ship()
+    (told, short) = (ship.order(ship.ann, 1, :box), ship.order(ship.ann, 6, :carton, masks))
+    tab = ship.sam.open_tab("/picking")
+    _ = (
+      ship.ann.send(ship.changing(told, 2, :box)),
+      ship.ann.send(ship.changing(short, 7, :carton)),
+    )
+    wait(5s)
+    tab.click(fill_button(told))
+    tab.click("Mark all filled for Ward")
+    expect cautions_at(tab, 1) == []
+    expect cautions_at(tab, 2) == [
+      "This has changed since you saw it, when it was 5 cartons, for an order of 6 cartons.",
+      "Left open for lack of stock. It would be 2,000 pieces short.",
+    ]
+
+    tab.click("Mark 1 filled, and leave 1 open")
+    tab.click(fill_button(short))
+    expect is_told_of_change(tab) and not tab.is_visible("Send it short")
+  })
+}
+
+test "a pick that only the question has shown is stopped too" {
+  play(() => {
+    ship = Ship()
+    id = ship.order(ship.ann, 1, :box)
+    tab = ship.sam.open_tab("/picking/{ship.ward}")
+    expect tab.count(css(".caution, .changes")) == 0
+    _ = ship.ann.send(ship.changing(id, 2, :box))
+    tab.click("Back to the pick list")
+    expect_two_presses(ship, tab, id)
+  })
+}
+
+// On the pick list, both lines say 2 boxes all along.
+test "a line gets a caution if an earlier question showed other packs for it" {
+  play(() => {
+    ship = Ship()
+    ship.set_stock(Packs { boxes: 3, pieces: 500 })
+    _ = (ship.order(ship.ann, 2, :box), ship.order(ship.ann, 2, :box))
+    tab = ship.sam.open_tab("/picking")
+    tab.click("Mark all filled for Ward")
+    tab.click("Back to the pick list")
+    signed_in("admin").send(Server.stock.receive(ship.gloves, none, 1, none))
+    wait(5s)
+    tab.click("Mark all filled for Ward")
+    expect cautions_at(tab, 1) == []
+    expect cautions_at(tab, 2)
+      == ["This has changed since you saw it, when it was 1 box + 100 pieces."]
+  })
+}
