@@ -5,11 +5,12 @@ import server/scenarios { TestClient, wait }
 import ../share/picking { Pick }
 import ../share/units { Count, Packs, Quantity }
 import ./account { signed_in }
-import ./changed_picks { fill_button, is_told_of_change }
+import ./changed_picks { cautions_at, fill_button, is_told_of_change }
 import ./main { play }
 import ./ship { Ship, filling_as_listed }
 import ./stock
 import ./orders
+import ./trolley
 
 with scenarios, test_tabs
 
@@ -44,6 +45,9 @@ type Day {
 
   // Each line that the tab has shown with a pick, as it would be if only Sam had acted since.
   known: Map<Text, Wanted> = Map(),
+
+  // The packs that a question last showed for each line, unless Sam has filled something since.
+  asked: Map<Text, Pick> = Map(),
 
   // A press has to be stopped if it's in the first, and may be only if it's in the second.
   must_stop: Set<Text> = Set(),
@@ -173,7 +177,31 @@ fn Day.go_to(edit self, screen: Screen) {
   if screen is :question and @tab.is_visible("Mark all filled for Ward") {
     @tab.click("Mark all filled for Ward")
     @screen = :question
+    @check_question()
   }
+}
+
+// A line has a caution just if its own press would be stopped.
+fn Day.check_question(edit self) {
+  var marked = 0
+  for i, item in @ship.sam.send(Server.trolley.of_department(@ship.ward)) {
+    id = item.card.terms.id
+    if item.turn is :fill(pick) {
+      if @asked.get(id) is some(was) and was != pick { _ = (@must_stop.add(id), @may_stop.add(id)) }
+      @asked[id] = pick
+    }
+
+    is_marked = cautions_at(@tab, i + 1).any(text => text.contains("has changed"))
+    if @must_stop.has(id) and @has_button(id) { expect is_marked }
+    if is_marked {
+      expect @may_stop.has(id) and @has_button(id)
+      _ = @must_stop.add(id)
+      marked += 1
+    }
+  }
+
+  counts = @tab.texts(css("footer .changes")).map(text => text.cut(' ').0.to_int())
+  expect counts == if marked == 0 { [] } else { [some(marked)] }
 }
 
 // What Sam's fills do to the picks is no reason for a stop, and doesn't hide what others did first.
@@ -185,8 +213,10 @@ fn Day.sam_fills(edit self, button: Str) {
     for id, _ in copy @known { _ = @may_stop.add(id) }
   }
 
+  stock = @ship.stock()
   @tab.click(button)
   if @tab.is_visible("Send it short") { @tab.click("Send it short") }
+  if @ship.stock() != stock { @asked = Map() }
   _ = @take_changes()
   @screen = :pick_list
   @catch_up()
@@ -203,6 +233,7 @@ fn Day.press(edit self, id: Str) {
   @sam_fills(fill_button(id))
   was_stopped = @ship.card(id).stage is :ready
   (must_stop, may_stop) = (@must_stop.swap_remove(id), @may_stop.swap_remove(id))
+  _ = @asked.swap_remove(id)
   if must_stop { expect was_stopped }
   if was_stopped { expect may_stop and is_told_of_change(@tab) }
 }
