@@ -80,6 +80,8 @@ There are none.
 - Anything but that tab's own fills counts as someone else's doing, including the storekeeper's own delivery or count, or their fill in another tab. A double click or tap is one press.
 - A press waits for that tab's earlier fills of the same supply, including a whole trolley's, and then sends the packs that they've left it. If they've left too little for what was pressed, it's refused, since nothing is sent short unasked.
 - A department with two or more lines has "Mark all filled", on the screen only. Its question lists those lines in the pick list's order, with the pick list's cautions. Each is worked out from the shelf as it was when the question opened, less what the lines above it in the question take.
+- Each line of the question says who ordered it and when. One whose own press would be stopped has a caution with the pick from before the change, even if it's left open, and they're counted beside the button that accepts. Accepting fills them with no further stop. Backing out leaves every stop in place, and so does a run that stops short of a line.
+- A pick in the question counts as shown. A line is also marked, and stopped, if the last question had another pick for it and the tab has filled none of that supply since.
 - The question leaves open a line that there's too little stock for by its turn, and every line of that supply below it. It also leaves open any other line that the fills above it will put on hold, but that one doesn't keep back those below it. It says why for each, and if that's all of them, there's nothing to accept.
 - Accepting fills the other lines from top to bottom, each as an ordinary fill. It stops at one whose order or pick is no longer as shown, or if the connection fails, and says where and why. A line that's left open is passed over, whatever has become of it.
 - It then says how many were filled, and how many are still open. Those are the department's lines on the pick list by then, including new ones, and any of the question's that are now held. If the connection has failed, it counts only the question's.

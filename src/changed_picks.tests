@@ -221,7 +221,9 @@ test "an order that's changed and changed back is stopped" {
     }
 
     day.tab.click(css("nav a[href='/picking']"))
-    expect_two_presses(day.ship, day.tab, day.labs)
+    day.tab.click(fill_button(day.labs))
+    expect day.tab.has_text(css("#notices"), "since you saw it, and is now back to 100 pieces.")
+    expect_one_press(day.ship, day.tab, day.labs)
   })
 }
 

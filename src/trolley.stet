@@ -2,6 +2,7 @@
 // then fills each line with `filling.fill`.
 import server/backend { User }
 import ../share/picking { Pick }
+import ../share/units { Packs }
 import ./access
 import ./filling
 import ./order { Filed }
@@ -16,8 +17,9 @@ pub type Turn =
   | behind_short  // Its stock is kept for a line above, which the storekeeper may send short.
   | held          // by the fills above it
 
-// `is_scarce` is as on the pick list, so it counts the other departments' orders too.
-pub data Item { card: Card, turn: Turn, is_scarce: Bool }
+// `is_scarce` and `shelf` are as on the pick list. So the first counts the other departments'
+// orders too, and the second is from before any line's turn.
+pub data Item { card: Card, turn: Turn, is_scarce: Bool, shelf: Packs }
 
 export query of_department(user: User, db: State, department_id: Text) -> List<Item> {
   claim if succeeds {
@@ -36,6 +38,7 @@ export query of_department(user: User, db: State, department_id: Text) -> List<I
       card,
       turn: take_turn(edit round, edit short_supplies, filed, supply),
       is_scarce: demand.exceeds_stock(filed.order.supply_id, supply),
+      shelf: supply.stock,
     })
   }
 

@@ -4,14 +4,16 @@ import calls { CallError, Seen }
 import router
 import widgets/toasts
 import ../../share/picking { Pick }
-import ../../share/units { Unit }
+import ../../share/units { Packs, Unit }
 import ../../src/filling
 import ../../src/orders { Card, Terms }
 import ../../src/pick_list
 import ../../src/trolley { Item, Turn }
 import ./fills
 import ./layout { Shell }
-import ./pick_details { Caution, MixUpCaution, PickDetails, too_little_for_all, will_be_held }
+import ./order_parts { WhoOrdered }
+import ./pick_details { Caution, MixUpCaution, PickDetails, too_little_for_all, what_changed, will_be_held }
+import ./seen_picks { SeenPicks }
 
 view FillAllScreen(department_id: Text) at "/picking/{department_id}" in Shell {
   var items: List<Item>? = none
@@ -19,7 +21,7 @@ view FillAllScreen(department_id: Text) at "/picking/{department_id}" in Shell {
 
   // It's fetched once and not kept up to date, so what's accepted is what was read.
   task load {
-    @items = await Server.trolley.of_department(department_id) catch error {
+    @items = await fills.load_question(department_id) catch error {
       @failure = error.message
       return
     }
@@ -38,6 +40,7 @@ view FillAllScreen(department_id: Text) at "/picking/{department_id}" in Shell {
 
 view Question(department_id: Text, department: Text, items: List<Item>) {
   live to_fill = items.count(item => item.turn is :fill(_))
+  var changes = changes_in(items, fills.seen)  // It's a var so that it stays as it was read.
   var is_accepted = false
   var filled = 0
 
@@ -77,8 +80,12 @@ view Question(department_id: Text, department: Text, items: List<Item>) {
     for i, item in items key item.card.terms.id {
       <li>
         <span class="muted number">"{i + 1}."</span>
-        <strong class="supply">{item.card.supply}</strong>
+        <div class="titled">
+          <strong class="supply">{item.card.supply}</strong>
+          <WhoOrdered card={item.card}/>
+        </div>
         <PickDetails card={item.card} pick={pick_of(item.turn)}>
+          if @changes.get(item.card.terms.id) is some(text) { <Caution text={text}/> }
           <MixUpCaution card={item.card}/>
           if caution(item) is some(text) { <Caution text={text}/> }
         </PickDetails>
@@ -97,6 +104,10 @@ view Question(department_id: Text, department: Text, items: List<Item>) {
         "Mark {@to_fill} filled"
         if @to_fill < items.size { ", and leave {items.size - @to_fill} open" }
       </button>
+    }
+    if @changes.size > 0 and not @is_accepted {
+      lines = @changes.size.with_noun("line has", "lines have")
+      <strong class="warning changes">"{lines} changed since you saw {if @changes.size == 1 { "it" } else { "them" }}."</strong>
     }
   </footer>
 }
@@ -149,6 +160,18 @@ fn Stop.report(self, department: Str, filled: Int, open: Int) -> Text {
 
 fn counts(filled: Int, open: Int) -> Text {
   "{filled.with_noun("order was", "orders were")} filled, and {open.with_noun("is", "are")} still open."
+}
+
+// The caution for each order whose own press would be stopped. With no stock it has no button.
+fn changes_in(items: [Item], seen: SeenPicks) -> Map<Text, Text> {
+  var changes = Map<Text, Text>()
+  for Item { card, turn, shelf, .. } in items {
+    if shelf != Packs {} and seen.before_change(card.terms.id) is some(was) {
+      changes[card.terms.id] = what_changed(card, was, pick_of(turn))
+    }
+  }
+
+  changes
 }
 
 fn pick_of(turn: Turn) -> Pick? {

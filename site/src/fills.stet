@@ -4,6 +4,7 @@ import ../../share/picking { Pick }
 import ../../src/filling
 import ../../src/orders { Card, Terms }
 import ../../src/pick_list { PickList }
+import ../../src/trolley { Item }
 import ./seen_picks { SeenPicks }
 
 pub var seen = SeenPicks()
@@ -27,6 +28,21 @@ pub fn note_list(list: PickList) {
   }
 
   @seen = noted
+}
+
+// Fetches a department's lines, once that's sure to be in step with this tab's fills.
+pub fn load_question(department_id: Str) -> List<Item> {
+  await until @jobs.is_empty() and @unanswered.is_empty()
+  items = await Server.trolley.of_department(department_id)
+  var noted = @seen
+  for item in items {
+    pick = if item.turn is :fill(it) { some(it) } else { none }
+    noted.note_line(item.card, item.shelf, pick)
+    if pick is some(in_turn) { noted.note_in_turn(item.card, in_turn) }
+  }
+
+  @seen = noted
+  items
 }
 
 pub fn note_stop(id: Str) { @seen.note_stop(id) }

@@ -48,15 +48,19 @@ pub view Amount(card: Card) {
 pub view OrderTitle(card: Card) {
   <div class="titled order-title">
     <a href="/orders/{card.terms.id}">{card.supply}</a>
-    <small>
-      "{card.placed_by} · "
-      <RelativeTime at={card.placed_at} is_past={true}/>
-      if card.confirmed_by is some(name) { " · confirmed by {name}" }
-    </small>
+    <WhoOrdered card={card}/>
     if card.latest_remark is some(entry) {
       <span class="remark">"{entry.name}: “{entry.remark}”"</span>
     }
   </div>
+}
+
+pub view WhoOrdered(card: Card) {
+  <small class="placed">
+    "{card.placed_by} · "
+    <RelativeTime at={card.placed_at} is_past={true}/>
+    if card.confirmed_by is some(name) { " · confirmed by {name}" }
+  </small>
 }
 
 pub fn why_held(card: Card) -> Text {

@@ -11,8 +11,12 @@ pub const too_little_for_all = "There isn't enough for every order of this."
 pub const will_be_held =
   "After the lines above, it's over {usual.times_allowed} times their usual, and will be held."
 
-pub fn what_changed(card: Card, was: Fetch) -> Text {
+pub fn what_changed(card: Card, was: Fetch, now: Pick?) -> Text {
   packs = was.pick.packs.text()
+  if was.quantity == card.terms.quantity and was.pick == now {
+    return "This has changed since you saw it, and is now back to {packs}."
+  }
+
   is_order_news = was.quantity != card.terms.quantity and was.quantity.text() != packs
   order = if is_order_news { ", for an order of {was.quantity.text()}" } else { "" }
   "This has changed since you saw it, when it was {packs}{opened(was.pick)}{order}."

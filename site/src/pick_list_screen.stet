@@ -137,7 +137,7 @@ view FillButton(line: Line, pick: Pick) {
     was = fills.seen.before_change(@card.terms.id) else return
     fills.note_stop(@card.terms.id)
     advice = "Check what you've fetched, and press again."
-    refusal = calls.invalid("That wasn't saved. {what_changed(@card, was)} {advice}")
+    refusal = calls.invalid("That wasn't saved. {what_changed(@card, was, pick)} {advice}")
     @stop = refusal
     fail refusal
   }

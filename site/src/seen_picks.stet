@@ -54,11 +54,15 @@ fn have_others_changed_pick(card: Card, was: Stock, now: Stock) -> Bool {
   new_pick != old_pick and was.shelf_with(now.taken).map(it => pick_from(card, it)) != new_pick
 }
 
+// A line's pick in the last question that had one, and what this tab's fills had taken by then.
+data InTurn { pick: Pick, taken: Taken }
+
 // A line as it was when the tab last had it.
 data Known {
   edits: Int,
   stock: Stock,
   shown: Fetch,                  // when it last had a pick
+  in_turn: InTurn? = none,
   before_change: Fetch? = none,  // The next press is stopped if there is one.
 }
 
@@ -135,12 +139,29 @@ pub fn SeenPicks.note_line(edit self, card: Card, shelf: Packs, pick: Pick?) {
     edits: card.edits,
     stock,
     shown: shown else known.shown,
+    in_turn: known.in_turn,
     before_change: if is_changed {
       known.before_change else known.shown
     } else {
       known.before_change
     },
   }
+}
+
+// A question's pick allows for the lines above it, so it can change while the pick list's doesn't.
+pub fn SeenPicks.note_in_turn(edit self, card: Card, pick: Pick) {
+  spec stop = old @before_change(card.terms.id)
+
+  claim if stop is not none { @before_change(card.terms.id) == stop }
+  claim every other: Text { other == card.terms.id or @lines.get(other) == old @lines.get(other) }
+
+  taken = @taken_from(card.supply_id)
+  edit known = @lines.get(card.terms.id) else return
+  if known.before_change is none and known.in_turn is some(was) and was.taken == taken and was.pick != pick {
+    known.before_change = Fetch { quantity: card.terms.quantity, pick: was.pick }
+  }
+
+  known.in_turn = InTurn { pick, taken }
 }
 
 pub fn SeenPicks.note_fill(edit self, card: Card, pick: Pick) {
@@ -158,5 +179,8 @@ pub fn SeenPicks.note_stop(edit self, id: Str) {
   claim @before_change(id) is none
   claim every other: Text { other == id or @lines.get(other) == old @lines.get(other) }
 
-  if edit @lines.get(id) is some(known) { known.before_change = none }
+  if edit @lines.get(id) is some(known) {
+    known.before_change = none
+    known.in_turn = none
+  }
 }
