@@ -72,3 +72,61 @@ test "a whole name is found behind more matches than are listed, unless it's ret
     expect opened_by(tab, "tape") == "Adhesive tape 0"
   })
 }
+
+// Several of these are part of another.
+table Word    | text: Str {
+  glove       | "Glove"
+  gloves      | "Gloves"
+  small       | "S"
+  extra_small | "XS"
+  five        | "5"
+  fifty       | "50"
+}
+
+data Listed { first: Word, rest: List<Word>, was_filled: Bool }
+
+fn Listed.words(self) -> List<Word> { [@first] + @rest[..min(@rest.size, 2)] }
+
+fn phrase(words: [Word]) -> Text { words.map(word => Text(word.text)).join(" ") }
+
+// `tiles` has every supply, in the order that ties keep.
+fn expected_options(tiles: [Text], typed: Str) -> List<Text> {
+  words = typed.lower_ascii().words().list().map(word => Text(word))
+  matches = tiles.filter(name => words.all(word => name.lower_ascii().contains(word)))
+  var options = matches.filter(name => name.lower_ascii() == words.join(" "))
+  for count in reverse 0..=words.size {
+    for name in matches {
+      whole_words = words.count(word => " {name.lower_ascii()} ".contains(" {word} "))
+      if whole_words == count and not options.has(name) { options.push(name) }
+    }
+  }
+
+  options
+}
+
+test "every supply opens by its own name, and the other matches go by their whole words" (
+  listed: List<Listed>,
+  search: Listed,
+) {
+  set_time_limit(5m)
+  play(() => {
+    ship = Ship()
+    var names: List<Text> = ["Gloves"]
+    for supply in listed[..min(listed.size, 6)] {
+      name = phrase(supply.words())
+      if names.has(name) { continue }
+      names.push(name)
+      id = ship.add_supply(name)
+      if supply.was_filled { supply_ward(ship, [id]) }
+    }
+
+    tab = ship.ann.open_tab("/new")
+    for name in names {
+      expect opened_by(tab, name.upper_ascii().replace(" ", "  ")) == name
+    }
+
+    (tiles, typed) = (tab.texts(css(".tiles strong")), phrase(search.words()))
+    tab.type("Find a supply", typed)
+    expect tab.texts(css("[role=option]")) == expected_options(tiles, typed)
+  })
+}
