@@ -18,6 +18,7 @@ There are none.
 - An order is held when it's over four times the median of its department's last five filled orders for that supply. A starting amount stands in for each of the five that's missing, and without one there's no limit until there are five. Exactly four times isn't over. Amounts are compared in pieces.
 - An order is judged when it's placed, when its quantity is changed, and again for as long as it waits. One that was over the limit when its quantity was set stays held even if the limit then rises or goes. One that was under it is held just while later fills or a starting amount put it over.
 - Open orders don't add up toward a hold. With a limit of 40 pieces, ten orders of 40 all go to the storekeeper, and the order form only lists those that are already open.
+- Under "New order", typing a supply's whole name and pressing Enter opens that supply, unless it's retired.
 - A held order is never filled until a colleague has confirmed it.
 - A colleague is someone else in the same department. The storekeeper can't confirm an order from outside it, but may put anyone there, including themselves. So a department of one needs a second person before a held order can move.
 - Neither the person who placed an order nor the one who set its present quantity can confirm it.
@@ -64,6 +65,7 @@ There are none.
 - A supply's screen shows each starting amount with who set it and when, in just pieces if the packs have changed since. It lists the usual amount and the limit of every department that has a fill, or to which an amount applies.
 - The storekeeper has a list of the supplies that aren't retired and have no amount for the ship, and can set them there one after another. Each save opens the next one below it, in the list's present order and search.
 - Until the fifth fill, the order form, its chart and the reason for a hold give the starting amount that applies, and nothing says that holds haven't begun or that the limit comes from five filled orders. An order that stays held after the amount has changed is given the present one, if there is one.
+- A supply matches a search under "New order" if each typed word is somewhere in its name. First comes one whose whole name was typed, whatever its capitals and however many spaces part its words. So "glove s" isn't the name "Gloves". The rest go by how many of the typed words are whole words of the name, and ties are in the tiles' order. Accents count for the order, but not for what matches.
 - The tiles for choosing a supply show the usual amount even before a first fill. Those that the department has had still come first.
 - "Last five" goes by when orders were filled, and not by when they were placed.
 - Anyone in a department may change or cancel its open orders, since whoever placed one may have left the ship.

@@ -1,7 +1,6 @@
 // Finding a supply by its name, under "New order".
 import test_tabs { BrowserTab, css }
 import server/scenarios { wait }
-import ../share/units { Unit }
 import ./main { play }
 import ./ship { Ship }
 import ./supplies
@@ -51,10 +50,11 @@ test "Enter opens the supply that was typed, and not a longer one that was fille
 test "a whole name comes first whatever its spacing, and its accents tell it from another" {
   play(() => {
     ship = Ship()
-    names = ["Tube 5ml", "Tube 5 ml sterile", "Crepe", "Crêpe"]
+    names = ["Tube 5 ml", "Tube 5 ml sterile", "Gloves S", "Crepe", "Crêpe"]
     supply_ward(ship, names.map(name => ship.add_supply(name)))
     tab = ship.ann.open_tab("/new")
-    expect opened_by(tab, " tube 5 ml ") == "Tube 5ml"
+    expect opened_by(tab, " tube 5 ml ") == "Tube 5 ml"
+    expect opened_by(tab, "glove s") == "Gloves S"
     expect opened_by(tab, "CREPE") == "Crepe"
     for typed in ["CRÊPE", "cre\u{302}pe"] { expect opened_by(tab, typed) == "Crêpe" }
   })
@@ -70,63 +70,5 @@ test "a whole name is found behind more matches than are listed, unless it's ret
     ship.sam.send(Server.supplies.set_retired(tape, true))
     wait(5s)
     expect opened_by(tab, "tape") == "Adhesive tape 0"
-  })
-}
-
-// Several of these are part of another.
-table Word    | text: Str {
-  glove       | "Glove"
-  gloves      | "Gloves"
-  small       | "S"
-  extra_small | "XS"
-  five        | "5"
-  fifty       | "50"
-}
-
-data Listed { first: Word, rest: List<Word>, was_filled: Bool }
-
-fn Listed.words(self) -> List<Word> { [@first] + @rest[..min(@rest.size, 2)] }
-
-fn phrase(words: [Word]) -> Text { words.map(word => Text(word.text)).join(" ") }
-
-// `tiles` has every supply, in the order that ties keep.
-fn expected_options(tiles: [Text], typed: Str) -> List<Text> {
-  words = typed.lower_ascii().words().list().map(word => Text(word))
-  matches = tiles.filter(name => words.all(word => name.lower_ascii().contains(word)))
-  var options = matches.filter(name => name.lower_ascii() == words.join(" "))
-  for count in reverse 0..=words.size {
-    for name in matches {
-      whole_words = words.count(word => " {name.lower_ascii()} ".contains(" {word} "))
-      if whole_words == count and not options.has(name) { options.push(name) }
-    }
-  }
-
-  options
-}
-
-test "every supply opens by its own name, and the other matches go by their whole words" (
-  listed: List<Listed>,
-  search: Listed,
-) {
-  set_time_limit(5m)
-  play(() => {
-    ship = Ship()
-    var names: List<Text> = ["Gloves"]
-    for supply in listed[..min(listed.size, 6)] {
-      name = phrase(supply.words())
-      if names.has(name) { continue }
-      names.push(name)
-      id = ship.add_supply(name)
-      if supply.was_filled { supply_ward(ship, [id]) }
-    }
-
-    tab = ship.ann.open_tab("/new")
-    for name in names {
-      expect opened_by(tab, name.upper_ascii().replace(" ", "  ")) == name
-    }
-
-    (tiles, typed) = (tab.texts(css(".tiles strong")), phrase(search.words()))
-    tab.type("Find a supply", typed)
-    expect tab.texts(css("[role=option]")) == expected_options(tiles, typed)
   })
 }

@@ -1,6 +1,7 @@
 // The first step of placing an order.
 import router
 import text_search
+import unicode
 import widgets/combobox { Combobox }
 import ../../src/habits { Habit }
 import ../../src/supplies { Listing }
@@ -10,14 +11,17 @@ import ./layout { Shell }
 const most_tiles = 16
 const most_matches = 50
 
-data Choice { supply: Listing, habit: Habit? }
+data Choice { supply: Listing, habit: Habit?, words: List<Text> }
+
+// Capitals don't count. Accents do, since two supplies may differ by just those.
+fn words_of(text: Str) -> List<Text> { unicode.words(text).map(word => unicode.name_key(word)) }
 
 // What the department has had most recently comes first.
 fn choices_from(listings: [Listing], all_habits: [Habit]) -> List<Choice> {
   by_supply = Map.of(all_habits, habit => (habit.supply_id, habit))
   listings
     .filter(supply => not supply.is_retired)
-    .map(supply => Choice { supply, habit: by_supply.get(supply.id) })
+    .map(supply => Choice { supply, habit: by_supply.get(supply.id), words: words_of(supply.name) })
     .sorted_by(choice => -(choice.habit?.last_filled?.ms() else 0))
 }
 
@@ -25,12 +29,21 @@ fn Choice.fits(self, typed: Str) -> Bool {
   typed.words().list().all(word => text_search.contains(@supply.name, word))
 }
 
+// Enter opens the first, so that's the one whose whole name was typed. The rest go by how many of
+// the typed words are whole words of theirs.
+fn best_first(choices: [Choice], typed: Str) -> List<Choice> {
+  words = words_of(typed)
+  choices
+    .filter(choice => choice.fits(typed))
+    .sorted_by(choice => (choice.words != words, -words.count(word => choice.words.has(word))))
+}
+
 view ChooseSupply() at "/new" in Shell {
   live listings = await Server.supplies.list()
   live all_habits = await Server.habits.list()
   live choices = choices_from(@listings, @all_habits)
   var typed = ""
-  live matches = @choices.filter(choice => choice.fits(@typed))
+  live matches = best_first(@choices, @typed)
 
   <title>"New order"</title>
   <header>
