@@ -440,3 +440,41 @@ test "of two storekeepers who accept at once, one stops, and each line is filled
     expect told[1].contains("has already been filled. 0 orders were filled")
   })
 }
+
+// ## The report of a stop
+
+const masks_report = "Ward: stopped at line 2, 1 box of Masks."
+
+// Ann changed the masks while the question was open, so the gloves are all that Sam has filled.
+fn stopped_at_masks() -> (Ship, List<Text>, BrowserTab) {
+  (ship, ids, tab) = three_lines()
+  _ = ship.ann.send(ship.changing(ids[1], 2, :box))
+  tab.click("Mark 3 filled")
+  expect tab.has_text(css(".toast"), masks_report)
+    and tab.has_text(css(".toast"), "2 are still open")
+  (ship, ids, tab)
+}
+
+test "the report stays until the storekeeper asks again and accepts" {
+  play(() => {
+    (ship, ids, tab) = stopped_at_masks()
+    wait(1m)
+    tab.click(ask)
+    expect tab.has_text(css(".toast"), masks_report)
+    tab.click("Mark 2 filled")
+    expect is_told(tab, "Ward: 2 orders were filled, and 0 are still open.")
+    expect stages(ship, ids) == "filled filled filled"
+  })
+}
+
+test "no message covers a phone's bottom bar" {
+  set_time_limit(2m)
+  play(() => {
+    (_, _, tab) = stopped_at_masks()
+    tab.resize(390, 700)
+    wait(1m)
+    expect not tab.bounding_box(css(".toast")).overlaps(tab.bounding_box(css("nav")))
+    tab.click("History")
+    expect tab.address() == "/history"
+  })
+}
