@@ -478,3 +478,73 @@ test "no message covers a phone's bottom bar" {
     expect tab.address() == "/history"
   })
 }
+
+type Afterward =
+  | dismisses
+  | fills_wards_line
+  | fills_wards_trolley
+  | fills_labs_line
+  | fills_labs_trolley
+  | is_stopped
+  | stops_again
+  | backs_out
+  | turns_down
+  | sees_history
+  | admin_fills
+
+test "the report goes just when it's dismissed or the tab fills one of that department's orders" {
+  set_time_limit(5m)
+  afterward = each(Afterward.all)
+  play(() => {
+    (ship, ids, tab) = stopped_at_masks()
+    _ = (ship.order(ship.lee, 1, :box), ship.order(ship.lee, 2, :box))
+    wait(5s)
+    match afterward {
+      :dismisses => tab.click("Dismiss")
+      :fills_wards_line => tab.click("Mark filled: Syringes for Ward")
+      :fills_labs_line => tab.click(css("section:first-of-type li:first-child .primary"))
+      :is_stopped => tab.click("Mark filled: Masks for Ward")
+      :fills_wards_trolley | :fills_labs_trolley | :stops_again | :backs_out => {
+        tab.click(if afterward is :fills_labs_trolley { "Mark all filled for Lab" } else { ask })
+        if afterward is :stops_again { _ = ship.ann.send(ship.changing(ids[1], 3, :box)) }
+        tab.click(if afterward is :backs_out { "Back to the pick list" } else { "Mark 2 filled" })
+      }
+      :turns_down => {
+        tab.click("Turn down Masks for Ward")
+        tab.type("Tell Ward why", "We're out")
+        tab.click("Turn it down")
+      }
+      :sees_history => tab.click("History")
+      :admin_fills => {
+        admin = signed_in("admin")
+        admin.send(filling_as_listed(admin, ids[2]))
+      }
+    }
+
+    wait(1m)
+    expect tab.has_text(css("body"), masks_report)
+      == (afterward is not :dismisses | :fills_wards_line | :fills_wards_trolley)
+  })
+}
+
+// The report is a toast, and the stop on a line is one of the notices that Stet draws.
+test "each kind of message is clear of the bar at any size, and a page's last button can be reached" {
+  set_time_limit(2m)
+  play(() => {
+    (_, _, tab) = stopped_at_masks()
+    tab.click("Mark filled: Masks for Ward")
+    for (width, height) in [(320, 568), (390, 800), (667, 375), (768, 1_024), (1_280, 800)] {
+      tab.resize(width, height)
+      bar = tab.bounding_box(css("nav"))
+      expect not tab.bounding_box(css(".toast")).overlaps(bar)
+      expect not tab.bounding_box(css("#notices")).overlaps(bar)
+    }
+
+    tab.resize(320, 568)
+    tab.click(css("#notices button"))
+    tab.scroll_by(css("h1"), 0.0, 5_000.0)
+    wait(1s)
+    last_button = tab.bounding_box("Mark filled: Syringes for Ward")
+    expect last_button.y + last_button.height <= tab.bounding_box(css(".toast")).y
+  })
+}
