@@ -87,6 +87,7 @@ There are none.
 - The question leaves open a line that there's too little stock for by its turn, and every line of that supply below it. It also leaves open any other line that the fills above it will put on hold, but that one doesn't keep back those below it. It says why for each, and if that's all of them, there's nothing to accept.
 - Accepting fills the other lines from top to bottom, each as an ordinary fill. It stops at one whose order or pick is no longer as shown, or if the connection fails, and says where and why. A line that's left open is passed over, whatever has become of it.
 - It then says how many were filled, and how many are still open. Those are the department's lines on the pick list by then, including new ones, and any of the question's that are now held. If the connection has failed, it counts only the question's.
+- The report of a stop stays, on every screen, until it's dismissed or that tab next fills one of that department's orders, by either button. A second stop that has filled nothing adds its own report. No message covers a phone's bottom bar.
 - The connection counts as failed once a fill has had no answer for 30 seconds. If that fill may have been saved, the storekeeper is told to check it, and it's counted as neither filled nor open.
 - The fills go on if the storekeeper moves to another screen, but not if they reload or close the tab.
 - Turning an order down takes a reason, which the department sees.

@@ -474,6 +474,7 @@ test "no message covers a phone's bottom bar" {
     tab.resize(390, 700)
     wait(1m)
     expect not tab.bounding_box(css(".toast")).overlaps(tab.bounding_box(css("nav")))
+    expect tab.texts(css(".toast button")) == ["×"]
     tab.click("History")
     expect tab.address() == "/history"
   })

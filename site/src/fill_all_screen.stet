@@ -12,7 +12,9 @@ import ../../src/trolley { Item, Turn }
 import ./fills
 import ./layout { Shell }
 import ./order_parts { WhoOrdered }
-import ./pick_details { Caution, MixUpCaution, PickDetails, too_little_for_all, what_changed, will_be_held }
+import ./pick_details {
+  Caution, MixUpCaution, PickDetails, too_little_for_all, what_changed, will_be_held,
+}
 import ./seen_picks { SeenPicks }
 
 view FillAllScreen(department_id: Text) at "/picking/{department_id}" in Shell {
@@ -53,14 +55,14 @@ view Question(department_id: Text, department: Text, items: List<Item>) {
   }
 
   fn fill_and_report() {
-    stop = await fill_in_turn(items, () => { @filled += 1 })
+    stop = await fill_in_turn(department_id, items, () => { @filled += 1 })
 
     // Without the server, the question is all that there is to go by.
     is_cut_off = stop?.error.kind is some(:unreachable | :uncertain)
     counted = if is_cut_off { none } else { await count_open(department_id, items) }
     open = counted else (items.size - @filled)
     if stop is some(it) {
-      toasts.show(it.report(department, @filled, open), kind: :error, duration: 0s)
+      fills.report_stop(department_id, it.report(department, @filled, open))
     } else {
       toasts.show("{department}: {counts(@filled, open)}", kind: :success)
     }
@@ -107,7 +109,9 @@ view Question(department_id: Text, department: Text, items: List<Item>) {
     }
     if @changes.size > 0 and not @is_accepted {
       lines = @changes.size.with_noun("line has", "lines have")
-      <strong class="warning changes">"{lines} changed since you saw {if @changes.size == 1 { "it" } else { "them" }}."</strong>
+      <strong class="warning changes">
+        "{lines} changed since you saw {if @changes.size == 1 { "it" } else { "them" }}."
+      </strong>
     }
   </footer>
 }
@@ -120,7 +124,7 @@ view BackButton() {
 data Stop { line: Int, card: Card, error: CallError }
 
 // Returns none if it got to the end.
-fn fill_in_turn(items: [Item], after_each: fn()) -> Stop? {
+fn fill_in_turn(department_id: Str, items: [Item], after_each: fn()) -> Stop? {
   // It only asks to fill a line that was shown with packs, and with just those.
   claim before Server.filling.fill(seen, seen_pick) {
     any item in items {
@@ -133,7 +137,7 @@ fn fill_in_turn(items: [Item], after_each: fn()) -> Stop? {
 
     // Without the timeout, a lost reply would be waited for until the outage was over, and the rest
     // would then be filled with nobody looking.
-    await fills.fill(item.card, pick, timeout: 30s) catch error {
+    await fills.fill(department_id, item.card, pick, timeout: 30s) catch error {
       return Stop { line: i + 1, card: item.card, error }
     }
 

@@ -1,5 +1,6 @@
 // This tab's fills, and what it has shown of each line. They outlast any screen, but not a reload.
 import calls { Seen }
+import widgets/toasts
 import ../../share/picking { Pick }
 import ../../src/filling
 import ../../src/orders { Card, Terms }
@@ -59,12 +60,14 @@ pub fn after_earlier<E>(supply_ids: [Text], work: fn() fails E) {
   number = @jobs_begun
   @jobs.push(Job { number, supply_ids: Set.of(supply_ids) })
   on_exit(() => @jobs.retain(job => job.number != number))
-  await until not @jobs.any(job => job.number < number and supply_ids.any(id => job.supply_ids.has(id)))
+  await until not @jobs.any(
+    job => job.number < number and supply_ids.any(id => job.supply_ids.has(id))
+  )
   await until not @unanswered.any(card => supply_ids.has(card.supply_id))
   await work()
 }
 
-pub fn fill(card: Card, pick: Pick, timeout: Duration? = none) {
+pub fn fill(department_id: Str, card: Card, pick: Pick, timeout: Duration? = none) {
   @unanswered.push(card)
   await send(card.terms, pick, timeout) catch error {
     if error.kind is :uncertain {
@@ -77,6 +80,7 @@ pub fn fill(card: Card, pick: Pick, timeout: Duration? = none) {
   }
 
   settle(card, pick, is_saved: true)
+  report_stop.stop_for(department_id)
 }
 
 // A fill that has timed out is canceled, and the next try at it is only told so, which is why
@@ -112,4 +116,12 @@ action find_out(card: Card, pick: Pick) {
 fn settle(card: Card, pick: Pick, is_saved: Bool) {
   if @unanswered.find(card) is some(at) { _ = @unanswered.remove(at) }
   if is_saved and not @seen.has_filled(card.terms.id) { @seen.note_fill(card, pick) }
+}
+
+// Shows why a trolley stopped, until that's dismissed or the tab next fills one of the department's
+// orders. Only a toast with a button can be taken back, so it has a blank one, which isn't drawn.
+pub action report_stop(department_id: Text, report: Text) {
+  overlap if running for department_id
+
+  _ = await toasts.show_with_button(report, "", kind: :error, duration: 0s)
 }

@@ -61,7 +61,7 @@ data InTurn { pick: Pick, taken: Taken }
 data Known {
   edits: Int,
   stock: Stock,
-  shown: Fetch,                  // when it last had a pick
+  shown: Fetch,  // when it last had a pick
   in_turn: InTurn? = none,
   before_change: Fetch? = none,  // The next press is stopped if there is one.
 }
@@ -86,7 +86,11 @@ pub fn SeenPicks.pick_in_place_of(self, card: Card, pressed: Pick) -> Pick {
   known = @lines.get(card.terms.id) else return pressed
   shelf = known.stock.shelf_with(@taken_from(card.supply_id)) else return pressed
   latest = pick_from(card, shelf)
-  if card.packing.total(latest.packs) == card.packing.total(pressed.packs) { latest } else { pressed }
+  if card.packing.total(latest.packs) == card.packing.total(pressed.packs) {
+    latest
+  } else {
+    pressed
+  }
 }
 
 // It's none unless the line's next press is to be stopped.
@@ -153,11 +157,16 @@ pub fn SeenPicks.note_in_turn(edit self, card: Card, pick: Pick) {
   spec stop = old @before_change(card.terms.id)
 
   claim if stop is not none { @before_change(card.terms.id) == stop }
-  claim every other: Text { other == card.terms.id or @lines.get(other) == old @lines.get(other) }
+  claim every other: Text {
+    other == card.terms.id or @lines.get(other) == old @lines.get(other)
+  }
 
   taken = @taken_from(card.supply_id)
   edit known = @lines.get(card.terms.id) else return
-  if known.before_change is none and known.in_turn is some(was) and was.taken == taken and was.pick != pick {
+  if known.before_change is none
+      and known.in_turn is some(was)
+      and was.taken == taken
+      and was.pick != pick {
     known.before_change = Fetch { quantity: card.terms.quantity, pick: was.pick }
   }
 
