@@ -21,14 +21,14 @@
 
 /* The look keeps messages above a phone's bottom bar only if the shell is directly in the body. */
 @media screen and (max-width: 48rem) {
-  :root:has(.shell) { --look-bottom-bar: calc(3.5rem + env(safe-area-inset-bottom)) }
+  :root { --look-bottom-bar: calc(3.5rem + env(safe-area-inset-bottom)) }
 }
 
 /* The report of a stop has no button but its ×. It stays, so a screen has to scroll clear of it. */
 .toast > button:empty { display: none }
 
 @media screen {
-  body:has(.toast[data-kind=error]) .shell > main { padding-bottom: 14rem }
+  main.under-report { padding-bottom: 14rem }
 }
 
 /* ## Signing in */

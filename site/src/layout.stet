@@ -8,6 +8,7 @@ import widgets/tooltips
 import ../../src/account
 import ../../src/board
 import ../../src/people
+import ./fills
 import ./sign_in { SignInAgain }
 
 // Goes around every screen.
@@ -82,7 +83,7 @@ pub view Shell(children: view()) in Layout {
         </button>
       </div>
     </header>
-    <main class="flow">children()</main>
+    <main class="flow" class.under-report={fills.report_stop.running}>children()</main>
   </div>
   <dialog.ConfirmDialog/>
   <toasts.ToastList/>
