@@ -47,6 +47,10 @@ pub data Card {
 }
 
 pub fn Card.new(db: State, viewer: Viewer, filed: Filed) -> Card {
+  claim if succeeds {
+    result.terms == Terms { id: filed.id, quantity: filed.order.quantity }
+  }
+
   saved = filed.order
   Card {
     terms: Terms(filed),

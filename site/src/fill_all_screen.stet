@@ -1,12 +1,12 @@
 // The question that "Mark all filled" asks, and the fills that follow. It's a screen and not a
 // dialog, since a pick list behind it would be fetched again after every fill.
-import calls { CallError, Seen }
+import calls { CallError }
 import router
 import widgets/toasts
 import ../../share/picking { Pick }
 import ../../share/units { Packs, Unit }
 import ../../src/filling
-import ../../src/orders { Card, Terms }
+import ../../src/orders { Card }
 import ../../src/pick_list
 import ../../src/trolley { Item, Turn }
 import ./fills
@@ -55,7 +55,10 @@ view Question(department_id: Text, department: Text, items: List<Item>) {
   }
 
   fn fill_and_report() {
-    stop = await fill_in_turn(department_id, items, () => { @filled += 1 })
+    stop = await fill_in_turn(items, () => {
+      @filled += 1
+      fills.drop_reports(department_id)
+    })
 
     // Without the server, the question is all that there is to go by.
     is_cut_off = stop?.error.kind is some(:unreachable | :uncertain)
@@ -124,7 +127,7 @@ view BackButton() {
 data Stop { line: Int, card: Card, error: CallError }
 
 // Returns none if it got to the end.
-fn fill_in_turn(department_id: Str, items: [Item], after_each: fn()) -> Stop? {
+fn fill_in_turn(items: [Item], after_each: fn()) -> Stop? {
   // It only asks to fill a line that was shown with packs, and with just those.
   claim before Server.filling.fill(seen, seen_pick) {
     any item in items {
@@ -137,7 +140,7 @@ fn fill_in_turn(department_id: Str, items: [Item], after_each: fn()) -> Stop? {
 
     // Without the timeout, a lost reply would be waited for until the outage was over, and the rest
     // would then be filled with nobody looking.
-    await fills.fill(department_id, item.card, pick, timeout: 30s) catch error {
+    await fills.fill(item.card, pick, timeout: 30s) catch error {
       return Stop { line: i + 1, card: item.card, error }
     }
 

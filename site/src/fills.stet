@@ -67,7 +67,7 @@ pub fn after_earlier<E>(supply_ids: [Text], work: fn() fails E) {
   await work()
 }
 
-pub fn fill(department_id: Str, card: Card, pick: Pick, timeout: Duration? = none) {
+pub fn fill(card: Card, pick: Pick, timeout: Duration? = none) {
   @unanswered.push(card)
   await send(card.terms, pick, timeout) catch error {
     if error.kind is :uncertain {
@@ -80,7 +80,6 @@ pub fn fill(department_id: Str, card: Card, pick: Pick, timeout: Duration? = non
   }
 
   settle(card, pick, is_saved: true)
-  report_stop.stop_for(department_id)
 }
 
 // A fill that has timed out is canceled, and the next try at it is only told so, which is why
@@ -118,10 +117,21 @@ fn settle(card: Card, pick: Pick, is_saved: Bool) {
   if is_saved and not @seen.has_filled(card.terms.id) { @seen.note_fill(card, pick) }
 }
 
-// Shows why a trolley stopped, until that's dismissed or the tab next fills one of the department's
-// orders. Only a toast with a button can be taken back, so it has a blank one, which isn't drawn.
-pub action report_stop(department_id: Text, report: Text) {
-  overlap if running for department_id
+// The departments whose trolley has stopped since the tab last filled one of their orders.
+var stopped = Set<Text>()
 
-  _ = await toasts.show_with_button(report, "", kind: :error, duration: 0s)
+// Shows why a trolley stopped, until that's dismissed or dropped. Only a toast with a button can be
+// taken back, so it has a blank one, which isn't drawn.
+pub action report_stop(department_id: Text, report: Text) {
+  overlap if running
+
+  _ = @stopped.add(department_id)
+  await race(
+    () => {
+      _ = await toasts.show_with_button(report, "", kind: :error, duration: 0s)
+    },
+    () => { await until not @stopped.has(department_id) },
+  )
 }
+
+pub fn drop_reports(department_id: Str) { _ = @stopped.swap_remove(department_id) }

@@ -171,7 +171,7 @@ view FillButton(line: Line, pick: Pick) {
     await next_draw()  // so that the latest list has been noted
     stop_if_changed()
     latest = fills.seen.pick_in_place_of(pressed, fetched)
-    await fills.fill(line.department_id, pressed, latest) catch error {
+    await fills.fill(pressed, latest) catch error {
       // The server knew of the change first, so its refusal is the stop.
       if error.code == "changed_elsewhere" {
         await next_draw()
@@ -181,6 +181,7 @@ view FillButton(line: Line, pick: Pick) {
       fail error
     }
 
+    fills.drop_reports(line.department_id)
     toasts.show("Sent {sending(pressed, latest)}.", kind: :success)
   }
 
