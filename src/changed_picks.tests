@@ -440,3 +440,32 @@ test "a line gets a caution if an earlier question showed other packs for it" {
       == ["This has changed since you saw it, when it was 1 box + 100 pieces."]
   })
 }
+
+// The pick list says 2 boxes for the last line, before the question and after it.
+test "a line is stopped if a delivery has changed the pick that the accepted question gave it" {
+  play(() => {
+    ship = Ship()
+    ship.set_stock(Packs { boxes: 3, pieces: 500 })
+    (_, id) = (ship.order(ship.ann, 2, :box), ship.order(ship.ann, 2, :box))
+    tab = ship.sam.open_tab("/picking")
+    tab.click("Mark all filled for Ward")
+    expect tab.texts(css(".packs strong")) == ["2 boxes", "1 box", "100 pieces"]
+    signed_in("admin").send(Server.stock.receive(ship.gloves, none, 1, none))
+    tab.click("Mark 2 filled")
+    expect_two_presses(ship, tab, id)
+  })
+}
+
+test "an order that's held and released as it was, beside the tab's own fills, takes one press" {
+  play(() => {
+    ship = Ship()
+    (labs, wards) = (ship.order(ship.lee, 1, :box), ship.order(ship.ann, 1, :box))
+    tab = ship.sam.open_tab("/picking")
+    ship.start_at(1, :piece, ship.ward)
+    wait(5s)
+    expect_one_press(ship, tab, labs)
+    ship.bo.send(ship.confirming(wards))
+    wait(5s)
+    expect_one_press(ship, tab, wards)
+  })
+}

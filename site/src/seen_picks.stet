@@ -45,15 +45,6 @@ fn pick_from(card: Card, shelf: Packs) -> Pick {
   picking.pick(card.packing, shelf, min(Int(card.pieces), card.packing.total(shelf))).0
 }
 
-// If the tab's own fills came in between too, it can't tell which came first. So the pick counts as
-// changed if it would differ without them, or if it differs and they don't account for that.
-fn have_others_changed_pick(card: Card, was: Stock, now: Stock) -> Bool {
-  if was == now { return false }
-  (old_pick, new_pick) = (pick_from(card, was.shelf), pick_from(card, now.shelf))
-  if now.shelf_with(was.taken) is some(shelf) and pick_from(card, shelf) != old_pick { return true }
-  new_pick != old_pick and was.shelf_with(now.taken).map(it => pick_from(card, it)) != new_pick
-}
-
 // A line's pick in the last question that had one, and what this tab's fills had taken by then.
 data InTurn { pick: Pick, taken: Taken }
 
@@ -64,6 +55,19 @@ data Known {
   shown: Fetch,  // when it last had a pick
   in_turn: InTurn? = none,
   before_change: Fetch? = none,  // The next press is stopped if there is one.
+}
+
+// If the tab's own fills came in between too, it can't tell which came first. So the pick counts as
+// changed if it would differ without them, or if it's neither as shown nor as they'd have left it.
+fn Known.have_others_changed_pick(self, card: Card, now: Stock) -> Bool {
+  if @stock == now { return false }
+  (old_pick, new_pick) = (pick_from(card, @stock.shelf), pick_from(card, now.shelf))
+  if now.shelf_with(@stock.taken) is some(shelf) and pick_from(card, shelf) != old_pick {
+    return true
+  }
+
+  new_pick != @shown.pick
+    and @stock.shelf_with(now.taken).map(it => pick_from(card, it)) != new_pick
 }
 
 // A line is kept while it's held or out of stock, and even when a list leaves it out, since Back
@@ -138,7 +142,7 @@ pub fn SeenPicks.note_line(edit self, card: Card, shelf: Packs, pick: Pick?) {
     return
   }
 
-  is_changed = card.edits != known.edits or have_others_changed_pick(card, known.stock, stock)
+  is_changed = card.edits != known.edits or known.have_others_changed_pick(card, stock)
   @lines[id] = Known {
     edits: card.edits,
     stock,
