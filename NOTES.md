@@ -1,7 +1,8 @@
 # Notes
 
 ## Open questions
-There are none.
+1. **Should a pick that allows for the lines above it be watched as closely as the screen's?** The stop goes by the pick that the screen's list shows, which is worked out from the whole shelf. If a delivery changes only what the printout says for a line, there's no stop. Nor is there if it changes only what a question said, and the storekeeper backs out and fills the lines one by one. The line then shows, and saves, what the screen's list said all along.
+2. **Should a change of stock that's undone before the tab has had it cause a stop?** It doesn't, as with a count of none that's put right while the storekeeper is on History. The pick is then still the one that was fetched, and telling would take a saved record of each change of stock.
 
 ## Rules that always hold
 
@@ -78,8 +79,8 @@ There are none.
 - On paper, each line of the pick list is worked out from what the lines above it leave. If their fills will put an order on hold, its line says not to pick it, in place of its cautions. On the screen, each is worked out from the whole shelf, so orders can be filled in any order.
 - If there's too little in stock, the storekeeper can wait for a delivery, or send all that there is, which closes the order.
 - Once a tab has shown a line's pick, and someone else changes that pick or the order's quantity, the next "Mark filled" or "Send short" on that line is stopped once, and says what the pick was. That holds however long it takes, on whichever screen, and if the line is held or out of stock in between. What has to be opened is part of a pick.
-- A new line isn't stopped, and nor is one that gets its first pick. A change of stock that's undone before the tab has had it isn't a change, but an edit that's undone is.
-- Anything but that tab's own fills counts as someone else's doing, including the storekeeper's own delivery or count, or their fill in another tab. A double click or tap is one press.
+- A new line isn't stopped, and nor is one that gets its first pick. An edit that's undone still causes a stop, and so does a change of stock that the tab had before it was undone.
+- Anything but that tab's own fills counts as someone else's doing, including the storekeeper's own delivery or count, or their fill in another tab. If the tab can't tell whether such a change came before its own fills or after, it stops a press whose pick that may have changed. A double click or tap is one press.
 - A press waits for that tab's earlier fills of the same supply, including a whole trolley's, and then sends the packs that they've left it. If they've left too little for what was pressed, it's refused, since nothing is sent short unasked.
 - A department with two or more lines has "Mark all filled", on the screen only. Its question lists those lines in the pick list's order, with the pick list's cautions. Each is worked out from the shelf as it was when the question opened, less what the lines above it in the question take.
 - Each line of the question says who ordered it and when. One whose own press would be stopped has a caution with the pick from before the change, even if it's left open, and they're counted beside the button that accepts. Accepting fills them with no further stop. Backing out leaves every stop in place, and so does a run that stops short of a line.
