@@ -109,6 +109,16 @@ pub fn SeenPicks.note_line(edit self, card: Card, shelf: Packs, pick: Pick?) {
   spec own_fills = old @taken_from(card.supply_id)
   spec stop = old @before_change(card.terms.id)
 
+  // From its first pick on, a line is kept as it now is, for the next time to be compared with.
+  claim match @lines.get(card.terms.id) {
+    some(it) => (was is not none or pick is not none)
+      and it.edits == card.edits
+      and it.stock == Stock { shelf, taken: own_fills }
+    none => was is none and pick is none
+  }
+
+  claim @taken == old @taken
+
   // No stop is lost, and no other line is given one.
   claim if stop is not none { @before_change(card.terms.id) == stop }
   claim every other: Text {
@@ -158,9 +168,16 @@ pub fn SeenPicks.note_line(edit self, card: Card, shelf: Packs, pick: Pick?) {
 
 // A question's pick allows for the lines above it, so it can change while the pick list's doesn't.
 pub fn SeenPicks.note_in_turn(edit self, card: Card, pick: Pick) {
+  spec known_before = old @lines.get(card.terms.id)
   spec stop = old @before_change(card.terms.id)
 
-  claim if stop is not none { @before_change(card.terms.id) == stop }
+  // No stop is lost, a line's first question causes none, and nothing else is forgotten.
+  claim if stop is not none or known_before?.in_turn is none {
+    @before_change(card.terms.id) == stop
+  }
+
+  claim @lines.get(card.terms.id)?.stock == known_before?.stock
+  claim @lines.get(card.terms.id)?.edits == known_before?.edits
   claim every other: Text {
     other == card.terms.id or @lines.get(other) == old @lines.get(other)
   }
@@ -180,6 +197,11 @@ pub fn SeenPicks.note_in_turn(edit self, card: Card, pick: Pick) {
 pub fn SeenPicks.note_fill(edit self, card: Card, pick: Pick) {
   claim every other: Text {
     other == card.terms.id or @lines.get(other) == old @lines.get(other)
+  }
+
+  claim @taken_from(card.supply_id) == (old @taken_from(card.supply_id)).adding(card.packing, pick)
+  claim every other: Text {
+    other == card.supply_id or @taken_from(other) == old @taken_from(other)
   }
 
   _ = @lines.swap_remove(card.terms.id)
