@@ -6,10 +6,10 @@ import ../share/units { Packs, Quantity, Unit }
 import ./account { joined, signed_in }
 import ./main { play }
 import ./people { invited }
-import ./supplies { Details, gloves }
+import ./supplies { Details }
 import ./departments
 import ./ordering
-import ./ship { Ship, filling_as_listed }
+import ./ship { Ship, filling_as_listed, gloves }
 import ./starting_amounts { Target }
 import ./stock
 import ./filling
@@ -68,7 +68,7 @@ test "one department can't tell what another has been sent" with scenarios {
     counted = ship.stock()
     _ = worlds.secretly(owner: ship.ann, outsiders: [ship.lee, anonymous()], () => {
       ship.fill_pieces(ship.ann, [7, 7, 7, 7, 7])
-      ship.sam.post_call(Server.stock.recount(ship.gloves, Edit.of(ship.stock(), counted)))
+      ship.sam.post_call(ship.counting(ship.gloves, counted))
     })
   })
 }

@@ -1,5 +1,5 @@
 // A department's first screen.
-import calls { Edit, Seen }
+import calls { Seen }
 import test_tabs { BrowserTab, css }
 import server/scenarios { wait }
 import ../share/units { Packs }
@@ -7,7 +7,6 @@ import ./account { joined }
 import ./main { play }
 import ./ship { Ship }
 import ./filling
-import ./stock
 
 with scenarios, test_tabs
 
@@ -35,7 +34,7 @@ test "the board sorts a department's orders by stage, and leaves out the others'
     wait(1m)
     ship.sam.send(Server.filling.turn_down(Seen.of(ship.card(refused).terms), "Wrong size"))
     wait(1m)
-    _ = ship.sam.send(Server.stock.recount(ship.gloves, Edit.of(ship.stock(), Packs { pieces: 4 })))
+    ship.set_stock(Packs { pieces: 4 })
     ship.fill_pieces(ship.ann, [11])
 
     tab = ship.ann.open_tab("/")

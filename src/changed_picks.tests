@@ -4,24 +4,11 @@ import server/scenarios { wait }
 import ../share/units { Packs }
 import ./account { signed_in }
 import ./main { play }
-import ./ship { Ship, filling_as_listed }
+import ./screens { cautions_at, fill_button, is_told_of_change, pick_shown }
+import ./ship { Ship, filling_as_listed, stocked_ship }
 import ./stock
-import ./trolley { stocked_ship }
 
 with scenarios, test_tabs
-
-fn row(id: Str) -> Text { ".picks li:has(a[href='/orders/{id}'])" }
-
-pub fn fill_button(id: Str) -> Text { css("{row(id)} button:not(.ghost)") }
-
-fn pick_shown(tab: BrowserTab, id: Str) -> List<Text> {
-  tab.texts(css("{row(id)} :is(.packs strong, .opening)"))
-}
-
-pub fn is_told_of_change(tab: BrowserTab) -> Bool {
-  tab.texts(css("#notices"))
-    .any(text => text.contains("has changed") or text.contains("just changed"))
-}
 
 fn expect_one_press(ship: Ship, tab: BrowserTab, id: Str) {
   tab.click(fill_button(id))
@@ -352,10 +339,6 @@ fn changed_trolley() -> (Ship, List<Text>, BrowserTab) {
   wait(each(0s, 5s))
   tab.click("Mark all filled for Ward")
   (ship, ids, tab)
-}
-
-pub fn cautions_at(tab: BrowserTab, line: Int) -> List<Text> {
-  tab.texts(css(".trolley > li:nth-child({line}) .caution"))
 }
 
 test "the question marks and counts the lines that have changed, and says who ordered each" {

@@ -1,7 +1,6 @@
 import server/scenarios
-import ../share/units { Packing }
 import ./main { play }
-import ./ship { Ship }
+import ./ship { Ship, sizes }
 
 with scenarios
 
@@ -84,8 +83,7 @@ test "pack sizes can't change until the open orders are closed, and turning one 
   play(() => {
     ship = Ship()
     id = ship.order(ship.ann, 2, :box)
-    larger = Packing { pieces_per_box: 500, boxes_per_carton: 10 }
-    repacking = ship.resizing(each(:listed_wrong, :new_packs), larger)
+    repacking = ship.resizing(each(:listed_wrong, :new_packs), sizes(500))
     expect ship.sam.send(repacking) fails e and e.message.contains("open orders")
 
     seen = Seen.of(ship.card(id).terms)

@@ -2,18 +2,14 @@
 import test_tabs { BrowserTab, css }
 import extra/data_table
 import server/scenarios
-import ../share/units { Packing, Quantity }
+import ../share/units { Quantity }
 import ./history
 import ./main { play }
-import ./ship { Ship }
+import ./screens { enter }
+import ./ship { Ship, sizes }
 import ./stock
 
 with scenarios
-
-fn enter(tab: BrowserTab, count: Str, unit: Str) {
-  tab.type("How many", count)
-  tab.click(unit)
-}
 
 fn verdict(tab: BrowserTab) -> List<Text> { tab.texts(css(".verdict :is(h3, p, button)")) }
 
@@ -338,8 +334,7 @@ test "after new packs, crew are given a starting amount in the new ones" with te
   play(() => {
     ship = Ship()
     ship.start_at(2, :box)
-    halved = Packing { pieces_per_box: 50, boxes_per_carton: 10 }
-    _ = ship.sam.send(ship.resizing(:new_packs, halved))
+    _ = ship.sam.send(ship.resizing(:new_packs, sizes(50)))
     expect sources(ship.ann.open_tab("/new/{ship.gloves}"))[0]
       == "The usual amount goes by the ship's starting amount of 4 boxes (200 pieces)."
   })

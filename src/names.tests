@@ -5,7 +5,8 @@ import ../share/units { Packs }
 import ./account { signed_in }
 import ./departments
 import ./main { play }
-import ./supplies { Details, gloves }
+import ./ship { gloves }
+import ./supplies { Details }
 
 table Gap      | text: Str  | shows: Bool {
   space        | " "        | true

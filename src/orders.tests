@@ -1,5 +1,4 @@
 // One order's screen, as each person sees it.
-import calls { Edit }
 import test_tabs { BrowserTab, css }
 import server/scenarios { anonymous, as_user, checkpoint, wait }
 import ../share/units { Packs }
@@ -8,7 +7,6 @@ import ./main { play }
 import ./people { id_of, invited }
 import ./reset
 import ./ship { Ship }
-import ./stock
 
 with scenarios
 
@@ -172,8 +170,7 @@ test "an order is confirmed, changed, corrected and filled, and its trail tells 
     expect anns.texts(css(".card .badge")) == ["Held"]
 
     anns.click("Make it 12 pieces")
-    _ = ship.sam.send(Server.stock.recount(ship.gloves, Edit.of(ship.stock(), Packs { pieces: 9 })))
-
+    ship.set_stock(Packs { pieces: 9 })
     ship.sam.send(ship.filling(id))
     wait(5s)
     expect trail(bos) == [

@@ -1,17 +1,16 @@
-import calls { Edit, Seen }
+import calls { Seen }
 import test_tabs { BrowserTab, css }
 import server/scenarios { wait }
 import ../share/units { Packs, Unit }
 import ./account { signed_in }
 import ./main { play }
 import ./people { invited }
+import ./screens { plans }
 import ./ship { Ship, filling_as_listed }
 import ./stock
 import ./departments
 
 with scenarios, test_tabs
-
-fn plans(tab: BrowserTab) -> List<Text> { tab.texts(css(".packs strong, .opening, .caution")) }
 
 test "the storekeeper is told what to fetch and what to open, and held orders are set apart" {
   play(() => {
@@ -34,7 +33,7 @@ test "the storekeeper is told what to fetch and what to open, and held orders ar
 test "a shortage is shown before it bites, and an order can be sent short" {
   play(() => {
     ship = Ship()
-    _ = ship.sam.send(Server.stock.recount(ship.gloves, Edit.of(ship.stock(), Packs { boxes: 5 })))
+    ship.set_stock(Packs { boxes: 5 })
     _ = (ship.order(ship.lee, 3, :box), ship.order(ship.ann, 4, :box))
     tab = ship.sam.open_tab("/picking")
     scarce = "There isn't enough for every order of this."
@@ -87,8 +86,7 @@ test "a line has each caution that's true of it, whichever others it has" {
   play(() => {
     ship = Ship()
     ship.fill_pieces(ship.ann, List.filled(fills, 100))
-    counted = Edit.of(ship.stock(), Packs { boxes: in_stock })
-    _ = ship.sam.send(Server.stock.recount(ship.gloves, counted))
+    ship.set_stock(Packs { boxes: in_stock })
     _ = (ship.order(ship.ann, ordered, :box), ship.order(ship.lee, 2, :box))
 
     shown = ship.sam.open_tab("/picking").texts(css("section:last-of-type .caution")).join(" ")
@@ -116,7 +114,7 @@ test "an order that's changed while the storekeeper is away isn't marked filled 
 test "a delivery that's entered while the storekeeper is away isn't sent unread" {
   play(() => {
     ship = Ship()
-    _ = ship.sam.send(Server.stock.recount(ship.gloves, Edit.of(ship.stock(), Packs { boxes: 2 })))
+    ship.set_stock(Packs { boxes: 2 })
     id = ship.order(ship.ann, 4, :box)
     tab = ship.sam.open_tab("/picking")
     expect plans(tab)[0] == "2 boxes"
@@ -145,7 +143,7 @@ test "the storekeeper's own fill changes the next line's pick, and that takes no
 test "an order isn't sent shorter than the question said, if an earlier fill is saved late" {
   play(() => {
     ship = Ship()
-    _ = ship.sam.send(Server.stock.recount(ship.gloves, Edit.of(ship.stock(), Packs { boxes: 3 })))
+    ship.set_stock(Packs { boxes: 3 })
     (_, id) = (ship.order(ship.lee, 1, :box), ship.order(ship.ann, 4, :box))
     tab = ship.sam.open_tab("/picking")
     tab.set_network(:late_request(2s))
@@ -173,13 +171,12 @@ test "one press fills an order just if its pick is still the one that was read" 
   (meanwhile, delay) = (each(Meanwhile.all), each(0s, 5s))
   play(() => {
     (ship, admin) = (Ship(), signed_in("admin"))
-    _ = admin.send(Server.stock.recount(ship.gloves, Edit.of(ship.stock(), shelf)))
+    _ = admin.send(ship.counting(ship.gloves, shelf))
     (wards, labs) = (ship.order(ship.ann, 4, :box), ship.order(ship.lee, 1, :box))
     (tab, was_read) = (ship.sam.open_tab("/picking"), wards_pick(ship))
     match meanwhile {
       :delivery => admin.send(Server.stock.receive(ship.gloves, none, 4, none))
-      :count =>
-        _ = admin.send(Server.stock.recount(ship.gloves, Edit.of(shelf, Packs { pieces: 400 })))
+      :count => _ = admin.send(ship.counting(ship.gloves, Packs { pieces: 400 }))
       :labs_fill => admin.send(filling_as_listed(admin, labs))
       :new_quantity => _ = ship.ann.send(ship.changing(wards, 2, :box))
       :new_order => _ = ship.order(ship.lee, 2, :box)

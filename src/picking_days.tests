@@ -5,8 +5,8 @@ import server/scenarios { TestClient, wait }
 import ../share/picking { Pick }
 import ../share/units { Count, Packs, Quantity }
 import ./account { signed_in }
-import ./changed_picks { cautions_at, fill_button, is_told_of_change }
 import ./main { play }
+import ./screens { cautions_at, fill_button, is_told_of_change }
 import ./ship { Ship, filling_as_listed }
 import ./stock
 import ./orders

@@ -2,7 +2,7 @@
 import calls { Edit, ExportCall, Seen }
 import server/scenarios { TestClient }
 import ../share/resizing { Reason }
-import ../share/units { Count, Packing, Packs, Quantity, Unit }
+import ../share/units { Count, PackSize, Packing, Packs, Quantity, Unit }
 import ./departments
 import ./filling
 import ./ordering
@@ -10,8 +10,14 @@ import ./orders { Card }
 import ./people { invited }
 import ./starting_amounts { Outlook, Target }
 import ./stock
-import ./supplies
+import ./supplies { Details }
 import ./pick_list
+
+pub const gloves = Details { name: "Gloves", pieces_per_box: 100, boxes_per_carton: 10 }
+
+pub fn sizes(pieces_per_box: PackSize, boxes_per_carton: PackSize = 10) -> Packing {
+  Packing { pieces_per_box, boxes_per_carton }
+}
 
 // Sam keeps the store, Ann and Bo work on the ward, and Lee works in the lab. Gloves come 100 to a
 // box and 10 boxes to a carton, and there are 50 cartons.
@@ -28,15 +34,26 @@ pub type Ship {
 pub fn Ship.new() -> Ship {
   (sam, _) = invited("Sam", :storekeeper)
   (ward, lab) = (sam.send(Server.departments.add("Ward")), sam.send(Server.departments.add("Lab")))
-  gloves = sam.send(Server.supplies.add(supplies.gloves))
-  sam.send(Server.stock.receive(gloves, 50, none, none))
+  id = sam.send(Server.supplies.add(gloves))
+  sam.send(Server.stock.receive(id, 50, none, none))
   ((ann, _), (bo, _)) = (invited("Ann", :crew, ward), invited("Bo", :crew, ward))
-  Ship { sam, ann, bo, lee: invited("Lee", :crew, lab).0, ward, lab, gloves }
+  Ship { sam, ann, bo, lee: invited("Lee", :crew, lab).0, ward, lab, gloves: id }
+}
+
+// Gloves are in Rack 1, masks in Rack 2 and syringes in Rack 3, with five cartons of each. This
+// returns the ids of the masks and the syringes too.
+pub fn stocked_ship() -> (Ship, Text, Text) {
+  ship = Ship()
+  racked = Edit.of(gloves, Details { ..gloves, location: "Rack 1" })
+  _ = ship.sam.send(Server.supplies.update(ship.gloves, racked))
+  ship.set_stock(Packs { cartons: 5 })
+  (masks, syringes) = (ship.add_supply("Masks", "Rack 2"), ship.add_supply("Syringes", "Rack 3"))
+  (ship, masks, syringes)
 }
 
 // Lists another supply that's packed as the gloves are, with five cartons, and returns its id.
 pub fn Ship.add_supply(self, name: Str, location: Str = "") -> Text {
-  id = @sam.send(Server.supplies.add(supplies.Details { ..supplies.gloves, name, location }))
+  id = @sam.send(Server.supplies.add(Details { ..gloves, name, location }))
   @sam.send(Server.stock.receive(id, 5, none, none))
   id
 }
@@ -92,33 +109,43 @@ pub fn Ship.counting(self, supply_id: Str, counted: Packs) -> ExportCall<Packs> 
 }
 
 // The call that Sam's page would make now, to give the gloves these sizes.
-pub fn Ship.resizing(self, reason: Reason, packing: Packing) -> ExportCall<supplies.Details> {
+pub fn Ship.resizing(self, reason: Reason, packing: Packing) -> ExportCall<Details> {
   details = @sam.send(Server.supplies.one(@gloves)).details
   Packing { pieces_per_box, boxes_per_carton } = packing
-  resized = supplies.Details { ..details, pieces_per_box, boxes_per_carton }
+  resized = Details { ..details, pieces_per_box, boxes_per_carton }
   Server.supplies.resize(@gloves, Seen.of(@stock()), Edit.of(details, resized), reason)
 }
 
-// The gloves' starting amount for a department, or with none for the ship.
-pub fn Ship.target(self, department_id: Text?) -> Target {
-  Target { supply_id: @gloves, department_id }
+// A department's starting amount, or with none the ship's. It's of gloves, or else of the supply
+// that's given.
+pub fn Ship.target(self, department_id: Text?, supply_id: Text? = none) -> Target {
+  Target { supply_id: supply_id else @gloves, department_id }
 }
 
-pub fn Ship.outlook(self, quantity: Quantity?, department_id: Text? = none) -> Outlook {
-  @sam.send(Server.starting_amounts.outlook(@target(department_id), quantity))
+pub fn Ship.outlook(
+  self,
+  quantity: Quantity?,
+  department_id: Text? = none,
+  supply_id: Text? = none,
+) -> Outlook {
+  @sam.send(Server.starting_amounts.outlook(@target(department_id, supply_id), quantity))
 }
 
 // The calls that Sam's page would make now, to set that amount and to clear it.
-pub fn Ship.starting(self, quantity: Quantity, department_id: Text? = none) -> ExportCall<()> {
-  seen = Seen.of(@outlook(quantity, department_id))
-  Server.starting_amounts.set(@target(department_id), seen, quantity)
+pub fn Ship.starting(
+  self,
+  quantity: Quantity,
+  department_id: Text? = none,
+  supply_id: Text? = none,
+) -> ExportCall<()> {
+  seen = Seen.of(@outlook(quantity, department_id, supply_id))
+  Server.starting_amounts.set(@target(department_id, supply_id), seen, quantity)
 }
 
 pub fn Ship.clearing(self, department_id: Text? = none) -> ExportCall<()> {
   Server.starting_amounts.clear(@target(department_id), Seen.of(@outlook(none, department_id)))
 }
 
-// Sets the amount of gloves, or else of the supply that's given.
 pub fn Ship.start_at(
   self,
   count: Count,
@@ -126,10 +153,7 @@ pub fn Ship.start_at(
   department_id: Text? = none,
   supply_id: Text? = none,
 ) {
-  target = Target { supply_id: supply_id else @gloves, department_id }
-  quantity = Quantity { count, unit }
-  seen = Seen.of(@sam.send(Server.starting_amounts.outlook(target, quantity)))
-  @sam.send(Server.starting_amounts.set(target, seen, quantity))
+  @sam.send(@starting(Quantity { count, unit }, department_id, supply_id))
 }
 
 // Gives the ward a usual amount of 10 gloves, and has Ann order 10 cartons.

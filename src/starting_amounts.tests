@@ -2,7 +2,7 @@ import tasks
 import test_tabs { BrowserTab, css }
 import server/scenarios { TestClient, kill, start, wait }
 import ../share/resizing { Reason }
-import ../share/units { Count, Packing, Unit }
+import ../share/units { Count, Unit }
 import ./account { signed_in }
 import ./departments
 import ./habits
@@ -10,7 +10,8 @@ import ./main { play }
 import ./order { Stage }
 import ./ordering
 import ./people { invited }
-import ./ship { Ship }
+import ./screens { enter }
+import ./ship { Ship, sizes }
 
 with scenarios
 
@@ -145,8 +146,6 @@ test "when an amount races a fill that it would hold, only one of them is saved"
 
 // ## Pack sizes
 
-fn boxes_of(pieces_per_box: Int) -> Packing { Packing { pieces_per_box, boxes_per_carton: 10 } }
-
 test "after a correction, an amount counts as its number and unit, and other supplies' stay" {
   play(() => {
     ship = Ship()
@@ -154,7 +153,7 @@ test "after a correction, an amount counts as its number and unit, and other sup
     ship.start_at(2, :box, supply_id: masks.supply_id)
     ship.start_at(2, :box)
     ship.start_at(100, :piece, ship.lab)
-    _ = ship.sam.send(ship.resizing(:listed_wrong, boxes_of(10)))
+    _ = ship.sam.send(ship.resizing(:listed_wrong, sizes(10)))
     expect_limit(ship, ship.ann, 80)
     expect_limit(ship, ship.lee, 400)
     expect ship.sam.send(Server.starting_amounts.outlook(masks, none)).was == 200
@@ -165,10 +164,10 @@ test "an amount keeps its pieces through new packs, and through any correction a
   play(() => {
     ship = Ship()
     ship.start_at(2, :box)
-    _ = ship.sam.send(ship.resizing(:new_packs, boxes_of(50)))
+    _ = ship.sam.send(ship.resizing(:new_packs, sizes(50)))
     expect ship.outlook(none).was == 200
     ship.start_at(4, :box, ship.lab)
-    _ = ship.sam.send(ship.resizing(:listed_wrong, boxes_of(60)))
+    _ = ship.sam.send(ship.resizing(:listed_wrong, sizes(60)))
     expect_limit(ship, ship.ann, 800)
     expect_limit(ship, ship.lee, 960)
   })
@@ -178,18 +177,13 @@ test "an amount isn't saved from a screen that shows old pack sizes" {
   play(() => {
     ship = Ship()
     setting = ship.starting(two_boxes)
-    _ = ship.sam.send(ship.resizing(:listed_wrong, boxes_of(10)))
+    _ = ship.sam.send(ship.resizing(:listed_wrong, sizes(10)))
     expect ship.sam.send(setting) fails e and e.message == has_changed
     expect ship.outlook(none).was is none
   })
 }
 
 // ## The supply's screen
-
-fn enter(tab: BrowserTab, count: Str, unit: Str) {
-  tab.type("How many", count)
-  tab.click(unit)
-}
 
 fn notice(tab: BrowserTab) -> Text { tab.texts(css("dialog .notice")).join(" ") }
 
@@ -261,7 +255,7 @@ test "an amount is shown in its packs after a correction, and in pieces after ne
   play(() => {
     ship = Ship()
     ship.start_at(2, :box)
-    _ = ship.sam.send(ship.resizing(reason, boxes_of(box)))
+    _ = ship.sam.send(ship.resizing(reason, sizes(box)))
     expect amounts(ship.sam.open_tab("/supplies/{ship.gloves}"))[0] == shown
   })
 }
@@ -277,12 +271,8 @@ test "a change is stopped once if it would now hold more than the storekeeper re
     tab.click(if is_clearing { "Clear for Lab" } else { "Change for Lab" })
     if not is_clearing { enter(tab, "1", "boxes") }
     expect notice(tab).contains("hold 0")
-    placing = Server.ordering.place(
-      ship.gloves,
-      Seen.of(boxes_of(100)),
-      Quantity { count: 8, unit: :box },
-      "",
-    )
+    placing =
+      Server.ordering.place(ship.gloves, Seen.of(sizes(100)), Quantity { count: 8, unit: :box }, "")
     id = ship.lee.send(placing)
     wait(delay)
     button = if is_clearing { "Clear it" } else { "Save" }

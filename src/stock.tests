@@ -2,7 +2,8 @@ import test_tabs { css }
 import server/scenarios
 import ./account { signed_in }
 import ./main { play }
-import ./supplies { gloves }
+import ./ship { gloves }
+import ./supplies
 
 with scenarios
 

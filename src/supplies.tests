@@ -5,12 +5,10 @@ import ../share/usual { Basis }
 import ./account { joined, signed_in }
 import ./habits
 import ./main { play }
-import ./ship { Ship }
+import ./ship { Ship, gloves, sizes }
 import ./stock
 
 with scenarios
-
-pub const gloves = Details { name: "Gloves", pieces_per_box: 100, boxes_per_carton: 10 }
 
 test "the storekeeper lists a supply, after a mistake in its pack size" with test_tabs {
   play(() => {
@@ -117,10 +115,6 @@ fn ship_with_habits() -> Ship {
   ship.fill_times(ship.lee, 5, 30, :piece)
   ship.set_stock(first_stock)
   ship
-}
-
-fn sizes(pieces_per_box: PackSize, boxes_per_carton: PackSize = 10) -> Packing {
-  Packing { pieces_per_box, boxes_per_carton }
 }
 
 fn basis_of(ship: Ship, who: TestClient) -> Basis {

@@ -4,8 +4,8 @@ import server/scenarios { TestClient, kill, start, wait }
 import ../share/units { Packs }
 import ./account { signed_in }
 import ./main { play }
-import ./ship { Ship, filling_as_listed }
-import ./supplies { Details }
+import ./ship { Ship, filling_as_listed, stocked_ship }
+import ./supplies
 import ./stock
 import ./departments
 
@@ -63,17 +63,6 @@ test "a line that the fills above it will hold takes no stock, and a held order 
 }
 
 // ## On the screen
-
-// Gloves are in Rack 1, masks in Rack 2 and syringes in Rack 3, with five cartons of each. This
-// returns the ids of the masks and the syringes too.
-pub fn stocked_ship() -> (Ship, Text, Text) {
-  ship = Ship()
-  racked = Edit.of(supplies.gloves, Details { ..supplies.gloves, location: "Rack 1" })
-  _ = ship.sam.send(Server.supplies.update(ship.gloves, racked))
-  ship.set_stock(Packs { cartons: 5 })
-  (masks, syringes) = (ship.add_supply("Masks", "Rack 2"), ship.add_supply("Syringes", "Rack 3"))
-  (ship, masks, syringes)
-}
 
 const ask = "Mark all filled for Ward"
 
@@ -277,9 +266,9 @@ test "it stops at a line that's no longer as shown, and says where and why" {
       :canceled => ship.ann.send(ship.canceling(ids[1]))
       :filled => admin.send(filling_as_listed(admin, ids[1]))
       :held => ship.start_at(1, :piece, supply_id: masks)
-      :too_little => recount(admin, masks, Packs { pieces: 99 })
-      :other_packs => recount(admin, masks, Packs { boxes: 50 })
-      :none_left => recount(admin, masks, Packs {})
+      :too_little => _ = admin.send(ship.counting(masks, Packs { pieces: 99 }))
+      :other_packs => _ = admin.send(ship.counting(masks, Packs { boxes: 50 }))
+      :none_left => _ = admin.send(ship.counting(masks, Packs {}))
     }
 
     wait(delay)
@@ -294,10 +283,6 @@ test "it stops at a line that's no longer as shown, and says where and why" {
         "Ward: stopped at line 2, 1 box of Masks. {reason(meanwhile)} 1 order was filled, and {open} still open.",
       )
   })
-}
-
-fn recount(storekeeper: TestClient, id: Str, counted: Packs) {
-  _ = storekeeper.send(Server.stock.recount(id, Edit.of(Packs { cartons: 5 }, counted)))
 }
 
 table reason(meanwhile: Meanwhile) -> Str {
