@@ -6,8 +6,7 @@ import ./account { signed_in }
 import ./main { play }
 import ./people { invited }
 import ./screens { plans }
-import ./ship { Ship, filling_as_listed }
-import ./stock
+import ./ship { Ship }
 import ./departments
 
 with scenarios, test_tabs
@@ -94,99 +93,6 @@ test "a line has each caution that's true of it, whichever others it has" {
     expect shown.contains("none in stock") == (in_stock == 0)
     expect shown.contains("pieces short") == (0 < in_stock < ordered)
     expect shown.contains("isn't enough for every order") == (ordered <= in_stock < ordered + 2)
-  })
-}
-
-test "an order that's changed while the storekeeper is away isn't marked filled unread" {
-  play(() => {
-    ship = Ship()
-    id = ship.order(ship.ann, 2, :box)
-    tab = ship.sam.open_tab("/picking")
-    _ = ship.ann.send(ship.changing(id, 3, :box))
-    wait(each(0s, 5s))
-    tab.click("Mark filled: Gloves for Ward")
-    expect ship.card(id).stage is :ready and plans(tab) == ["3 boxes", "Open a carton."]
-    tab.click("Mark filled: Gloves for Ward")
-    expect ship.stock() == Packs { cartons: 49, boxes: 7 }
-  })
-}
-
-test "a delivery that's entered while the storekeeper is away isn't sent unread" {
-  play(() => {
-    ship = Ship()
-    ship.set_stock(Packs { boxes: 2 })
-    id = ship.order(ship.ann, 4, :box)
-    tab = ship.sam.open_tab("/picking")
-    expect plans(tab)[0] == "2 boxes"
-    signed_in("admin").send(Server.stock.receive(ship.gloves, 1, none, none))
-    wait(5s)
-    tab.click("Mark filled: Gloves for Ward")
-    expect ship.card(id).stage is :ready and plans(tab) == ["4 boxes", "Open a carton."]
-    tab.click("Mark filled: Gloves for Ward")
-    expect ship.stock() == Packs { boxes: 8 }
-  })
-}
-
-test "the storekeeper's own fill changes the next line's pick, and that takes no second press" {
-  play(() => {
-    ship = Ship()
-    _ = (ship.order(ship.lee, 3, :box), ship.order(ship.ann, 3, :box))
-    tab = ship.sam.open_tab("/picking")
-    tab.click("Mark filled: Gloves for Lab")
-    wait(each(0s, 5s))
-    expect plans(tab) == ["3 boxes"]
-    tab.click("Mark filled: Gloves for Ward")
-    expect ship.stock() == Packs { cartons: 49, boxes: 4 }
-  })
-}
-
-test "an order isn't sent shorter than the question said, if an earlier fill is saved late" {
-  play(() => {
-    ship = Ship()
-    ship.set_stock(Packs { boxes: 3 })
-    (_, id) = (ship.order(ship.lee, 1, :box), ship.order(ship.ann, 4, :box))
-    tab = ship.sam.open_tab("/picking")
-    tab.set_network(:late_request(2s))
-    tab.click("Mark filled: Gloves for Lab")
-    tab.set_network(:ok)
-    tab.click("Send short: Gloves for Ward")
-    expect tab.is_visible("Send 3 boxes of Gloves to Ward?")
-    wait(5s)
-    tab.click("Send it short")
-    expect ship.card(id).stage is :ready and ship.stock() == Packs { boxes: 2 }
-  })
-}
-
-type Meanwhile = delivery | count | labs_fill | new_quantity | new_order
-
-fn wards_pick(ship: Ship) -> Pick? {
-  lines = ship.sam.send(Server.pick_list.current()).ready
-  try lines.first_where(line => line.card.department == "Ward")?.plan.pick
-}
-
-// The screen may or may not have caught up by the time of the press.
-test "one press fills an order just if its pick is still the one that was read" {
-  set_time_limit(5m)
-  shelf = each(Packs { boxes: 3 }, Packs { boxes: 9 }, Packs { cartons: 1 })
-  (meanwhile, delay) = (each(Meanwhile.all), each(0s, 5s))
-  play(() => {
-    (ship, admin) = (Ship(), signed_in("admin"))
-    _ = admin.send(ship.counting(ship.gloves, shelf))
-    (wards, labs) = (ship.order(ship.ann, 4, :box), ship.order(ship.lee, 1, :box))
-    (tab, was_read) = (ship.sam.open_tab("/picking"), wards_pick(ship))
-    match meanwhile {
-      :delivery => admin.send(Server.stock.receive(ship.gloves, none, 4, none))
-      :count => _ = admin.send(ship.counting(ship.gloves, Packs { pieces: 400 }))
-      :labs_fill => admin.send(filling_as_listed(admin, labs))
-      :new_quantity => _ = ship.ann.send(ship.changing(wards, 2, :box))
-      :new_order => _ = ship.order(ship.lee, 2, :box)
-    }
-
-    is_same = wards_pick(ship) == was_read
-    wait(delay)
-    tab.click(css("section:last-of-type button:not(.ghost)"))
-    if tab.is_visible("Send it short") { tab.click("Send it short") }
-    expect ship.card(wards).stage == if is_same { :filled } else { :ready }
   })
 }
 

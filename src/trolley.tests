@@ -452,19 +452,6 @@ test "the report stays until the storekeeper asks again and accepts" {
   })
 }
 
-test "no message covers a phone's bottom bar" {
-  set_time_limit(2m)
-  play(() => {
-    (_, _, tab) = stopped_at_masks()
-    tab.resize(390, 700)
-    wait(1m)
-    expect not tab.bounding_box(css(".toast")).overlaps(tab.bounding_box(css("nav")))
-    expect tab.texts(css(".toast button")) == ["×"]
-    tab.click("History")
-    expect tab.address() == "/history"
-  })
-}
-
 type Afterward =
   | dismisses
   | fills_wards_line
@@ -518,8 +505,11 @@ test "each kind of message is clear of the bar at any size, and a page's last bu
   set_time_limit(2m)
   play(() => {
     (_, _, tab) = stopped_at_masks()
+    wait(1m)
+    expect tab.texts(css(".toast button")) == ["×"]
     tab.click("Mark filled: Masks for Ward")
-    for (width, height) in [(320, 568), (390, 800), (667, 375), (768, 1_024), (1_280, 800)] {
+    screens = [(320, 568), (390, 700), (390, 800), (667, 375), (768, 1_024), (1_280, 800)]
+    for (width, height) in screens {
       tab.resize(width, height)
       bar = tab.bounding_box(css("nav"))
       expect not tab.bounding_box(css(".toast")).overlaps(bar)
@@ -532,5 +522,7 @@ test "each kind of message is clear of the bar at any size, and a page's last bu
     wait(1s)
     last_button = tab.bounding_box("Mark filled: Syringes for Ward")
     expect last_button.y + last_button.height <= tab.bounding_box(css(".toast")).y
+    tab.click("History")
+    expect tab.address() == "/history"
   })
 }
