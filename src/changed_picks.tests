@@ -17,13 +17,17 @@ fn expect_one_press(ship: Ship, tab: BrowserTab, id: Str) {
   expect ship.card(id).stage is :filled
 }
 
-fn expect_two_presses(ship: Ship, tab: BrowserTab, id: Str) {
+fn expect_stop(ship: Ship, tab: BrowserTab, id: Str, saying: Str = "") {
   supply_id = ship.card(id).supply_id
   stock = ship.stock_of(supply_id)
   tab.click(fill_button(id))
   expect ship.card(id).stage is :ready and ship.stock_of(supply_id) == stock
-  expect is_told_of_change(tab)
+  expect is_told_of_change(tab) and tab.has_text(css("#notices"), saying)
   wait(1s)
+}
+
+fn expect_two_presses(ship: Ship, tab: BrowserTab, id: Str) {
+  expect_stop(ship, tab, id)
   expect_one_press(ship, tab, id)
 }
 
@@ -122,7 +126,7 @@ fn Fetching.deliver(self) {
   signed_in("admin").send(Server.stock.receive(@syringes, none, 4, none))
 }
 
-fn Fetching.expect_stop(self) {
+fn Fetching.expect_labs_stop(self) {
   expect pick_shown(@tab, @labs) == ["1 box"]
   expect_two_presses(@ship, @tab, @labs)
   expect @ship.stock_of(@syringes) == Packs { boxes: 3, pieces: 150 }
@@ -154,7 +158,7 @@ test "a changed pick is stopped once, whatever the storekeeper does before press
     }
 
     wait(1s)
-    day.expect_stop()
+    day.expect_labs_stop()
   })
 }
 
@@ -167,7 +171,7 @@ test "a pick that changes while the storekeeper is on another screen is stopped"
     wait(5s)
     if goes_back { day.tab.back() } else { day.tab.click(css("nav a[href='/picking']")) }
     wait(1s)
-    day.expect_stop()
+    day.expect_labs_stop()
   })
 }
 
@@ -182,7 +186,7 @@ test "a pick that changes while another department's fills are under way is stop
     day.deliver()
     wait(5s)
     expect day.wards.all(id => day.ship.card(id).stage is :filled)
-    day.expect_stop()
+    day.expect_labs_stop()
   })
 }
 
@@ -294,6 +298,51 @@ test "an order that's changed and changed back is stopped" {
   })
 }
 
+test "a count that's undone is stopped only if the tab had it" {
+  is_watching = each(true, false)
+  play(() => {
+    ((ship, _, _), admin) = (stocked_ship(), signed_in("admin"))
+    id = ship.order(ship.ann, 1, :box)
+    tab = ship.sam.open_tab("/picking")
+    if not is_watching { tab.click("History") }
+    for counted in [Packs {}, Packs { cartons: 5 }] {
+      _ = admin.send(ship.counting(ship.gloves, counted))
+      wait(5s)
+    }
+
+    if is_watching {
+      expect_stop(ship, tab, id, saying: "is now back to 1 box")
+    } else {
+      tab.click(css("nav a[href='/picking']"))
+    }
+
+    expect_one_press(ship, tab, id)
+    expect ship.stock() == Packs { cartons: 4, boxes: 9 }
+  })
+}
+
+test "a reload forgets a change, and without one each further change is stopped too" {
+  reloads = each(true, false)
+  play(() => {
+    (ship, _, _) = stocked_ship()
+    id = ship.order(ship.ann, 1, :box)
+    tab = ship.sam.open_tab("/picking")
+    _ = ship.ann.send(ship.changing(id, 2, :box))
+    wait(5s)
+    if reloads {
+      tab.reload()
+    } else {
+      expect_stop(ship, tab, id, saying: "when it was 1 box")
+      _ = ship.ann.send(ship.changing(id, 3, :box))
+      wait(5s)
+      expect_stop(ship, tab, id, saying: "when it was 2 boxes")
+    }
+
+    expect_one_press(ship, tab, id)
+    expect ship.stock() == Packs { cartons: 4, boxes: if reloads { 8 } else { 7 } }
+  })
+}
+
 // The lab's pick is back as it was by the time that Sam sees the list again.
 test "the storekeeper's own fills don't hide a change that came before them" {
   play(() => {
@@ -364,6 +413,26 @@ test "presses in quick succession over a slow link each fill their line" {
     expect ids.all(id => ship.card(id).stage is :filled)
     expect ship.stock()
       == if shelf.cartons == 1 { Packs { boxes: 7 } } else { Packs { pieces: 50 } }
+  })
+}
+
+test "a press that an earlier fill leaves too little for is refused, and can then be sent short" {
+  is_saved_late = each(true, false)
+  play(() => {
+    ship = Ship()
+    ship.set_stock(Packs { boxes: 3 })
+    (labs, wards) = (ship.order(ship.lee, 2, :box), ship.order(ship.ann, 2, :box))
+    tab = ship.sam.open_tab("/picking")
+    tab.set_network(if is_saved_late { :late_request(1.5s) } else { :late_reply(1.5s) })
+    for id in [copy labs, copy wards] { tab.click(fill_button(id)) }
+    wait(3s)
+    expect ship.card(labs).stage is :filled and ship.card(wards).stage is :ready
+    expect ship.stock() == Packs { boxes: 1 } and is_told_of_change(tab)
+
+    tab.click("Send short: Gloves for Ward")
+    expect tab.is_visible("Send 1 box of Gloves to Ward?")
+    tab.click("Send it short")
+    expect ship.card(wards).stage is :filled and ship.card(wards).missing == 100
   })
 }
 
@@ -456,6 +525,21 @@ test "the question marks and counts the lines that have changed, and says who or
   })
 }
 
+test "the question counts a line whose number has changed, and one whose unit has" {
+  play(() => {
+    (ship, masks, _) = stocked_ship()
+    ids = [ship.order(ship.ann, 1, :box), ship.order(ship.ann, 1, :box, masks)]
+    tab = ship.sam.open_tab("/picking")
+    _ = ship.ann.send(ship.changing(ids[0], 2, :box))
+    _ = ship.ann.send(ship.changing(ids[1], 30, :piece))
+    wait(each(0s, 5s))
+    tab.click("Mark all filled for Ward")
+    caution = "This has changed since you saw it, when it was 1 box, with a carton to open."
+    expect cautions_at(tab, 1) == [caution] and cautions_at(tab, 2) == [caution]
+    expect tab.texts(css("footer .changes")) == ["2 lines have changed since you saw them."]
+  })
+}
+
 test "backing out of the question leaves a changed line's stop in place" {
   set_time_limit(2m)
   play(() => {
@@ -518,6 +602,26 @@ test "a line gets a caution if an earlier question showed other packs for it" {
     expect cautions_at(tab, 1) == []
     expect cautions_at(tab, 2)
       == ["This has changed since you saw it, when it was 1 box + 100 pieces."]
+  })
+}
+
+test "a line's own press isn't stopped if only its pick in a question that was left has changed" {
+  play(() => {
+    ship = Ship()
+    ship.set_stock(Packs { boxes: 3, pieces: 500 })
+    ids = List.filled_by(2, _ => ship.order(ship.ann, 2, :box))
+    tab = ship.sam.open_tab("/picking")
+    tab.click("Mark all filled for Ward")
+    expect tab.texts(css(".packs strong")) == ["2 boxes", "1 box", "100 pieces"]
+    tab.click("Back to the pick list")
+    signed_in("admin").send(Server.stock.receive(ship.gloves, none, 1, none))
+    wait(5s)
+    for id in ids {
+      expect_one_press(ship, tab, id)
+      expect ship.card(id).trail[1].step == :filled(Packs { boxes: 2 })
+    }
+
+    expect ship.stock() == Packs { pieces: 500 }
   })
 }
 

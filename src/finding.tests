@@ -72,3 +72,17 @@ test "a whole name is found behind more matches than are listed, unless it's ret
     expect opened_by(tab, "tape") == "Adhesive tape 0"
   })
 }
+
+test "there are 16 tiles at most, and a supply that has none is still found by its name" {
+  play(() => {
+    ship = Ship()
+    for size in 1..=15 { _ = ship.add_supply("Tape {size}") }
+    (tab, tiles) = (ship.ann.open_tab("/new"), css(".tiles strong"))
+    expect tab.count(tiles) == 16 and not tab.is_visible("See all the supplies")
+
+    _ = ship.add_supply("Zinc")
+    wait(5s)
+    expect tab.count(tiles) == 16 and not tab.texts(tiles).has("Zinc")
+    expect tab.is_visible("See all the supplies") and opened_by(tab, "zinc") == "Zinc"
+  })
+}

@@ -6,7 +6,7 @@ import ./account { signed_in }
 import ./main { play }
 import ./people { invited }
 import ./screens { plans }
-import ./ship { Ship }
+import ./ship { Ship, stocked_ship }
 import ./departments
 
 with scenarios, test_tabs
@@ -93,6 +93,19 @@ test "a line has each caution that's true of it, whichever others it has" {
     expect shown.contains("none in stock") == (in_stock == 0)
     expect shown.contains("pieces short") == (0 < in_stock < ordered)
     expect shown.contains("isn't enough for every order") == (ordered <= in_stock < ordered + 2)
+  })
+}
+
+test "a line shows only its order's latest note, and the order's own screen shows each" {
+  play(() => {
+    (ship, _, _) = stocked_ship()
+    id = ship.order(ship.ann, 1, :box, remark: "Latex-free only")
+    _ = ship.bo.send(ship.changing(id, 2, :box, remark: "One more please"))
+    _ = ship.ann.send(ship.changing(id, 3, :box))
+    tab = ship.sam.open_tab("/picking")
+    expect tab.texts(css(".remark")) == ["Bo: “One more please”"]
+    tab.click("Gloves")
+    expect tab.texts(css(".remark")) == ["“Latex-free only”", "“One more please”"]
   })
 }
 
