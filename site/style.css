@@ -24,7 +24,7 @@
   :root { --look-bottom-bar: calc(3.5rem + env(safe-area-inset-bottom)) }
 }
 
-/* The report of a stop has no button but its ×. It stays, so a screen has to scroll clear of it. */
+/* A trolley's report has no button but its ×. It stays, so a screen has to scroll clear of it. */
 .toast > button:empty { display: none }
 
 @media screen {

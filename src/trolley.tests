@@ -242,7 +242,7 @@ test "the longest name of a department doesn't push either off a phone" {
   })
 }
 
-// ## Stopping
+// ## Ending early
 
 // The ward has ordered a box each of gloves, masks and syringes, and Sam has the question open.
 fn three_lines() -> (Ship, List<Text>, BrowserTab) {
@@ -255,7 +255,7 @@ fn three_lines() -> (Ship, List<Text>, BrowserTab) {
 type Meanwhile = new_quantity | canceled | filled | held | too_little | other_packs | none_left
 
 // The page has had time to hear of the change, or hasn't.
-test "it stops at a line that's no longer as shown, and says where and why" {
+test "it ends at a line that's no longer as shown, and says where and why" {
   set_time_limit(5m)
   (meanwhile, delay) = (each(Meanwhile.all), each(0s, 5s))
   play(() => {
@@ -321,7 +321,7 @@ test "a line that was shown as left open stays open after a delivery" {
   })
 }
 
-test "it stops if the server goes, and doesn't go on when that's back" {
+test "it ends if the server goes, and doesn't go on when that's back" {
   play(() => {
     (ship, ids, tab) = three_lines()
     tab.set_network(:late_reply(1s))
@@ -384,7 +384,7 @@ test "if a fill is never answered, it's counted as neither filled nor open" {
   })
 }
 
-test "a message that's lost, late or repeated fills nothing twice, and stops nothing" {
+test "a message that's lost, late or repeated fills nothing twice, and doesn't end it early" {
   play(() => {
     (ship, ids, tab) = three_lines()
     tab.set_network(each(:lost_request(1), :lost_reply(1), :late_request(9s), :repeat(1s)))
@@ -410,7 +410,7 @@ test "it goes on if the storekeeper leaves the screen, and still tells them" {
   })
 }
 
-test "of two storekeepers who accept at once, one stops, and each line is filled once" {
+test "of two storekeepers who accept at once, one ends early, and each line is filled once" {
   play(() => {
     (ship, ids, sams) = three_lines()
     admins = signed_in("admin").open_tab("/picking/{ship.ward}")
@@ -426,12 +426,12 @@ test "of two storekeepers who accept at once, one stops, and each line is filled
   })
 }
 
-// ## The report of a stop
+// ## The report of an early end
 
 const masks_report = "Ward: stopped at line 2, 1 box of Masks."
 
 // Ann changed the masks while the question was open, so the gloves are all that Sam has filled.
-fn stopped_at_masks() -> (Ship, List<Text>, BrowserTab) {
+fn ended_at_masks() -> (Ship, List<Text>, BrowserTab) {
   (ship, ids, tab) = three_lines()
   _ = ship.ann.send(ship.changing(ids[1], 2, :box))
   tab.click("Mark 3 filled")
@@ -442,7 +442,7 @@ fn stopped_at_masks() -> (Ship, List<Text>, BrowserTab) {
 
 test "the report stays until the storekeeper asks again and accepts" {
   play(() => {
-    (ship, ids, tab) = stopped_at_masks()
+    (ship, ids, tab) = ended_at_masks()
     wait(1m)
     tab.click(ask)
     expect tab.has_text(css(".toast"), masks_report)
@@ -459,7 +459,7 @@ type Afterward =
   | fills_labs_line
   | fills_labs_trolley
   | is_stopped
-  | stops_again
+  | ends_again
   | backs_out
   | turns_down
   | sees_history
@@ -469,7 +469,7 @@ test "the report goes just when it's dismissed or the tab fills one of that depa
   set_time_limit(5m)
   afterward = each(Afterward.all)
   play(() => {
-    (ship, ids, tab) = stopped_at_masks()
+    (ship, ids, tab) = ended_at_masks()
     _ = (ship.order(ship.lee, 1, :box), ship.order(ship.lee, 2, :box))
     wait(5s)
     match afterward {
@@ -477,9 +477,9 @@ test "the report goes just when it's dismissed or the tab fills one of that depa
       :fills_wards_line => tab.click("Mark filled: Syringes for Ward")
       :fills_labs_line => tab.click(css("section:first-of-type li:first-child .primary"))
       :is_stopped => tab.click("Mark filled: Masks for Ward")
-      :fills_wards_trolley | :fills_labs_trolley | :stops_again | :backs_out => {
+      :fills_wards_trolley | :fills_labs_trolley | :ends_again | :backs_out => {
         tab.click(if afterward is :fills_labs_trolley { "Mark all filled for Lab" } else { ask })
-        if afterward is :stops_again { _ = ship.ann.send(ship.changing(ids[1], 3, :box)) }
+        if afterward is :ends_again { _ = ship.ann.send(ship.changing(ids[1], 3, :box)) }
         tab.click(if afterward is :backs_out { "Back to the pick list" } else { "Mark 2 filled" })
       }
       :turns_down => {
@@ -504,7 +504,7 @@ test "the report goes just when it's dismissed or the tab fills one of that depa
 test "each kind of message is clear of the bar at any size, and a page's last button can be reached" {
   set_time_limit(2m)
   play(() => {
-    (_, _, tab) = stopped_at_masks()
+    (_, _, tab) = ended_at_masks()
     wait(1m)
     expect tab.texts(css(".toast button")) == ["×"]
     tab.click("Mark filled: Masks for Ward")

@@ -9,13 +9,16 @@ import ../../src/filling
 import ../../src/orders { Card }
 import ../../src/pick_list
 import ../../src/trolley { Item, Turn }
+import ./fill_queue
 import ./fills
 import ./layout { Shell }
 import ./order_parts { WhoOrdered }
 import ./pick_details {
   Caution, MixUpCaution, PickDetails, too_little_for_all, what_changed, will_be_held,
 }
+import ./pick_memory
 import ./seen_picks { SeenPicks }
+import ./trolley_reports
 
 view FillAllScreen(department_id: Text) at "/picking/{department_id}" in Shell {
   var items: List<Item>? = none
@@ -23,7 +26,7 @@ view FillAllScreen(department_id: Text) at "/picking/{department_id}" in Shell {
 
   // It's fetched once and not kept up to date, so what's accepted is what was read.
   task load {
-    @items = await fills.load_question(department_id) catch error {
+    @items = await load_question(department_id) catch error {
       @failure = error.message
       return
     }
@@ -40,9 +43,17 @@ view FillAllScreen(department_id: Text) at "/picking/{department_id}" in Shell {
   }
 }
 
+// It waits so that the shelves allow for all of this tab's fills.
+fn load_question(department_id: Str) -> List<Item> {
+  await fill_queue.wait_for_all()
+  items = await Server.trolley.of_department(department_id)
+  pick_memory.note_question(items)
+  items
+}
+
 view Question(department_id: Text, department: Text, items: List<Item>) {
   live to_fill = items.count(item => item.turn is :fill(_))
-  var changes = changes_in(items, fills.seen)  // It's a var so that it stays as it was read.
+  var changes = changes_in(items, pick_memory.seen)  // It's a var so that it stays as it was read.
   var is_accepted = false
   var filled = 0
 
@@ -51,21 +62,21 @@ view Question(department_id: Text, department: Text, items: List<Item>) {
 
     @is_accepted = true
     supply_ids = items.map(item => copy item.card.supply_id)
-    await fills.after_earlier(supply_ids, () => await fill_and_report())
+    await fill_queue.after_earlier(supply_ids, () => await fill_and_report())
   }
 
   fn fill_and_report() {
-    stop = await fill_in_turn(items, () => {
+    early_end = await fill_in_turn(items, () => {
       @filled += 1
-      fills.drop_reports(department_id)
+      trolley_reports.drop(department_id)
     })
 
     // Without the server, the question is all that there is to go by.
-    is_cut_off = stop?.error.kind is some(:unreachable | :uncertain)
+    is_cut_off = early_end?.error.kind is some(:unreachable | :uncertain)
     counted = if is_cut_off { none } else { await count_open(department_id, items) }
     open = counted else (items.size - @filled)
-    if stop is some(it) {
-      fills.report_stop(department_id, it.report(department, @filled, open))
+    if early_end is some(it) {
+      trolley_reports.show(department_id, it.report(department, @filled, open))
     } else {
       toasts.show("{department}: {counts(@filled, open)}", kind: :success)
     }
@@ -123,11 +134,11 @@ view BackButton() {
   <button on.click={router.return_to("/picking")}>"Back to the pick list"</button>
 }
 
-// `line` counts from 1.
-data Stop { line: Int, card: Card, error: CallError }
+// The line that couldn't be filled, counted from 1, and why.
+data EarlyEnd { line: Int, card: Card, error: CallError }
 
 // Returns none if it got to the end.
-fn fill_in_turn(items: [Item], after_each: fn()) -> Stop? {
+fn fill_in_turn(items: [Item], after_each: fn()) -> EarlyEnd? {
   // It only asks to fill a line that was shown with packs, and with just those.
   claim before Server.filling.fill(seen, seen_pick) {
     any item in items {
@@ -141,7 +152,7 @@ fn fill_in_turn(items: [Item], after_each: fn()) -> Stop? {
     // Without the timeout, a lost reply would be waited for until the outage was over, and the rest
     // would then be filled with nobody looking.
     await fills.fill(item.card, pick, timeout: 30s) catch error {
-      return Stop { line: i + 1, card: item.card, error }
+      return EarlyEnd { line: i + 1, card: item.card, error }
     }
 
     await after_each()
@@ -159,7 +170,7 @@ fn count_open(department_id: Str, items: [Item]) -> Int? {
     + list.held.count(card => asked.has(card.terms.id))
 }
 
-fn Stop.report(self, department: Str, filled: Int, open: Int) -> Text {
+fn EarlyEnd.report(self, department: Str, filled: Int, open: Int) -> Text {
   place = "{department}: stopped at line {@line}, {@card.terms.quantity.text()} of {@card.supply}."
   if @error.kind is not :uncertain { return "{place} {@error.message} {counts(filled, open)}" }
   "{place} The connection failed, so check whether that one was filled. Apart from it, {counts(filled, open - 1)}"

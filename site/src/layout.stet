@@ -8,8 +8,8 @@ import widgets/tooltips
 import ../../src/account
 import ../../src/board
 import ../../src/people
-import ./fills
 import ./sign_in { SignInAgain }
+import ./trolley_reports
 
 // Goes around every screen.
 pub view Layout(children: view()) {
@@ -83,7 +83,7 @@ pub view Shell(children: view()) in Layout {
         </button>
       </div>
     </header>
-    <main class="flow" class.under-report={fills.report_stop.running}>children()</main>
+    <main class="flow" class.under-report={trolley_reports.show.running}>children()</main>
   </div>
   <dialog.ConfirmDialog/>
   <toasts.ToastList/>

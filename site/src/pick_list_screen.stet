@@ -8,6 +8,7 @@ import ../../share/picking { Pick }
 import ../../share/units { Unit }
 import ../../src/orders { Card }
 import ../../src/pick_list { Line, Plan }
+import ./fill_queue
 import ./fills
 import ./first_steps { FirstSteps }
 import ./layout { Shell }
@@ -15,6 +16,8 @@ import ./order_parts { Amount, OrderTitle, WhoCanConfirm }
 import ./pick_details {
   Caution, MixUpCaution, PickDetails, too_little_for_all, what_changed, will_be_held,
 }
+import ./pick_memory
+import ./trolley_reports
 import ./turn_down { TurnDownButton }
 
 view PickListScreen() at "/picking" in Shell {
@@ -24,7 +27,7 @@ view PickListScreen() at "/picking" in Shell {
   task note_picks {
     restart on @list, fills.unanswered
 
-    fills.note_list(@list)
+    pick_memory.note_list(@list, fills.unanswered)
   }
 
   <title>"Pick list"</title>
@@ -134,8 +137,8 @@ view FillButton(line: Line, pick: Pick) {
   var stop: CallError? = none  // if the last press was stopped
 
   fn stop_if_changed() {
-    was = fills.seen.before_change(@card.terms.id) else return
-    fills.note_stop(@card.terms.id)
+    was = pick_memory.seen.before_change(@card.terms.id) else return
+    pick_memory.note_stop(@card.terms.id)
     advice = "Check what you've fetched, and press again."
     refusal = calls.invalid("That wasn't saved. {what_changed(@card, was, pick)} {advice}")
     @stop = refusal
@@ -164,24 +167,24 @@ view FillButton(line: Line, pick: Pick) {
       if not await dialog.confirm(question, detail, accept: "Send it short") { return }
     }
 
-    await fills.after_earlier([pressed.supply_id], () => await send(pressed, fetched))
+    await fill_queue.after_earlier([pressed.supply_id], () => await send(pressed, fetched))
   }
 
   fn send(pressed: Card, fetched: Pick) {
     await next_draw()  // so that the latest list has been noted
     stop_if_changed()
-    latest = fills.seen.pick_in_place_of(pressed, fetched)
+    latest = pick_memory.seen.pick_in_place_of(pressed, fetched)
     await fills.fill(pressed, latest) catch error {
       // The server knew of the change first, so its refusal is the stop.
       if error.code == "changed_elsewhere" {
         await next_draw()
-        fills.note_stop(pressed.terms.id)
+        pick_memory.note_stop(pressed.terms.id)
       }
 
       fail error
     }
 
-    fills.drop_reports(line.department_id)
+    trolley_reports.drop(line.department_id)
     toasts.show("Sent {sending(pressed, latest)}.", kind: :success)
   }
 

@@ -1,6 +1,6 @@
 // What a tab has shown of each line, and which lines someone else has changed since. The server
 // doesn't say who changed the stock, so the tab counts what its own fills take, and puts the rest
-// down to others.
+// down to others. A *stop* is the refusal of the next press on such a line.
 import ../../share/picking { Pick }
 import ../../share/units { PackCount, Packing, Packs, Quantity }
 import ../../src/orders { Card }
