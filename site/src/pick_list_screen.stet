@@ -1,23 +1,17 @@
 // The storekeeper's first screen: what to fetch for each department.
-import calls { CallError }
 import icons { Icon }
 import router
-import widgets/dialog
-import widgets/toasts
-import ../../share/picking { Pick }
 import ../../share/units { Unit }
-import ../../src/orders { Card }
 import ../../src/pick_list { Line, Plan }
-import ./fill_queue
+import ./fill_button { FillButton }
 import ./fills
 import ./first_steps { FirstSteps }
 import ./layout { Shell }
 import ./order_parts { Amount, OrderTitle, WhoCanConfirm }
 import ./pick_details {
-  Caution, MixUpCaution, PickDetails, too_little_for_all, what_changed, will_be_held,
+  Caution, MixUpCaution, PickDetails, too_little_for_all, will_be_held,
 }
 import ./pick_memory
-import ./trolley_reports
 import ./turn_down { TurnDownButton }
 
 view PickListScreen() at "/picking" in Shell {
@@ -127,77 +121,4 @@ fn stock_caution(plan: Plan, is_scarce: Bool) -> Text? {
   }
 
   if is_scarce { too_little_for_all } else { none }
-}
-
-view FillButton(line: Line, pick: Pick) {
-  live card = line.card
-  live missing = line.plan.missing
-  live label = if @missing > 0 { "Send short" } else { "Mark filled" }
-  var pressed_at = 0.0
-  var stop: CallError? = none  // if the last press was stopped
-
-  fn stop_if_changed() {
-    was = pick_memory.seen.before_change(@card.terms.id) else return
-    pick_memory.note_stop(@card.terms.id)
-    advice = "Check what you've fetched, and press again."
-    refusal = calls.invalid("That wasn't saved. {what_changed(@card, was, pick)} {advice}")
-    @stop = refusal
-    fail refusal
-  }
-
-  // The page only drops the rest of a double press after one that reached the server.
-  fn press(event: PointerEvent) {
-    is_quick = event.time_stamp - @pressed_at < 500.0
-    if @stop is some(refusal)
-        and (event.click_count > 1 or (is_quick and (event.touch or event.click_count == 0))) {
-      fail refusal
-    }
-
-    @pressed_at = event.time_stamp
-    @stop = none
-    await fill()
-  }
-
-  fn fill() {
-    stop_if_changed()
-    (pressed, fetched) = (copy @card, copy pick)
-    if @missing > 0 {
-      question = "Send {sending(pressed, fetched)}?"
-      detail = "That closes the order, {Unit.piece.counted(@missing)} short."
-      if not await dialog.confirm(question, detail, accept: "Send it short") { return }
-    }
-
-    await fill_queue.after_earlier([pressed.supply_id], () => await send(pressed, fetched))
-  }
-
-  fn send(pressed: Card, fetched: Pick) {
-    await next_draw()  // so that the latest list has been noted
-    stop_if_changed()
-    latest = pick_memory.seen.pick_in_place_of(pressed, fetched)
-    await fills.fill(pressed, latest) catch error {
-      // The server knew of the change first, so its refusal is the stop.
-      if error.code == "changed_elsewhere" {
-        await next_draw()
-        pick_memory.note_stop(pressed.terms.id)
-      }
-
-      fail error
-    }
-
-    trolley_reports.drop(line.department_id)
-    toasts.show("Sent {sending(pressed, latest)}.", kind: :success)
-  }
-
-  <button
-    class="small"
-    class.primary={@missing == 0}
-    aria-label="{@label}: {@card.supply} for {@card.department}"
-    on.click={await press(event)}
-  >
-    {@label}
-  </button>
-}
-
-fn sending(card: Card, pick: Pick) -> Text {
-  "{pick.packs.text()} of {card.supply} to {card.department}"
 }
