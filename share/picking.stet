@@ -1,5 +1,5 @@
 // How an amount is taken from the shelf, in unopened packs where possible.
-import ./units { Packing, Packs }
+import ./units { Packing, Packs, Pieces }
 
 // `packs` is what's handed over. To get those, the storekeeper may first have to open one more
 // carton, one more box, or both.
@@ -68,6 +68,11 @@ pub fn pick(packing: Packing, shelf: Packs, wanted: Int) -> (Pick, Packs) {
   }
 
   (Pick { packs: Packs { cartons, boxes, pieces }, opens_carton, opens_box }, left)
+}
+
+// The same for an order, which gets all that there is if that's less than it wants.
+pub fn pick_at_most(packing: Packing, shelf: Packs, wanted: Pieces) -> (Pick, Packs) {
+  pick(packing, shelf, min(wanted, packing.total(shelf)))
 }
 
 fn one_if(condition: Bool) -> Int {

@@ -10,19 +10,10 @@ import ./order { Event, Order, Remark }
 import ./orders { Terms }
 import ./state { State, Supply }
 
-// Picks the whole order, or else all that there is. Also returns the stock that's left.
-pub fn plan(wanted: Order, supply: Supply) -> (Pick, Packs) {
+// Returns the order's pick, and the stock that it leaves.
+pub fn pick_for(wanted: Order, supply: Supply) -> (Pick, Packs) {
   if wanted.packing != supply.packing { panic("pack sizes can't change while an order is open") }
-  picking.pick(
-    supply.packing,
-    supply.stock,
-    min(wanted.pieces(), supply.packing.total(supply.stock)),
-  )
-}
-
-// Returns none if there's no stock to pick from.
-pub fn pick_for(wanted: Order, supply: Supply) -> Pick? {
-  if supply.stock == Packs {} { none } else { plan(wanted, supply).0 }
+  picking.pick_at_most(supply.packing, supply.stock, wanted.pieces())
 }
 
 // If the stock has changed so that other packs would be picked, this refuses. The count would
@@ -39,7 +30,7 @@ export mutation fill(
   wanted = filed.order
   supply = access.supply(db, wanted.supply_id)
   if supply.stock == Packs {} { fail calls.invalid("There's none of that in stock.") }
-  (pick, stock) = plan(wanted, supply)
+  (pick, stock) = pick_for(wanted, supply)
   seen_pick.check_unchanged(pick, "The stock has just changed. Check what to pick, and try again.")
 
   latest = Fill {

@@ -44,12 +44,7 @@ pub fn Order.missing(self) -> Int {
 
 pub fn Order.last_changed(self) -> Moment { @trail.last()?.at else @placed_at }
 
-// Each edit saves the whole trail again.
-pub const most_edits = 50
-
 pub fn Order.edits(self) -> Int { @trail.count(event => event.step is :changed(_)) }
-
-pub fn Order.has_edits_left(self) -> Bool { @edits() < most_edits }
 
 pub fn Order.is_own(self, user_id: Str) -> Bool { user_id == @placed_by or user_id == @set_by }
 

@@ -2,9 +2,10 @@
 import calls { Edit, Seen }
 import server/backend { Tx, User }
 import server/private_rows { Private }
+import ../share/edit_limit { has_edits_left, most_edits }
 import ../share/units { Packing, Quantity }
 import ./access
-import ./order { Event, Order, Remark, most_edits }
+import ./order { Event, Order, Remark }
 import ./orders { Terms }
 import ./state { State }
 
@@ -67,7 +68,7 @@ export mutation change(
   remark: Remark,
 ) -> Quantity {
   filed = access.order_for(db, access.viewer(db, user), id, :change)
-  if not filed.order.has_edits_left() {
+  if not has_edits_left(filed.order.edits()) {
     fail calls.invalid(
       "This order has been changed {most_edits} times, which is the most. Cancel it, and order again."
     )

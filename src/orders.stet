@@ -41,7 +41,6 @@ pub data Card {
   latest_remark: Entry?,
   editor_could_confirm: Bool,
   edits: Int,
-  has_edits_left: Bool,
   allowed: List<Action>,
   trail: List<Entry> = [],  // Only `one` has this, since it would make a long list too large.
 }
@@ -68,7 +67,6 @@ pub fn Card.new(db: State, viewer: Viewer, filed: Filed) -> Card {
     latest_remark: saved.trail.last_where(it => not it.remark.is_blank()).map(it => Entry(db, it)),
     editor_could_confirm: access.editor_could_confirm(db, filed),
     edits: saved.edits(),
-    has_edits_left: saved.has_edits_left(),
     allowed: Action.all.filter(action => access.refusal(viewer, filed, action) is none),
   }
 }

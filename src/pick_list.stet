@@ -15,7 +15,7 @@ pub data Plan { pick: Pick?, missing: Int }
 
 fn Plan.new(wanted: Order, supply: Supply) -> Plan {
   Plan {
-    pick: filling.pick_for(wanted, supply),
+    pick: if supply.stock == Packs {} { none } else { filling.pick_for(wanted, supply).0 },
     missing: max(0, wanted.pieces() - supply.packing.total(supply.stock)),
   }
 }
@@ -118,7 +118,7 @@ pub fn Round.fill(edit self, filed: Filed, saved: Supply) -> Plan? {
   if (Filed { ..filed, basis }).stage() is :held { return none }
   plan = Plan(wanted, supply)
   if plan.pick is not none {
-    supply.stock = filling.plan(wanted, supply).1
+    supply.stock = filling.pick_for(wanted, supply).1
 
     // Only its pieces matter to a hold.
     basis.recent = basis.recent.adding(Fill {

@@ -1,5 +1,6 @@
 // The parts of an order that several screens show.
 import widgets/relative_time { RelativeTime }
+import ../../share/edit_limit { has_edits_left }
 import ../../share/units { Unit }
 import ../../share/usual
 import ../../src/order { Stage }
@@ -95,7 +96,7 @@ pub view WhoCanConfirm(card: Card) {
 
 // For a department whose only two people have placed and edited the order.
 fn way_out(card: Card) -> Text {
-  anew = if card.has_edits_left { "set the quantity anew, or " } else { "" }
+  anew = if has_edits_left(card.edits) { "set the quantity anew, or " } else { "" }
   "Or {card.placed_by}, who placed it, can {anew}cancel it and order again."
 }
 

@@ -42,7 +42,7 @@ pub proof fn counts_what_a_fill_takes(packing: Packing, was: Stock, pieces: Int)
 }
 
 fn pick_from(card: Card, shelf: Packs) -> Pick {
-  picking.pick(card.packing, shelf, min(Int(card.pieces), card.packing.total(shelf))).0
+  picking.pick_at_most(card.packing, shelf, card.pieces).0
 }
 
 // A line's pick in the last question that had one, and what this tab's fills had taken by then.
