@@ -15,12 +15,12 @@ import ./order { Step }
 import ./ordering
 import ./orders { Terms }
 import ./people { invited }
-import ./pick_list
+import ./pick_list { Plan, Turn }
 import ./ship { Ship }
 import ./starting_amounts { Outlook, Target }
 import ./stock
 import ./supplies { Details }
-import ./trolley { Turn }
+import ./trolley
 
 with scenarios
 
@@ -127,6 +127,11 @@ fn pick_of(trolley: Trolley) -> Pick {
   }
 }
 
+fn plan_of(trolley: Trolley) -> Plan {
+  pick = if trolley.goods == Goods {} { none } else { some(pick_of(trolley)) }
+  Plan { pick, missing: trolley.missing }
+}
+
 fn Day.terms(self, back: Back) -> Terms {
   slip = @model.slips[@model.index(back)]
   Terms { id: @order_ids[@model.index(back)], quantity: quantity_of(slip.count, slip.pack) }
@@ -157,7 +162,7 @@ fn Day.turns(self, place: model.Place) -> List<(Text, Turn)> {
       copy @order_ids[at],
       match fate {
         :sent(fetched) => Turn.fill(pick_of(fetched))
-        :short_by(missing) => :short(missing)
+        :short(fetched) => :short(plan_of(fetched))
         :kept_back => :behind_short
         :held => :held
       },
@@ -185,11 +190,11 @@ fn Day.send(edit self, move: Move) -> Str fails CallError {
     }
     :fill_all(who, place) => {
       department_id = @department_id(place) else panic("it's a place")
-      items = @clients[Int(who)].send(Server.trolley.of_department(department_id))
-      expect items.map(item => (copy item.card.terms.id, item.turn)) == @turns(place)
-      for item in items {
-        :fill(pick) = item.turn else continue
-        @clients[Int(who)].send(Server.filling.fill(Seen.of(item.card.terms), Seen.of(pick)))
+      lines = @clients[Int(who)].send(Server.trolley.of_department(department_id))
+      expect lines.map(line => (copy line.card.terms.id, line.turn)) == @turns(place)
+      for line in lines {
+        :fill(pick) = line.turn else continue
+        @clients[Int(who)].send(Server.filling.fill(Seen.of(line.card.terms), Seen.of(pick)))
       }
     }
     :turn_down(who, back) => {
@@ -287,9 +292,7 @@ fn Day.compare_store(self) {
   expect list.ready.map(line => copy line.card.terms.id).sorted() == @ids_at("ready").sorted()
   for line in list.ready {
     at = @order_ids.find(line.card.terms.id) else panic("it's listed above")
-    trolley = @model.trolley_for(@model.slips[at])
-    expect line.plan.missing == trolley.missing
-    expect line.plan.pick == if trolley.goods == Goods {} { none } else { some(pick_of(trolley)) }
+    expect line.plan == plan_of(@model.trolley_for(@model.slips[at]))
   }
 }
 

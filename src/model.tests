@@ -190,7 +190,7 @@ pub fn Model.play(edit self, move: Move) -> Answer {
   :ok
 }
 
-pub type Fate = sent(Trolley) | short_by(Int) | kept_back | held
+pub type Fate = sent(Trolley) | short(Trolley) | kept_back | held
 
 // Fills a place's lines from top to bottom, and returns each one's index and what became of it.
 // Both items are kept in one spot, so the lines are in the order that they were placed.
@@ -207,7 +207,7 @@ pub fn Model.fill_all(edit self, place: Place) -> List<(Int, Fate)> {
       fates.push((at, :kept_back))
     } else if trolley.missing > 0 {
       lacking.push(slip.item)
-      fates.push((at, :short_by(trolley.missing)))
+      fates.push((at, :short(trolley)))
     } else if @act(:sam, at, :fill(:sam, 0)) is :ok {
       fates.push((at, :sent(trolley)))
     } else {

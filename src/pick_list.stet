@@ -20,17 +20,23 @@ fn Plan.new(wanted: Order, supply: Supply) -> Plan {
   }
 }
 
+// What becomes of a line once those above it have been filled.
+pub type Turn =
+  | fill(Pick)    // for the whole order
+  | short(Plan)   // The paper says to send what there is, and a trolley leaves it open.
+  | behind_short  // A trolley keeps the stock for a line above, which may be sent short.
+  | held          // by the fills above it
+
+// An order that's ready, on the pick list or in the question of "Mark all filled".
 pub data Line {
   card: Card,
   department_id: Text,
   location: Text,
-  shelf: Packs,
-  plan: Plan,  // from what's on the shelf now
+  shelf: Packs,  // as it is now, before any line's turn
+  plan: Plan,    // from the whole of that shelf
+  turn: Turn,    // on paper, or in the question
 
-  // From what the lines above leave. It's none if filling those will put this order on hold.
-  on_paper: Plan?,
-
-  // There's too little for all the orders that are ready, so the storekeeper should choose.
+  // There's too little for every department's ready orders, so the storekeeper should choose.
   is_scarce: Bool,
 }
 
@@ -57,33 +63,42 @@ spec fn is_as_saved(db: State, it: Waiting) -> Bool {
     and it.filed.order.packing == saved.packing
 }
 
-// Each department's lines come together, in the order of their places in the store.
-pub fn ready_in_order(db: State, open: [Waiting]) -> List<Waiting> {
-  open
-    .filter(it => it.card.stage is :ready)
+// The lines of one department, or else of each in turn, in the order of their places in the store.
+// `take_turn` is called for each, from top to bottom.
+pub fn lines(
+  db: State,
+  open: [Waiting],
+  department_id: Text?,
+  take_turn: fn(Filed, Supply) -> Turn,
+) -> List<Line> {
+  ready = open.filter(it => it.card.stage is :ready)
+  demand = Demand(ready)
+  ready
+    .filter(it => department_id is none or it.filed.department_id == department_id)
     .sorted_by(it => (it.card.department, shelf_key(db, it.card)))
+    .map(it => {
+      supply = access.supply(db, it.filed.order.supply_id)
+      Line {
+        card: it.card,
+        department_id: it.filed.department_id,
+        location: supply.location,
+        shelf: supply.stock,
+        plan: Plan(it.filed.order, supply),
+        turn: take_turn(it.filed, supply),
+        is_scarce: demand.exceeds_stock(it.filed.order.supply_id, supply),
+      }
+    })
+}
+
+fn shelf_key(db: State, card: Card) -> Text {
+  text_order.sort_key(access.supply(db, card.supply_id).location)
 }
 
 export query current(user: User, db: State) -> PickList {
   open = waiting(db, access.storekeeper(db, user))
-  ready = ready_in_order(db, open)
-  demand = Demand(ready)
-  var lines = List<Line>(), round = Round()
-  for Waiting { card, filed } in ready {
-    supply = access.supply(db, filed.order.supply_id)
-    lines.push(Line {
-      card,
-      department_id: filed.department_id,
-      location: supply.location,
-      shelf: supply.stock,
-      plan: Plan(filed.order, supply),
-      on_paper: round.fill(filed, supply),
-      is_scarce: demand.exceeds_stock(filed.order.supply_id, supply),
-    })
-  }
-
+  var round = Round()
   PickList {
-    ready: lines,
+    ready: lines(db, open, none, (filed, supply) => round.take_turn(filed, supply)),
     held: open.filter(it => it.card.stage is :held).map(it => copy it.card),
     setup: Setup {
       has_supplies: db.supplies.size() > 0,
@@ -91,10 +106,6 @@ export query current(user: User, db: State) -> PickList {
       has_crew: db.postings.size() > 0,
     },
   }
-}
-
-fn shelf_key(db: State, card: Card) -> Text {
-  text_order.sort_key(access.supply(db, card.supply_id).location)
 }
 
 // What the lines so far will have changed, once they've been filled in turn.
@@ -105,42 +116,38 @@ pub type Round {
 
 pub fn Round.new() -> Round { Round {} }
 
-// How many pieces the order will be short of by its turn.
-pub fn Round.missing(self, wanted: Order, saved: Supply) -> Int {
-  Plan(wanted, @supplies.get(wanted.supply_id) else saved).missing
+// The order's plan, from what the lines so far will have left.
+pub fn Round.plan(self, wanted: Order, saved: Supply) -> Plan {
+  Plan(wanted, @supplies.get(wanted.supply_id) else saved)
 }
 
-// Returns none if the order will be held by its turn.
-pub fn Round.fill(edit self, filed: Filed, saved: Supply) -> Plan? {
+// Returns what will become of the next line, and allows for that in the lines below it.
+pub fn Round.take_turn(edit self, filed: Filed, saved: Supply) -> Turn {
   wanted = filed.order
   edit supply = @supplies.get_or_insert(wanted.supply_id, saved)
   edit basis = @bases.get_or_insert((filed.department_id, wanted.supply_id), filed.basis)
-  if (Filed { ..filed, basis }).stage() is :held { return none }
+  if (Filed { ..filed, basis }).stage() is :held { return :held }
   plan = Plan(wanted, supply)
-  if plan.pick is not none {
-    supply.stock = filling.pick_for(wanted, supply).1
+  pick = plan.pick else return :short(plan)
+  supply.stock = filling.pick_for(wanted, supply).1
 
-    // Only its pieces matter to a hold.
-    basis.recent = basis.recent.adding(Fill {
-      order_id: filed.id,
-      at: wanted.placed_at,
-      pieces: wanted.pieces(),
-    })
-  }
+  // Only its pieces matter to a hold.
+  basis.recent =
+    basis.recent.adding(Fill { order_id: filed.id, at: wanted.placed_at, pieces: wanted.pieces() })
 
-  plan
+  if plan.missing > 0 { :short(plan) } else { :fill(pick) }
 }
 
 // The pieces of each supply that all the ready orders come to.
-pub type Demand { pieces: Map<Text, i128> }
+type Demand { pieces: Map<Text, i128> }
 
-pub fn Demand.new(ready: [Waiting]) -> Demand {
+fn Demand.new(ready: [Waiting]) -> Demand {
   var pieces = Map<Text, i128>()
   for it in ready { pieces.get_or_insert(it.card.supply_id, 0) += it.card.pieces }
 
   Demand { pieces }
 }
 
-pub fn Demand.exceeds_stock(self, supply_id: Str, supply: Supply) -> Bool {
+fn Demand.exceeds_stock(self, supply_id: Str, supply: Supply) -> Bool {
   (@pieces.get(supply_id) else 0) > supply.packing.total(supply.stock)
 }

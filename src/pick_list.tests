@@ -294,9 +294,14 @@ test "marking a printed list from top to bottom saves just what the paper says" 
     if wards_amount is some(count) { ship.start_at(count + 1, :box, ship.ward) }
     for line in ship.sam.send(Server.pick_list.current()).ready {
       id = line.card.terms.id
-      plan = line.on_paper else {
-        expect ship.card(id).stage is :held
-        continue
+      plan = match line.turn {
+        :fill(pick) => Plan { pick, missing: 0 }
+        :short(all_there_is) => all_there_is
+        :behind_short => panic("the paper keeps no line back")
+        :held => {
+          expect ship.card(id).stage is :held
+          continue
+        }
       }
 
       pick = plan.pick else {

@@ -184,9 +184,9 @@ fn Day.go_to(edit self, screen: Screen) {
 // A line has a caution just if its own press would be stopped.
 fn Day.check_question(edit self) {
   var marked = 0
-  for i, item in @ship.sam.send(Server.trolley.of_department(@ship.ward)) {
-    id = item.card.terms.id
-    if item.turn is :fill(pick) {
+  for i, line in @ship.sam.send(Server.trolley.of_department(@ship.ward)) {
+    id = line.card.terms.id
+    if line.turn is :fill(pick) {
       if @asked.get(id) is some(was) and was != pick { _ = (@must_stop.add(id), @may_stop.add(id)) }
       @asked[id] = pick
     }

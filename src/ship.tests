@@ -171,6 +171,12 @@ pub fn Ship.canceling(self, id: Str) -> ExportCall<()> {
   Server.ordering.cancel(Seen.of(@card(id).terms))
 }
 
-pub fn Ship.changing(self, id: Str, count: Count, unit: Unit, remark: Str = "") -> ExportCall<Quantity> {
+pub fn Ship.changing(
+  self,
+  id: Str,
+  count: Count,
+  unit: Unit,
+  remark: Str = "",
+) -> ExportCall<Quantity> {
   Server.ordering.change(id, Edit.of(@card(id).terms.quantity, Quantity { count, unit }), remark)
 }

@@ -1,9 +1,11 @@
 import calls { Edit }
 import test_tabs { BrowserTab, css }
 import server/scenarios { TestClient, kill, start, wait }
+import ../share/picking { Pick }
 import ../share/units { Packs }
 import ./account { signed_in }
 import ./main { play }
+import ./pick_list { Plan }
 import ./ship { Ship, filling_as_listed, stocked_ship }
 import ./supplies
 import ./stock
@@ -12,11 +14,15 @@ import ./departments
 with scenarios, test_tabs
 
 fn wards_turns(ship: Ship) -> List<Turn> {
-  ship.sam.send(Server.trolley.of_department(ship.ward)).map(item => item.turn)
+  ship.sam.send(Server.trolley.of_department(ship.ward)).map(line => line.turn)
 }
 
 fn filling(packs: Packs, opens_carton: Bool = false, opens_box: Bool = false) -> Turn {
   :fill(Pick { packs, opens_carton, opens_box })
+}
+
+fn short(left: Packs, missing: Int) -> Turn {
+  :short(Plan { pick: Pick { packs: left, opens_carton: false, opens_box: false }, missing })
 }
 
 // On paper the lab's line comes first, and opens the carton.
@@ -39,8 +45,12 @@ test "a line that's short keeps back the later ones of its supply, and no others
     ship.set_stock(Packs { boxes: 3 })
     _ = ship.order(ship.ann, 5, :carton, masks)
     for count in [2, 2, 1] { _ = ship.order(ship.ann, count, :box) }
-    expect wards_turns(ship)
-      == [filling(Packs { boxes: 2 }), :short(100), :behind_short, filling(Packs { cartons: 5 })]
+    expect wards_turns(ship) == [
+      filling(Packs { boxes: 2 }),
+      short(Packs { boxes: 1 }, 100),
+      :behind_short,
+      filling(Packs { cartons: 5 }),
+    ]
   })
 }
 
@@ -55,7 +65,8 @@ test "a line that the fills above it will hold takes no stock, and a held order 
 
     // One that would be short as well counts as short.
     ship.set_stock(Packs { pieces: 109 })
-    expect wards_turns(ship) == [filling(Packs { pieces: 10 }), :short(1), :behind_short]
+    expect wards_turns(ship)
+      == [filling(Packs { pieces: 10 }), short(Packs { pieces: 99 }, 1), :behind_short]
 
     ship.fill_pieces(ship.ann, [10])
     expect wards_turns(ship) == [filling(Packs { pieces: 10 }), filling(Packs { pieces: 40 })]
@@ -203,7 +214,7 @@ test "500 lines are filled once each, even after two presses" {
     for _ in 0..500 { _ = ship.order(ship.ann, 1, :piece) }
     tab = open_question(ship)
     tab.double_click("Mark 500 filled")
-    wait(1s)
+    wait(2s)  // The fills take about 3 simulated seconds, and the press waits for 2 of those.
     expect is_told(tab, "Ward: 500 orders were filled, and 0 are still open.")
     expect ship.stock() == Packs { cartons: 4, boxes: 5 }
   })

@@ -145,15 +145,15 @@ def check_fullest_trolley(user_id):
         call("ordering/place", supply_id=supply, seen=PACKING, quantity={"count": 1, "unit": "piece"}, remark="")
 
     start = time.monotonic()
-    items = call("trolley/of_department", department_id=department)
+    lines = call("trolley/of_department", department_id=department)
 
     def accept(_):
-        for filled, item in enumerate(items):
-            status, _ = post("filling/fill", seen=item["card"]["terms"], seen_pick=item["turn"]["fill"])
+        for filled, line in enumerate(lines):
+            status, _ = post("filling/fill", seen=line["card"]["terms"], seen_pick=line["turn"]["fill"])
             if status != 200:
                 assert status == 403, status
                 return filled
-        return len(items)
+        return len(lines)
 
     with ThreadPoolExecutor(CALLERS) as callers:
         assert sum(callers.map(accept, range(CALLERS))) == 500

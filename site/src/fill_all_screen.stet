@@ -7,8 +7,8 @@ import ../../share/picking { Pick }
 import ../../share/units { Packs, Unit }
 import ../../src/filling
 import ../../src/orders { Card }
-import ../../src/pick_list
-import ../../src/trolley { Item, Turn }
+import ../../src/pick_list { Line, Turn }
+import ../../src/trolley
 import ./fill_queue
 import ./fills
 import ./layout { Shell }
@@ -21,21 +21,21 @@ import ./seen_picks { SeenPicks }
 import ./trolley_reports
 
 view FillAllScreen(department_id: Text) at "/picking/{department_id}" in Shell {
-  var items: List<Item>? = none
+  var lines: List<Line>? = none
   var failure: Text? = none
 
   // It's fetched once and not kept up to date, so what's accepted is what was read.
   task load {
-    @items = await load_question(department_id) catch error {
+    @lines = await load_question(department_id) catch error {
       @failure = error.message
       return
     }
   }
 
   <title>"Mark all filled"</title>
-  if @items is some(items) and items.first() is some(first) {
-    <Question department_id={department_id} department={first.card.department} items={items}/>
-  } else if @items is not none or @failure is not none {
+  if @lines is some(lines) and lines.first() is some(first) {
+    <Question department_id={department_id} department={first.card.department} lines={lines}/>
+  } else if @lines is not none or @failure is not none {
     <h1>{@failure else "There's nothing to pick for this department."}</h1>
     <div class="row"><BackButton/></div>
   } else {
@@ -44,16 +44,16 @@ view FillAllScreen(department_id: Text) at "/picking/{department_id}" in Shell {
 }
 
 // It waits so that the shelves allow for all of this tab's fills.
-fn load_question(department_id: Str) -> List<Item> {
+fn load_question(department_id: Str) -> List<Line> {
   await fill_queue.wait_for_all()
-  items = await Server.trolley.of_department(department_id)
-  pick_memory.note_question(items)
-  items
+  lines = await Server.trolley.of_department(department_id)
+  pick_memory.note_question(lines)
+  lines
 }
 
-view Question(department_id: Text, department: Text, items: List<Item>) {
-  live to_fill = items.count(item => item.turn is :fill(_))
-  var changes = changes_in(items, pick_memory.seen)  // It's a var so that it stays as it was read.
+view Question(department_id: Text, department: Text, lines: List<Line>) {
+  live to_fill = lines.count(line => line.turn is :fill(_))
+  var changes = changes_in(lines, pick_memory.seen)  // It's a var so that it stays as it was read.
   var is_accepted = false
   var filled = 0
 
@@ -61,20 +61,20 @@ view Question(department_id: Text, department: Text, items: List<Item>) {
     skip if running
 
     @is_accepted = true
-    supply_ids = items.map(item => copy item.card.supply_id)
+    supply_ids = lines.map(line => copy line.card.supply_id)
     await fill_queue.after_earlier(supply_ids, () => await fill_and_report())
   }
 
   fn fill_and_report() {
-    early_end = await fill_in_turn(items, () => {
+    early_end = await fill_in_turn(lines, () => {
       @filled += 1
       trolley_reports.drop(department_id)
     })
 
     // Without the server, the question is all that there is to go by.
     is_cut_off = early_end?.error.kind is some(:unreachable | :uncertain)
-    counted = if is_cut_off { none } else { await count_open(department_id, items) }
-    open = counted else (items.size - @filled)
+    counted = if is_cut_off { none } else { await count_open(department_id, lines) }
+    open = counted else (lines.size - @filled)
     if early_end is some(it) {
       trolley_reports.show(department_id, it.report(department, @filled, open))
     } else {
@@ -93,17 +93,17 @@ view Question(department_id: Text, department: Text, items: List<Item>) {
     <p>"Each is worked out from what's on the shelf now, less what the lines above it take."</p>
   </hgroup>
   <ol class="list trolley">
-    for i, item in items key item.card.terms.id {
+    for i, line in lines key line.card.terms.id {
       <li>
         <span class="muted number">"{i + 1}."</span>
         <div class="titled">
-          <strong class="supply">{item.card.supply}</strong>
-          <WhoOrdered card={item.card}/>
+          <strong class="supply">{line.card.supply}</strong>
+          <WhoOrdered card={line.card}/>
         </div>
-        <PickDetails card={item.card} pick={pick_of(item.turn)}>
-          if @changes.get(item.card.terms.id) is some(text) { <Caution text={text}/> }
-          <MixUpCaution card={item.card}/>
-          if caution(item) is some(text) { <Caution text={text}/> }
+        <PickDetails card={line.card} pick={pick_of(line.turn)}>
+          if @changes.get(line.card.terms.id) is some(text) { <Caution text={text}/> }
+          <MixUpCaution card={line.card}/>
+          if caution(line) is some(text) { <Caution text={text}/> }
         </PickDetails>
       </li>
     }
@@ -118,13 +118,13 @@ view Question(department_id: Text, department: Text, items: List<Item>) {
     if @to_fill > 0 and not @is_accepted {
       <button class="primary" on.click={accept()}>
         "Mark {@to_fill} filled"
-        if @to_fill < items.size { ", and leave {items.size - @to_fill} open" }
+        if @to_fill < lines.size { ", and leave {lines.size - @to_fill} open" }
       </button>
     }
     if @changes.size > 0 and not @is_accepted {
-      lines = @changes.size.with_noun("line has", "lines have")
+      changed = @changes.size.with_noun("line has", "lines have")
       <strong class="warning changes">
-        "{lines} changed since you saw {if @changes.size == 1 { "it" } else { "them" }}."
+        "{changed} changed since you saw {if @changes.size == 1 { "it" } else { "them" }}."
       </strong>
     }
   </footer>
@@ -134,25 +134,25 @@ view BackButton() {
   <button on.click={router.return_to("/picking")}>"Back to the pick list"</button>
 }
 
-// The line that couldn't be filled, counted from 1, and why.
-data EarlyEnd { line: Int, card: Card, error: CallError }
+// The line that couldn't be filled, and why. `number` counts from 1.
+data EarlyEnd { number: Int, card: Card, error: CallError }
 
 // Returns none if it got to the end.
-fn fill_in_turn(items: [Item], after_each: fn()) -> EarlyEnd? {
+fn fill_in_turn(lines: [Line], after_each: fn()) -> EarlyEnd? {
   // It only asks to fill a line that was shown with packs, and with just those.
   claim before Server.filling.fill(seen, seen_pick) {
-    any item in items {
-      item.card.terms == seen.value and item.turn == :fill(seen_pick.value)
+    any line in lines {
+      line.card.terms == seen.value and line.turn == :fill(seen_pick.value)
     }
   } except [after_each]
 
-  for i, item in items {
-    :fill(pick) = item.turn else continue
+  for i, line in lines {
+    :fill(pick) = line.turn else continue
 
     // Without the timeout, a lost reply would be waited for until the outage was over, and the rest
     // would then be filled with nobody looking.
-    await fills.fill(item.card, pick, timeout: 30s) catch error {
-      return EarlyEnd { line: i + 1, card: item.card, error }
+    await fills.fill(line.card, pick, timeout: 30s) catch error {
+      return EarlyEnd { number: i + 1, card: line.card, error }
     }
 
     await after_each()
@@ -163,15 +163,16 @@ fn fill_in_turn(items: [Item], after_each: fn()) -> EarlyEnd? {
 
 // The department's lines now, and those of the question that are held. It's none if there's no
 // answer.
-fn count_open(department_id: Str, items: [Item]) -> Int? {
+fn count_open(department_id: Str, lines: [Line]) -> Int? {
   list = await Server.pick_list.current() catch _ { return none }
-  asked = Set.of(items.map(item => copy item.card.terms.id))
+  asked = Set.of(lines.map(line => copy line.card.terms.id))
   list.ready.count(line => line.department_id == department_id)
     + list.held.count(card => asked.has(card.terms.id))
 }
 
 fn EarlyEnd.report(self, department: Str, filled: Int, open: Int) -> Text {
-  place = "{department}: stopped at line {@line}, {@card.terms.quantity.text()} of {@card.supply}."
+  place =
+    "{department}: stopped at line {@number}, {@card.terms.quantity.text()} of {@card.supply}."
   if @error.kind is not :uncertain { return "{place} {@error.message} {counts(filled, open)}" }
   "{place} The connection failed, so check whether that one was filled. Apart from it, {counts(filled, open - 1)}"
 }
@@ -181,9 +182,9 @@ fn counts(filled: Int, open: Int) -> Text {
 }
 
 // The caution for each order whose own press would be stopped. With no stock it has no button.
-fn changes_in(items: [Item], seen: SeenPicks) -> Map<Text, Text> {
+fn changes_in(lines: [Line], seen: SeenPicks) -> Map<Text, Text> {
   var changes = Map<Text, Text>()
-  for Item { card, turn, shelf, .. } in items {
+  for Line { card, turn, shelf, .. } in lines {
     if shelf != Packs {} and seen.before_change(card.terms.id) is some(was) {
       changes[card.terms.id] = what_changed(card, was, pick_of(turn))
     }
@@ -196,11 +197,11 @@ fn pick_of(turn: Turn) -> Pick? {
   if turn is :fill(pick) { pick } else { none }
 }
 
-fn caution(item: Item) -> Text? {
-  match item.turn {
-    :fill(_) => if item.is_scarce { too_little_for_all } else { none }
-    :short(missing) =>
-      "Left open for lack of stock. It would be {Unit.piece.counted(missing)} short."
+fn caution(line: Line) -> Text? {
+  match line.turn {
+    :fill(_) => if line.is_scarce { too_little_for_all } else { none }
+    :short(plan) =>
+      "Left open for lack of stock. It would be {Unit.piece.counted(plan.missing)} short."
     :behind_short => "Left open for lack of stock. A line above is waiting for the same supply."
     :held => "Left open. {will_be_held}"
   }

@@ -8,9 +8,7 @@ import ./fills
 import ./first_steps { FirstSteps }
 import ./layout { Shell }
 import ./order_parts { Amount, OrderTitle, WhoCanConfirm }
-import ./pick_details {
-  Caution, MixUpCaution, PickDetails, too_little_for_all, will_be_held,
-}
+import ./pick_details { Caution, MixUpCaution, PickDetails, too_little_for_all, will_be_held }
 import ./pick_memory
 import ./turn_down { TurnDownButton }
 
@@ -90,7 +88,7 @@ view PickRow(line: Line) {
       }
     </div>
     <div class="screen-only"><PlanDetails line={line} plan={line.plan}/></div>
-    <div class="paper-only"><PlanDetails line={line} plan={line.on_paper}/></div>
+    <div class="paper-only"><TurnOnPaper line={line}/></div>
     <div class="row screen-only">
       <TurnDownButton card={@card}/>
       if line.plan.pick is some(pick) {
@@ -102,15 +100,21 @@ view PickRow(line: Line) {
   </li>
 }
 
-// `plan` is none for an order that the lines above it will put on hold.
-view PlanDetails(line: Line, plan: Plan?) {
-  <PickDetails card={line.card} pick={plan?.pick}>
-    if plan is some(fetching) {
-      <MixUpCaution card={line.card}/>
-      if stock_caution(fetching, line.is_scarce) is some(text) { <Caution text={text}/> }
-    } else {
+view TurnOnPaper(line: Line) {
+  match line.turn {
+    :fill(pick) => <PlanDetails line={line} plan={Plan { pick, missing: 0 }}/>
+    :short(plan) => <PlanDetails line={line} plan={plan}/>
+    :held => <PickDetails card={line.card} pick={none}>
       <Caution text="Don't pick this. {will_be_held}"/>
-    }
+    </PickDetails>
+    :behind_short => {}  // Only a trolley keeps a line back.
+  }
+}
+
+view PlanDetails(line: Line, plan: Plan) {
+  <PickDetails card={line.card} pick={plan.pick}>
+    <MixUpCaution card={line.card}/>
+    if stock_caution(plan, line.is_scarce) is some(text) { <Caution text={text}/> }
   </PickDetails>
 }
 

@@ -2,8 +2,7 @@
 // reload. The rules of that memory, and their claims, are in seen_picks.stet.
 import ../../share/picking { Pick }
 import ../../src/orders { Card }
-import ../../src/pick_list { PickList }
-import ../../src/trolley { Item }
+import ../../src/pick_list { Line, PickList }
 import ./seen_picks { SeenPicks }
 
 pub var seen = SeenPicks()
@@ -14,7 +13,8 @@ pub fn note_list(list: PickList, unanswered: [Card]) {
   var noted = @seen
   listed = Set.of(list.ready.map(line => copy line.card.terms.id))
 
-  // The list is ahead if an order has left it before its fill is answered, and so before it's noted.
+  // The list is ahead if an order has left it before its fill is answered, and so before it's
+  // noted.
   ahead = unanswered.filter(card => not listed.has(card.terms.id)).map(card => copy card.supply_id)
 
   // It's behind if it still has an order whose fill has been noted.
@@ -32,12 +32,12 @@ pub fn note_list(list: PickList, unanswered: [Card]) {
 }
 
 // The lines have to be fetched while none of this tab's fills is under way.
-pub fn note_question(items: [Item]) {
+pub fn note_question(lines: [Line]) {
   var noted = @seen
-  for item in items {
-    pick = if item.turn is :fill(it) { some(it) } else { none }
-    noted.note_line(item.card, item.shelf, pick)
-    if pick is some(in_turn) { noted.note_in_turn(item.card, in_turn) }
+  for line in lines {
+    pick = if line.turn is :fill(it) { some(it) } else { none }
+    noted.note_line(line.card, line.shelf, pick)
+    if pick is some(in_turn) { noted.note_in_turn(line.card, in_turn) }
   }
 
   @seen = noted
