@@ -4,6 +4,7 @@ import calls
 import server/backend { User }
 import server/members { Members }
 import server/private_rows { Private }
+import server/store
 import ../share/usual { Basis, Recent }
 import ./order { Filed, Order, Stage }
 import ./roles
@@ -95,7 +96,7 @@ pub fn own_bases(db: State, who: Viewer) -> List<(Text, Basis)> {
 }
 
 // This is the only way for an export to look inside a saved order.
-pub fn open(db: State, who: Viewer, id: Str, row: Private<Order>) -> Filed? {
+pub fn look_inside(db: State, who: Viewer, id: Str, row: Private<Order>) -> Filed? {
   claim (result is not none) == (who.keeps_store or who.department_id == row.owner)
 
   // It comes with its own department's basis for its own supply, which decides whether it's held.
@@ -117,24 +118,34 @@ pub fn open(db: State, who: Viewer, id: Str, row: Private<Order>) -> Filed? {
 
 // Another department's order gets the same answer as one that doesn't exist.
 pub fn order(db: State, who: Viewer, id: Str) -> Filed {
-  if db.orders.get(id) is some(row) and open(db, who, id, row) is some(filed) { return filed }
+  if db.orders.get(id) is some(row) and look_inside(db, who, id, row) is some(filed) {
+    return filed
+  }
+
   fail calls.not_found("There's no such order.")
 }
 
-fn open_each(db: State, who: Viewer, rows: [(Text, Private<Order>)]) -> List<Filed> {
-  rows.filter_map(((id, row)) => open(db, who, id, row))
-}
-
-// What `keep` makes of every open order that the viewer may see. Each department's are oldest
-// first. They're opened one at a time, since all their trails may not fit in a request's memory.
-pub fn open_orders<T: Owned, E>(db: State, who: Viewer, keep: fn(Filed) -> T fails E) -> List<T> {
-  if not who.keeps_store { return own_open_orders(db, who).map(filed => keep(filed)) }
+// What `keep` makes of each of these orders that the viewer may see. They're read one at a time,
+// since all their trails may not fit in a request's memory.
+fn look_inside_each<I: store.SavedKey, T: Owned, E>(
+  db: State,
+  who: Viewer,
+  take rows: store.Iter<Text, Private<Order>, store.InMemory, store.ByIndex<I>>,
+  keep: fn(take Filed) -> T fails E,
+) -> List<T> {
   var kept = List<T>()
-  for row in db.orders.all_by(it => it.open_by_department) {
-    if open(db, who, row.key(), row.value()) is some(filed) { kept.push(keep(filed)) }
+  for row in take rows {
+    if look_inside(db, who, row.key(), row.value()) is some(filed) { kept.push(keep(filed)) }
   }
 
   kept
+}
+
+// What `keep` makes of every open order that the viewer may see. Each department's are oldest
+// first.
+pub fn open_orders<T: Owned, E>(db: State, who: Viewer, keep: fn(Filed) -> T fails E) -> List<T> {
+  if not who.keeps_store { return own_open_orders(db, who).map(filed => keep(filed)) }
+  look_inside_each(db, who, db.orders.all_by(it => it.open_by_department), keep)
 }
 
 // The same for those of one supply.
@@ -144,37 +155,25 @@ pub fn open_orders_of<T: Owned>(
   supply_id: Str,
   keep: fn(Filed) -> T,
 ) -> List<T> {
-  var kept = List<T>()
-  for row in db.orders.all_with_key(it => it.open_by_supply, supply_id) {
-    if open(db, who, row.key(), row.value()) is some(filed) { kept.push(keep(filed)) }
-  }
-
-  kept
+  look_inside_each(db, who, db.orders.all_with_key(it => it.open_by_supply, supply_id), keep)
 }
 
 pub fn own_open_orders(db: State, who: Viewer) -> List<Filed> {
-  open_each(
-    db,
-    who,
-    db.orders.all_with_key(it => it.open_by_department, own_department(who)).to_list(),
-  )
+  rows = db.orders.all_with_key(it => it.open_by_department, own_department(who))
+  look_inside_each(db, who, rows, filed => filed)
 }
 
-// What `keep` makes of every closed order that the viewer may see, again one at a time.
+// What `keep` makes of every closed order that the viewer may see.
 pub fn closed_orders<T: Owned, E>(db: State, who: Viewer, keep: fn(Filed) -> T fails E) -> List<T> {
   walk = db.orders.all_by(it => it.closed_by_department)
-  var kept = List<T>()
-  for row in (if who.keeps_store { walk } else { walk.under(own_department(who)) }) {
-    if open(db, who, row.key(), row.value()) is some(filed) { kept.push(keep(filed)) }
-  }
-
-  kept
+  rows = if who.keeps_store { walk } else { walk.under(own_department(who)) }
+  look_inside_each(db, who, rows, keep)
 }
 
 // The latest to be closed come first.
 pub fn own_closed_orders(db: State, who: Viewer, most: Int) -> List<Filed> {
   walk = db.orders.all_by(it => it.closed_by_department).under(own_department(who))
-  open_each(db, who, walk.reversed().limit(most).to_list())
+  look_inside_each(db, who, walk.reversed().limit(most), filed => filed)
 }
 
 pub type Action = change | confirm | cancel | fill | turn_down

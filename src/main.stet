@@ -18,8 +18,8 @@ import ./privacy
 import ./routes
 import ./state { database }
 
-// Only `access.open` and the rules can look inside a saved order.
-claim never uses private_rows.read_as except [access.open, state.State.rules]
+// Only `access.look_inside` and the rules can look inside a saved order.
+claim never uses private_rows.read_as except [access.look_inside, state.State.rules]
 
 fn main() {
   system.private_file_modes()  // so that this machine's other users can't read what it saves
