@@ -20,7 +20,7 @@ export query list(_: Staff, db: State) -> List<Listing> {
 
 export mutation add(_: Staff, edit db: State, edit tx: Tx, name: DepartmentName) -> Text {
   id = tx.new_id()
-  db.departments.insert(id, state.Department { name: free_name(db, id, name) })
+  db.departments.insert(id, state.Department { name: name_to_save(db, id, name) })
   id
 }
 
@@ -31,20 +31,14 @@ export mutation rename(
   change: Edit<DepartmentName>,
 ) -> DepartmentName {
   saved = db.departments.get(id) else fail calls.not_found("There's no such department.")
-  name = free_name(db, id, change.over(saved.name))
+  name = name_to_save(db, id, change.over(saved.name))
   db.departments.put(id, state.Department { name })
   name
 }
 
-// Returns the name to save, unless another department has it.
-fn free_name(db: State, id: Str, typed: Name) -> Name {
-  name = names.tidy(typed)
-  holders = db.departments.all_with_key(it => it.name, names.key_of(name)).keys()
-  if holders.any(holder => holder != id) {
-    fail calls.invalid("There's already a department with that name.")
-  }
-
-  name
+fn name_to_save(db: State, id: Str, typed: Name) -> Name {
+  names.unless_taken(typed, id, key => db.departments.all_with_key(it => it.name, key).keys())
+    else fail calls.invalid("There's already a department with that name.")
 }
 
 // Puts someone in a department, or with none takes them out of theirs.
