@@ -1,6 +1,6 @@
-// What every change to the saved data has to respect. `State.rules` names each of these, and has it
-// proved for every mutation. They're written apart from the mutations' own checks, so that one slip
-// can't change both.
+// What every change to the saved data has to respect. `State.rules` gives each rule a sentence, in
+// the same order and under the same headings, and has it proved for every mutation. They're written
+// apart from the mutations' own checks, so that one slip can't change both.
 import server/private_rows { Private }
 import server/saved_state { Tx }
 import ../share/units { Packing, Packs }
@@ -33,24 +33,6 @@ fn recent_in(db: State, change: Change) -> Recent {
   db.recent_fills.get((change.department_id, change.now.supply_id)) else Recent {}
 }
 
-fn basis_in(db: State, change: Change) -> Basis {
-  own = db.starting_amounts.get((change.now.supply_id, change.department_id))
-  amount = if own is none {
-    db.starting_amounts.get((change.now.supply_id, whole_ship))
-  } else {
-    own
-  }
-
-  Basis {
-    recent: recent_in(db, change),
-    starting: amount.map(it => Starting { pieces: it.pieces, is_own: own is not none }),
-  }
-}
-
-fn is_unusual(db: State, change: Change, was: Order) -> Bool {
-  was.was_over_limit or basis_in(db, change).is_over_limit(was.pieces())
-}
-
 fn Change.sets_quantity(self) -> Bool { @was?.quantity != @now.quantity }
 
 fn Change.confirms(self) -> Bool {
@@ -60,6 +42,13 @@ fn Change.confirms(self) -> Bool {
 // A closed order never changes, so one that's filled after a change was filled by it.
 fn Change.fills(self) -> Bool { @now.outcome is some(:filled(_)) }
 
+// ## People, supplies and departments
+
+pub fn people_set_their_own_names(before: State, after: State, tx: Tx) -> Bool {
+  after.names.all_changes(before.names, (member_id, _, _) => member_id == tx.user_id)
+    or roles.keeps_store(tx.role)
+}
+
 pub fn store_is_the_storekeepers(before: State, after: State, tx: Tx) -> Bool {
   roles.keeps_store(tx.role)
     or (after.supplies.all_changes(before.supplies, (_, _, _) => false)
@@ -67,6 +56,35 @@ pub fn store_is_the_storekeepers(before: State, after: State, tx: Tx) -> Bool {
       and after.postings.all_changes(before.postings, (_, _, _) => false)
       and after.starting_amounts.all_changes(before.starting_amounts, (_, _, _) => false))
 }
+
+// Orders and people refer to these, and a screen can't be drawn if one is missing.
+pub fn references_hold(before: State, after: State) -> Bool {
+  after.supplies.all_changes(before.supplies, (_, _, now) => now is not none)
+    and after.departments.all_changes(before.departments, (_, _, now) => now is not none)
+    and after.postings.all_changes(before.postings, (_, _, now) => {
+      id = now else return true
+      after.departments.has(id)
+    })
+}
+
+pub fn new_names_are_free(before: State, after: State) -> Bool {
+  after.supplies.all_new_values(
+    before.supplies,
+    supply => supply.name,
+    name => {
+      after.supplies.count_by(it => it.name, names.key_of(name)) <= 1
+    },
+  )
+    and after.departments.all_new_values(
+      before.departments,
+      department => department.name,
+      name => {
+        after.departments.count_by(it => it.name, names.key_of(name)) <= 1
+      },
+    )
+}
+
+// ## Orders
 
 pub fn orders_last(before: State, after: State) -> Bool {
   after.orders.all_changes(before.orders, (_, old_row, new_row) => {
@@ -87,6 +105,57 @@ pub fn orders_are_signed(before: State, after: State, tx: Tx) -> Bool {
       and change.now.set_by == tx.user_id
       and (change.was is not none or change.now.placed_by == tx.user_id)
   })
+}
+
+// With any other sizes, the order would be judged and filled as the wrong number of pieces.
+pub fn orders_match_supplies(before: State, after: State) -> Bool {
+  every_order(before, after, change => {
+    if change.was is not none { return true }
+    supply = after.supplies.get(change.now.supply_id) else return false
+    not supply.is_retired and change.now.packing == supply.packing
+  })
+}
+
+pub fn closers_are_entitled(before: State, after: State, tx: Tx) -> Bool {
+  every_order(before, after, change => match change.now.outcome {
+    none => true
+    some(:canceled) => is_in_department(before, tx, change)
+    some(:filled(_) | :turned_down) => roles.keeps_store(tx.role)
+  })
+}
+
+// Older data may be over these two limits, and its orders can still be confirmed and closed.
+pub fn open_orders_are_few(before: State, after: State) -> Bool {
+  every_order(before, after, change => {
+    change.was is not none
+      or after.orders.count_by(it => it.open_by_department, change.department_id) <= 500
+  })
+}
+
+pub fn edits_are_few(before: State, after: State) -> Bool {
+  every_order(before, after, change => {
+    not change.sets_quantity() or change.now.trail.count(event => event.step is :changed(_)) <= 50
+  })
+}
+
+// ## Holds and confirmations
+
+fn basis_in(db: State, change: Change) -> Basis {
+  own = db.starting_amounts.get((change.now.supply_id, change.department_id))
+  amount = if own is none {
+    db.starting_amounts.get((change.now.supply_id, whole_ship))
+  } else {
+    own
+  }
+
+  Basis {
+    recent: recent_in(db, change),
+    starting: amount.map(it => Starting { pieces: it.pieces, is_own: own is not none }),
+  }
+}
+
+fn is_unusual(db: State, change: Change, was: Order) -> Bool {
+  was.was_over_limit or basis_in(db, change).is_over_limit(was.pieces())
 }
 
 pub fn quantities_are_judged(before: State, after: State) -> Bool {
@@ -140,13 +209,7 @@ pub fn confirmations_answer_holds(before: State, after: State) -> Bool {
   })
 }
 
-pub fn closers_are_entitled(before: State, after: State, tx: Tx) -> Bool {
-  every_order(before, after, change => match change.now.outcome {
-    none => true
-    some(:canceled) => is_in_department(before, tx, change)
-    some(:filled(_) | :turned_down) => roles.keeps_store(tx.role)
-  })
-}
+// ## Fills
 
 // This goes both ways: each fill is added to the recent ones, and nothing else changes them but a
 // corrected size.
@@ -233,6 +296,8 @@ pub fn fills_come_singly(before: State, after: State) -> Bool {
   })
 }
 
+// ## Pack sizes
+
 pub fn open_orders_fix_packs(before: State, after: State) -> Bool {
   after.supplies.all_changes(before.supplies, (id, was, now) => {
     was is none
@@ -292,6 +357,8 @@ pub fn new_packs_keep_pieces(before: State, after: State) -> Bool {
   })
 }
 
+// ## Starting amounts
+
 // A corrected size is the only other thing that may change one.
 pub fn starting_amounts_are_signed(before: State, after: State, tx: Tx) -> Bool {
   after.starting_amounts.all_changes(before.starting_amounts, (key, _, now) => {
@@ -339,41 +406,7 @@ pub fn recounted_amount(supply: Supply, amount: StartingAmount) -> StartingAmoun
   StartingAmount { ..amount, pieces: supply.packing.pieces(amount.quantity) }
 }
 
-// With any other sizes, the order would be judged and filled as the wrong number of pieces.
-pub fn orders_match_supplies(before: State, after: State) -> Bool {
-  every_order(before, after, change => {
-    if change.was is not none { return true }
-    supply = after.supplies.get(change.now.supply_id) else return false
-    not supply.is_retired and change.now.packing == supply.packing
-  })
-}
-
-// Orders and people refer to these, and a screen can't be drawn if one is missing.
-pub fn references_hold(before: State, after: State) -> Bool {
-  after.supplies.all_changes(before.supplies, (_, _, now) => now is not none)
-    and after.departments.all_changes(before.departments, (_, _, now) => now is not none)
-    and after.postings.all_changes(before.postings, (_, _, now) => {
-      id = now else return true
-      after.departments.has(id)
-    })
-}
-
-pub fn new_names_are_free(before: State, after: State) -> Bool {
-  after.supplies.all_new_values(
-    before.supplies,
-    supply => supply.name,
-    name => {
-      after.supplies.count_by(it => it.name, names.key_of(name)) <= 1
-    },
-  )
-    and after.departments.all_new_values(
-      before.departments,
-      department => department.name,
-      name => {
-        after.departments.count_by(it => it.name, names.key_of(name)) <= 1
-      },
-    )
-}
+// ## Trails
 
 pub fn trails_only_grow(before: State, after: State) -> Bool {
   every_order(before, after, change => {
@@ -410,19 +443,5 @@ pub fn refusals_have_reasons(before: State, after: State) -> Bool {
   every_order(before, after, change => {
     change.now.outcome is not some(:turned_down)
       or (change.now.trail.last() is some(event) and not event.remark.is_blank())
-  })
-}
-
-// Older data may be over these two limits, and its orders can still be confirmed and closed.
-pub fn open_orders_are_few(before: State, after: State) -> Bool {
-  every_order(before, after, change => {
-    change.was is not none
-      or after.orders.count_by(it => it.open_by_department, change.department_id) <= 500
-  })
-}
-
-pub fn edits_are_few(before: State, after: State) -> Bool {
-  every_order(before, after, change => {
-    not change.sets_quantity() or change.now.trail.count(event => event.step is :changed(_)) <= 50
   })
 }

@@ -119,11 +119,11 @@ pub State is saved_state.Stored {
   staff_role = Role.storekeeper.rank()
 
   // This runs after every change, whichever mutation, job or sign-up made it. If a rule is broken,
-  // nothing is saved.
+  // nothing is saved, and the log has its sentence. Each variable is named for its rule's function.
   fn rules(before: State, after: State, edit tx: saved_state.Tx) {
     // A new table won't compile until it's listed here.
     State {
-      names,
+      names: _,
       departments: _,
       postings: _,
       supplies: _,
@@ -132,18 +132,33 @@ pub State is saved_state.Stored {
       starting_amounts: _,
     } = after
 
-    only_own_name = names.all_changes(before.names, (member_id, _, _) => member_id == tx.user_id)
-    names_are_own = tx.keeps_rule(
-      "only a storekeeper sets someone else's name",
-      only_own_name or roles.keeps_store(tx.role),
-    )
-    proved require names_are_own
+    // ## People, supplies and departments
 
-    store_is_theirs = tx.keeps_rule(
+    people_set_their_own_names = tx.keeps_rule(
+      "only a storekeeper sets someone else's name",
+      rules.people_set_their_own_names(before, after, tx),
+    )
+    proved require people_set_their_own_names
+
+    store_is_the_storekeepers = tx.keeps_rule(
       "only a storekeeper changes the store",
       rules.store_is_the_storekeepers(before, after, tx),
     )
-    proved require store_is_theirs
+    proved require store_is_the_storekeepers
+
+    references_hold = tx.keeps_rule(
+      "no supply or department is removed, and people are put in real ones",
+      rules.references_hold(before, after),
+    )
+    proved require references_hold
+
+    new_names_are_free = tx.keeps_rule(
+      "no supply or department is given another's name",
+      rules.new_names_are_free(before, after),
+    )
+    proved require new_names_are_free
+
+    // ## Orders
 
     orders_last = tx.keeps_rule(
       "an order is never deleted, made into another, or changed once it's closed",
@@ -157,17 +172,41 @@ pub State is saved_state.Stored {
     )
     proved require orders_are_signed
 
-    orders_are_judged = tx.keeps_rule(
-      "each quantity is compared with the last five fills",
+    orders_match_supplies = tx.keeps_rule(
+      "an order is for a supply that's carried, in its present pack sizes",
+      rules.orders_match_supplies(before, after),
+    )
+    proved require orders_match_supplies
+
+    closers_are_entitled = tx.keeps_rule(
+      "its department cancels an order, and a storekeeper fills it or turns it down",
+      rules.closers_are_entitled(before, after, tx),
+    )
+    proved require closers_are_entitled
+
+    open_orders_are_few = tx.keeps_rule(
+      "a new order leaves its department with at most 500 open",
+      rules.open_orders_are_few(before, after),
+    )
+    proved require open_orders_are_few
+
+    edits_are_few =
+      tx.keeps_rule("an order is edited at most 50 times", rules.edits_are_few(before, after))
+    proved require edits_are_few
+
+    // ## Holds and confirmations
+
+    quantities_are_judged = tx.keeps_rule(
+      "each quantity is judged by the last five fills, with any starting amount for those missing",
       rules.quantities_are_judged(before, after),
     )
-    proved require orders_are_judged
+    proved require quantities_are_judged
 
-    holds_hold = tx.keeps_rule(
+    held_orders_wait = tx.keeps_rule(
       "a held order isn't filled until it's confirmed",
       rules.held_orders_wait(before, after),
     )
-    proved require holds_hold
+    proved require held_orders_wait
 
     colleagues_confirm = tx.keeps_rule(
       "only a colleague confirms an order, and never their own",
@@ -175,11 +214,11 @@ pub State is saved_state.Stored {
     )
     proved require colleagues_confirm
 
-    edits_clear = tx.keeps_rule(
+    edits_clear_confirmations = tx.keeps_rule(
       "editing the quantity clears a confirmation",
       rules.edits_clear_confirmations(before, after),
     )
-    proved require edits_clear
+    proved require edits_clear_confirmations
 
     confirmations_stand = tx.keeps_rule(
       "a confirmation stands until the quantity is edited",
@@ -187,109 +226,93 @@ pub State is saved_state.Stored {
     )
     proved require confirmations_stand
 
-    only_holds_are_confirmed = tx.keeps_rule(
+    confirmations_answer_holds = tx.keeps_rule(
       "an order can't be confirmed unless it's held",
       rules.confirmations_answer_holds(before, after),
     )
-    proved require only_holds_are_confirmed
+    proved require confirmations_answer_holds
 
-    closed_rightly = tx.keeps_rule(
-      "its department cancels an order, and a storekeeper fills it or turns it down",
-      rules.closers_are_entitled(before, after, tx),
-    )
-    proved require closed_rightly
+    // ## Fills
 
-    fills_count = tx.keeps_rule(
+    fills_are_recorded = tx.keeps_rule(
       "the recent fills are the orders that were filled, in turn",
       rules.fills_are_recorded(before, after, tx),
     )
-    proved require fills_count
+    proved require fills_are_recorded
 
-    stock_adds_up = tx.keeps_rule(
+    stock_follows_fills = tx.keeps_rule(
       "what's sent leaves the stock, and is no more than was ordered",
       rules.stock_follows_fills(before, after),
     )
-    proved require stock_adds_up
+    proved require stock_follows_fills
 
-    packs_stay_whole = tx.keeps_rule(
+    fills_keep_packs_whole = tx.keeps_rule(
       "a fill sends the largest packs first, and opens no more than those need",
       rules.fills_keep_packs_whole(before, after),
     )
-    proved require packs_stay_whole
+    proved require fills_keep_packs_whole
 
-    other_stock_stays = tx.keeps_rule(
+    only_fills_move_stock = tx.keeps_rule(
       "an order changes only its own supply's stock, and only by being filled",
       rules.only_fills_move_stock(before, after),
     )
-    proved require other_stock_stays
+    proved require only_fills_move_stock
 
-    one_at_a_time =
+    fills_come_singly =
       tx.keeps_rule("orders are filled one at a time", rules.fills_come_singly(before, after))
-    proved require one_at_a_time
+    proved require fills_come_singly
 
-    packs_are_fixed = tx.keeps_rule(
+    // ## Pack sizes
+
+    open_orders_fix_packs = tx.keeps_rule(
       "pack sizes don't change under an open order",
       rules.open_orders_fix_packs(before, after),
     )
-    proved require packs_are_fixed
+    proved require open_orders_fix_packs
 
-    counts_are_kept = tx.keeps_rule(
+    corrections_keep_counts = tx.keeps_rule(
       "a corrected size leaves the counts of cartons, boxes and pieces alone",
       rules.corrections_keep_counts(before, after),
     )
-    proved require counts_are_kept
+    proved require corrections_keep_counts
 
-    fills_are_corrected = tx.keeps_rule(
+    corrections_reach_fills = tx.keeps_rule(
       "a corrected size counts each department's fills as they were ordered",
       rules.corrections_reach_fills(before, after),
     )
-    proved require fills_are_corrected
+    proved require corrections_reach_fills
 
-    pieces_are_kept = tx.keeps_rule(
+    new_packs_keep_pieces = tx.keeps_rule(
       "new packs leave the pieces in stock and the usual amounts alone",
       rules.new_packs_keep_pieces(before, after),
     )
-    proved require pieces_are_kept
+    proved require new_packs_keep_pieces
 
-    amounts_are_signed = tx.keeps_rule(
+    // ## Starting amounts
+
+    starting_amounts_are_signed = tx.keeps_rule(
       "a starting amount is saved as it was entered, with who set it and when",
       rules.starting_amounts_are_signed(before, after, tx),
     )
-    proved require amounts_are_signed
+    proved require starting_amounts_are_signed
 
-    amounts_come_alone = tx.keeps_rule(
+    starting_amounts_change_alone = tx.keeps_rule(
       "setting or clearing a starting amount changes no order, fill or stock",
       rules.starting_amounts_change_alone(before, after),
     )
-    proved require amounts_come_alone
+    proved require starting_amounts_change_alone
 
-    amounts_are_corrected = tx.keeps_rule(
+    corrections_reach_starting_amounts = tx.keeps_rule(
       "a corrected size counts each starting amount as its number and unit",
       rules.corrections_reach_starting_amounts(before, after),
     )
-    proved require amounts_are_corrected
+    proved require corrections_reach_starting_amounts
 
-    orders_match = tx.keeps_rule(
-      "an order is for a supply that's carried, in its present pack sizes",
-      rules.orders_match_supplies(before, after),
-    )
-    proved require orders_match
+    // ## Trails
 
-    references_hold = tx.keeps_rule(
-      "no supply or department is removed, and people are put in real ones",
-      rules.references_hold(before, after),
-    )
-    proved require references_hold
-
-    names_are_free = tx.keeps_rule(
-      "no supply or department is given another's name",
-      rules.new_names_are_free(before, after),
-    )
-    proved require names_are_free
-
-    trails_grow =
+    trails_only_grow =
       tx.keeps_rule("an order's trail is never rewritten", rules.trails_only_grow(before, after))
-    proved require trails_grow
+    proved require trails_only_grow
 
     trails_are_true = tx.keeps_rule(
       "each change to an order is in its trail, with who made it and when",
@@ -297,20 +320,10 @@ pub State is saved_state.Stored {
     )
     proved require trails_are_true
 
-    reasons_are_given = tx.keeps_rule(
+    refusals_have_reasons = tx.keeps_rule(
       "turning an order down takes a reason",
       rules.refusals_have_reasons(before, after),
     )
-    proved require reasons_are_given
-
-    orders_are_few = tx.keeps_rule(
-      "a new order leaves its department with at most 500 open",
-      rules.open_orders_are_few(before, after),
-    )
-    proved require orders_are_few
-
-    edits_are_few =
-      tx.keeps_rule("an order is edited at most 50 times", rules.edits_are_few(before, after))
-    proved require edits_are_few
+    proved require refusals_have_reasons
   }
 }

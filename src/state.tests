@@ -54,52 +54,6 @@ fn broken_rule(user_id: Str, make_edit: fn(edit State), before: State = sample()
   tx.broken_rule.map(error => "{error.text()}") else ""
 }
 
-test "only a storekeeper sets someone else's name" {
-  expect broken_rule(each("ann", "sam"), db => db.names.put("ann", "Ann")) == ""
-  expect broken_rule("bo", db => db.names.put("ann", "Ann")).contains("someone else's name")
-}
-
-test "only a storekeeper changes the store" {
-  expect broken_rule("sam", db => db.supplies.put("gloves", Supply { ..gloves, name: "Mitts" }))
-    == ""
-  expect broken_rule("ann", db => db.supplies.remove("gloves")).contains("changes the store")
-  expect broken_rule("ann", db => db.postings.put("ann", "lab")).contains("changes the store")
-  expect broken_rule("ann", db => db.departments.put("lab", Department { name: "Lab" }))
-    .contains("changes the store")
-}
-
-test "an order is never deleted or made into another" {
-  expect broken_rule("ann", db => db.orders.remove("1")).contains("never deleted")
-  expect broken_rule("ann", db => db.orders.put("1", Private("lab", two_boxes)))
-    .contains("never deleted")
-  expect broken_rule("ann", db => put(edit db, "1", Order { ..two_boxes, placed_by: "bo" }))
-    .contains("never deleted")
-  expect broken_rule("ann", db => put(edit db, "1", Order { ..two_boxes, supply_id: "gauze" }))
-    .contains("never deleted")
-  expect broken_rule("ann", db => put(edit db, "1", Order {
-    ..two_boxes,
-    placed_at: Moment.epoch() + 1h,
-  })).contains("never deleted")
-}
-
-test "people order in their own name, for their own department" {
-  quantity = Quantity { count: 1, unit: :box }
-  edited = logged(Order { ..two_boxes, quantity }, "bo", :changed(quantity))
-  expect broken_rule("bo", db => put(edit db, "1", Order { ..edited, set_by: "bo" })) == ""
-  expect broken_rule("bo", db => put(edit db, "1", edited)).contains("own name")
-  expect broken_rule("bo", db => put(edit db, "1", Order { ..two_boxes, set_by: "bo" }))
-    .contains("own name")
-  expect broken_rule("bo", db => put(edit db, "2", Order { ..two_boxes, set_by: "bo" }))
-    .contains("own name")
-  expect broken_rule("ann", db => put(edit db, "2", two_boxes)) == ""
-  expect broken_rule("bo", db => put(edit db, "2", two_boxes)).contains("own name")
-  expect broken_rule("lee", db => put(edit db, "2", Order {
-    ..two_boxes,
-    placed_by: "lee",
-    set_by: "lee",
-  })).contains("own name")
-}
-
 // The ward's last five orders were each for ten pieces, so two boxes are over its limit.
 fn with_history() -> State {
   var db = sample()
@@ -129,17 +83,139 @@ fn force_fill(
   db.recent_fills.put((department_id, "gloves"), recent.adding(latest))
 }
 
+// Returns the rule that's broken if this person saves order 1 like this.
+fn saving(user_id: Str, saved: Order, before: State = sample()) -> Text {
+  broken_rule(user_id, db => put(edit db, "1", saved), before)
+}
+
+// ## People, supplies and departments
+
+test "only a storekeeper sets someone else's name" {
+  expect broken_rule(each("ann", "sam"), db => db.names.put("ann", "Ann")) == ""
+  expect broken_rule("bo", db => db.names.put("ann", "Ann")).contains("someone else's name")
+}
+
+test "only a storekeeper changes the store" {
+  expect broken_rule("sam", db => db.supplies.put("gloves", Supply { ..gloves, name: "Mitts" }))
+    == ""
+  expect broken_rule("ann", db => db.supplies.remove("gloves")).contains("changes the store")
+  expect broken_rule("ann", db => db.postings.put("ann", "lab")).contains("changes the store")
+  expect broken_rule("ann", db => db.departments.put("lab", Department { name: "Lab" }))
+    .contains("changes the store")
+}
+
+test "no supply or department is removed, and people are put in real ones" {
+  expect broken_rule("sam", db => db.supplies.remove("gauze")).contains("is removed")
+  expect broken_rule("sam", db => db.departments.remove("lab")).contains("is removed")
+  expect broken_rule("sam", db => db.postings.put("ann", "galley")).contains("real ones")
+  expect broken_rule("sam", db => db.postings.put("ann", "lab")) == ""
+}
+
+test "no supply or department is given another's name, though older twins may stay" {
+  twin = Supply { ..gloves, name: "GLO\u{200b}VES" }
+  expect broken_rule("sam", db => db.supplies.put(each("gauze", "new"), twin))
+    .contains("another's name")
+  expect broken_rule("sam", db => db.departments.put(each("lab", "new"), Department {
+    name: " Ward",
+  })).contains("another's name")
+
+  var before = sample()
+  before.supplies.put("twin", twin)
+  expect broken_rule("sam", db => set_stock(edit db, "twin", Packs { boxes: 1 }), before) == ""
+}
+
+// ## Orders
+
+test "an order is never deleted or made into another" {
+  expect broken_rule("ann", db => db.orders.remove("1")).contains("never deleted")
+  expect broken_rule("ann", db => db.orders.put("1", Private("lab", two_boxes)))
+    .contains("never deleted")
+  expect broken_rule("ann", db => put(edit db, "1", Order { ..two_boxes, placed_by: "bo" }))
+    .contains("never deleted")
+  expect broken_rule("ann", db => put(edit db, "1", Order { ..two_boxes, supply_id: "gauze" }))
+    .contains("never deleted")
+  expect broken_rule("ann", db => put(edit db, "1", Order {
+    ..two_boxes,
+    placed_at: Moment.epoch() + 1h,
+  })).contains("never deleted")
+}
+
 test "a closed order stays closed" {
   var before = sample()
   force_fill(edit before)
   expect broken_rule("sam", db => put(edit db, "1", two_boxes), before).contains("once it's closed")
 }
 
-test "each quantity is compared with the last five fills" {
+test "people order in their own name, for their own department" {
+  quantity = Quantity { count: 1, unit: :box }
+  edited = logged(Order { ..two_boxes, quantity }, "bo", :changed(quantity))
+  expect broken_rule("bo", db => put(edit db, "1", Order { ..edited, set_by: "bo" })) == ""
+  expect broken_rule("bo", db => put(edit db, "1", edited)).contains("own name")
+  expect broken_rule("bo", db => put(edit db, "1", Order { ..two_boxes, set_by: "bo" }))
+    .contains("own name")
+  expect broken_rule("bo", db => put(edit db, "2", Order { ..two_boxes, set_by: "bo" }))
+    .contains("own name")
+  expect broken_rule("ann", db => put(edit db, "2", two_boxes)) == ""
+  expect broken_rule("bo", db => put(edit db, "2", two_boxes)).contains("own name")
+  expect broken_rule("lee", db => put(edit db, "2", Order {
+    ..two_boxes,
+    placed_by: "lee",
+    set_by: "lee",
+  })).contains("own name")
+}
+
+test "an order is for a supply that's carried, in its present pack sizes" {
+  singles = Order { ..two_boxes, packing: Packing { pieces_per_box: 1, boxes_per_carton: 10 } }
+  expect broken_rule("ann", db => put(edit db, "2", singles)).contains("present pack sizes")
+  expect broken_rule("ann", db => put(edit db, "2", Order { ..two_boxes, supply_id: "cake" }))
+    .contains("carried")
+
+  var before = sample()
+  _ = before.supplies.update("gloves", supply => { supply.is_retired = true })
+  expect broken_rule("ann", db => put(edit db, "2", two_boxes), before).contains("carried")
+  expect broken_rule("sam", db => force_fill(edit db), before) == ""
+}
+
+test "its department cancels an order, and a storekeeper fills it or turns it down" {
+  canceled = logged(Order { ..two_boxes, outcome: :canceled }, "bo", :canceled)
+  expect broken_rule("bo", db => put(edit db, "1", canceled)) == ""
+  expect broken_rule(each("lee", "sam"), db => put(edit db, "1", canceled)).contains("cancels")
+
+  refused = logged(Order { ..two_boxes, outcome: :turned_down }, "sam", :turned_down, "No")
+  expect broken_rule("sam", db => put(edit db, "1", refused)) == ""
+  expect broken_rule("ann", db => put(edit db, "1", refused)).contains("turns it down")
+}
+
+test "a new order leaves its department with at most 500 open" {
+  var before = sample()
+  for id in 2..500 { put(edit before, "{id}", two_boxes) }
+  expect broken_rule("ann", db => put(edit db, "new", two_boxes), before) == ""
+  put(edit before, "500", two_boxes)
+  expect broken_rule("ann", db => put(edit db, "new", two_boxes), before).contains("at most 500")
+
+  put(edit before, "older", two_boxes)
+  expect broken_rule("sam", db => force_fill(edit db), before) == ""
+}
+
+test "an order is edited at most 50 times" {
+  earlier_edits = each(49, 50, 51)
+  var edited = two_boxes, before = sample()
+  for _ in 0..earlier_edits { edited = logged(edited, "ann", :changed(edited.quantity)) }
+  put(edit before, "1", edited)
+  quantity = Quantity { count: 1, unit: :box }
+  broken = saving("ann", logged(Order { ..edited, quantity }, "ann", :changed(quantity)), before)
+  expect if earlier_edits < 50 { broken == "" } else { broken.contains("at most 50 times") }
+  expect broken_rule("sam", db => force_fill(edit db, edited), before) == ""
+}
+
+// ## Holds and confirmations
+
+test "each quantity is judged by the last five fills" {
   flagged = Order { ..two_boxes, was_over_limit: true }
   expect broken_rule("ann", db => put(edit db, "2", flagged), with_history()) == ""
-  expect broken_rule("ann", db => put(edit db, "2", two_boxes), with_history()).contains("compared")
-  expect broken_rule("ann", db => put(edit db, "1", flagged)).contains("compared")
+  expect broken_rule("ann", db => put(edit db, "2", two_boxes), with_history())
+    .contains("is judged")
+  expect broken_rule("ann", db => put(edit db, "1", flagged)).contains("is judged")
 }
 
 test "a held order isn't filled until it's confirmed" {
@@ -201,15 +277,7 @@ test "an order can't be confirmed unless it's held" {
   expect broken_rule("bo", db => put(edit db, "1", confirmed)).contains("unless it's held")
 }
 
-test "its department cancels an order, and a storekeeper fills it or turns it down" {
-  canceled = logged(Order { ..two_boxes, outcome: :canceled }, "bo", :canceled)
-  expect broken_rule("bo", db => put(edit db, "1", canceled)) == ""
-  expect broken_rule(each("lee", "sam"), db => put(edit db, "1", canceled)).contains("cancels")
-
-  refused = logged(Order { ..two_boxes, outcome: :turned_down }, "sam", :turned_down, "No")
-  expect broken_rule("sam", db => put(edit db, "1", refused)) == ""
-  expect broken_rule("ann", db => put(edit db, "1", refused)).contains("turns it down")
-}
+// ## Fills
 
 test "the recent fills are the orders that were filled, in turn" {
   forged = Recent { fills: [Fill { order_id: "1", at: Moment.epoch(), pieces: 200 }] }
@@ -297,6 +365,8 @@ test "two orders can't be filled with the same boxes" {
   }, before).contains("one at a time")
 }
 
+// ## Pack sizes
+
 test "pack sizes don't change under an open order" {
   repacked = Supply { ..gloves, packing: Packing { pieces_per_box: 50, boxes_per_carton: 10 } }
   expect broken_rule("sam", db => db.supplies.put("gloves", repacked)).contains("pack sizes")
@@ -369,7 +439,7 @@ test "an order is judged by its department's starting amount, or else by the shi
     with_amounts([(whole_ship, ten_pieces), ("lab", one_box)]),
     with_amounts([(whole_ship, one_box), ("ward", ten_pieces)]),
   ] {
-    expect broken_rule("ann", db => put(edit db, "2", two_boxes), before).contains("compared")
+    expect broken_rule("ann", db => put(edit db, "2", two_boxes), before).contains("is judged")
     expect broken_rule("sam", db => force_fill(edit db), before).contains("held order")
   }
 
@@ -463,44 +533,7 @@ test "a correction reaches the starting amounts since the latest new packs, whic
   expect resizing_amount(each(none, some(halved)), new_changes: 1).contains("new packs leave")
 }
 
-// ## The other rules
-
-test "an order is for a supply that's carried, in its present pack sizes" {
-  singles = Order { ..two_boxes, packing: Packing { pieces_per_box: 1, boxes_per_carton: 10 } }
-  expect broken_rule("ann", db => put(edit db, "2", singles)).contains("present pack sizes")
-  expect broken_rule("ann", db => put(edit db, "2", Order { ..two_boxes, supply_id: "cake" }))
-    .contains("carried")
-
-  var before = sample()
-  _ = before.supplies.update("gloves", supply => { supply.is_retired = true })
-  expect broken_rule("ann", db => put(edit db, "2", two_boxes), before).contains("carried")
-  expect broken_rule("sam", db => force_fill(edit db), before) == ""
-}
-
-test "no supply or department is removed, and people are put in real ones" {
-  expect broken_rule("sam", db => db.supplies.remove("gauze")).contains("is removed")
-  expect broken_rule("sam", db => db.departments.remove("lab")).contains("is removed")
-  expect broken_rule("sam", db => db.postings.put("ann", "galley")).contains("real ones")
-  expect broken_rule("sam", db => db.postings.put("ann", "lab")) == ""
-}
-
-test "no supply or department is given another's name, though older twins may stay" {
-  twin = Supply { ..gloves, name: "GLO\u{200b}VES" }
-  expect broken_rule("sam", db => db.supplies.put(each("gauze", "new"), twin))
-    .contains("another's name")
-  expect broken_rule("sam", db => db.departments.put(each("lab", "new"), Department {
-    name: " Ward",
-  })).contains("another's name")
-
-  var before = sample()
-  before.supplies.put("twin", twin)
-  expect broken_rule("sam", db => set_stock(edit db, "twin", Packs { boxes: 1 }), before) == ""
-}
-
-// Returns the rule that's broken if this person saves order 1 like this.
-fn saving(user_id: Str, saved: Order, before: State = sample()) -> Text {
-  broken_rule(user_id, db => put(edit db, "1", saved), before)
-}
+// ## Trails
 
 test "an order's trail is never rewritten" {
   canceled = Order { ..two_boxes, outcome: :canceled }
@@ -559,26 +592,4 @@ test "a trail tells all that was done, and nothing else" {
 test "turning an order down takes a reason" {
   refused = Order { ..two_boxes, outcome: :turned_down }
   expect saving("sam", logged(refused, "sam", :turned_down, each("", " "))).contains("a reason")
-}
-
-test "a new order leaves its department with at most 500 open" {
-  var before = sample()
-  for id in 2..500 { put(edit before, "{id}", two_boxes) }
-  expect broken_rule("ann", db => put(edit db, "new", two_boxes), before) == ""
-  put(edit before, "500", two_boxes)
-  expect broken_rule("ann", db => put(edit db, "new", two_boxes), before).contains("at most 500")
-
-  put(edit before, "older", two_boxes)
-  expect broken_rule("sam", db => force_fill(edit db), before) == ""
-}
-
-test "an order is edited at most 50 times" {
-  earlier_edits = each(49, 50, 51)
-  var edited = two_boxes, before = sample()
-  for _ in 0..earlier_edits { edited = logged(edited, "ann", :changed(edited.quantity)) }
-  put(edit before, "1", edited)
-  quantity = Quantity { count: 1, unit: :box }
-  broken = saving("ann", logged(Order { ..edited, quantity }, "ann", :changed(quantity)), before)
-  expect if earlier_edits < 50 { broken == "" } else { broken.contains("at most 50 times") }
-  expect broken_rule("sam", db => force_fill(edit db, edited), before) == ""
 }
