@@ -144,7 +144,11 @@ fn look_inside_each<I: store.SavedKey, T: Owned, E>(
 // What `keep` makes of every open order that the viewer may see. Each department's are oldest
 // first.
 pub fn open_orders<T: Owned, E>(db: State, who: Viewer, keep: fn(Filed) -> T fails E) -> List<T> {
-  if not who.keeps_store { return own_open_orders(db, who).map(filed => keep(filed)) }
+  if not who.keeps_store {
+    rows = db.orders.all_with_key(it => it.open_by_department, own_department(who))
+    return look_inside_each(db, who, rows, keep)
+  }
+
   look_inside_each(db, who, db.orders.all_by(it => it.open_by_department), keep)
 }
 
