@@ -37,7 +37,7 @@ pub fn applying(own: Pieces?, ships: Pieces?) -> Starting? {
 // All that a department's orders of a supply are compared with.
 pub data Basis { recent: Recent = Recent {}, starting: Starting? = none }
 
-pub fn Basis.fills_missing(self) -> Size { fills_compared - @recent.fills.size }
+fn Basis.fills_missing(self) -> Size { fills_compared - @recent.fills.size }
 
 // The starting amount, for as long as it plays a part.
 pub fn Basis.stand_in(self) -> Starting? {

@@ -9,7 +9,7 @@ import ./departments
 import ./filling
 import ./main { play }
 import ./model {
-  Amount, Answer, Back, Few, Goods, Item, Model, Move, Pack, Person, Reason, Shelf, Slip, Trolley,
+  Amount, Answer, Back, Few, Goods, Item, Model, Move, Pack, Person, Reason, Shelf, Trolley,
 }
 import ./order { Step }
 import ./ordering

@@ -1,4 +1,3 @@
-import calls { Edit }
 import tasks
 import server/scenarios { anonymous, kill, start }
 import ./account { joined, signed_in }

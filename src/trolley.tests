@@ -1,13 +1,12 @@
 import calls { Edit }
 import test_tabs { BrowserTab, css }
-import server/scenarios { TestClient, kill, start, wait }
+import server/scenarios { kill, start, wait }
 import ../share/picking { Pick }
 import ../share/units { Packs }
 import ./account { signed_in }
 import ./main { play }
 import ./pick_list { Plan }
 import ./ship { Ship, filling_as_listed, stocked_ship }
-import ./supplies
 import ./stock
 import ./departments
 
@@ -109,7 +108,7 @@ test "a department's lines are filled after one question, and backing out change
     expect tab.address() == "/picking" and tab.texts(css("h2")) == ["Lab"]
     expect stages(ship, ids) == "filled filled ready"
     expect ship.stock() == Packs { cartons: 4, boxes: 8 }
-    expect ship.sam.send(Server.supplies.one(masks)).listing.stock == Packs { cartons: 4 }
+    expect ship.stock_of(masks) == Packs { cartons: 4 }
     expect ids[..2].all(id => ship.card(id).trail[1].name == "Sam")
 
     // The lab's pick has changed, but by Sam's own fills, so it takes no second press.
