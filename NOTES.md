@@ -12,7 +12,7 @@ No question about the spec is open. README.md has the app's limits.
 | A storekeeper | See every department's orders, and fill them or turn them down. List supplies, set and clear their starting amounts, count the stock, name departments, put people in them, and invite or disable crew. |
 | An admin | All that a storekeeper may, and give out roles. |
 
-Nobody may do more than that. So nobody orders, changes or confirms in someone else's name or for a department that they aren't in, and crew learn nothing of another department's starting amounts.
+Only a storekeeper or an admin does what's in the storekeeper's row. Nobody orders, changes or confirms in someone else's name or for a department that they aren't in, and crew learn nothing of another department's starting amounts.
 
 ### Orders
 - An order that's filled, canceled or turned down never changes again. No order, supply or department is ever deleted.
@@ -54,7 +54,7 @@ Nobody may do more than that. So nobody orders, changes or confirms in someone e
 - "New order" has tiles for up to 16 supplies, with those that the department has had first. A tile shows the usual amount even before a first fill.
 - A supply matches a search there if each typed word is somewhere in its name. First comes one whose whole name was typed, whatever its capitals and however many spaces part its words, so "glove s" isn't the name "Gloves". The rest go by how many of the typed words are whole words of the name, and ties are in the tiles' order. Accents count for the order, but not for what matches.
 - A unit is suggested when the amount is over four times the usual or under a quarter of it, and the same number in another unit is within those bounds. If two are, it's the nearer by ratio, so half the usual is as far as double, and in a tie it's the smaller unit.
-- Smaller suggestions begin with a department's first fill, or with any starting amount. With two or four fills and no starting amount, the usual amount is the lower of the middle two.
+- Smaller suggestions begin with a department's first fill, or with any starting amount. Larger ones begin as soon as the rule above allows. With two or four fills and no starting amount, the usual amount is the lower of the middle two.
 - Changing 10 boxes to 1 carton is an edit, even if the pieces are the same. Saving the same number and unit isn't.
 - If an order's placer and its editor are the only two in the department, it's told that the placer can set the quantity anew, or cancel it and order again, after which the editor can confirm. Once the edits are used up, it's told only the second. Someone who is alone in a department is told neither.
 - Turning an order down takes a reason, which the department sees.
